@@ -1,0 +1,14 @@
+// The names for the parts of a shape.
+import ./space { Vector }
+
+// A corner's number. The corners of a segment count from 0, in the order that they were given.
+pub type Corner = Int where 0 <= it <= 7
+
+pub type Feature =
+  | corner(Corner)
+  | edge(Corner, Corner)  // The edge between two corners, with the lower number first.
+
+// A point, and the smallest feature of its shape that holds it.
+pub data Spot { point: Vector, feature: Feature }
+
+pub fn edge_between(a: Corner, b: Corner) -> Feature { :edge(min(a, b), max(a, b)) }

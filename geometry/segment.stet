@@ -1,0 +1,75 @@
+// Closest points on a straight segment.
+import ./feature { Corner, Spot, edge_between }
+import ./space { Pair, Vector, are_within }
+
+// The two ends may be the same point.
+pub data Segment { start: Vector, end: Vector }
+
+pub fn Segment.direction(self) -> Vector { @end - @start }
+
+// Returns the point that's this fraction of the way along. At 0 or 1, or beyond, it's exactly an
+// end.
+pub fn Segment.at(self, fraction: F64) -> Vector {
+  if fraction <= 0.0 { @start } else if fraction >= 1.0 { @end } else { @start.mix(@end, fraction) }
+}
+
+pub fn Segment.nearest_to_point(self, point: Vector) -> Vector { @at(@fraction_nearest(point)) }
+
+fn Segment.fraction_nearest(self, point: Vector) -> F64 {
+  fraction_of((point - @start).dot(@direction()), @direction().length_squared())
+}
+
+// Returns the closest pair, whose first point is on this segment.
+pub fn Segment.nearest_to_segment(self, other: Segment, tolerance: F64) -> Pair {
+  own_size = @direction().length_squared()
+  other_size = other.direction().length_squared()
+  normal = @direction().cross(other.direction())
+
+  // They're parallel if moving each end of the shorter one by the tolerance could make them so.
+  if normal.length_squared() <= 4.0 * tolerance * tolerance * max(own_size, other_size) {
+    if own_size >= other_size { return nearest_when_parallel(self, other) }
+    return nearest_when_parallel(other, self).swapped()
+  }
+
+  // The usual formula, from dot products alone, loses half its digits when the lines are nearly
+  // parallel. This one may slide along them, but only so far as leaves the distance right.
+  lines_nearest = (other.start - @start).cross(other.direction()).dot(normal)
+  point = @at(fraction_of(lines_nearest, normal.length_squared()))
+  fraction = other.fraction_nearest(point)
+  second = other.at(fraction)
+  Pair { first: if 0.0 < fraction < 1.0 { point } else { @nearest_to_point(second) }, second }
+}
+
+// Returns the middle of the span that the segments share, or else the ends that face each other.
+// The span is measured along the longer one, since rounding disturbs its direction less.
+fn nearest_when_parallel(longer: Segment, shorter: Segment) -> Pair {
+  axis = longer.direction()
+  start = (shorter.start - longer.start).dot(axis)
+  end = (shorter.end - longer.start).dot(axis)
+  low = max(min(start, end), 0.0)
+  high = min(max(start, end), axis.length_squared())
+
+  // If they share no span, this is in the space between them, and so picks the nearer end.
+  middle = (low + high) / 2.0
+  second = shorter.at(
+    if start <= end {
+      fraction_of(middle - start, end - start)
+    } else {
+      fraction_of(start - middle, start - end)
+    }
+  )
+
+  Pair { first: longer.nearest_to_point(second), second }
+}
+
+// Returns part / whole, held between 0 and 1. It never divides by a whole of 0.
+fn fraction_of(part: F64, whole: F64) -> F64 {
+  if part <= 0.0 { 0.0 } else if part >= whole { 1.0 } else { part / whole }
+}
+
+// Names a point of the segment, given the numbers of its ends.
+pub fn Segment.spot(self, point: Vector, start: Corner, end: Corner, tolerance: F64) -> Spot {
+  if are_within(tolerance, point, @start) { return Spot { point: @start, feature: :corner(start) } }
+  if are_within(tolerance, point, @end) { return Spot { point: @end, feature: :corner(end) } }
+  Spot { point, feature: edge_between(start, end) }
+}

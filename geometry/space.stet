@@ -1,0 +1,28 @@
+// Points in space, and how finely their coordinates can be trusted.
+import vectors { Vec3 }
+
+pub type Vector = Vec3<F64>
+
+// Returns the length below which a difference is put down to rounding. A shape's *reach* is the
+// size of its largest coordinate, and that's what sets the spacing of the floats around it.
+pub fn tolerance_at(reach: F64) -> F64 { 8.0 * F64.epsilon() * reach }
+
+pub fn are_within(tolerance: F64, a: Vector, b: Vector) -> Bool {
+  (a - b).length_squared() <= tolerance * tolerance
+}
+
+// Returns -1, 0 or 1 as `a` comes before, with or after `b`, going by x, then y, then z.
+pub fn compare(a: Vector, b: Vector) -> Int {
+  if a.x != b.x { return compare_numbers(a.x, b.x) }
+  if a.y != b.y { return compare_numbers(a.y, b.y) }
+  compare_numbers(a.z, b.z)
+}
+
+pub fn compare_numbers(a: F64, b: F64) -> Int { Int(a > b) - Int(a < b) }
+
+// A point on each of two shapes.
+pub data Pair { first: Vector, second: Vector }
+
+pub fn Pair.swapped(self) -> Pair { Pair { first: @second, second: @first } }
+
+pub fn Pair.distance(self) -> F64 { (@second - @first).length() }
