@@ -1,0 +1,113 @@
+// A slow model that shares nothing with the package. It finds the distance between the convex hulls
+// of two lists of points, in whole numbers of any size, so it needs no tolerances or special cases.
+import big { Integer }
+import closest { Vector }
+
+type Exact { x: Integer, y: Integer, z: Integer }
+
+// A point of a hull, as `numerator / denominator`, and the corners that it's a mix of.
+type Mix { numerator: Exact, denominator: Integer, corners: List<Exact> }
+
+// The points are read to this many bits of the largest coordinate, which is far more than it has.
+const bits = 80
+
+pub fn hull_distance(first: [Vector], second: [Vector]) -> F64 {
+  largest = (first + second).map(point => point.max_abs_component()).max() else panic("no points")
+  shift = bits - largest.frexp().1
+
+  // The hulls are as far apart as the hull of their differences is from the origin.
+  differences = first.flat_map(a => second.map(b => Exact.of(a, shift).minus(Exact.of(b, shift))))
+  var nearest = nearest_mix(differences[..1])
+  loop {
+    // Take the corner that lies furthest back toward the origin, until none is any help.
+    var next = differences[0]
+    for corner in differences {
+      if corner.minus(next).dot(nearest.numerator).sign() < 0 { next = corner }
+    }
+
+    height = next.dot(nearest.numerator).mul(nearest.denominator)
+    if height.compare(nearest.numerator.dot(nearest.numerator)) >= 0 { break }
+    nearest = nearest_mix([next] + nearest.corners)
+  }
+
+  squared = nearest.numerator.dot(nearest.numerator).divide_to_float(nearest.denominator.pow(2))
+  (squared else panic("a denominator is never 0")).sqrt().ldexp(-shift)
+}
+
+// Returns the nearest point to the origin in the hull of up to four corners, given that it needs
+// the first of them.
+fn nearest_mix(corners: [Exact]) -> Mix {
+  var best = Mix { numerator: corners[0], denominator: Integer.from_int(1), corners: [corners[0]] }
+  for choice in 1..(1 << (corners.size - 1)) {
+    var chosen: List<Exact> = [corners[0]]
+    for i, corner in corners[1..] {
+      if ((choice >> i) & 1) == 1 { chosen.push(corner) }
+    }
+
+    if projection(chosen) is some(mix) and mix.is_nearer_than(best) { best = mix }
+  }
+
+  best
+}
+
+// Projects the origin onto the line, plane or space through the corners, by Cramer's rule. Returns
+// none if they don't span one, or if the projection falls outside their hull.
+fn projection(corners: [Exact]) -> Mix? {
+  edges = corners[1..].map(corner => corner.minus(corners[0]))
+  rows = edges.map(a => edges.map(b => a.dot(b)))
+  denominator = determinant(rows)
+  if denominator.is_zero() { return none }
+
+  var numerator = corners[0].times(denominator), first_weight = denominator
+  for i, edge in edges {
+    var replaced = copy rows
+    replaced[i] = edges.map(each_edge => each_edge.dot(corners[0]).neg())
+    weight = determinant(replaced)
+    first_weight = first_weight.sub(weight)
+    if weight.sign() < 0 or first_weight.sign() < 0 { return none }
+    numerator = numerator.minus(edge.times(weight.neg()))
+  }
+
+  Mix { numerator, denominator, corners: copy corners }
+}
+
+fn determinant(rows: [List<Integer>]) -> Integer {
+  if rows.size == 1 { return rows[0][0] }
+  var total = Integer.from_int(0)
+  for column, entry in rows[0] {
+    term = entry.mul(determinant(rows[1..].map(row => row[..column] + row[column + 1..])))
+    total = if column % 2 == 0 { total.add(term) } else { total.sub(term) }
+  }
+
+  total
+}
+
+fn Mix.is_nearer_than(self, other: Mix) -> Bool {
+  own = @numerator.times(other.denominator)
+  others = other.numerator.times(@denominator)
+  own.dot(own).compare(others.dot(others)) < 0
+}
+
+fn Exact.of(point: Vector, shift: Int) -> Exact {
+  Exact { x: whole(point.x, shift), y: whole(point.y, shift), z: whole(point.z, shift) }
+}
+
+fn whole(number: F64, shift: Int) -> Integer {
+  Integer.from_float(number.ldexp(shift)) else panic("a coordinate isn't finite")
+}
+
+fn Exact.minus(self, b: Exact) -> Exact { Exact { x: @x.sub(b.x), y: @y.sub(b.y), z: @z.sub(b.z) } }
+
+fn Exact.times(self, k: Integer) -> Exact { Exact { x: @x.mul(k), y: @y.mul(k), z: @z.mul(k) } }
+
+fn Exact.dot(self, b: Exact) -> Integer { @x.mul(b.x).add(@y.mul(b.y)).add(@z.mul(b.z)) }
+
+fn at(x: F64, y: F64, z: F64) -> Vector { Vector { x, y, z } }
+
+test "the model finds distances that are known" {
+  corners = [at(0, 0, 0), at(4, 0, 0), at(0, 4, 0), at(0, 0, 4)]
+  expect hull_distance(corners, [at(-3, -4, 0)]) == 5
+  expect hull_distance(corners, [at(1, -3, -4)]) == 5
+  expect hull_distance(corners, [at(1, 1, -2), at(9, 9, -7)]) == 2
+  expect hull_distance(corners, [at(1, 1, 1)]) == 0
+}

@@ -1,0 +1,83 @@
+// Tries the rules in NOTES.md on generated shapes of every pair of kinds.
+import closest { Shape, Spot, Vector, between }
+import random
+import ./exact { hull_distance }
+import ./scenes { Frame, Kind, Recipe, grid_point, scene }
+
+// The error that README.md allows, as a share of the largest coordinate.
+const accuracy = 5e-14
+
+const scenes_per_run = 4
+
+test "every answer agrees with the exact model" (seed: u64) {
+  set_time_limit(300s)
+  var rng = random.new(seed)
+  for first in Kind.all {
+    for second in Kind.all[Int(first)..] {
+      for _ in 0..scenes_per_run {
+        (a, b) = scene(edit rng, first, second)
+        expect_exact_answer(a, b)
+      }
+    }
+  }
+}
+
+fn expect_exact_answer(a: Recipe, b: Recipe) {
+  found = between(a.shape(), b.shape())
+  exact = hull_distance(a.corners, b.corners)
+  error = accuracy * max(a.reach(), b.reach())
+  expect (found.distance - exact).abs() <= error
+  expect (hull_distance([found.first.point], [found.second.point]) - found.distance).abs() <= error
+  expect distance_to_feature(a, found.first) <= error
+  expect distance_to_feature(b, found.second) <= error
+  if exact == 0 { expect found.distance == 0 }
+  if found.distance == 0 { expect found.first.point == found.second.point }
+}
+
+// Returns how far a spot's point is from the feature that it names.
+fn distance_to_feature(recipe: Recipe, spot: Spot) -> F64 {
+  corners: List<Vector> = match spot.feature {
+    :corner(n) => [recipe.corners[n]]
+    :edge(m, n) => [recipe.corners[m], recipe.corners[n]]
+  }
+
+  hull_distance(corners, [spot.point])
+}
+
+test "swapping the shapes swaps the answer exactly" (seed: u64) {
+  var rng = random.new(seed)
+  for first in Kind.all {
+    for second in Kind.all {
+      (a, b) = scene(edit rng, first, second)
+      expect between(a.shape(), b.shape()) == between(b.shape(), a.shape()).swapped()
+      expect between(a.shape(), a.shape()) == between(a.shape(), a.shape()).swapped()
+    }
+  }
+}
+
+test "parallel segments report the middle however they're turned" (seed: u64) {
+  var rng = random.new(seed)
+  for _ in 0..50 {
+    frame = Frame.random(edit rng)
+    (a, b, c, d) = (rng.normal(), rng.normal(), rng.normal(), rng.normal())
+    low = max(min(a, b), min(c, d))
+    high = min(max(a, b), max(c, d))
+    if low >= high { continue }
+
+    (y, z) = (grid_point(edit rng, 2).y, grid_point(edit rng, 2).z)
+    found = between(
+      Shape.segment(
+        frame.place(Vector { x: a, y: 0, z: 0 }),
+        frame.place(Vector { x: b, y: 0, z: 0 }),
+      ),
+      Shape.segment(frame.place(Vector { x: c, y, z }), frame.place(Vector { x: d, y, z })),
+    )
+
+    // Rounding tilts a short segment, and that moves the span more the further off the other is.
+    error =
+      accuracy * (frame.origin.length() + 4.0) * (1.0 + 1.0 / max((a - b).abs(), (c - d).abs()))
+    middle = (low + high) / 2.0
+    expect (found.first.point - frame.place(Vector { x: middle, y: 0, z: 0 })).length() <= error
+    expect (found.second.point - frame.place(Vector { x: middle, y, z })).length() <= error
+  }
+}
