@@ -3,9 +3,10 @@
 
 pub module
 
-import ./geometry/core { Core, gap_between }
+import ./geometry/core { Core }
 import ./geometry/feature
-import ./geometry/space { tolerance_at }
+import ./geometry/solid { Solid, gap_between }
+import ./geometry/space
 
 // A point or a direction. Make one with `vectors.vec3(x, y, z)`.
 pub type Vector = space.Vector
@@ -16,39 +17,57 @@ pub type Gap = core.Gap
 // A `point`, and the smallest `feature` of its shape that holds it.
 pub type Spot = feature.Spot
 
-// A part of a shape, which is `:corner(n)` or `:edge(m, n)`.
+// A part of a shape, which is `:corner(n)`, `:edge(m, n)`, `:sphere_surface`, a capsule's `:cap(n)`
+// or `:side`, or the `:inside` of a solid.
 pub type Feature = feature.Feature
 
 // A corner's number, from 0. The function that makes a shape says which is which.
 pub type Corner = feature.Corner
 
-// The largest coordinate. It leaves room for any distance to fit in an F64.
+// The largest coordinate or size. It leaves room for any distance to fit in an F64.
 pub const max_coordinate = 1e300
 
 // Why a shape was refused.
-pub type Invalid = out_of_range
+pub type Invalid = out_of_range | negative_size
 
 Invalid is Shown {
   fn text(self) -> Text {
     match self {
       :out_of_range => "a shape's numbers have to be between -1e300 and 1e300"
+      :negative_size => "a shape's size can't be negative"
     }
   }
 }
 
 // A shape whose numbers have been checked. Make it once, and use it in as many queries as you like.
-pub type Shape { core: Core }
+pub type Shape { solid: Solid }
 
 pub fn Shape.point(position: Vector) -> Shape fails Invalid {
   check_range(position)
-  Shape { core: Core.point(position, 0) }
+  Shape { solid: Solid { core: Core.point(position, 0) } }
 }
 
 // Makes the segment from corner 0 at `a` to corner 1 at `b`.
 pub fn Shape.segment(a: Vector, b: Vector) -> Shape fails Invalid {
   check_range(a)
   check_range(b)
-  Shape { core: Core.segment(a, b, 0, 1) }
+  Shape { solid: Solid { core: Core.segment(a, b, 0, 1) } }
+}
+
+// Makes a solid ball. With a radius of 0 it's a point.
+pub fn Shape.sphere(center: Vector, radius: F64) -> Shape fails Invalid {
+  check_range(center)
+  check_size(radius)
+  Shape { solid: Solid { core: Core.point(center, 0), radius } }
+}
+
+// Makes the solid of every point within `radius` of a segment, with cap 0 at `a` and cap 1 at `b`.
+// With a radius of 0 it's that segment, and with no length it's a sphere.
+pub fn Shape.capsule(a: Vector, b: Vector, radius: F64) -> Shape fails Invalid {
+  check_range(a)
+  check_range(b)
+  check_size(radius)
+  Shape { solid: Solid { core: Core.segment(a, b, 0, 1), radius } }
 }
 
 fn check_range(vector: Vector) {
@@ -60,36 +79,14 @@ fn check_range(vector: Vector) {
   }
 }
 
-// Returns the shortest distance between two shapes, and where it's found on each. If they touch,
-// the distance is 0 and both spots have the same point.
-pub fn between(first: Shape, second: Shape) -> Gap {
-  cores = gap_between(first.core, second.core)
-  if cores.distance > contact_distance(first, second) { return cores }
-
-  point = shared_point(cores.first, cores.second)
-  Gap {
-    distance: 0.0,
-    first: Spot { ..cores.first, point },
-    second: Spot { ..cores.second, point },
-  }
+fn check_size(size: F64) {
+  if not (size.abs() <= max_coordinate) { fail Invalid.out_of_range }
+  if size < 0.0 { fail Invalid.negative_size }
 }
+
+// Returns the shortest distance between two shapes, and where it's found on each. If they touch or
+// overlap, the distance is 0 and both spots have the same point.
+pub fn between(first: Shape, second: Shape) -> Gap { gap_between(first.solid, second.solid) }
 
 // Returns the distance that `between` finds.
 pub fn distance(first: Shape, second: Shape) -> F64 { between(first, second).distance }
-
-// Returns the widest gap that counts as contact. It's more than all the rounding in a query, so
-// shapes that really touch are never called clear.
-fn contact_distance(first: Shape, second: Shape) -> F64 {
-  8.0 * tolerance_at(max(first.core.reach, second.core.reach))
-}
-
-// Picks one of two points that differ only by rounding. A corner is best, since it's exact.
-fn shared_point(a: Spot, b: Spot) -> Vector {
-  a_is_corner = a.feature is :corner(_)
-  b_is_corner = b.feature is :corner(_)
-  if a_is_corner != b_is_corner {
-    return if a_is_corner { a.point } else { b.point }
-  }
-
-  if space.compare(a.point, b.point) <= 0 { a.point } else { b.point }
-}

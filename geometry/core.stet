@@ -1,5 +1,5 @@
-// A *core* is a shape in its simplest form. This module finds that form, and sends each pair of
-// cores to the routine for their kinds.
+// A *core* is a shape without its radius, in its simplest form. This module finds that form, and
+// sends each pair of cores to the routine for their kinds.
 import ./feature { Corner, Spot }
 import ./segment { Segment }
 import ./space { Pair, Vector, are_within, compare, tolerance_at }
@@ -26,6 +26,8 @@ pub fn Core.segment(a: Vector, b: Vector, a_number: Corner, b_number: Corner) ->
     Core { form: :segment(Segment { start: b, end: a }, b_number, a_number), reach }
   }
 }
+
+pub fn Core.is_point(self) -> Bool { @form is :point(_, _) }
 
 // The closest spots of two shapes, and how far apart they are.
 pub data Gap { distance: F64, first: Spot, second: Spot }

@@ -7,6 +7,10 @@ pub type Corner = Int where 0 <= it <= 7
 pub type Feature =
   | corner(Corner)
   | edge(Corner, Corner)  // The edge between two corners, with the lower number first.
+  | sphere_surface
+  | cap(Corner)  // The half sphere at one end of a capsule, along with its rim.
+  | side         // A capsule's surface between its caps.
+  | inside       // Within a solid, and not on its surface.
 
 // A point, and the smallest feature of its shape that holds it.
 pub data Spot { point: Vector, feature: Feature }

@@ -24,7 +24,7 @@ test "every answer agrees with the exact model" (seed: u64) {
 
 fn expect_exact_answer(a: Recipe, b: Recipe) {
   found = between(a.shape(), b.shape())
-  exact = hull_distance(a.corners, b.corners)
+  exact = max(hull_distance(a.corners, b.corners) - a.radius - b.radius, 0.0)
   error = accuracy * max(a.reach(), b.reach())
   expect (found.distance - exact).abs() <= error
   expect (hull_distance([found.first.point], [found.second.point]) - found.distance).abs() <= error
@@ -36,12 +36,15 @@ fn expect_exact_answer(a: Recipe, b: Recipe) {
 
 // Returns how far a spot's point is from the feature that it names.
 fn distance_to_feature(recipe: Recipe, spot: Spot) -> F64 {
-  corners: List<Vector> = match spot.feature {
-    :corner(n) => [recipe.corners[n]]
-    :edge(m, n) => [recipe.corners[m], recipe.corners[n]]
+  corners = recipe.corners
+  depth = recipe.radius - hull_distance(corners, [spot.point])
+  match spot.feature {
+    :corner(n) => hull_distance([corners[n]], [spot.point]) + recipe.radius
+    :edge(m, n) => hull_distance([corners[m], corners[n]], [spot.point]) + recipe.radius
+    :sphere_surface | :side => depth.abs()
+    :cap(n) => max(depth.abs(), (hull_distance([corners[n]], [spot.point]) - recipe.radius).abs())
+    :inside => max(-depth, 0.0)
   }
-
-  hull_distance(corners, [spot.point])
 }
 
 test "swapping the shapes swaps the answer exactly" (seed: u64) {

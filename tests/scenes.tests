@@ -4,15 +4,17 @@ import closest { Shape, Vector }
 import random { Rng }
 import vectors { vec3 }
 
-pub type Kind = point | segment
+pub type Kind = point | segment | sphere | capsule
 
 // A shape as plain numbers, which both the package and the model can read.
-pub data Recipe { kind: Kind, corners: List<Vector> }
+pub data Recipe { kind: Kind, corners: List<Vector>, radius: F64 = 0.0 }
 
 pub fn Recipe.shape(self) -> Shape {
   match @kind {
     :point => Shape.point(@corners[0])
     :segment => Shape.segment(@corners[0], @corners[1])
+    :sphere => Shape.sphere(@corners[0], @radius)
+    :capsule => Shape.capsule(@corners[0], @corners[1], @radius)
   }
 }
 
@@ -51,8 +53,8 @@ fn recipe(edit rng: Rng, kind: Kind, frame: Frame, span: Int, nudge: F64) -> Rec
   center = grid_point(edit rng, 1)
   size = if rng.chance(0.85) { 1.0 } else { small(edit rng, 17) }
   count = match kind {
-    :point => 1
-    :segment => 2
+    :point | :sphere => 1
+    :segment | :capsule => 2
   }
 
   var corners = List<Vector>()
@@ -63,7 +65,8 @@ fn recipe(edit rng: Rng, kind: Kind, frame: Frame, span: Int, nudge: F64) -> Rec
     )
   }
 
-  Recipe { kind, corners }
+  radius = if kind is :sphere | :capsule { F64(rng.below(4)) / 2.0 * size } else { 0.0 }
+  Recipe { kind, corners, radius }
 }
 
 // Half of the coordinates are 0, so that many shapes share a line or a plane.

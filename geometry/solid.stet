@@ -1,0 +1,65 @@
+// A *solid* is every point within a radius of a core. That makes a sphere of a point and a capsule
+// of a segment, and the other shapes have a radius of 0. Two solids are nearest on the line between
+// their cores' closest points.
+import ./core { Core, Gap }
+import ./feature { Feature, Spot }
+import ./space { Vector, compare, tolerance_at }
+
+pub data Solid { core: Core, radius: F64 = 0.0 }
+
+pub fn gap_between(a: Solid, b: Solid) -> Gap {
+  cores = core.gap_between(a.core, b.core)
+  distance = cores.distance - (a.radius + b.radius)
+
+  // This is more than all the rounding in a query, so shapes that touch are never called clear.
+  contact = 8.0 * tolerance_at(max(a.core.reach, b.core.reach))
+  if distance > contact {
+    return Gap { distance, first: a.surface_spot(cores), second: b.surface_spot(cores.swapped()) }
+  }
+
+  first = a.overlap_spot(cores, b.radius, contact)
+  second = b.overlap_spot(cores.swapped(), a.radius, contact)
+  point = shared_point(first, second)
+  Gap { distance: 0.0, first: Spot { ..first, point }, second: Spot { ..second, point } }
+}
+
+// Returns the spot that faces the other solid. This solid's core is the first of `cores`.
+fn Solid.surface_spot(self, cores: Gap) -> Spot {
+  if @radius == 0.0 { return cores.first }
+  Spot { point: point_along(cores, @radius), feature: @surface_around(cores.first.feature) }
+}
+
+// Returns the middle of the part of the line between the cores that's in both solids.
+fn Solid.overlap_spot(self, cores: Gap, other_radius: F64, contact: F64) -> Spot {
+  if @radius == 0.0 { return cores.first }
+  middle = (max(cores.distance - other_radius, 0.0) + min(@radius, cores.distance)) / 2.0
+  feature = if middle < @radius - contact { :inside } else { @surface_around(cores.first.feature) }
+  Spot { point: point_along(cores, middle), feature }
+}
+
+// Returns the point that's `length` along the way from the first core to the second.
+fn point_along(cores: Gap, length: F64) -> Vector {
+  if cores.distance == 0.0 { return cores.first.point }
+  cores.first.point + (cores.second.point - cores.first.point) / cores.distance * length
+}
+
+fn Solid.surface_around(self, feature: Feature) -> Feature {
+  if @core.is_point() {
+    :sphere_surface
+  } else if feature is :corner(end) {
+    :cap(end)
+  } else {
+    :side
+  }
+}
+
+// Picks one of two points that differ only by rounding. A corner is best, since it's exact.
+fn shared_point(a: Spot, b: Spot) -> Vector {
+  a_is_corner = a.feature is :corner(_)
+  b_is_corner = b.feature is :corner(_)
+  if a_is_corner != b_is_corner {
+    return if a_is_corner { a.point } else { b.point }
+  }
+
+  if compare(a.point, b.point) <= 0 { a.point } else { b.point }
+}
