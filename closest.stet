@@ -17,8 +17,8 @@ pub type Gap = core.Gap
 // A `point`, and the smallest `feature` of its shape that holds it.
 pub type Spot = feature.Spot
 
-// A part of a shape, which is `:corner(n)`, `:edge(m, n)`, `:sphere_surface`, a capsule's `:cap(n)`
-// or `:side`, or the `:inside` of a solid.
+// A part of a shape, which is `:corner(n)`, `:edge(m, n)`, a triangle's `:face`, `:sphere_surface`,
+// a capsule's `:cap(n)` or `:side`, or the `:inside` of a solid.
 pub type Feature = feature.Feature
 
 // A corner's number, from 0. The function that makes a shape says which is which.
@@ -52,6 +52,15 @@ pub fn Shape.segment(a: Vector, b: Vector) -> Shape fails Invalid {
   check_range(a)
   check_range(b)
   Shape { solid: Solid { core: Core.segment(a, b, 0, 1) } }
+}
+
+// Makes the flat triangle with corners 0, 1 and 2 at `a`, `b` and `c`. If they're in line, it's
+// answered as the segment or point that they cover, and they keep their numbers.
+pub fn Shape.triangle(a: Vector, b: Vector, c: Vector) -> Shape fails Invalid {
+  check_range(a)
+  check_range(b)
+  check_range(c)
+  Shape { solid: Solid { core: Core.triangle([a, b, c]) } }
 }
 
 // Makes a solid ball. With a radius of 0 it's a point.

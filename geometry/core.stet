@@ -1,11 +1,17 @@
 // A *core* is a shape without its radius, in its simplest form. This module finds that form, and
 // sends each pair of cores to the routine for their kinds.
+import arrays
 import ./feature { Corner, Spot }
+import ./search { Convex, Polyhedron }
 import ./segment { Segment }
 import ./space { Pair, Vector, are_within, compare, tolerance_at }
+import ./triangle { Triangle }
 
-// A core that stands for a collapsed shape keeps the numbers of that shape's corners.
-type Form = point(Vector, Corner) | segment(Segment, Corner, Corner)
+// Each form has the numbers that the caller knows its corners by.
+type Form =
+  | point(Vector, Corner)
+  | segment(Segment, Corner, Corner)
+  | triangle(Triangle, [Corner; 3])
 
 pub type Core { form: Form, pub readonly reach: F64 }
 
@@ -13,18 +19,34 @@ pub fn Core.point(point: Vector, number: Corner) -> Core {
   Core { form: :point(point, number), reach: point.max_abs_component() }
 }
 
+// Makes a segment, or a point if it has no length.
 pub fn Core.segment(a: Vector, b: Vector, a_number: Corner, b_number: Corner) -> Core {
-  reach = max(a.max_abs_component(), b.max_abs_component())
-  if (b - a).max_abs_component() <= tolerance_at(reach) {
-    return if a_number < b_number { Core.point(a, a_number) } else { Core.point(b, b_number) }
-  }
-
   // With its ends in a fixed order, a segment rounds the same way whichever end was given first.
-  if compare(a, b) < 0 {
-    Core { form: :segment(Segment { start: a, end: b }, a_number, b_number), reach }
-  } else {
-    Core { form: :segment(Segment { start: b, end: a }, b_number, a_number), reach }
-  }
+  is_in_order = compare(a, b) <= 0
+  (start, start_number) = if is_in_order { (a, a_number) } else { (b, b_number) }
+  (end, end_number) = if is_in_order { (b, b_number) } else { (a, a_number) }
+  reach = max(a.max_abs_component(), b.max_abs_component())
+  if (b - a).max_abs_component() <= tolerance_at(reach) { return Core.point(start, start_number) }
+  Core { form: :segment(Segment { start, end }, start_number, end_number), reach }
+}
+
+// Makes a triangle, or if it has collapsed, the segment or point that's left.
+pub fn Core.triangle(corners: [Vector; 3]) -> Core {
+  numbers = base_first(corners)
+  [a, b, c] = arrays.map(numbers, number => corners[number])
+  reach = a.abs().max(b.abs()).max(c.abs()).max_abs_component()
+  triangle = Triangle.on_base(a, b, c, tolerance_at(reach))
+    else return Core.segment(a, b, numbers[0], numbers[1])
+
+  Core { form: :triangle(triangle, numbers), reach }
+}
+
+// Returns the corners' numbers, starting with the ends of the longest edge. A tie goes to the lower
+// numbers, so of two corners in the same place, it's the lower that's named.
+fn base_first(corners: [Vector; 3]) -> [Corner; 3] {
+  [a, b, c] = corners
+  (ab, ac, bc) = ((b - a).length_squared(), (c - a).length_squared(), (c - b).length_squared())
+  if ab >= ac and ab >= bc { [0, 1, 2] } else if ac >= bc { [0, 2, 1] } else { [1, 2, 0] }
 }
 
 pub fn Core.is_point(self) -> Bool { @form is :point(_, _) }
@@ -53,17 +75,25 @@ fn nearest_pair(a: Form, b: Form, tolerance: F64) -> Pair {
 fn Form.compare(self, other: Form) -> Int {
   match (self, other) {
     (:point(a, _), :point(b, _)) => compare(a, b)
-    (:segment(a, _, _), :segment(b, _, _)) => {
-      if a.start != b.start { compare(a.start, b.start) } else { compare(a.end, b.end) }
-    }
+    (:segment(a, _, _), :segment(b, _, _)) => compare_all([a.start, a.end], [b.start, b.end])
+    (:triangle(a, _), :triangle(b, _)) => compare_all([a.a, a.b, a.c], [b.a, b.b, b.c])
     else => @rank() - other.rank()
   }
+}
+
+fn compare_all<n>(a: [Vector; n], b: [Vector; n]) -> Int {
+  for i in 0..n {
+    if a[i] != b[i] { return compare(a[i], b[i]) }
+  }
+
+  0
 }
 
 fn Form.rank(self) -> Int {
   match self {
     :point(_, _) => 0
     :segment(_, _, _) => 1
+    :triangle(_, _) => 2
   }
 }
 
@@ -71,6 +101,7 @@ fn Form.middle(self) -> Vector {
   match self {
     :point(point, _) => point
     :segment(segment, _, _) => segment.at(0.5)
+    :triangle(triangle, _) => triangle.center()
   }
 }
 
@@ -79,6 +110,7 @@ fn Form.nearest_to(self, other: Form, tolerance: F64) -> Pair {
   match self {
     :point(point, _) => Pair { first: point, second: other.nearest_to_point(point) }
     :segment(segment, _, _) => other.nearest_to_segment(segment, tolerance).swapped()
+    :triangle(triangle, _) => other.nearest_to_polyhedron(triangle, tolerance).swapped()
   }
 }
 
@@ -86,6 +118,7 @@ fn Form.nearest_to_point(self, point: Vector) -> Vector {
   match self {
     :point(own, _) => own
     :segment(segment, _, _) => segment.nearest_to_point(point)
+    :triangle(triangle, _) => triangle.nearest_to_point(point)
   }
 }
 
@@ -93,6 +126,15 @@ fn Form.nearest_to_segment(self, other: Segment, tolerance: F64) -> Pair {
   match self {
     :point(point, _) => Pair { first: point, second: other.nearest_to_point(point) }
     :segment(segment, _, _) => segment.nearest_to_segment(other, tolerance)
+    :triangle(triangle, _) => triangle.nearest_to_segment(other, tolerance)
+  }
+}
+
+fn Form.nearest_to_polyhedron<P: Convex + Polyhedron>(self, other: P, tolerance: F64) -> Pair {
+  match self {
+    :point(point, _) => Pair { first: point, second: other.nearest_to_point(point) }
+    :segment(segment, _, _) => other.nearest_to_segment(segment, tolerance).swapped()
+    :triangle(triangle, _) => search.nearest_pair(triangle, other, tolerance)
   }
 }
 
@@ -103,5 +145,6 @@ fn Core.spot(self, point: Vector) -> Spot {
   match @form {
     :point(own, number) => Spot { point: own, feature: :corner(number) }
     :segment(segment, start, end) => segment.spot(point, start, end, tolerance)
+    :triangle(triangle, numbers) => triangle.spot(point, numbers, tolerance)
   }
 }

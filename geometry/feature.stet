@@ -1,12 +1,14 @@
 // The names for the parts of a shape.
 import ./space { Vector }
 
-// A corner's number. The corners of a segment count from 0, in the order that they were given.
+// A corner's number. The corners of a segment or a triangle count from 0, in the order that they
+// were given.
 pub type Corner = Int where 0 <= it <= 7
 
 pub type Feature =
   | corner(Corner)
   | edge(Corner, Corner)  // The edge between two corners, with the lower number first.
+  | face                  // A triangle's face.
   | sphere_surface
   | cap(Corner)  // The half sphere at one end of a capsule, along with its rim.
   | side         // A capsule's surface between its caps.

@@ -1,5 +1,6 @@
 // Closest points on a straight segment.
 import ./feature { Corner, Spot, edge_between }
+import ./search { Convex }
 import ./space { Pair, Vector, are_within }
 
 // The two ends may be the same point.
@@ -19,30 +20,33 @@ fn Segment.fraction_nearest(self, point: Vector) -> F64 {
   fraction_of((point - @start).dot(@direction()), @direction().length_squared())
 }
 
-// Returns the closest pair, whose first point is on this segment.
-pub fn Segment.nearest_to_segment(self, other: Segment, tolerance: F64) -> Pair {
-  own_size = @direction().length_squared()
-  other_size = other.direction().length_squared()
-  normal = @direction().cross(other.direction())
+pub Segment is Convex {
+  fn extent(self, direction: Vector) -> F64 { max(@start.dot(direction), @end.dot(direction)) }
 
-  // They're parallel if moving each end of the shorter one by the tolerance could make them so.
-  if normal.length_squared() <= 4.0 * tolerance * tolerance * max(own_size, other_size) {
-    if own_size >= other_size { return nearest_when_parallel(self, other) }
-    return nearest_when_parallel(other, self).swapped()
+  fn nearest_to_segment(self, other: Segment, tolerance: F64) -> Pair {
+    own_size = @direction().length_squared()
+    other_size = other.direction().length_squared()
+    normal = @direction().cross(other.direction())
+
+    // They're parallel if moving each end of the shorter one by the tolerance could make them so.
+    if normal.length_squared() <= 4.0 * tolerance * tolerance * max(own_size, other_size) {
+      if own_size >= other_size { return nearest_when_parallel(self, other, tolerance) }
+      return nearest_when_parallel(other, self, tolerance).swapped()
+    }
+
+    // The usual formula, from dot products alone, loses half its digits when the lines are nearly
+    // parallel. This one may slide along them, but only so far as leaves the distance right.
+    lines_nearest = (other.start - @start).cross(other.direction()).dot(normal)
+    point = @at(fraction_of(lines_nearest, normal.length_squared()))
+    fraction = other.fraction_nearest(point)
+    second = other.at(fraction)
+    Pair { first: if 0.0 < fraction < 1.0 { point } else { @nearest_to_point(second) }, second }
   }
-
-  // The usual formula, from dot products alone, loses half its digits when the lines are nearly
-  // parallel. This one may slide along them, but only so far as leaves the distance right.
-  lines_nearest = (other.start - @start).cross(other.direction()).dot(normal)
-  point = @at(fraction_of(lines_nearest, normal.length_squared()))
-  fraction = other.fraction_nearest(point)
-  second = other.at(fraction)
-  Pair { first: if 0.0 < fraction < 1.0 { point } else { @nearest_to_point(second) }, second }
 }
 
 // Returns the middle of the span that the segments share, or else the ends that face each other.
 // The span is measured along the longer one, since rounding disturbs its direction less.
-fn nearest_when_parallel(longer: Segment, shorter: Segment) -> Pair {
+fn nearest_when_parallel(longer: Segment, shorter: Segment, tolerance: F64) -> Pair {
   axis = longer.direction()
   start = (shorter.start - longer.start).dot(axis)
   end = (shorter.end - longer.start).dot(axis)
@@ -59,7 +63,8 @@ fn nearest_when_parallel(longer: Segment, shorter: Segment) -> Pair {
     }
   )
 
-  Pair { first: longer.nearest_to_point(second), second }
+  span = if high > low { (high - low) / axis.length() } else { 0.0 }
+  Pair { first: longer.nearest_to_point(second), second }.spanning(span, tolerance)
 }
 
 // Returns part / whole, held between 0 and 1. It never divides by a whole of 0.

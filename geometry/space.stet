@@ -20,9 +20,15 @@ pub fn compare(a: Vector, b: Vector) -> Int {
 
 pub fn compare_numbers(a: F64, b: F64) -> Int { Int(a > b) - Int(a < b) }
 
-// A point on each of two shapes.
-pub data Pair { first: Vector, second: Vector }
+// A point on each of two shapes. If the shapes run parallel there, the points are in the middle of
+// a stretch that's equally close all along, and `span` is its length.
+pub data Pair { first: Vector, second: Vector, span: F64 = 0.0 }
 
-pub fn Pair.swapped(self) -> Pair { Pair { first: @second, second: @first } }
+pub fn Pair.swapped(self) -> Pair { Pair { first: @second, second: @first, span: @span } }
+
+// Records a span, unless it's so short that rounding could have made it.
+pub fn Pair.spanning(self, span: F64, tolerance: F64) -> Pair {
+  Pair { ..self, span: if span > tolerance { span } else { 0.0 } }
+}
 
 pub fn Pair.distance(self) -> F64 { (@second - @first).length() }

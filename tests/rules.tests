@@ -41,7 +41,7 @@ fn distance_to_feature(recipe: Recipe, spot: Spot) -> F64 {
   match spot.feature {
     :corner(n) => hull_distance([corners[n]], [spot.point]) + recipe.radius
     :edge(m, n) => hull_distance([corners[m], corners[n]], [spot.point]) + recipe.radius
-    :sphere_surface | :side => depth.abs()
+    :face | :sphere_surface | :side => depth.abs()
     :cap(n) => max(depth.abs(), (hull_distance([corners[n]], [spot.point]) - recipe.radius).abs())
     :inside => max(-depth, 0.0)
   }

@@ -4,7 +4,7 @@ import closest { Shape, Vector }
 import random { Rng }
 import vectors { vec3 }
 
-pub type Kind = point | segment | sphere | capsule
+pub type Kind = point | segment | triangle | sphere | capsule
 
 // A shape as plain numbers, which both the package and the model can read.
 pub data Recipe { kind: Kind, corners: List<Vector>, radius: F64 = 0.0 }
@@ -13,6 +13,7 @@ pub fn Recipe.shape(self) -> Shape {
   match @kind {
     :point => Shape.point(@corners[0])
     :segment => Shape.segment(@corners[0], @corners[1])
+    :triangle => Shape.triangle(@corners[0], @corners[1], @corners[2])
     :sphere => Shape.sphere(@corners[0], @radius)
     :capsule => Shape.capsule(@corners[0], @corners[1], @radius)
   }
@@ -55,6 +56,7 @@ fn recipe(edit rng: Rng, kind: Kind, frame: Frame, span: Int, nudge: F64) -> Rec
   count = match kind {
     :point | :sphere => 1
     :segment | :capsule => 2
+    :triangle => 3
   }
 
   var corners = List<Vector>()

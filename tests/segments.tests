@@ -1,4 +1,4 @@
-import closest { Shape, between }
+import closest { Shape, Spot, between }
 import vectors { vec3 }
 import ./helpers { gap, is_near, spot }
 
@@ -81,6 +81,12 @@ test "parallel segments with no shared span are nearest at their facing ends" {
 test "a segment with no length is a point" {
   expect between(Shape.segment(vec3(1, 2, 3), vec3(1, 2, 3)), rail())
     == between(Shape.point(vec3(1, 2, 3)), rail())
+}
+
+test "a segment that's shorter than its rounding is the same point either way round" {
+  (a, b) = (vec3(1.0, 2, 3), vec3(1.0, 2, F64(3).nextafter(4)))
+  expect between(Shape.segment(a, b), rail()).first == Spot { point: a, feature: :corner(0) }
+  expect between(Shape.segment(b, a), rail()).first == Spot { point: a, feature: :corner(1) }
 }
 
 test "a coordinate that's out of range is refused" {

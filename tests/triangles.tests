@@ -1,0 +1,119 @@
+import closest { Feature, Shape, between }
+import random
+import vectors { vec3 }
+import ./helpers { gap, is_near, spot }
+import ./scenes { Frame, Kind, scene }
+
+fn plate() -> Shape { Shape.triangle(vec3(0, 0, 0), vec3(8, 0, 0), vec3(0, 8, 0)) }
+
+fn feature_under(x: F64, y: F64) -> Feature {
+  between(plate(), Shape.point(vec3(x, y, 3))).first.feature
+}
+
+// There's a row for each of the seven regions, and then some on or very near their borders.
+test feature_under {
+  -1, -1   => :corner(0)
+  10, -1   => :corner(1)
+  1, 12    => :corner(2)
+  4, -1    => :edge(0, 1)
+  -1, 4    => :edge(0, 2)
+  6, 6     => :edge(1, 2)
+  2, 2     => :face
+  8, 0     => :corner(1)
+  0.1, 7.9 => :edge(1, 2)
+  4, 1e-12 => :face
+}
+
+test "a segment that passes through the face touches it there" {
+  expect between(plate(), Shape.segment(vec3(1, 1, -1), vec3(5, 1, 3)))
+    == gap(0, spot(2, 1, 0, :face), spot(2, 1, 0, :edge(0, 1)))
+}
+
+test "a sloping segment is nearest at its end, or where it passes an edge" {
+  expect between(plate(), Shape.segment(vec3(9, 9, 9), vec3(1, 2, 3)))
+    == gap(3, spot(1, 2, 0, :face), spot(1, 2, 3, :corner(1)))
+  expect between(plate(), Shape.segment(vec3(2, 1, 7), vec3(2, -7, 1)))
+    == gap(5, spot(2, 0, 0, :edge(0, 1)), spot(2, -3, 4, :edge(0, 1)))
+}
+
+test "a segment that's parallel to the face reports the middle of the part above it" {
+  height = each(0.0, 3.0)
+  expect between(plate(), Shape.segment(vec3(-4, 2, height), vec3(12, 2, height)))
+    == gap(height, spot(3, 2, 0, :face), spot(3, 2, height, :edge(0, 1)))
+}
+
+test "a segment alongside an edge reports the middle of their span, however they're turned" (
+  seed: u64,
+) {
+  var rng = random.new(seed)
+  frame = Frame.random(edit rng)
+  (y, z) = each((0.0, 0.0), (0.0, 3.0), (-3.0, 0.0), (-3.0, 4.0))
+  found = between(
+    Shape.triangle(
+      frame.place(vec3(0, 0, 0)),
+      frame.place(vec3(8, 0, 0)),
+      frame.place(vec3(-3, 5, 0)),
+    ),
+    Shape.segment(frame.place(vec3(2, y, z)), frame.place(vec3(13, y, z))),
+  )
+
+  expect found.first.feature == :edge(0, 1)
+  expect (found.first.point - frame.place(vec3(5, 0, 0))).length()
+    <= 1e-13 * (frame.origin.length() + 13.0)
+}
+
+test "a crossing that's very near a corner isn't taken for the corner" {
+  offset = each(1e-9, 8.0 - 1e-9)
+  found = between(plate(), Shape.segment(vec3(offset, 1, 7), vec3(offset, -7, 1)))
+  expect found.first.feature == :edge(0, 1) and is_near(found.first.point, vec3(offset, 0, 0))
+}
+
+test "two triangles are nearest at a corner and a face, or at two edges" {
+  expect between(plate(), Shape.triangle(vec3(0, 0, 9), vec3(5, 0, 7), vec3(1, 2, 3)))
+    == gap(3, spot(1, 2, 0, :face), spot(1, 2, 3, :corner(2)))
+  expect between(plate(), Shape.triangle(vec3(2, -3, -4), vec3(2, -9, 0), vec3(2, -3, 4)))
+    == gap(3, spot(2, 0, 0, :edge(0, 1)), spot(2, -3, 0, :edge(0, 2)))
+}
+
+test "triangles that cut through each other, or lie one within the other, touch" {
+  expect closest.distance(plate(), Shape.triangle(vec3(-9, 1, -1), vec3(20, 1, -1), vec3(3, 1, 9)))
+    == 0
+  expect closest.distance(plate(), Shape.triangle(vec3(1, 1, 0), vec3(2, 1, 0), vec3(1, 2, 0))) == 0
+}
+
+test "a triangle and a capsule" {
+  expect between(plate(), Shape.capsule(vec3(1, 2, 3), vec3(4, 4, 9), 1))
+    == gap(2, spot(1, 2, 0, :face), spot(1, 2, 2, :cap(0)))
+}
+
+test "a collapsed triangle gives exactly the answer of its segment or point" (seed: u64) {
+  var rng = random.new(seed)
+  for kind in Kind.all {
+    (segment, other) = scene(edit rng, :segment, kind)
+    (a, b) = (segment.corners[0], segment.corners[1])
+    expected = between(segment.shape(), other.shape())
+    middle = a.mix(b, 0.3)
+    for [p, q, r] in [[a, b, a], [a, a, b], [b, a, b], [middle, a, b], [b, middle, a]] {
+      found = between(Shape.triangle(p, q, r), other.shape())
+      expect found.distance == expected.distance
+      expect found.first.point == expected.first.point and found.second == expected.second
+    }
+
+    expect between(Shape.triangle(a, b, middle), other.shape()) == expected
+    expect between(Shape.triangle(a, a, a), other.shape()) == between(Shape.point(a), other.shape())
+  }
+}
+
+test "a collapsed triangle's corners keep their numbers" {
+  flat = Shape.triangle(vec3(0.3, 0.6, 0.9), vec3(0.1, 0.2, 0.3), vec3(0.7, 1.4, 2.1))
+  expect between(flat, Shape.point(vec3(0, 0, 0))).first.feature == :corner(1)
+  expect between(flat, Shape.point(vec3(0.3, 0.6, 0.9))).first.feature == :edge(1, 2)
+  doubled = Shape.triangle(vec3(0, 0, 0), vec3(0, 0, 0), vec3(2, 0, 0))
+  expect between(doubled, Shape.point(vec3(1, 1, 0))).first.feature == :edge(0, 2)
+}
+
+test "a triangle with a bad corner is refused" {
+  var corners = [vec3(0.0, 0, 0), vec3(1.0, 0, 0), vec3(0.0, 1, 0)]
+  corners[each(0..3)].y = F64.nan()
+  expect Shape.triangle(corners[0], corners[1], corners[2]) fails :out_of_range
+}
