@@ -4,6 +4,7 @@
 pub module
 
 import ./geometry/core { Core }
+import ./geometry/cuboid { Cuboid }
 import ./geometry/feature
 import ./geometry/solid { Solid, gap_between }
 import ./geometry/space
@@ -17,12 +18,16 @@ pub type Gap = core.Gap
 // A `point`, and the smallest `feature` of its shape that holds it.
 pub type Spot = feature.Spot
 
-// A part of a shape, which is `:corner(n)`, `:edge(m, n)`, a triangle's `:face`, `:sphere_surface`,
-// a capsule's `:cap(n)` or `:side`, or the `:inside` of a solid.
+// A part of a shape, which is `:corner(n)`, `:edge(m, n)`, a triangle's `:face`,
+// `:box_face(which)`, `:sphere_surface`, a capsule's `:cap(n)` or `:side`, or the `:inside` of a
+// solid.
 pub type Feature = feature.Feature
 
 // A corner's number, from 0. The function that makes a shape says which is which.
 pub type Corner = feature.Corner
+
+// One of `:low_x`, `:high_x`, `:low_y`, `:high_y`, `:low_z` and `:high_z`, by the box's own axes.
+pub type BoxFace = feature.BoxFace
 
 // The largest coordinate or size. It leaves room for any distance to fit in an F64.
 pub const max_coordinate = 1e300
@@ -61,6 +66,15 @@ pub fn Shape.triangle(a: Vector, b: Vector, c: Vector) -> Shape fails Invalid {
   check_range(b)
   check_range(c)
   Shape { solid: Solid { core: Core.triangle([a, b, c]) } }
+}
+
+// Makes the solid box along the axes that runs from `low` to `high`. A corner's number adds 1 if
+// it's on the high side in x, 2 if it is in y, and 4 if it is in z.
+pub fn Shape.box(low: Vector, high: Vector) -> Shape fails Invalid {
+  check_range(low)
+  check_range(high)
+  if low.x > high.x or low.y > high.y or low.z > high.z { fail :negative_size }
+  Shape { solid: Solid { core: Core.box(Cuboid.aligned(low, high)) } }
 }
 
 // Makes a solid ball. With a radius of 0 it's a point.

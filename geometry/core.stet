@@ -1,6 +1,7 @@
 // A *core* is a shape without its radius, in its simplest form. This module finds that form, and
 // sends each pair of cores to the routine for their kinds.
 import arrays
+import ./cuboid { Cuboid }
 import ./feature { Corner, Spot }
 import ./search { Convex, Polyhedron }
 import ./segment { Segment }
@@ -12,6 +13,7 @@ type Form =
   | point(Vector, Corner)
   | segment(Segment, Corner, Corner)
   | triangle(Triangle, [Corner; 3])
+  | box(Cuboid)
 
 pub type Core { form: Form, pub readonly reach: F64 }
 
@@ -49,6 +51,19 @@ fn base_first(corners: [Vector; 3]) -> [Corner; 3] {
   if ab >= ac and ab >= bc { [0, 1, 2] } else if ac >= bc { [0, 2, 1] } else { [1, 2, 0] }
 }
 
+// Makes a box, or if it's thin along more than one axis, the segment or point that's left.
+pub fn Core.box(box: Cuboid) -> Core {
+  reach = box.reach()
+  size = box.high - box.low
+  tolerance = tolerance_at(reach)
+  far_corner = Int(size.x > tolerance) + 2 * Int(size.y > tolerance) + 4 * Int(size.z > tolerance)
+  if far_corner is 0 | 1 | 2 | 4 {
+    return Core.segment(box.corner(0), box.corner(far_corner), 0, far_corner)
+  }
+
+  Core { form: :box(box), reach }
+}
+
 pub fn Core.is_point(self) -> Bool { @form is :point(_, _) }
 
 // The closest spots of two shapes, and how far apart they are.
@@ -77,6 +92,7 @@ fn Form.compare(self, other: Form) -> Int {
     (:point(a, _), :point(b, _)) => compare(a, b)
     (:segment(a, _, _), :segment(b, _, _)) => compare_all([a.start, a.end], [b.start, b.end])
     (:triangle(a, _), :triangle(b, _)) => compare_all([a.a, a.b, a.c], [b.a, b.b, b.c])
+    (:box(a), :box(b)) => compare_all(a.vectors(), b.vectors())
     else => @rank() - other.rank()
   }
 }
@@ -94,6 +110,7 @@ fn Form.rank(self) -> Int {
     :point(_, _) => 0
     :segment(_, _, _) => 1
     :triangle(_, _) => 2
+    :box(_) => 3
   }
 }
 
@@ -102,6 +119,7 @@ fn Form.middle(self) -> Vector {
     :point(point, _) => point
     :segment(segment, _, _) => segment.at(0.5)
     :triangle(triangle, _) => triangle.center()
+    :box(box) => box.center()
   }
 }
 
@@ -111,6 +129,7 @@ fn Form.nearest_to(self, other: Form, tolerance: F64) -> Pair {
     :point(point, _) => Pair { first: point, second: other.nearest_to_point(point) }
     :segment(segment, _, _) => other.nearest_to_segment(segment, tolerance).swapped()
     :triangle(triangle, _) => other.nearest_to_polyhedron(triangle, tolerance).swapped()
+    :box(box) => other.nearest_to_polyhedron(box, tolerance).swapped()
   }
 }
 
@@ -119,6 +138,7 @@ fn Form.nearest_to_point(self, point: Vector) -> Vector {
     :point(own, _) => own
     :segment(segment, _, _) => segment.nearest_to_point(point)
     :triangle(triangle, _) => triangle.nearest_to_point(point)
+    :box(box) => box.nearest_to_point(point)
   }
 }
 
@@ -127,6 +147,7 @@ fn Form.nearest_to_segment(self, other: Segment, tolerance: F64) -> Pair {
     :point(point, _) => Pair { first: point, second: other.nearest_to_point(point) }
     :segment(segment, _, _) => segment.nearest_to_segment(other, tolerance)
     :triangle(triangle, _) => triangle.nearest_to_segment(other, tolerance)
+    :box(box) => box.nearest_to_segment(other, tolerance)
   }
 }
 
@@ -135,6 +156,7 @@ fn Form.nearest_to_polyhedron<P: Convex + Polyhedron>(self, other: P, tolerance:
     :point(point, _) => Pair { first: point, second: other.nearest_to_point(point) }
     :segment(segment, _, _) => other.nearest_to_segment(segment, tolerance).swapped()
     :triangle(triangle, _) => search.nearest_pair(triangle, other, tolerance)
+    :box(box) => search.nearest_pair(box, other, tolerance)
   }
 }
 
@@ -146,5 +168,6 @@ fn Core.spot(self, point: Vector) -> Spot {
     :point(own, number) => Spot { point: own, feature: :corner(number) }
     :segment(segment, start, end) => segment.spot(point, start, end, tolerance)
     :triangle(triangle, numbers) => triangle.spot(point, numbers, tolerance)
+    :box(box) => box.spot(point, tolerance)
   }
 }

@@ -3,12 +3,17 @@ import ./space { Vector }
 
 // A corner's number. The corners of a segment or a triangle count from 0, in the order that they
 // were given.
+// A box's corner adds 1 if it's on the high side in x, 2 if it is in y, and 4 if it is in z.
 pub type Corner = Int where 0 <= it <= 7
+
+// A box's faces are named by its own axes.
+pub type BoxFace = low_x | high_x | low_y | high_y | low_z | high_z
 
 pub type Feature =
   | corner(Corner)
   | edge(Corner, Corner)  // The edge between two corners, with the lower number first.
   | face                  // A triangle's face.
+  | box_face(BoxFace)
   | sphere_surface
   | cap(Corner)  // The half sphere at one end of a capsule, along with its rim.
   | side         // A capsule's surface between its caps.

@@ -1,5 +1,5 @@
 // Tries the rules in NOTES.md on generated shapes of every pair of kinds.
-import closest { Shape, Spot, Vector, between }
+import closest { BoxFace, Shape, Spot, Vector, between }
 import random
 import ./exact { hull_distance }
 import ./scenes { Frame, Kind, Recipe, grid_point, scene }
@@ -31,6 +31,10 @@ fn expect_exact_answer(a: Recipe, b: Recipe) {
   expect distance_to_feature(a, found.first) <= error
   expect distance_to_feature(b, found.second) <= error
   if exact == 0 { expect found.distance == 0 }
+  if found.distance > 0 {
+    expect found.first.feature != :inside and found.second.feature != :inside
+  }
+
   if found.distance == 0 { expect found.first.point == found.second.point }
 }
 
@@ -42,9 +46,19 @@ fn distance_to_feature(recipe: Recipe, spot: Spot) -> F64 {
     :corner(n) => hull_distance([corners[n]], [spot.point]) + recipe.radius
     :edge(m, n) => hull_distance([corners[m], corners[n]], [spot.point]) + recipe.radius
     :face | :sphere_surface | :side => depth.abs()
+    :box_face(face) => hull_distance(corners_of(face).map(n => corners[n]), [spot.point])
     :cap(n) => max(depth.abs(), (hull_distance([corners[n]], [spot.point]) - recipe.radius).abs())
     :inside => max(-depth, 0.0)
   }
+}
+
+table corners_of(face: BoxFace) -> [Int; 4] {
+  :low_x  => [0, 2, 4, 6]
+  :high_x => [1, 3, 5, 7]
+  :low_y  => [0, 1, 4, 5]
+  :high_y => [2, 3, 6, 7]
+  :low_z  => [0, 1, 2, 3]
+  :high_z => [4, 5, 6, 7]
 }
 
 test "swapping the shapes swaps the answer exactly" (seed: u64) {

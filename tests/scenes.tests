@@ -4,7 +4,7 @@ import closest { Shape, Vector }
 import random { Rng }
 import vectors { vec3 }
 
-pub type Kind = point | segment | triangle | sphere | capsule
+pub type Kind = point | segment | triangle | box | sphere | capsule
 
 // A shape as plain numbers, which both the package and the model can read.
 pub data Recipe { kind: Kind, corners: List<Vector>, radius: F64 = 0.0 }
@@ -14,6 +14,7 @@ pub fn Recipe.shape(self) -> Shape {
     :point => Shape.point(@corners[0])
     :segment => Shape.segment(@corners[0], @corners[1])
     :triangle => Shape.triangle(@corners[0], @corners[1], @corners[2])
+    :box => Shape.box(@corners[0], @corners[7])
     :sphere => Shape.sphere(@corners[0], @radius)
     :capsule => Shape.capsule(@corners[0], @corners[1], @radius)
   }
@@ -55,20 +56,45 @@ fn recipe(edit rng: Rng, kind: Kind, frame: Frame, span: Int, nudge: F64) -> Rec
   size = if rng.chance(0.85) { 1.0 } else { small(edit rng, 17) }
   count = match kind {
     :point | :sphere => 1
-    :segment | :capsule => 2
+    :segment | :box | :capsule => 2
     :triangle => 3
   }
 
   var corners = List<Vector>()
   for _ in 0..count {
-    point = center + grid_point(edit rng, span) * size
+    // A box would seldom have any thickness if it used the grid's many zeros alone.
+    offset = if kind == :box {
+      grid_point(edit rng, span) + thickness(edit rng)
+    } else {
+      grid_point(edit rng, span)
+    }
+
+    point = center + offset * size
     corners.push(
       frame.place(if rng.chance(0.5) { point } else { point + any_vector(edit rng) * nudge })
     )
   }
 
+  if kind == :box {
+    return Recipe {
+      kind,
+      corners: box_corners(corners[0].min(corners[1]), corners[0].max(corners[1])),
+    }
+  }
+
   radius = if kind is :sphere | :capsule { F64(rng.below(4)) / 2.0 * size } else { 0.0 }
   Recipe { kind, corners, radius }
+}
+
+fn box_corners(low: Vector, high: Vector) -> List<Vector> {
+  var corners = List<Vector>()
+  for z in [low.z, high.z] {
+    for y in [low.y, high.y] {
+      for x in [low.x, high.x] { corners.push(vec3(x, y, z)) }
+    }
+  }
+
+  corners
 }
 
 // Half of the coordinates are 0, so that many shapes share a line or a plane.
@@ -78,6 +104,8 @@ pub fn grid_point(edit rng: Rng, span: Int) -> Vector {
   z = rng.between(-span, span) * rng.below(2)
   vec3(F64(x), F64(y), F64(z))
 }
+
+fn thickness(edit rng: Rng) -> Vector { vec3(0.0, F64(rng.below(3)), F64(rng.below(3))) }
 
 fn any_vector(edit rng: Rng) -> Vector { vec3(rng.normal(), rng.normal(), rng.normal()) }
 

@@ -1,0 +1,165 @@
+// Closest points on a solid box. The work is done in the box's own frame, where it lies along the
+// axes.
+import vectors { Axis, vec3 }
+import ./feature { Corner, Spot }
+import ./search { Convex, Polyhedron }
+import ./segment { Segment }
+import ./space { Pair, Vector }
+
+// The box holds the points from `low` to `high` in the frame that `origin` and the three unit
+// `axes` make. A box along the world's axes uses the world's frame, so that it's never rounded.
+pub data Cuboid { origin: Vector, axes: [Vector; 3], low: Vector, high: Vector }
+
+pub fn Cuboid.aligned(low: Vector, high: Vector) -> Cuboid {
+  Cuboid { origin: Vector.zero(), axes: [vec3(1, 0, 0), vec3(0, 1, 0), vec3(0, 0, 1)], low, high }
+}
+
+// Returns all that describes the box.
+pub fn Cuboid.vectors(self) -> [Vector; 6] { [@origin, @low, @high, @axes[0], @axes[1], @axes[2]] }
+
+fn Cuboid.along_axes(self, vector: Vector) -> Vector {
+  Vector { x: vector.dot(@axes[0]), y: vector.dot(@axes[1]), z: vector.dot(@axes[2]) }
+}
+
+fn Cuboid.to_local(self, point: Vector) -> Vector { @along_axes(point - @origin) }
+
+fn Cuboid.to_world(self, local: Vector) -> Vector {
+  @origin + (@axes[0] * local.x + @axes[1] * local.y + @axes[2] * local.z)
+}
+
+pub fn Cuboid.corner(self, number: Corner) -> Vector {
+  @to_world(Vector {
+    x: if (number & 1) == 0 { @low.x } else { @high.x },
+    y: if (number & 2) == 0 { @low.y } else { @high.y },
+    z: if (number & 4) == 0 { @low.z } else { @high.z },
+  })
+}
+
+// Returns the size of the largest coordinate of any corner.
+pub fn Cuboid.reach(self) -> F64 {
+  half = (@high - @low) / 2.0
+  spread = @axes[0].abs() * half.x + @axes[1].abs() * half.y + @axes[2].abs() * half.z
+  (@center().abs() + spread).max_abs_component()
+}
+
+const edge_ends: [(Corner, Corner); 12] = [
+  (0, 1),
+  (2, 3),
+  (4, 5),
+  (6, 7),
+  (0, 2),
+  (1, 3),
+  (4, 6),
+  (5, 7),
+  (0, 4),
+  (1, 5),
+  (2, 6),
+  (3, 7),
+]
+
+pub Cuboid is Polyhedron {
+  fn center(self) -> Vector { @to_world((@low + @high) / 2.0) }
+
+  fn nearest_to_point(self, point: Vector) -> Vector {
+    @to_world(@to_local(point).max(@low).min(@high))
+  }
+
+  fn each_edge(self, visit: fn(Segment)) {
+    var corners = [Vector.zero(); 8]
+    for number in 0..8 { corners[number] = @corner(number) }
+    for (start, end) in edge_ends { visit(Segment { start: corners[start], end: corners[end] }) }
+  }
+}
+
+pub Cuboid is Convex {
+  fn extent(self, direction: Vector) -> F64 {
+    local = @along_axes(direction)
+    furthest = (@low * local).max(@high * local)
+    @origin.dot(direction) + (furthest.x + furthest.y + furthest.z)
+  }
+
+  // The box is where three slabs meet, one for each axis. The squared distance from a point to the
+  // box is the sum of its squared distances to them.
+  fn nearest_to_segment(self, other: Segment, tolerance: F64) -> Pair {
+    start = @to_local(other.start)
+    step = @along_axes(other.direction())
+    (low, high) = (@low - start, @high - start)
+    crossings = [
+      Crossing.new(low.x, high.x, step.x, tolerance),
+      Crossing.new(low.y, high.y, step.y, tolerance),
+      Crossing.new(low.z, high.z, step.z, tolerance),
+    ]
+
+    (from, to) = nearest_fractions(crossings)
+    point = other.at((from + to) / 2.0)
+    pair = Pair { first: @nearest_to_point(point), second: point }
+    if from < to { pair.spanning((to - from) * step.length(), tolerance) } else { pair }
+  }
+}
+
+// The fractions of a segment at which its line enters and leaves a slab. Outside them, its squared
+// distance from the slab is `weight` times the square of how far outside it is.
+type Crossing { enter: F64, leave: F64, weight: F64 }
+
+// The slab runs from `low` to `high`, and the segment from 0 to `step`.
+fn Crossing.new(low: F64, high: F64, step: F64, tolerance: F64) -> Crossing {
+  // A segment that's parallel to the slab is as near to it at one place as at any other.
+  if step.abs() <= 2.0 * tolerance {
+    return Crossing { enter: -F64.infinity(), leave: F64.infinity(), weight: 0.0 }
+  }
+
+  (near, far) = if step > 0.0 { (low, high) } else { (high, low) }
+  Crossing { enter: near / step, leave: far / step, weight: step * step }
+}
+
+// Returns the range of fractions at which the segment is nearest to the box. It's a single fraction
+// unless the segment runs through the box, or alongside a face or an edge.
+fn nearest_fractions(crossings: [Crossing; 3]) -> (F64, F64) {
+  var last_in: Axis = 0, first_out: Axis = 0
+  for axis in 1..3 {
+    if crossings[axis].enter > crossings[last_in].enter { last_in = axis }
+    if crossings[axis].leave < crossings[first_out].leave { first_out = axis }
+  }
+
+  (ahead, behind) = (crossings[last_in], crossings[first_out])
+  if ahead.enter <= behind.leave { return (ahead.enter.clamp(0, 1), behind.leave.clamp(0, 1)) }
+
+  // The line leaves one slab before it enters another, so it passes the edge where they meet. A sum
+  // of weighted squares is least at the weighted mean.
+  moment = ahead.weight * ahead.enter + behind.weight * behind.leave
+  weight = ahead.weight + behind.weight
+  var fraction = moment / weight
+
+  // If it's outside the third slab there, it passes a corner instead.
+  third = crossings[3 - last_in - first_out]
+  within_third = fraction.clamp(third.enter, third.leave)
+  if within_third != fraction {
+    fraction = (moment + third.weight * within_third) / (weight + third.weight)
+  }
+
+  (fraction.clamp(0, 1), fraction.clamp(0, 1))
+}
+
+// Names a point of the box by the sides that it's on. Where the box has no thickness, that's the
+// low side.
+pub fn Cuboid.spot(self, point: Vector, tolerance: F64) -> Spot {
+  local = @to_local(point)
+  var on_low = 0, on_high = 0  // These have a bit for each axis, as a corner's number does.
+  for axis in 0..3 {
+    if local.component(axis) - @low.component(axis) <= tolerance {
+      on_low |= 1 << axis
+    } else if @high.component(axis) - local.component(axis) <= tolerance {
+      on_high |= 1 << axis
+    }
+  }
+
+  free = 7 - (on_low | on_high)
+  match free {
+    0 => Spot { point: @corner(on_high), feature: :corner(on_high) }
+    1 | 2 | 4 => Spot { point, feature: :edge(on_high, on_high | free) }
+    6 => Spot { point, feature: :box_face(if on_high == 0 { :low_x } else { :high_x }) }
+    5 => Spot { point, feature: :box_face(if on_high == 0 { :low_y } else { :high_y }) }
+    3 => Spot { point, feature: :box_face(if on_high == 0 { :low_z } else { :high_z }) }
+    else => Spot { point, feature: :inside }
+  }
+}

@@ -1,0 +1,91 @@
+import closest { Feature, Shape, between }
+import vectors { vec3 }
+import ./helpers { gap, spot }
+
+fn crate() -> Shape { Shape.box(vec3(0, 0, 0), vec3(8, 4, 2)) }
+
+fn feature_near(x: F64, y: F64, z: F64) -> Feature {
+  between(crate(), Shape.point(vec3(x, y, z))).first.feature
+}
+
+test feature_near {
+  -1, -1, -1 => :corner(0)
+  9, -1, -1  => :corner(1)
+  -1, 9, 9   => :corner(6)
+  1, 9, -1   => :edge(2, 3)
+  9, 1, 9    => :edge(5, 7)
+  -1, -1, 1  => :edge(0, 4)
+  -1, 1, 1   => :box_face(:low_x)
+  9, 1, 1    => :box_face(:high_x)
+  1, -1, 1   => :box_face(:low_y)
+  1, 9, 1    => :box_face(:high_y)
+  1, 1, -1   => :box_face(:low_z)
+  1, 1, 2    => :box_face(:high_z)
+  1, 1, 1    => :inside
+}
+
+test "a box along the axes keeps its coordinates exactly" {
+  found = between(Shape.box(vec3(0.1, 0.2, 0.3), vec3(0.7, 0.9, 1.1)), Shape.point(vec3(0.4, 5, 0)))
+  expect found.first == spot(0.4, 0.9, 0.3, :edge(2, 3))
+}
+
+test "a segment passes an edge or a corner" {
+  expect between(crate(), Shape.segment(vec3(2, 3, 9), vec3(2, 11, 3)))
+    == gap(5, spot(2, 4, 2, :edge(6, 7)), spot(2, 7, 6, :edge(0, 1)))
+  expect between(crate(), Shape.segment(vec3(5, 7, 5), vec3(13, 5, 3)))
+    == gap(3, spot(8, 4, 2, :corner(7)), spot(9, 6, 4, :edge(0, 1)))
+}
+
+test "a segment alongside an edge or a face reports the middle of their span" {
+  expect between(crate(), Shape.segment(vec3(4, -3, 6), vec3(20, -3, 6)))
+    == gap(5, spot(6, 0, 2, :edge(4, 5)), spot(6, -3, 6, :edge(0, 1)))
+  expect between(crate(), Shape.segment(vec3(-2, -2, 5), vec3(6, 6, 5)))
+    == gap(3, spot(2, 2, 2, :box_face(:high_z)), spot(2, 2, 5, :edge(0, 1)))
+}
+
+test "a segment through a box reports the middle of the part inside" {
+  expect between(crate(), Shape.segment(vec3(-1, 1, 1), vec3(15, 1, 1)))
+    == gap(0, spot(4, 1, 1, :inside), spot(4, 1, 1, :edge(0, 1)))
+}
+
+test "a shape that's buried in a box touches it" {
+  buried = each(
+    Shape.triangle(vec3(1, 1, 1), vec3(2, 1, 1), vec3(1, 2, 1)),
+    Shape.box(vec3(1, 1, 0.5), vec3(2, 2, 1)),
+    Shape.sphere(vec3(1, 1, 1), 0.5),
+  )
+
+  found = between(crate(), buried)
+  expect found.distance == 0 and found.first.feature == :inside
+}
+
+test "a triangle that cuts a box in two touches it" {
+  blade = Shape.triangle(vec3(1, -50, -50), vec3(1, 50, -50), vec3(1, 0, 50))
+  expect closest.distance(crate(), blade) == 0
+}
+
+test "boxes that face each other report the middle of the longest span" {
+  expect between(crate(), Shape.box(vec3(2, 4, 5), vec3(20, 9, 9)))
+    == gap(3, spot(5, 4, 2, :edge(6, 7)), spot(5, 4, 5, :edge(0, 1)))
+}
+
+test "a flat box is a rectangle that's named by its low side" {
+  sheet = Shape.box(vec3(0, 0, 1), vec3(8, 4, 1))
+  expect between(sheet, Shape.point(vec3(1, 1, 9))).first == spot(1, 1, 1, :box_face(:low_z))
+  expect between(sheet, Shape.point(vec3(9, 9, 9))).first == spot(8, 4, 1, :corner(3))
+}
+
+test "a thinner box is a segment or a point" {
+  rod = Shape.box(vec3(1, 0, 1), vec3(1, 8, 1))
+  expect between(rod, Shape.segment(vec3(4, 4, 1), vec3(4, 20, 1))).first
+    == spot(1, 6, 1, :edge(0, 2))
+  speck = vec3(9.0, 9, 9)
+  expect between(Shape.box(speck, speck), crate()) == between(Shape.point(speck), crate())
+}
+
+test "a box that's inside out or out of range is refused" {
+  high = each(vec3(-1.0, 1, 1), vec3(1.0, -1, 1), vec3(1.0, 1, -1))
+  expect Shape.box(vec3(0, 0, 0), high) fails :negative_size
+  expect Shape.box(vec3(0, 0, 0), vec3(1, 1, F64.infinity())) fails :out_of_range
+  expect Shape.box(vec3(F64.nan(), 0, 0), vec3(1, 1, 1)) fails :out_of_range
+}
