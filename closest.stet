@@ -33,13 +33,14 @@ pub type BoxFace = feature.BoxFace
 pub const max_coordinate = 1e300
 
 // Why a shape was refused.
-pub type Invalid = out_of_range | negative_size
+pub type Invalid = out_of_range | negative_size | parallel_axes
 
 Invalid is Shown {
   fn text(self) -> Text {
     match self {
       :out_of_range => "a shape's numbers have to be between -1e300 and 1e300"
       :negative_size => "a shape's size can't be negative"
+      :parallel_axes => "a box's x and y axes can't be zero or parallel"
     }
   }
 }
@@ -75,6 +76,20 @@ pub fn Shape.box(low: Vector, high: Vector) -> Shape fails Invalid {
   check_range(high)
   if low.x > high.x or low.y > high.y or low.z > high.z { fail :negative_size }
   Shape { solid: Solid { core: Core.box(Cuboid.aligned(low, high)) } }
+}
+
+// Makes a solid box that's turned. `half_size` is how far it goes from its center along each of its
+// own axes. Its x axis points along `x_axis`, its y axis along the part of `y_axis` that's at right
+// angles to that, and its z axis along their cross product. The two directions may have any length.
+pub fn Shape.turned_box(center: Vector, half_size: Vector, x_axis: Vector, y_axis: Vector) -> Shape
+    fails Invalid {
+  check_range(center)
+  check_range(half_size)
+  check_range(x_axis)
+  check_range(y_axis)
+  if half_size.x < 0.0 or half_size.y < 0.0 or half_size.z < 0.0 { fail :negative_size }
+  box = Cuboid.turned(center, half_size, x_axis, y_axis) else fail :parallel_axes
+  Shape { solid: Solid { core: Core.box(box) } }
 }
 
 // Makes a solid ball. With a radius of 0 it's a point.

@@ -4,7 +4,7 @@ import vectors { Axis, vec3 }
 import ./feature { Corner, Spot }
 import ./search { Convex, Polyhedron }
 import ./segment { Segment }
-import ./space { Pair, Vector }
+import ./space { Pair, Vector, tolerance_at }
 
 // The box holds the points from `low` to `high` in the frame that `origin` and the three unit
 // `axes` make. A box along the world's axes uses the world's frame, so that it's never rounded.
@@ -13,6 +13,28 @@ pub data Cuboid { origin: Vector, axes: [Vector; 3], low: Vector, high: Vector }
 pub fn Cuboid.aligned(low: Vector, high: Vector) -> Cuboid {
   Cuboid { origin: Vector.zero(), axes: [vec3(1, 0, 0), vec3(0, 1, 0), vec3(0, 0, 1)], low, high }
 }
+
+// Returns none if the directions don't span a plane.
+pub fn Cuboid.turned(center: Vector, half_size: Vector, x_axis: Vector, y_axis: Vector) -> Cuboid? {
+  x = try unit(x_axis)
+  roughly_y = without(try unit(y_axis), x)
+  if roughly_y.length() <= tolerance_at(1.0) { return none }
+
+  // If the directions were nearly parallel, much of what's left is rounding, and needs a second
+  // pass.
+  y = try unit(without(roughly_y, x))
+  Cuboid { origin: center, axes: [x, y, x.cross(y)], low: -half_size, high: half_size }
+}
+
+fn unit(direction: Vector) -> Vector? {
+  largest = direction.max_abs_component()
+  if largest == 0.0 { return none }
+  moderate = direction / largest  // Its square can't overflow or vanish.
+  moderate / moderate.length()
+}
+
+// Removes the part of a vector that lies along a unit axis.
+fn without(vector: Vector, axis: Vector) -> Vector { vector - axis * vector.dot(axis) }
 
 // Returns all that describes the box.
 pub fn Cuboid.vectors(self) -> [Vector; 6] { [@origin, @low, @high, @axes[0], @axes[1], @axes[2]] }

@@ -1,6 +1,6 @@
 import closest { Feature, Shape, between }
 import vectors { vec3 }
-import ./helpers { gap, spot }
+import ./helpers { gap, is_near, spot }
 
 fn crate() -> Shape { Shape.box(vec3(0, 0, 0), vec3(8, 4, 2)) }
 
@@ -81,6 +81,29 @@ test "a thinner box is a segment or a point" {
     == spot(1, 6, 1, :edge(0, 2))
   speck = vec3(9.0, 9, 9)
   expect between(Shape.box(speck, speck), crate()) == between(Shape.point(speck), crate())
+}
+
+test "a turned box is named by its own axes" {
+  // The length of each direction doesn't matter, and nor does the lean of the second.
+  length = each(1.0, 1e-300, 1e299)
+  box = Shape.turned_box(
+    vec3(1, 1, 1),
+    vec3(5, 1, 2),
+    vec3(3.0, 4, 0) * length,
+    vec3(0.0, 1, 0) * length,
+  )
+  found = between(box, Shape.point(vec3(7, 9, 1)))
+  expect found.first.feature == :box_face(:high_x) and is_near(found.first.point, vec3(4, 5, 1))
+  expect between(box, Shape.point(vec3(-3, 4, 9))).first.feature == :edge(6, 7)
+}
+
+test "a turned box needs two directions, and a size that isn't negative" {
+  (origin, x, y) = (vec3(0.0, 0, 0), vec3(0.1, 0.2, 0.3), vec3(0.0, 1, 0))
+  expect Shape.turned_box(origin, x, origin, y) fails :parallel_axes
+  expect Shape.turned_box(origin, x, x, origin) fails :parallel_axes
+  expect Shape.turned_box(origin, x, x, x * -3.0) fails :parallel_axes
+  expect Shape.turned_box(origin, -y, x, y) fails :negative_size
+  expect Shape.turned_box(origin, x, x, vec3(0, F64.nan(), 0)) fails :out_of_range
 }
 
 test "a box that's inside out or out of range is refused" {

@@ -4,10 +4,17 @@ import closest { Shape, Vector }
 import random { Rng }
 import vectors { vec3 }
 
-pub type Kind = point | segment | triangle | box | sphere | capsule
+pub type Kind = point | segment | triangle | box | turned_box | sphere | capsule
 
-// A shape as plain numbers, which both the package and the model can read.
-pub data Recipe { kind: Kind, corners: List<Vector>, radius: F64 = 0.0 }
+// A shape as plain numbers, which both the package and the model can read. Only a turned box has a
+// `frame` and a `half_size`.
+pub data Recipe {
+  kind: Kind,
+  corners: List<Vector>,
+  radius: F64 = 0.0,
+  frame: Frame = world,
+  half_size: Vector = Vector.zero(),
+}
 
 pub fn Recipe.shape(self) -> Shape {
   match @kind {
@@ -15,6 +22,7 @@ pub fn Recipe.shape(self) -> Shape {
     :segment => Shape.segment(@corners[0], @corners[1])
     :triangle => Shape.triangle(@corners[0], @corners[1], @corners[2])
     :box => Shape.box(@corners[0], @corners[7])
+    :turned_box => Shape.turned_box(@frame.origin, @half_size, @frame.axes[0], @frame.axes[1])
     :sphere => Shape.sphere(@corners[0], @radius)
     :capsule => Shape.capsule(@corners[0], @corners[1], @radius)
   }
@@ -27,14 +35,17 @@ pub fn Recipe.reach(self) -> F64 {
 // Where a grid lies in space.
 pub data Frame { origin: Vector, axes: [Vector; 3] }
 
-pub fn Frame.random(edit rng: Rng) -> Frame {
-  origin = if rng.chance(0.7) { vec3(0.0, 0, 0) } else { any_vector(edit rng) / small(edit rng, 6) }
-  if rng.chance(0.4) {
-    return Frame { origin, axes: [vec3(1, 0, 0), vec3(0, 1, 0), vec3(0, 0, 1)] }
-  }
+const world = Frame { origin: vec3(0, 0, 0), axes: [vec3(1, 0, 0), vec3(0, 1, 0), vec3(0, 0, 1)] }
 
-  x = any_vector(edit rng).normalize_or_zero()
-  y = x.cross(any_vector(edit rng)).normalize_or_zero()
+pub fn Frame.random(edit rng: Rng) -> Frame {
+  origin = if rng.chance(0.7) { Vector.zero() } else { any_vector(edit rng) / small(edit rng, 6) }
+  if rng.chance(0.4) { return Frame { ..world, origin } }
+  Frame.facing(origin, any_vector(edit rng), any_vector(edit rng))
+}
+
+fn Frame.facing(origin: Vector, toward_x: Vector, toward_y: Vector) -> Frame {
+  x = toward_x.normalize_or_zero()
+  y = x.cross(toward_y).cross(x).normalize_or_zero()
   Frame { origin, axes: [x, y, x.cross(y)] }
 }
 
@@ -42,48 +53,47 @@ pub fn Frame.place(self, point: Vector) -> Vector {
   @origin + (@axes[0] * point.x + @axes[1] * point.y + @axes[2] * point.z)
 }
 
+// What the two shapes of a scene share: a frame, how many steps their corners may be from their
+// centers, and how far they may be nudged off the grid.
+type Grid { frame: Frame, steps: Int, nudge: F64 }
+
 pub fn scene(edit rng: Rng, first: Kind, second: Kind) -> (Recipe, Recipe) {
-  frame = Frame.random(edit rng)
   nudge = if rng.chance(0.3) { 0.0 } else if rng.chance(0.3) { 1.0 } else { small(edit rng, 17) }
-  span = rng.between(1, 3)
-  a = recipe(edit rng, first, frame, span, nudge)
-  b = recipe(edit rng, second, frame, span, nudge)
+  grid = Grid { frame: Frame.random(edit rng), steps: rng.between(1, 3), nudge }
+  a = grid.recipe(edit rng, first)
+  b = grid.recipe(edit rng, second)
   (a, b)
 }
 
-fn recipe(edit rng: Rng, kind: Kind, frame: Frame, span: Int, nudge: F64) -> Recipe {
-  center = grid_point(edit rng, 1)
+fn Grid.recipe(self, edit rng: Rng, kind: Kind) -> Recipe {
+  center = grid_point(edit rng, 2)
   size = if rng.chance(0.85) { 1.0 } else { small(edit rng, 17) }
-  count = match kind {
-    :point | :sphere => 1
-    :segment | :box | :capsule => 2
-    :triangle => 3
+  var points = List<Vector>()
+  for _ in 0..3 {
+    points.push(@frame.place(center + grid_point(edit rng, @steps) * size + @noise(edit rng)))
   }
 
-  var corners = List<Vector>()
-  for _ in 0..count {
-    // A box would seldom have any thickness if it used the grid's many zeros alone.
-    offset = if kind == :box {
-      grid_point(edit rng, span) + thickness(edit rng)
-    } else {
-      grid_point(edit rng, span)
-    }
-
-    point = center + offset * size
-    corners.push(
-      frame.place(if rng.chance(0.5) { point } else { point + any_vector(edit rng) * nudge })
-    )
-  }
-
-  if kind == :box {
-    return Recipe {
-      kind,
-      corners: box_corners(corners[0].min(corners[1]), corners[0].max(corners[1])),
+  radius = F64(rng.below(4)) / 2.0 * size
+  extents = vec3(F64(rng.below(4)), F64(rng.below(4)), F64(rng.below(4))) / 2.0
+  half_size = (extents * size + @noise(edit rng)).abs()
+  match kind {
+    :point => Recipe { kind, corners: points[..1] }
+    :segment => Recipe { kind, corners: points[..2] }
+    :triangle => Recipe { kind, corners: points }
+    :sphere => Recipe { kind, corners: points[..1], radius }
+    :capsule => Recipe { kind, corners: points[..2], radius }
+    :box => Recipe { kind, corners: box_corners(points[0] - half_size, points[0] + half_size) }
+    :turned_box => {
+      [x, y, _] = @frame.axes
+      frame = Frame.facing(points[0], x + @noise(edit rng), y + @noise(edit rng))
+      corners = box_corners(-half_size, half_size).map(corner => frame.place(corner))
+      Recipe { kind, corners, frame, half_size }
     }
   }
+}
 
-  radius = if kind is :sphere | :capsule { F64(rng.below(4)) / 2.0 * size } else { 0.0 }
-  Recipe { kind, corners, radius }
+fn Grid.noise(self, edit rng: Rng) -> Vector {
+  if rng.chance(0.5) { Vector.zero() } else { any_vector(edit rng) * @nudge }
 }
 
 fn box_corners(low: Vector, high: Vector) -> List<Vector> {
@@ -98,14 +108,12 @@ fn box_corners(low: Vector, high: Vector) -> List<Vector> {
 }
 
 // Half of the coordinates are 0, so that many shapes share a line or a plane.
-pub fn grid_point(edit rng: Rng, span: Int) -> Vector {
-  x = rng.between(-span, span)
-  y = rng.between(-span, span) * rng.below(2)
-  z = rng.between(-span, span) * rng.below(2)
+pub fn grid_point(edit rng: Rng, steps: Int) -> Vector {
+  x = rng.between(-steps, steps)
+  y = rng.between(-steps, steps) * rng.below(2)
+  z = rng.between(-steps, steps) * rng.below(2)
   vec3(F64(x), F64(y), F64(z))
 }
-
-fn thickness(edit rng: Rng) -> Vector { vec3(0.0, F64(rng.below(3)), F64(rng.below(3))) }
 
 fn any_vector(edit rng: Rng) -> Vector { vec3(rng.normal(), rng.normal(), rng.normal()) }
 
