@@ -5,8 +5,8 @@ import ./cuboid { Cuboid }
 import ./feature { Corner, Spot }
 import ./search { Convex, Polyhedron }
 import ./segment { Segment }
-import ./space { Pair, Vector, are_within, compare, tolerance_at }
-import ./triangle { Triangle }
+import ./space { Pair, Vector, compare, shifted, spacing_reach, tolerance_at, working_shift }
+import ./triangle { Triangle, normal_of }
 
 // Each form has the numbers that the caller knows its corners by.
 type Form =
@@ -34,13 +34,19 @@ pub fn Core.segment(a: Vector, b: Vector, a_number: Corner, b_number: Corner) ->
 
 // Makes a triangle, or if it has collapsed, the segment or point that's left.
 pub fn Core.triangle(corners: [Vector; 3]) -> Core {
-  numbers = base_first(corners)
-  [a, b, c] = arrays.map(numbers, number => corners[number])
-  reach = a.abs().max(b.abs()).max(c.abs()).max_abs_component()
-  triangle = Triangle.on_base(a, b, c, tolerance_at(reach))
-    else return Core.segment(a, b, numbers[0], numbers[1])
+  reach = corners[0].abs().max(corners[1].abs()).max(corners[2].abs()).max_abs_component()
+  shift = working_shift(reach)
+  working = if shift == 0 { corners } else { arrays.map(corners, corner => shifted(corner, shift)) }
+  tolerance = tolerance_at(if shift == 0 { reach } else { spacing_reach(reach).ldexp(shift) })
 
-  Core { form: :triangle(triangle, numbers), reach }
+  [a, b, c] = base_first(working)
+  normal = normal_of(working[a], working[b], working[c], tolerance)
+    else return Core.segment(corners[a], corners[b], a, b)
+
+  Core {
+    form: :triangle(Triangle { a: corners[a], b: corners[b], c: corners[c], normal }, [a, b, c]),
+    reach,
+  }
 }
 
 // Returns the corners' numbers, starting with the ends of the longest edge. A tie goes to the lower
@@ -73,6 +79,29 @@ pub data Gap { distance: F64, first: Spot, second: Spot }
 pub fn Gap.swapped(self) -> Gap { Gap { distance: @distance, first: @second, second: @first } }
 
 pub fn gap_between(a: Core, b: Core) -> Gap {
+  shift = working_shift(max(a.reach, b.reach))
+  if shift == 0 { return ordinary_gap(a, b) }
+
+  gap = ordinary_gap(a.shifted(shift), b.shifted(shift))
+  Gap {
+    distance: gap.distance.ldexp(-shift),
+    first: Spot { ..gap.first, point: shifted(gap.first.point, -shift) },
+    second: Spot { ..gap.second, point: shifted(gap.second.point, -shift) },
+  }
+}
+
+fn Core.shifted(self, shift: Int) -> Core {
+  form: Form = match @form {
+    :point(point, number) => :point(shifted(point, shift), number)
+    :segment(segment, start, end) => :segment(segment.shifted(shift), start, end)
+    :triangle(triangle, numbers) => :triangle(triangle.shifted(shift), numbers)
+    :box(box) => :box(box.shifted(shift))
+  }
+
+  Core { form, reach: spacing_reach(@reach).ldexp(shift) }
+}
+
+fn ordinary_gap(a: Core, b: Core) -> Gap {
   pair = nearest_pair(a.form, b.form, tolerance_at(max(a.reach, b.reach)))
   Gap { distance: pair.distance(), first: a.spot(pair.first), second: b.spot(pair.second) }
 }

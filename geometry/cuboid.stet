@@ -4,7 +4,7 @@ import vectors { Axis, vec3 }
 import ./feature { Corner, Spot }
 import ./search { Convex, Polyhedron }
 import ./segment { Segment }
-import ./space { Pair, Vector, tolerance_at }
+import ./space { Pair, Vector, shifted, tolerance_at }
 
 // The box holds the points from `low` to `high` in the frame that `origin` and the three unit
 // `axes` make. A box along the world's axes uses the world's frame, so that it's never rounded.
@@ -35,6 +35,15 @@ fn unit(direction: Vector) -> Vector? {
 
 // Removes the part of a vector that lies along a unit axis.
 fn without(vector: Vector, axis: Vector) -> Vector { vector - axis * vector.dot(axis) }
+
+pub fn Cuboid.shifted(self, shift: Int) -> Cuboid {
+  Cuboid {
+    ..self,
+    origin: shifted(@origin, shift),
+    low: shifted(@low, shift),
+    high: shifted(@high, shift),
+  }
+}
 
 // Returns all that describes the box.
 pub fn Cuboid.vectors(self) -> [Vector; 6] { [@origin, @low, @high, @axes[0], @axes[1], @axes[2]] }

@@ -1,10 +1,14 @@
 // Closest points on a straight segment.
 import ./feature { Corner, Spot, edge_between }
 import ./search { Convex }
-import ./space { Pair, Vector, are_within }
+import ./space { Pair, Vector, are_within, shifted }
 
 // The two ends may be the same point.
 pub data Segment { start: Vector, end: Vector }
+
+pub fn Segment.shifted(self, shift: Int) -> Segment {
+  Segment { start: shifted(@start, shift), end: shifted(@end, shift) }
+}
 
 pub fn Segment.direction(self) -> Vector { @end - @start }
 

@@ -5,7 +5,19 @@ pub type Vector = Vec3<F64>
 
 // Returns the length below which a difference is put down to rounding. A shape's *reach* is the
 // size of its largest coordinate, and that's what sets the spacing of the floats around it.
-pub fn tolerance_at(reach: F64) -> F64 { 8.0 * F64.epsilon() * reach }
+pub fn tolerance_at(reach: F64) -> F64 { 8.0 * F64.epsilon() * spacing_reach(reach) }
+
+// Below the smallest normal float, the spacing stops shrinking.
+pub fn spacing_reach(reach: F64) -> F64 { max(reach, F64.smallest_normal()) }
+
+// The formulas multiply up to four lengths, which could overflow or vanish for a very large or
+// small shape. This returns the power of two to scale such a shape by, and 0 for an ordinary one.
+pub fn working_shift(reach: F64) -> Int {
+  if 1e-50 <= reach <= 1e50 { 0 } else { -spacing_reach(reach).frexp().1 }
+}
+
+// Multiplies by 2^shift, which rounds nothing unless the result is subnormal.
+pub fn shifted(vector: Vector, shift: Int) -> Vector { vector.map(part => part.ldexp(shift)) }
 
 pub fn are_within(tolerance: F64, a: Vector, b: Vector) -> Bool {
   (a - b).length_squared() <= tolerance * tolerance

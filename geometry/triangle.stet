@@ -2,21 +2,25 @@
 import ./feature { Corner, Spot, edge_between }
 import ./search { Convex, Polyhedron, Search }
 import ./segment { Segment }
-import ./space { Pair, Vector, are_within }
+import ./space { Pair, Vector, are_within, shifted }
 
 // A triangle that hasn't collapsed. Its longest edge, the *base*, runs from `a` to `b`, so only
 // those two corners can be sharp. `normal` has a length of 1, and seen from its side the corners
 // run counterclockwise.
 pub data Triangle { a: Vector, b: Vector, c: Vector, normal: Vector }
 
-// Returns the triangle, or none if `c` is within the tolerance of the base.
-pub fn Triangle.on_base(a: Vector, b: Vector, c: Vector, tolerance: F64) -> Triangle? {
+// Returns the normal, or none if `c` is within the tolerance of the base.
+pub fn normal_of(a: Vector, b: Vector, c: Vector, tolerance: F64) -> Vector? {
   // The cross product of a thin triangle's edges is mostly rounding, so this uses its height.
   base = Segment { start: Vector.zero(), end: b - a }
   height = (c - a) - base.nearest_to_point(c - a)
   normal = base.end.cross(height)
   if normal.length() <= tolerance * base.end.length() { return none }
-  Triangle { a, b, c, normal: normal / normal.length() }
+  normal / normal.length()
+}
+
+pub fn Triangle.shifted(self, shift: Int) -> Triangle {
+  Triangle { ..self, a: shifted(@a, shift), b: shifted(@b, shift), c: shifted(@c, shift) }
 }
 
 fn Triangle.edges(self) -> [Segment; 3] {
@@ -74,7 +78,7 @@ pub Triangle is Convex {
   }
 
   fn nearest_to_segment(self, other: Segment, tolerance: F64) -> Pair {
-    (from, to) = @span_over_face(other)
+    (from, to) = @span_over_face(other, tolerance)
       else return @improve_at_edges(@pair_with(other.nearest_to_point(@center())), other, tolerance)
 
     from_height = @height_of(other.at(from))
@@ -112,7 +116,10 @@ fn Triangle.improve_at_edges(self, start: Pair, other: Segment, tolerance: F64) 
 }
 
 // Returns the fractions of the segment between which it's straight above or below the face.
-fn Triangle.span_over_face(self, segment: Segment) -> (F64, F64)? {
+fn Triangle.span_over_face(self, segment: Segment, tolerance: F64) -> (F64, F64)? {
+  // A face that's smaller than the tolerance is no nearer than its edges, and its walls may vanish.
+  if are_within(tolerance, @a, @b) { return none }
+
   [base, b_slope, a_slope] = @edges()
   [a_end, b_end] = @end_walls()
   var from = 0.0, to = 1.0

@@ -1,6 +1,7 @@
 // Tries the rules in NOTES.md on generated shapes of every pair of kinds.
 import closest { BoxFace, Shape, Spot, Vector, between }
 import random
+import vectors { vec3 }
 import ./exact { hull_distance }
 import ./scenes { Frame, Kind, Recipe, grid_point, scene }
 
@@ -22,10 +23,26 @@ test "every answer agrees with the exact model" (seed: u64) {
   }
 }
 
+test "so does the answer for shapes of any size, or of very different sizes" (seed: u64) {
+  set_time_limit(300s)
+  var rng = random.new(seed)
+  for first in Kind.all {
+    for second in Kind.all[Int(first)..] {
+      (a, b) = scene(edit rng, first, second)
+
+      // Besides the ends of the range, these are around where the package starts to rescale.
+      shifts = [rng.between(-1074, 960), rng.between(-1074, -1010), 960, 165, -165, 0]
+      a_shift = shifts[rng.below(6)]
+      b_shift = if rng.chance(0.6) { a_shift } else { shifts[rng.below(6)] }
+      expect_exact_answer(a.scaled(a_shift), b.scaled(b_shift))
+    }
+  }
+}
+
 fn expect_exact_answer(a: Recipe, b: Recipe) {
   found = between(a.shape(), b.shape())
   exact = max(hull_distance(a.corners, b.corners) - a.radius - b.radius, 0.0)
-  error = accuracy * max(a.reach(), b.reach())
+  error = accuracy * max(max(a.reach(), b.reach()), F64.smallest_normal())
   expect (found.distance - exact).abs() <= error
   expect (hull_distance([found.first.point], [found.second.point]) - found.distance).abs() <= error
   expect distance_to_feature(a, found.first) <= error
@@ -59,6 +76,23 @@ table corners_of(face: BoxFace) -> [Int; 4] {
   :high_y => [2, 3, 6, 7]
   :low_z  => [0, 1, 2, 3]
   :high_z => [4, 5, 6, 7]
+}
+
+test "the largest shapes have a finite answer" {
+  most = closest.max_coordinate
+  (low, high) = (vec3(-most, -most, -most), vec3(most, most, most))
+  expect closest.distance(Shape.point(low), Shape.point(high)).is_near(most * F64(12).sqrt(), 1e286)
+
+  turned = Shape.turned_box(high, high, vec3(1, 1, 1), vec3(1, 0, 0))
+  found = between(turned, Shape.capsule(low, vec3(-most, -most, most / 2.0), most))
+  expect found.distance.is_finite()
+    and found.first.point.is_finite()
+    and found.second.point.is_finite()
+}
+
+test "a radius may dwarf the coordinates" {
+  found = between(Shape.sphere(vec3(0, 0, 0), 1e300), Shape.sphere(vec3(1e-300, 0, 0), 1e-320))
+  expect found.distance == 0 and found.first.feature == :inside
 }
 
 test "swapping the shapes swaps the answer exactly" (seed: u64) {

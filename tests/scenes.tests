@@ -28,6 +28,17 @@ pub fn Recipe.shape(self) -> Shape {
   }
 }
 
+// Returns the same shape, with every length multiplied by 2^shift.
+pub fn Recipe.scaled(self, shift: Int) -> Recipe {
+  Recipe {
+    kind: @kind,
+    corners: @corners.map(corner => corner.map(x => x.ldexp(shift))),
+    radius: @radius.ldexp(shift),
+    frame: Frame { ..@frame, origin: @frame.origin.map(x => x.ldexp(shift)) },
+    half_size: @half_size.map(x => x.ldexp(shift)),
+  }
+}
+
 pub fn Recipe.reach(self) -> F64 {
   @corners.map(corner => corner.max_abs_component()).max() else panic("a shape has corners")
 }

@@ -81,6 +81,13 @@ test "triangles that cut through each other, or lie one within the other, touch"
   expect closest.distance(plate(), Shape.triangle(vec3(1, 1, 0), vec3(2, 1, 0), vec3(1, 2, 0))) == 0
 }
 
+test "a triangle that's too small to multiply is still found beside a long segment" {
+  speck = Shape.triangle(vec3(0, 0, 0), vec3(1e-310, 0, 0), vec3(0, 1e-310, 0))
+  rail = Shape.segment(vec3(-1e290, 3e290, 1e290), vec3(4e290, -1e290, 2e290))
+  expect closest.distance(speck, rail)
+    .is_near(closest.distance(Shape.point(vec3(0, 0, 0)), rail), 1e276)
+}
+
 test "a triangle and a capsule" {
   expect between(plate(), Shape.capsule(vec3(1, 2, 3), vec3(4, 4, 9), 1))
     == gap(2, spot(1, 2, 0, :face), spot(1, 2, 2, :cap(0)))
