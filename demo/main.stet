@@ -1,0 +1,51 @@
+// Checks a robot's arm for clearance, and then snaps a cursor to the nearest thing in the scene.
+import closest { Shape, Spot }
+import vectors { vec3 }
+
+const safe_gap = 0.25
+
+data Obstacle { name: Text, shape: Shape }
+
+fn workshop() -> List<Obstacle> {
+  crate = Shape.turned_box(vec3(3, 1.5, 1), vec3(0.5, 0.5, 0.5), vec3(1, 1, 0), vec3(-1, 1, 0))
+  [
+    Obstacle { name: "bench", shape: Shape.box(vec3(1, -1, 0), vec3(4, 2, 0.5)) },
+    Obstacle { name: "crate", shape: crate },
+    Obstacle {
+      name: "guard",
+      shape: Shape.triangle(vec3(2.3, -1, 0.5), vec3(2.3, 1, 0.5), vec3(2.3, 0, 2)),
+    },
+    Obstacle { name: "cable", shape: Shape.segment(vec3(1, 0, 2), vec3(5, 0, 2)) },
+    Obstacle { name: "lamp", shape: Shape.sphere(vec3(0.5, 0.3, 1.2), 0.2) },
+  ]
+}
+
+fn describe(spot: Spot) -> Text {
+  point = spot.point
+  "{spot.feature} at ({point.x.to_fixed(2)}, {point.y.to_fixed(2)}, {point.z.to_fixed(2)})"
+}
+
+fn main() {
+  obstacles = workshop()
+  arm = Shape.capsule(vec3(0, 0, 1.2), vec3(2, 0, 1.2), 0.15)
+  for obstacle in obstacles {
+    gap = closest.between(arm, obstacle.shape)
+    verdict = if gap.distance == 0 {
+      "HIT"
+    } else if gap.distance < safe_gap {
+      "tight"
+    } else {
+      "clear"
+    }
+
+    Console.print("{obstacle.name}: {verdict}, with a gap of {gap.distance.to_fixed(3)}")
+    Console.print("  from the arm's {describe(gap.first)}")
+    Console.print("  to its {describe(gap.second)}")
+  }
+
+  cursor = Shape.point(vec3(4.2, -1.1, 0.6))
+  if obstacles.min_by(obstacle => closest.distance(cursor, obstacle.shape)) is some(nearest) {
+    spot = closest.between(cursor, nearest.shape).second
+    Console.print("The cursor snaps to the {nearest.name}'s {describe(spot)}")
+  }
+}
