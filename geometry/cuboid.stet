@@ -100,6 +100,14 @@ pub Cuboid is Polyhedron {
     for number in 0..8 { corners[number] = @corner(number) }
     for (start, end) in edge_ends { visit(Segment { start: corners[start], end: corners[end] }) }
   }
+
+  fn leading_edge(self, direction: Vector) -> Segment {
+    local = @along_axes(direction)
+    lead = Int(local.x > 0.0) + 2 * Int(local.y > 0.0) + 4 * Int(local.z > 0.0)
+    rise = local.abs()
+    along = if rise.x <= rise.y and rise.x <= rise.z { 1 } else if rise.y <= rise.z { 2 } else { 4 }
+    Segment { start: @corner(lead & ~along), end: @corner(lead | along) }
+  }
 }
 
 pub Cuboid is Convex {

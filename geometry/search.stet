@@ -70,6 +70,9 @@ pub fn Search.try_edge<A: Convex, B: Convex>(edit self, edge: Segment, first: A,
   at_least = -(edge.extent(@best.direction) + @best.second_front)
   if at_least > @least + @tolerance { return }
 
+  // An edge that can only tie is worth trying just for the span that it may share.
+  if at_least >= @least - @tolerance and @is_steep(edge) { return }
+
   pair = second.nearest_to_segment(edge, @tolerance).swapped()
   if pair.distance() > @least + @tolerance { return }
 
@@ -77,6 +80,9 @@ pub fn Search.try_edge<A: Convex, B: Convex>(edit self, edge: Segment, first: A,
   @least = min(@least, candidate.distance)
   if @best.distance > @least + @tolerance or candidate.wins_tie_with(@best) { @best = candidate }
 }
+
+// Returns true if the edge is too far from parallel with the slab to run alongside the other shape.
+fn Search.is_steep(self, edge: Segment) -> Bool { edge.steepness(@best.direction) > 1e-4 }
 
 fn Search.swap_shapes(edit self) {
   @best.pair = @best.pair.swapped()
@@ -89,6 +95,9 @@ pub trait Polyhedron {
   center(self) -> Vector
   nearest_to_point(self, point: Vector) -> Vector
   each_edge(self, visit: fn(Segment))
+
+  // Of the edges at the corner that's furthest in the direction, returns the least steep.
+  leading_edge(self, direction: Vector) -> Segment
 }
 
 // Returns the closest pair. If the shapes touch, it's the first shared point that's found.
@@ -97,11 +106,38 @@ pub fn nearest_pair<A: Convex + Polyhedron, B: Convex + Polyhedron>(
   second: B,
   tolerance: F64,
 ) -> Pair {
-  guess = first.nearest_to_point(second.nearest_to_point(first.center()))
-  start = Pair { first: guess, second: second.nearest_to_point(guess) }
-  var search = Search.new(start, first, second, tolerance)
-  first.each_edge(edge => if search.least > tolerance { search.try_edge(edge, first, second) })
+  // The edges that face the other shape usually settle it, and otherwise help to skip the rest.
+  first_lead = first.leading_edge(second.center() - first.center())
+  var search =
+    Search.new(second.nearest_to_segment(first_lead, tolerance), second, first, tolerance)
+  if search.is_settled(second, first) { return search.pair().swapped() }
+
+  second_lead = second.leading_edge(search.best.direction)
+  search.try_edge(second_lead, second, first)
   search.swap_shapes()
-  second.each_edge(edge => if search.least > tolerance { search.try_edge(edge, second, first) })
+  if search.is_settled(first, second) { return search.pair() }
+
+  search.try_other_edges(first_lead, first, second)
+  search.swap_shapes()
+  if not search.is_settled(second, first) { search.try_other_edges(second_lead, second, first) }
   search.pair().swapped()
+}
+
+// Returns true if the shapes touch, or if no pair can be closer and there can't be a span, since
+// one shape meets the slab only at a corner.
+fn Search.is_settled<A: Polyhedron, B: Polyhedron>(self, first: A, second: B) -> Bool {
+  if @least <= @tolerance { return true }
+  if @best.slab_width() < @least - @tolerance { return false }
+  @is_steep(first.leading_edge(@best.direction)) or @is_steep(second.leading_edge(-@best.direction))
+}
+
+fn Search.try_other_edges<A: Convex + Polyhedron, B: Convex>(
+  edit self,
+  tried: Segment,
+  first: A,
+  second: B,
+) {
+  first.each_edge(edge => if @least > @tolerance and edge != tried {
+    @try_edge(edge, first, second)
+  })
 }

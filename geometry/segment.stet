@@ -18,6 +18,12 @@ pub fn Segment.at(self, fraction: F64) -> Vector {
   if fraction <= 0.0 { @start } else if fraction >= 1.0 { @end } else { @start.mix(@end, fraction) }
 }
 
+// For a unit direction, returns the squared cosine of the angle between it and the segment.
+pub fn Segment.steepness(self, direction: Vector) -> F64 {
+  rise = @direction().dot(direction)
+  if rise == 0.0 { 0.0 } else { rise * rise / @direction().length_squared() }
+}
+
 pub fn Segment.nearest_to_point(self, point: Vector) -> Vector { @at(@fraction_nearest(point)) }
 
 fn Segment.fraction_nearest(self, point: Vector) -> F64 {

@@ -70,6 +70,13 @@ pub Triangle is Polyhedron {
   fn each_edge(self, visit: fn(Segment)) {
     for edge in @edges() { visit(edge) }
   }
+
+  fn leading_edge(self, direction: Vector) -> Segment {
+    [ab, bc, ca] = @edges()
+    (a, b, c) = (@a.dot(direction), @b.dot(direction), @c.dot(direction))
+    (one, other) = if a >= b and a >= c { (ab, ca) } else if b >= c { (ab, bc) } else { (bc, ca) }
+    if one.steepness(direction) <= other.steepness(direction) { one } else { other }
+  }
 }
 
 pub Triangle is Convex {

@@ -132,3 +132,36 @@ test "parallel segments report the middle however they're turned" (seed: u64) {
     expect (found.second.point - frame.place(Vector { x: middle, y, z })).length() <= error
   }
 }
+
+test "so do the parallel edges of triangles and boxes" (seed: u64) {
+  var rng = random.new(seed)
+  frame = Frame.random(edit rng)
+  [x, y, z] = frame.axes
+  gap = each(1e-6, 1.0, 50.0)
+
+  // The first shapes have an edge from 0 to 4 along x, and the second have one from 1 to 9 above
+  // it.
+  first = each(
+    Shape.triangle(
+      frame.place(vec3(0, 0, 0)),
+      frame.place(vec3(4, 0, 0)),
+      frame.place(vec3(7, 1, -3)),
+    ),
+    Shape.turned_box(frame.place(vec3(2, 0, -F64(2).sqrt())), vec3(2, 1, 1), x, y + z),
+  )
+
+  second = each(
+    Shape.triangle(
+      frame.place(vec3(1, 0, gap)),
+      frame.place(vec3(0, 2, gap + 1.0)),
+      frame.place(vec3(9, 0, gap)),
+    ),
+    Shape.turned_box(frame.place(vec3(5, 0, gap + 5.0)), vec3(4, 3, 4), x, y * 4.0 + z * 3.0),
+  )
+
+  found = between(first, second)
+  error = accuracy * (frame.origin.length() + gap + 9.0) * (1.0 + gap)
+  expect (found.first.point - frame.place(vec3(2.5, 0, 0))).length() <= error
+  expect (found.second.point - frame.place(vec3(2.5, 0, gap))).length() <= error
+  expect found.first.feature is :edge(_, _) and found.second.feature is :edge(_, _)
+}
