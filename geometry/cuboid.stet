@@ -136,6 +136,19 @@ pub Cuboid is Convex {
   }
 }
 
+// Returns the closest pair of two boxes that have the same axes. Along each axis that's their
+// facing sides, or else the middle of the span that they share.
+pub fn Cuboid.nearest_to_parallel(self, other: Cuboid) -> Pair {
+  offset = @to_local(other.origin)
+  low = @low.max(other.low + offset)
+  high = @high.min(other.high + offset)
+  middle = (low + high) / 2.0
+  Pair {
+    first: @to_world(middle.max(@low).min(@high)),
+    second: other.to_world((middle - offset).max(other.low).min(other.high)),
+  }
+}
+
 // The fractions of a segment at which its line enters and leaves a slab. Outside them, its squared
 // distance from the slab is `weight` times the square of how far outside it is.
 type Crossing { enter: F64, leave: F64, weight: F64 }

@@ -64,9 +64,18 @@ test "a triangle that cuts a box in two touches it" {
   expect closest.distance(crate(), blade) == 0
 }
 
-test "boxes that face each other report the middle of the longest span" {
+test "boxes with the same axes report the middle of the edge, face or space that they share" {
   expect between(crate(), Shape.box(vec3(2, 4, 5), vec3(20, 9, 9)))
     == gap(3, spot(5, 4, 2, :edge(6, 7)), spot(5, 4, 5, :edge(0, 1)))
+  expect between(crate(), Shape.box(vec3(2, 2, 5), vec3(20, 9, 9)))
+    == gap(3, spot(5, 3, 2, :box_face(:high_z)), spot(5, 3, 5, :box_face(:low_z)))
+  expect between(crate(), Shape.box(vec3(2, 2, 1), vec3(20, 9, 9)))
+    == gap(0, spot(5, 3, 1.5, :inside), spot(5, 3, 1.5, :inside))
+}
+
+test "other faces that are parallel report the middle of the longest edge of their overlap" {
+  expect between(crate(), Shape.triangle(vec3(1, 1, 5), vec3(7, 1, 5), vec3(3, 3, 5)))
+    == gap(3, spot(4, 1, 2, :box_face(:high_z)), spot(4, 1, 5, :edge(0, 1)))
 }
 
 test "a flat box is a rectangle that's named by its low side" {
