@@ -3,6 +3,8 @@
 
 pub module
 
+must not panic
+
 import ./geometry/core { Core }
 import ./geometry/cuboid { Cuboid }
 import ./geometry/feature
@@ -49,12 +51,16 @@ Invalid is Shown {
 pub type Shape { solid: Solid }
 
 pub fn Shape.point(position: Vector) -> Shape fails Invalid {
+  claim succeeds == is_in_range(position)
+
   check_range(position)
   Shape { solid: Solid { core: Core.point(position, 0) } }
 }
 
 // Makes the segment from corner 0 at `a` to corner 1 at `b`.
 pub fn Shape.segment(a: Vector, b: Vector) -> Shape fails Invalid {
+  claim succeeds == (is_in_range(a) and is_in_range(b))
+
   check_range(a)
   check_range(b)
   Shape { solid: Solid { core: Core.segment(a, b, 0, 1) } }
@@ -63,6 +69,8 @@ pub fn Shape.segment(a: Vector, b: Vector) -> Shape fails Invalid {
 // Makes the flat triangle with corners 0, 1 and 2 at `a`, `b` and `c`. If they're in line, it's
 // answered as the segment or point that they cover, and they keep their numbers.
 pub fn Shape.triangle(a: Vector, b: Vector, c: Vector) -> Shape fails Invalid {
+  claim succeeds == (is_in_range(a) and is_in_range(b) and is_in_range(c))
+
   check_range(a)
   check_range(b)
   check_range(c)
@@ -72,6 +80,13 @@ pub fn Shape.triangle(a: Vector, b: Vector, c: Vector) -> Shape fails Invalid {
 // Makes the solid box along the axes that runs from `low` to `high`. A corner's number adds 1 if
 // it's on the high side in x, 2 if it is in y, and 4 if it is in z.
 pub fn Shape.box(low: Vector, high: Vector) -> Shape fails Invalid {
+  claim succeeds
+    == (is_in_range(low)
+      and is_in_range(high)
+      and low.x <= high.x
+      and low.y <= high.y
+      and low.z <= high.z)
+
   check_range(low)
   check_range(high)
   if low.x > high.x or low.y > high.y or low.z > high.z { fail :negative_size }
@@ -83,17 +98,28 @@ pub fn Shape.box(low: Vector, high: Vector) -> Shape fails Invalid {
 // angles to that, and its z axis along their cross product. The two directions may have any length.
 pub fn Shape.turned_box(center: Vector, half_size: Vector, x_axis: Vector, y_axis: Vector) -> Shape
     fails Invalid {
+  claim if succeeds {
+    is_in_range(center) and is_in_range(x_axis) and is_in_range(y_axis)
+  }
+
+  claim if succeeds {
+    is_size(half_size.x) and is_size(half_size.y) and is_size(half_size.z)
+  }
+
   check_range(center)
-  check_range(half_size)
+  check_size(half_size.x)
+  check_size(half_size.y)
+  check_size(half_size.z)
   check_range(x_axis)
   check_range(y_axis)
-  if half_size.x < 0.0 or half_size.y < 0.0 or half_size.z < 0.0 { fail :negative_size }
   box = Cuboid.turned(center, half_size, x_axis, y_axis) else fail :parallel_axes
   Shape { solid: Solid { core: Core.box(box) } }
 }
 
 // Makes a solid ball. With a radius of 0 it's a point.
 pub fn Shape.sphere(center: Vector, radius: F64) -> Shape fails Invalid {
+  claim succeeds == (is_in_range(center) and is_size(radius))
+
   check_range(center)
   check_size(radius)
   Shape { solid: Solid { core: Core.point(center, 0), radius } }
@@ -102,29 +128,54 @@ pub fn Shape.sphere(center: Vector, radius: F64) -> Shape fails Invalid {
 // Makes the solid of every point within `radius` of a segment, with cap 0 at `a` and cap 1 at `b`.
 // With a radius of 0 it's that segment, and with no length it's a sphere.
 pub fn Shape.capsule(a: Vector, b: Vector, radius: F64) -> Shape fails Invalid {
+  claim succeeds == (is_in_range(a) and is_in_range(b) and is_size(radius))
+
   check_range(a)
   check_range(b)
   check_size(radius)
   Shape { solid: Solid { core: Core.segment(a, b, 0, 1), radius } }
 }
 
-fn check_range(vector: Vector) {
-  size = vector.abs()
+spec fn is_in_range(v: Vector) -> Bool {
+  -1e300 <= v.x <= 1e300 and -1e300 <= v.y <= 1e300 and -1e300 <= v.z <= 1e300
+}
 
-  // A NaN fails every comparison, so it's refused too.
-  if not (size.x <= max_coordinate and size.y <= max_coordinate and size.z <= max_coordinate) {
-    fail Invalid.out_of_range
-  }
+spec fn is_size(size: F64) -> Bool { 0.0 <= size <= 1e300 }
+
+fn check_range(vector: Vector) {
+  check_number(vector.x)
+  check_number(vector.y)
+  check_number(vector.z)
 }
 
 fn check_size(size: F64) {
-  if not (size.abs() <= max_coordinate) { fail Invalid.out_of_range }
+  check_number(size)
   if size < 0.0 { fail Invalid.negative_size }
+}
+
+// A NaN fails every comparison, so it's refused too.
+fn check_number(number: F64) {
+  if not (-max_coordinate <= number <= max_coordinate) { fail Invalid.out_of_range }
 }
 
 // Returns the shortest distance between two shapes, and where it's found on each. If they touch or
 // overlap, the distance is 0 and both spots have the same point.
-pub fn between(first: Shape, second: Shape) -> Gap { gap_between(first.solid, second.solid) }
+pub fn between(first: Shape, second: Shape) -> Gap {
+  claim terminates
+  claim never allocates
+  claim identical(result, gap_between(first.solid, second.solid))
+  claim result.distance >= 0.0
+  claim if result.distance == 0.0 { identical(result.first.point, result.second.point) }
+
+  gap_between(first.solid, second.solid)
+}
 
 // Returns the distance that `between` finds.
 pub fn distance(first: Shape, second: Shape) -> F64 { between(first, second).distance }
+
+// Swapping the shapes gives the same distance and swaps the spots, down to the last bit.
+pub proof fn swapping_shapes_swaps_the_answer(a: Shape, b: Shape) {
+  claim identical(between(a, b), between(b, a).swapped())
+
+  solid.gap_is_symmetric(a.solid, b.solid)
+}

@@ -101,18 +101,18 @@ fn Core.shifted(self, shift: Int) -> Core {
   Core { form, reach: spacing_reach(@reach).ldexp(shift) }
 }
 
-fn ordinary_gap(a: Core, b: Core) -> Gap {
-  pair = nearest_pair(a.form, b.form, tolerance_at(max(a.reach, b.reach)))
-  Gap { distance: pair.distance(), first: a.spot(pair.first), second: b.spot(pair.second) }
-}
-
 // Each pair of shapes is worked out in one order only, so that swapping them can't change how
 // anything is rounded or how a tie is broken.
-fn nearest_pair(a: Form, b: Form, tolerance: F64) -> Pair {
-  order = a.compare(b)
-  if order < 0 { return a.nearest_to(b, tolerance) }
-  if order > 0 { return b.nearest_to(a, tolerance).swapped() }
-  Pair { first: a.middle(), second: b.middle() }
+fn ordinary_gap(a: Core, b: Core) -> Gap {
+  order = a.form.compare(b.form)
+  if order < 0 { return gap_in_order(a, b) }
+  if order > 0 { return gap_in_order(b, a).swapped() }
+  Gap { distance: 0.0, first: a.spot(a.form.middle()), second: b.spot(b.form.middle()) }
+}
+
+fn gap_in_order(a: Core, b: Core) -> Gap {
+  pair = a.form.nearest_to(b.form, tolerance_at(max(a.reach, b.reach)))
+  Gap { distance: pair.distance(), first: a.spot(pair.first), second: b.spot(pair.second) }
 }
 
 // Orders forms by kind, and then by position. It returns 0 only for two in the same place.
@@ -201,3 +201,21 @@ fn Core.spot(self, point: Vector) -> Spot {
     :box(box) => box.spot(point, tolerance)
   }
 }
+
+pub proof fn gap_is_symmetric(a: Core, b: Core) {
+  claim identical(gap_between(a, b), gap_between(b, a).swapped())
+
+  unfold gap_between
+  shift = working_shift(max(a.reach, b.reach))
+  ordinary_gap_is_symmetric(a, b)
+  ordinary_gap_is_symmetric(a.shifted(shift), b.shifted(shift))
+}
+
+proof fn ordinary_gap_is_symmetric(a: Core, b: Core) {
+  claim identical(ordinary_gap(a, b), ordinary_gap(b, a).swapped())
+
+  unfold ordinary_gap
+  order_is_antisymmetric(a.form, b.form)
+}
+
+proof fn order_is_antisymmetric(a: Form, b: Form) { claim a.compare(b) == -b.compare(a) }

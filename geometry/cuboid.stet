@@ -1,6 +1,6 @@
 // Closest points on a solid box. The work is done in the box's own frame, where it lies along the
 // axes.
-import vectors { Axis, vec3 }
+import vectors { vec3 }
 import ./feature { Corner, Spot }
 import ./search { Convex, Polyhedron }
 import ./segment { Segment }
@@ -167,14 +167,14 @@ fn Crossing.new(low: F64, high: F64, step: F64, tolerance: F64) -> Crossing {
 // Returns the range of fractions at which the segment is nearest to the box. It's a single fraction
 // unless the segment runs through the box, or alongside a face or an edge.
 fn nearest_fractions(crossings: [Crossing; 3]) -> (F64, F64) {
-  var last_in: Axis = 0, first_out: Axis = 0
-  for axis in 1..3 {
-    if crossings[axis].enter > crossings[last_in].enter { last_in = axis }
-    if crossings[axis].leave < crossings[first_out].leave { first_out = axis }
+  // The line enters `ahead` last. Of the other two, it leaves `behind` first.
+  var ahead = crossings[0], behind = crossings[1], third = crossings[2]
+  if behind.enter > ahead.enter { swap(edit ahead, edit behind) }
+  if third.enter > ahead.enter { swap(edit ahead, edit third) }
+  if third.leave < behind.leave { swap(edit behind, edit third) }
+  if ahead.enter <= behind.leave {
+    return (ahead.enter.clamp(0, 1), min(ahead.leave, behind.leave).clamp(0, 1))
   }
-
-  (ahead, behind) = (crossings[last_in], crossings[first_out])
-  if ahead.enter <= behind.leave { return (ahead.enter.clamp(0, 1), behind.leave.clamp(0, 1)) }
 
   // The line leaves one slab before it enters another, so it passes the edge where they meet. A sum
   // of weighted squares is least at the weighted mean.
@@ -183,7 +183,6 @@ fn nearest_fractions(crossings: [Crossing; 3]) -> (F64, F64) {
   var fraction = moment / weight
 
   // If it's outside the third slab there, it passes a corner instead.
-  third = crossings[3 - last_in - first_out]
   within_third = fraction.clamp(third.enter, third.leave)
   if within_third != fraction {
     fraction = (moment + third.weight * within_third) / (weight + third.weight)

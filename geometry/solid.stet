@@ -3,7 +3,7 @@
 // their cores' closest points.
 import ./core { Core, Gap }
 import ./feature { Feature, Spot }
-import ./space { Vector, compare, tolerance_at }
+import ./space { Vector, tolerance_at }
 
 pub data Solid { core: Core, radius: F64 = 0.0 }
 
@@ -53,7 +53,7 @@ fn Solid.surface_around(self, feature: Feature) -> Feature {
   }
 }
 
-// Picks one of two points that differ only by rounding. A corner is best, since it's exact.
+// Merges two points that differ only by rounding. A corner is best, since it's exact.
 fn shared_point(a: Spot, b: Spot) -> Vector {
   a_is_corner = a.feature is :corner(_)
   b_is_corner = b.feature is :corner(_)
@@ -61,5 +61,17 @@ fn shared_point(a: Spot, b: Spot) -> Vector {
     return if a_is_corner { a.point } else { b.point }
   }
 
-  if compare(a.point, b.point) <= 0 { a.point } else { b.point }
+  // This is the same in either order, even for 0 and -0, which Vec3's own `min` doesn't tell apart.
+  Vector {
+    x: min(a.point.x, b.point.x),
+    y: min(a.point.y, b.point.y),
+    z: min(a.point.z, b.point.z),
+  }
+}
+
+pub proof fn gap_is_symmetric(a: Solid, b: Solid) {
+  claim identical(gap_between(a, b), gap_between(b, a).swapped())
+
+  unfold gap_between
+  core.gap_is_symmetric(a.core, b.core)
 }

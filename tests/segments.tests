@@ -89,6 +89,11 @@ test "a segment that's shorter than its rounding is the same point either way ro
   expect between(Shape.segment(b, a), rail()).first == Spot { point: a, feature: :corner(1) }
 }
 
+test "the point that two shapes share has the same sign of zero in either order" {
+  (a, b) = (Shape.point(vec3(-0.0, 0, 0)), Shape.point(vec3(0.0, 0, 0)))
+  expect between(a, b).first.point.x.bits() == between(b, a).second.point.x.bits()
+}
+
 test "a coordinate that's out of range is refused" {
   bad = each(F64.nan(), F64.infinity(), -F64.infinity(), 1.1e300)
   point = each(vec3(bad, 0, 0), vec3(0, bad, 0), vec3(0, 0, bad))
