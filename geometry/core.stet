@@ -1,6 +1,5 @@
 // A *core* is a shape without its radius, in its simplest form. This module finds that form, and
 // sends each pair of cores to the routine for their kinds.
-import arrays
 import ./cuboid { Cuboid }
 import ./feature { Corner, Spot }
 import ./search { Convex, Polyhedron }
@@ -36,8 +35,11 @@ pub fn Core.segment(a: Vector, b: Vector, a_number: Corner, b_number: Corner) ->
 pub fn Core.triangle(corners: [Vector; 3]) -> Core {
   reach = corners[0].abs().max(corners[1].abs()).max(corners[2].abs()).max_abs_component()
   shift = working_shift(reach)
-  working = if shift == 0 { corners } else { arrays.map(corners, corner => shifted(corner, shift)) }
-  tolerance = tolerance_at(if shift == 0 { reach } else { spacing_reach(reach).ldexp(shift) })
+  var working = corners, tolerance = tolerance_at(reach)
+  if shift != 0 {
+    for edit corner in working { corner = shifted(corner, shift) }
+    tolerance = tolerance_at(spacing_reach(reach).ldexp(shift))
+  }
 
   [a, b, c] = base_first(working)
   normal = normal_of(working[a], working[b], working[c], tolerance)
@@ -206,8 +208,10 @@ pub proof fn gap_is_symmetric(a: Core, b: Core) {
   claim identical(gap_between(a, b), gap_between(b, a).swapped())
 
   unfold gap_between
-  shift = working_shift(max(a.reach, b.reach))
   ordinary_gap_is_symmetric(a, b)
+
+  // Cores that are rescaled get the same shift in either order.
+  shift = working_shift(max(a.reach, b.reach))
   ordinary_gap_is_symmetric(a.shifted(shift), b.shifted(shift))
 }
 
