@@ -49,7 +49,7 @@ fn expect_exact_answer(a: Recipe, b: Recipe) {
   expect distance_to_feature(b, found.second) <= error
   if exact == 0 { expect found.distance == 0 }
   if found.distance > 0 {
-    expect found.first.feature != :inside and found.second.feature != :inside
+    expect is_smallest_feature(a, found.first) and is_smallest_feature(b, found.second)
   }
 
   if found.distance == 0 { expect found.first.point == found.second.point }
@@ -67,6 +67,23 @@ fn distance_to_feature(recipe: Recipe, spot: Spot) -> F64 {
     :cap(n) => max(depth.abs(), (hull_distance([corners[n]], [spot.point]) - recipe.radius).abs())
     :inside => max(-depth, 0.0)
   }
+}
+
+// Returns false if the point is exactly on the border of its feature, which should have been named
+// instead. Nor can the point of a shape that's clear of another be inside it.
+fn is_smallest_feature(recipe: Recipe, spot: Spot) -> Bool {
+  border: List<(Int, Int)> = match spot.feature {
+    :inside => return false
+    :corner(_) | :sphere_surface | :cap(_) | :side => []
+    :edge(m, n) => [(m, m), (n, n)]
+    :face => [(0, 1), (1, 2), (2, 0)]
+    :box_face(face) => {
+      [a, b, c, d] = corners_of(face)
+      [(a, b), (b, d), (d, c), (c, a)]
+    }
+  }
+
+  border.all(((m, n)) => hull_distance([recipe.corners[m], recipe.corners[n]], [spot.point]) > 0)
 }
 
 table corners_of(face: BoxFace) -> [Int; 4] {

@@ -1,4 +1,4 @@
-import closest { Shape, Spot, between }
+import closest { Invalid, Shape, Spot, between }
 import vectors { vec3 }
 import ./helpers { gap, is_near, spot }
 
@@ -100,4 +100,10 @@ test "a coordinate that's out of range is refused" {
   expect Shape.point(point) fails :out_of_range
   expect Shape.segment(point, vec3(0, 0, 0)) fails :out_of_range
   expect Shape.segment(vec3(0, 0, 0), point) fails :out_of_range
+}
+
+test "a refusal says what was wrong" {
+  expect "{Invalid.out_of_range}".contains("1e300")
+  expect "{Invalid.negative_size}".contains("negative")
+  expect "{Invalid.parallel_axes}".contains("parallel")
 }
