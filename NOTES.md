@@ -14,3 +14,14 @@
 5. A triangle that's collapsed to a segment or a point is answered as that simpler shape.
 6. Parallel segments that run alongside each other report the middle of their shared span.
 7. Bad numbers are refused when a shape is made, and no query crashes, hangs or answers with a NaN.
+
+## Other rules
+- Two boxes with exactly the same axes report the middle of the edge, face or space that they share.
+- Other triangles and boxes that are apart, with parallel edges or faces, report the middle of the longest equally near stretch along an edge of either. If they touch, any shared point may be reported, though it's always the same one for the same shapes.
+- A segment that passes through a box reports the middle of the part inside.
+- Where a sphere or a capsule overlaps another shape, the shared point is on the shortest line from its center or axis to the other shape, or to that shape's center or axis, in the middle of the part that's in both.
+- The rim where a capsule's cap meets its side belongs to the cap.
+- A flat box is named by its low side, whichever side the other shape is on.
+- Of two corners in the same place, the lower number is named. The middle one of three corners in line is never named, as it's part of the edge between the other two.
+- A turned box's `y_axis` needn't be at right angles to its `x_axis`. Only the part that is counts.
+- For shapes whose coordinates are all below 2.2e-308, errors are relative to that number, since floats get no finer.
