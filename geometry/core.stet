@@ -74,6 +74,14 @@ pub fn Core.box(box: Cuboid) -> Core {
 
 pub fn Core.is_point(self) -> Bool { @form is :point(_, _) }
 
+// If the core is a segment, returns the number of the end that the point is level with or beyond.
+pub fn Core.end_passed_by(self, point: Vector, tolerance: F64) -> Corner? {
+  :segment(segment, start, end) = @form else return none
+  (from_start, from_end) = segment.margins(point)
+  if min(from_start, from_end) > tolerance { return none }
+  if from_start <= from_end { start } else { end }
+}
+
 // The closest spots of two shapes, and how far apart they are.
 pub data Gap { distance: F64, first: Spot, second: Spot }
 

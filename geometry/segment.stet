@@ -30,6 +30,13 @@ fn Segment.fraction_nearest(self, point: Vector) -> F64 {
   fraction_of((point - @start).dot(@direction()), @direction().length_squared())
 }
 
+// Returns how far the point is in from each end, along the segment, times a factor from 1 to √3.
+// It multiplies no two lengths, so it works on a segment that hasn't been rescaled.
+pub fn Segment.margins(self, point: Vector) -> (F64, F64) {
+  axis = @direction() / @direction().max_abs_component()
+  ((point - @start).dot(axis), (@end - point).dot(axis))
+}
+
 pub Segment is Convex {
   fn extent(self, direction: Vector) -> F64 { max(@start.dot(direction), @end.dot(direction)) }
 

@@ -7,7 +7,8 @@ import ./space { Vector, tolerance_at }
 
 pub data Solid { core: Core, radius: F64 = 0.0 }
 
-pub fn gap_between(a: Solid, b: Solid) -> Gap {
+// It's inlined so that a caller who only wants the distance doesn't pay for naming the features.
+pub inline fn gap_between(a: Solid, b: Solid) -> Gap {
   cores = core.gap_between(a.core, b.core)
   distance = cores.distance - (a.radius + b.radius)
 
@@ -26,15 +27,16 @@ pub fn gap_between(a: Solid, b: Solid) -> Gap {
 // Returns the spot that faces the other solid. This solid's core is the first of `cores`.
 fn Solid.surface_spot(self, cores: Gap) -> Spot {
   if @radius == 0.0 { return cores.first }
-  Spot { point: point_along(cores, @radius), feature: @surface_around(cores.first.feature) }
+  point = point_along(cores, @radius)
+  Spot { point, feature: @surface_around(point) }
 }
 
 // Returns the middle of the part of the line between the cores that's in both solids.
 fn Solid.overlap_spot(self, cores: Gap, other_radius: F64, contact: F64) -> Spot {
   if @radius == 0.0 { return cores.first }
   middle = (max(cores.distance - other_radius, 0.0) + min(@radius, cores.distance)) / 2.0
-  feature = if middle < @radius - contact { :inside } else { @surface_around(cores.first.feature) }
-  Spot { point: point_along(cores, middle), feature }
+  point = point_along(cores, middle)
+  Spot { point, feature: if middle < @radius - contact { :inside } else { @surface_around(point) } }
 }
 
 // Returns the point that's `length` along the way from the first core to the second.
@@ -43,10 +45,12 @@ fn point_along(cores: Gap, length: F64) -> Vector {
   cores.first.point + (cores.second.point - cores.first.point) / cores.distance * length
 }
 
-fn Solid.surface_around(self, feature: Feature) -> Feature {
+// Names a point of the surface by where it lies. The core's own point can't tell, since a tie may
+// leave that just short of an end while the surface's point is far out on the cap.
+fn Solid.surface_around(self, point: Vector) -> Feature {
   if @core.is_point() {
     :sphere_surface
-  } else if feature is :corner(end) {
+  } else if @core.end_passed_by(point, tolerance_at(max(@core.reach, @radius))) is some(end) {
     :cap(end)
   } else {
     :side

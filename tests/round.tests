@@ -1,6 +1,8 @@
-import closest { Shape, between }
+import closest { Feature, Shape, between }
+import random
 import vectors { vec3 }
 import ./helpers { gap, spot }
+import ./scenes { Frame }
 
 fn ball() -> Shape { Shape.sphere(vec3(0, 0, 0), 2) }
 
@@ -15,6 +17,37 @@ test "a capsule is nearest at a cap or on its side" {
   expect between(pipe(), Shape.point(vec3(-4, 0, 0))).first == spot(-1, 0, 0, :cap(0))
   expect between(pipe(), Shape.point(vec3(2, 0, 4))).first == spot(2, 0, 1, :side)
   expect between(pipe(), Shape.point(vec3(8, 0, 4))).first == spot(8, 0, 1, :cap(1))
+}
+
+test "a point on a cap is named so, even if a tie leaves the axis's point just short of the end" {
+  triangle = Shape.triangle(
+    vec3(1.123751050114955e-16, 1.749425465537004e-14, -1.9999999999999873),
+    vec3(0.999999999999958, -8.83677682755516e-15, -1.0000000000000064),
+    vec3(-1, 0, -2),
+  )
+
+  found = between(Shape.capsule(vec3(0, 1, 0), vec3(-3, 1, 0), 0.5), triangle)
+  expect found.first.point.x > 0.17 and found.first.feature == :cap(0)
+}
+
+test "the rim belongs to the cap, however thick the capsule is and however it's turned" (
+  seed: u64,
+) {
+  var rng = random.new(seed)
+  frame = Frame.random(edit rng)
+  radius = each(1e-3, 1.0, 1.5, 40.0)
+  capsule = Shape.capsule(frame.place(vec3(0, 0, 0)), frame.place(vec3(80, 0, 0)), radius)
+  (x, feature) = each(
+    (-1e-6, Feature.cap(0)),
+    (0.0, Feature.cap(0)),
+    (1e-6, Feature.side),
+    (80.0 - 1e-6, Feature.side),
+    (80.0, Feature.cap(1)),
+    (80.0 + 1e-6, Feature.cap(1)),
+  )
+
+  height = each(radius, radius + 3.0)
+  expect between(capsule, Shape.point(frame.place(vec3(x, height, 0)))).first.feature == feature
 }
 
 test "parallel capsules report the middle of their shared span" {

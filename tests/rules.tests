@@ -1,12 +1,9 @@
 // Tries the rules in NOTES.md on generated shapes of every pair of kinds.
-import closest { BoxFace, Shape, Spot, Vector, between }
+import closest { Shape, Vector, between }
 import random
 import vectors { vec3 }
-import ./exact { hull_distance }
-import ./scenes { Frame, Kind, Recipe, grid_point, scene }
-
-// The error that README.md allows, as a share of the largest coordinate.
-const accuracy = 5e-14
+import ./answers { accuracy, expect_exact_answer }
+import ./scenes { Frame, Kind, grid_point, scene }
 
 const scenes_per_run = 4
 
@@ -37,62 +34,6 @@ test "so does the answer for shapes of any size, or of very different sizes" (se
       expect_exact_answer(a.scaled(a_shift), b.scaled(b_shift))
     }
   }
-}
-
-fn expect_exact_answer(a: Recipe, b: Recipe) {
-  found = between(a.shape(), b.shape())
-  exact = max(hull_distance(a.corners, b.corners) - a.radius - b.radius, 0.0)
-  error = accuracy * max(max(a.reach(), b.reach()), F64.smallest_normal())
-  expect (found.distance - exact).abs() <= error
-  expect (hull_distance([found.first.point], [found.second.point]) - found.distance).abs() <= error
-  expect distance_to_feature(a, found.first) <= error
-  expect distance_to_feature(b, found.second) <= error
-  if exact == 0 { expect found.distance == 0 }
-  if found.distance > 0 {
-    expect is_smallest_feature(a, found.first) and is_smallest_feature(b, found.second)
-  }
-
-  if found.distance == 0 { expect found.first.point == found.second.point }
-}
-
-// Returns how far a spot's point is from the feature that it names.
-fn distance_to_feature(recipe: Recipe, spot: Spot) -> F64 {
-  corners = recipe.corners
-  depth = recipe.radius - hull_distance(corners, [spot.point])
-  match spot.feature {
-    :corner(n) => hull_distance([corners[n]], [spot.point]) + recipe.radius
-    :edge(m, n) => hull_distance([corners[m], corners[n]], [spot.point]) + recipe.radius
-    :face | :sphere_surface | :side => depth.abs()
-    :box_face(face) => hull_distance(corners_of(face).map(n => corners[n]), [spot.point])
-    :cap(n) => max(depth.abs(), (hull_distance([corners[n]], [spot.point]) - recipe.radius).abs())
-    :inside => max(-depth, 0.0)
-  }
-}
-
-// Returns false if the point is exactly on the border of its feature, which should have been named
-// instead. Nor can the point of a shape that's clear of another be inside it.
-fn is_smallest_feature(recipe: Recipe, spot: Spot) -> Bool {
-  border: List<(Int, Int)> = match spot.feature {
-    :inside => return false
-    :corner(_) | :sphere_surface | :cap(_) | :side => []
-    :edge(m, n) => [(m, m), (n, n)]
-    :face => [(0, 1), (1, 2), (2, 0)]
-    :box_face(face) => {
-      [a, b, c, d] = corners_of(face)
-      [(a, b), (b, d), (d, c), (c, a)]
-    }
-  }
-
-  border.all(((m, n)) => hull_distance([recipe.corners[m], recipe.corners[n]], [spot.point]) > 0)
-}
-
-table corners_of(face: BoxFace) -> [Int; 4] {
-  :low_x  => [0, 2, 4, 6]
-  :high_x => [1, 3, 5, 7]
-  :low_y  => [0, 1, 4, 5]
-  :high_y => [2, 3, 6, 7]
-  :low_z  => [0, 1, 2, 3]
-  :high_z => [4, 5, 6, 7]
 }
 
 test "the largest shapes have a finite answer" {

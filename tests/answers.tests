@@ -1,0 +1,85 @@
+// Judges one answer by the exact model: its distance, its points and the features that it names.
+import closest { BoxFace, Spot, Vector, between }
+import ./exact { hull_distance }
+import ./scenes { Recipe }
+
+// The error that README.md allows, as a share of the largest coordinate.
+pub const accuracy = 5e-14
+
+pub fn expect_exact_answer(a: Recipe, b: Recipe) {
+  found = between(a.shape(), b.shape())
+  exact = max(hull_distance(a.corners, b.corners) - a.radius - b.radius, 0.0)
+  error = accuracy * max(max(a.reach(), b.reach()), F64.smallest_normal())
+  expect (found.distance - exact).abs() <= error
+  expect (hull_distance([found.first.point], [found.second.point]) - found.distance).abs() <= error
+  if exact == 0 { expect found.distance == 0 }
+  if found.distance == 0 { expect found.first.point == found.second.point }
+  for (recipe, spot) in [(a, found.first), (b, found.second)] {
+    expect distance_to_feature(recipe, spot) <= error
+    expect is_right_part_of_capsule(recipe, spot, error)
+    if found.distance > 0 { expect is_smallest_feature(recipe, spot) }
+  }
+}
+
+// Returns how far a spot's point is from the feature that it names.
+fn distance_to_feature(recipe: Recipe, spot: Spot) -> F64 {
+  corners = recipe.corners
+  depth = recipe.radius - hull_distance(corners, [spot.point])
+  match spot.feature {
+    :corner(n) => hull_distance([corners[n]], [spot.point]) + recipe.radius
+    :edge(m, n) => hull_distance([corners[m], corners[n]], [spot.point]) + recipe.radius
+    :face | :sphere_surface | :side => depth.abs()
+    :box_face(face) => hull_distance(corners_of(face).map(n => corners[n]), [spot.point])
+    :cap(n) => max(depth.abs(), (hull_distance([corners[n]], [spot.point]) - recipe.radius).abs())
+    :inside => max(-depth, 0.0)
+  }
+}
+
+// Returns false if a point of a capsule's surface is on the wrong side of a rim for its name.
+fn is_right_part_of_capsule(recipe: Recipe, spot: Spot, error: F64) -> Bool {
+  if recipe.kind != :capsule { return true }
+
+  ends = recipe.corners
+  length = hull_distance([ends[0]], [ends[1]])
+  match spot.feature {
+    :sphere_surface => length <= error
+    :cap(n) => length > 0 and overshoot(ends[1 - n], ends[n], spot.point) >= -error
+    :side => length > 0 and [0, 1].all(n => overshoot(ends[1 - n], ends[n], spot.point) <= error)
+    else => true
+  }
+}
+
+// Returns how far the point is past `end`, along the line from `start`.
+fn overshoot(start: Vector, end: Vector, point: Vector) -> F64 {
+  axis = (end - start) / (end - start).max_abs_component()
+  (point - end).dot(axis) / axis.length()
+}
+
+// Returns false if the point is exactly on the border of its feature, which should have been named
+// instead. A capsule's rim is the border of its side. Nor can the point of a shape that's clear of
+// another be inside it.
+fn is_smallest_feature(recipe: Recipe, spot: Spot) -> Bool {
+  corners = recipe.corners
+  border: List<(Int, Int)> = match spot.feature {
+    :inside => return false
+    :corner(_) | :sphere_surface | :cap(_) => []
+    :side => return [0, 1].all(n => overshoot(corners[1 - n], corners[n], spot.point) < 0)
+    :edge(m, n) => [(m, m), (n, n)]
+    :face => [(0, 1), (1, 2), (2, 0)]
+    :box_face(face) => {
+      [a, b, c, d] = corners_of(face)
+      [(a, b), (b, d), (d, c), (c, a)]
+    }
+  }
+
+  border.all(((m, n)) => hull_distance([corners[m], corners[n]], [spot.point]) > 0)
+}
+
+table corners_of(face: BoxFace) -> [Int; 4] {
+  :low_x  => [0, 2, 4, 6]
+  :high_x => [1, 3, 5, 7]
+  :low_y  => [0, 1, 4, 5]
+  :high_y => [2, 3, 6, 7]
+  :low_z  => [0, 1, 2, 3]
+  :high_z => [4, 5, 6, 7]
+}
