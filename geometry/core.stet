@@ -1,7 +1,7 @@
 // A *core* is a shape without its radius, in its simplest form. This module finds that form, and
 // sends each pair of cores to the routine for their kinds.
 import ./cuboid { Cuboid }
-import ./feature { Corner, Spot }
+import ./feature { Corner, Feature, Spot }
 import ./search { Convex, Polyhedron }
 import ./segment { Segment }
 import ./space { Pair, Vector, compare, shifted, spacing_reach, tolerance_at, working_shift }
@@ -209,6 +209,16 @@ fn Core.spot(self, point: Vector) -> Spot {
     :segment(segment, start, end) => segment.spot(point, start, end, tolerance)
     :triangle(triangle, numbers) => triangle.spot(point, numbers, tolerance)
     :box(box) => box.spot(point, tolerance)
+  }
+}
+
+// Names a point in the same way, for a core that hasn't been rescaled.
+pub fn Core.feature_at(self, point: Vector) -> Feature {
+  shift = working_shift(@reach)
+  if shift == 0 {
+    @spot(point).feature
+  } else {
+    @shifted(shift).spot(shifted(point, shift)).feature
   }
 }
 

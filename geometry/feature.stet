@@ -23,3 +23,17 @@ pub type Feature =
 pub data Spot { point: Vector, feature: Feature }
 
 pub fn edge_between(a: Corner, b: Corner) -> Feature { :edge(min(a, b), max(a, b)) }
+
+// Returns the feature that has fewer dimensions, or `a` if they have as many.
+pub fn smaller_of(a: Feature, b: Feature) -> Feature {
+  if dimensions_of(b) < dimensions_of(a) { b } else { a }
+}
+
+fn dimensions_of(feature: Feature) -> Int {
+  match feature {
+    :corner(_) => 0
+    :edge(_, _) => 1
+    :face | :box_face(_) | :sphere_surface | :cap(_) | :side => 2
+    :inside => 3
+  }
+}

@@ -2,7 +2,7 @@
 // of a segment, and the other shapes have a radius of 0. Two solids are nearest on the line between
 // their cores' closest points.
 import ./core { Core, Gap }
-import ./feature { Feature, Spot }
+import ./feature { Feature, Spot, smaller_of }
 import ./space { Vector, tolerance_at }
 
 pub data Solid { core: Core, radius: F64 = 0.0 }
@@ -21,7 +21,11 @@ pub inline fn gap_between(a: Solid, b: Solid) -> Gap {
   first = a.overlap_spot(cores, b.radius, contact)
   second = b.overlap_spot(cores.swapped(), a.radius, contact)
   point = shared_point(first, second)
-  Gap { distance: 0.0, first: Spot { ..first, point }, second: Spot { ..second, point } }
+  Gap {
+    distance: 0.0,
+    first: a.spot_moved_to(first, point),
+    second: b.spot_moved_to(second, point),
+  }
 }
 
 // Returns the spot that faces the other solid. This solid's core is the first of `cores`.
@@ -37,6 +41,17 @@ fn Solid.overlap_spot(self, cores: Gap, other_radius: F64, contact: F64) -> Spot
   middle = (max(cores.distance - other_radius, 0.0) + min(@radius, cores.distance)) / 2.0
   point = point_along(cores, middle)
   Spot { point, feature: if middle < @radius - contact { :inside } else { @surface_around(point) } }
+}
+
+// Moves a spot to the point that the solids share. That's only a rounding away, but it may be the
+// very corner or edge that the spot just missed, as when the solids have a corner in common.
+fn Solid.spot_moved_to(self, spot: Spot, point: Vector) -> Spot {
+  if point == spot.point or spot.feature is :corner(_) { return Spot { ..spot, point } }
+  if @radius == 0.0 {
+    return Spot { point, feature: smaller_of(spot.feature, @core.feature_at(point)) }
+  }
+
+  Spot { point, feature: if spot.feature == :inside { :inside } else { @surface_around(point) } }
 }
 
 // Returns the point that's `length` along the way from the first core to the second.

@@ -17,7 +17,8 @@ pub fn expect_exact_answer(a: Recipe, b: Recipe) {
   for (recipe, spot) in [(a, found.first), (b, found.second)] {
     expect distance_to_feature(recipe, spot) <= error
     expect is_right_part_of_capsule(recipe, spot, error)
-    if found.distance > 0 { expect is_smallest_feature(recipe, spot) }
+    expect is_smallest_feature(recipe, spot, error)
+    if found.distance > 0 { expect spot.feature != :inside }
   }
 }
 
@@ -56,23 +57,25 @@ fn overshoot(start: Vector, end: Vector, point: Vector) -> F64 {
 }
 
 // Returns false if the point is exactly on the border of its feature, which should have been named
-// instead. A capsule's rim is the border of its side. Nor can the point of a shape that's clear of
-// another be inside it.
-fn is_smallest_feature(recipe: Recipe, spot: Spot) -> Bool {
-  corners = recipe.corners
-  border: List<(Int, Int)> = match spot.feature {
-    :inside => return false
+// instead. A capsule's rim is the border of its side. A point that's inside a round shape has to be
+// deeper than rounding could put it, or solids that only just touch would seem to overlap.
+fn is_smallest_feature(recipe: Recipe, spot: Spot, error: F64) -> Bool {
+  (corners, point) = (recipe.corners, spot.point)
+  border: List<List<Int>> = match spot.feature {
     :corner(_) | :sphere_surface | :cap(_) => []
-    :side => return [0, 1].all(n => overshoot(corners[1 - n], corners[n], spot.point) < 0)
-    :edge(m, n) => [(m, m), (n, n)]
-    :face => [(0, 1), (1, 2), (2, 0)]
+    :side => return [0, 1].all(n => overshoot(corners[1 - n], corners[n], point) < 0)
+    :edge(m, n) => [[m], [n]]
+    :face => [[0, 1], [1, 2], [2, 0]]
     :box_face(face) => {
       [a, b, c, d] = corners_of(face)
-      [(a, b), (b, d), (d, c), (c, a)]
+      [[a, b], [b, d], [d, c], [c, a]]
     }
+    :inside if recipe.radius > 0 =>
+      return recipe.radius - hull_distance(corners, [point]) > error / 5.0
+    :inside => BoxFace.all.map(face => copy corners_of(face)[..])
   }
 
-  border.all(((m, n)) => hull_distance([corners[m], corners[n]], [spot.point]) > 0)
+  border.all(part => hull_distance(part.map(n => corners[n]), [point]) > 0)
 }
 
 table corners_of(face: BoxFace) -> [Int; 4] {

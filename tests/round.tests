@@ -60,6 +60,12 @@ test "solids that just touch meet on their surfaces" {
     == gap(0, spot(2, 1, 0, :side), spot(2, 1, 0, :sphere_surface))
 }
 
+test "so do solids that only rounding makes overlap" {
+  found = between(Shape.sphere(vec3(0, 0, 0), 0.1), Shape.sphere(vec3(0.3, 0, 0), 0.2))
+  expect found.distance == 0
+  expect found.first.feature == :sphere_surface and found.second.feature == :sphere_surface
+}
+
 test "solids that overlap share a point inside both" {
   expect between(ball(), Shape.sphere(vec3(3, 0, 0), 2))
     == gap(0, spot(1.5, 0, 0, :inside), spot(1.5, 0, 0, :inside))

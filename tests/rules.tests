@@ -36,6 +36,31 @@ test "so does the answer for shapes of any size, or of very different sizes" (se
   }
 }
 
+test "so does the answer for shapes that only just touch" (seed: u64) {
+  set_time_limit(300s)
+  var rng = random.new(seed)
+  for first in Kind.all {
+    for second in Kind.all[Int(first)..] {
+      (a, b) = scene(edit rng, first, second)
+      found = between(a.shape(), b.shape())
+      expect_exact_answer(a, b.moved(found.first.point - found.second.point))
+    }
+  }
+}
+
+test "so does the answer for shapes that share a corner, as neighbors in a mesh do" (seed: u64) {
+  set_time_limit(300s)
+  var rng = random.new(seed)
+  for first in Kind.all {
+    for second in [Kind.point, :segment, :triangle, :capsule] {
+      var (a, b) = scene(edit rng, first, second)
+      if rng.chance(0.5) { b = b.scaled(rng.between(-12, 12)) }
+      b.corners[rng.below(b.corners.size)] = a.corners[rng.below(a.corners.size)]
+      expect_exact_answer(a, b)
+    }
+  }
+}
+
 test "the largest shapes have a finite answer" {
   most = closest.max_coordinate
   (low, high) = (vec3(-most, -most, -most), vec3(most, most, most))

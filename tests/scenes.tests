@@ -16,6 +16,11 @@ pub data Recipe {
   half_size: Vector = Vector.zero(),
 }
 
+pub fn Recipe.turned_box(frame: Frame, half_size: Vector) -> Recipe {
+  corners = box_corners(-half_size, half_size).map(corner => frame.place(corner))
+  Recipe { kind: :turned_box, corners, frame, half_size }
+}
+
 pub fn Recipe.shape(self) -> Shape {
   match @kind {
     :point => Shape.point(@corners[0])
@@ -37,6 +42,14 @@ pub fn Recipe.scaled(self, shift: Int) -> Recipe {
     frame: Frame { ..@frame, origin: @frame.origin.map(x => x.ldexp(shift)) },
     half_size: @half_size.map(x => x.ldexp(shift)),
   }
+}
+
+pub fn Recipe.moved(self, offset: Vector) -> Recipe {
+  if @kind == :turned_box {
+    return Recipe.turned_box(Frame { ..@frame, origin: @frame.origin + offset }, @half_size)
+  }
+
+  Recipe { ..self, corners: @corners.map(corner => corner + offset) }
 }
 
 pub fn Recipe.reach(self) -> F64 {
@@ -97,8 +110,7 @@ fn Grid.recipe(self, edit rng: Rng, kind: Kind) -> Recipe {
     :turned_box => {
       [x, y, _] = @frame.axes
       frame = Frame.facing(points[0], x + @noise(edit rng), y + @noise(edit rng))
-      corners = box_corners(-half_size, half_size).map(corner => frame.place(corner))
-      Recipe { kind, corners, frame, half_size }
+      Recipe.turned_box(frame, half_size)
     }
   }
 }

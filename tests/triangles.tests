@@ -81,6 +81,18 @@ test "triangles that cut through each other, or lie one within the other, touch"
   expect closest.distance(plate(), Shape.triangle(vec3(1, 1, 0), vec3(2, 1, 0), vec3(1, 2, 0))) == 0
 }
 
+test "a corner that two shapes have in common is named as a corner of both" {
+  corner = vec3(-2.0, 0, -2)
+  triangle = Shape.triangle(
+    corner,
+    vec3(-0.9999972315908762, 2, 0),
+    vec3(-1.000000000526864, 2.0000013882956167, -0.0000013887093464970937),
+  )
+
+  expect between(Shape.segment(vec3(-3, 0, 1), corner), triangle)
+    == gap(0, spot(-2, 0, -2, :corner(1)), spot(-2, 0, -2, :corner(0)))
+}
+
 test "a triangle that's too small to multiply is still found beside a long segment" {
   speck = Shape.triangle(vec3(0, 0, 0), vec3(1e-310, 0, 0), vec3(0, 1e-310, 0))
   rail = Shape.segment(vec3(-1e290, 3e290, 1e290), vec3(4e290, -1e290, 2e290))
