@@ -16,14 +16,33 @@ pub fn Cuboid.aligned(low: Vector, high: Vector) -> Cuboid {
 
 // Returns none if the directions don't span a plane.
 pub fn Cuboid.turned(center: Vector, half_size: Vector, x_axis: Vector, y_axis: Vector) -> Cuboid? {
-  x = try unit(x_axis)
-  roughly_y = without(try unit(y_axis), x)
-  if roughly_y.length() <= tolerance_at(1.0) { return none }
+  (toward_x, toward_y) = (near_unit(x_axis), near_unit(y_axis))
+  normal = precise_cross(toward_x, toward_y)
+  if normal.length() <= tolerance_at(1.0) * toward_x.length() * toward_y.length() { return none }
 
-  // If the directions were nearly parallel, much of what's left is rounding, and needs a second
-  // pass.
-  y = try unit(without(roughly_y, x))
-  Cuboid { origin: center, axes: [x, y, x.cross(y)], low: -half_size, high: half_size }
+  x = try unit(x_axis)
+  z = try unit(normal)
+  Cuboid { origin: center, axes: [x, z.cross(x), z], low: -half_size, high: half_size }
+}
+
+// Scales a direction by a power of two, which doesn't turn it as a division's rounding would.
+fn near_unit(direction: Vector) -> Vector {
+  shifted(direction, -direction.max_abs_component().frexp().1)
+}
+
+// The plain cross product of nearly parallel directions is mostly rounding, and this one isn't.
+fn precise_cross(a: Vector, b: Vector) -> Vector {
+  Vector {
+    x: difference_of_products(a.y, b.z, a.z, b.y),
+    y: difference_of_products(a.z, b.x, a.x, b.z),
+    z: difference_of_products(a.x, b.y, a.y, b.x),
+  }
+}
+
+// Returns a * b - c * d by Kahan's method, which puts back what rounding takes from c * d.
+fn difference_of_products(a: F64, b: F64, c: F64, d: F64) -> F64 {
+  rounded = c * d
+  a.mul_add(b, -rounded) - c.mul_add(d, -rounded)
 }
 
 fn unit(direction: Vector) -> Vector? {
@@ -32,9 +51,6 @@ fn unit(direction: Vector) -> Vector? {
   moderate = direction / largest  // Its square can't overflow or vanish.
   moderate / moderate.length()
 }
-
-// Removes the part of a vector that lies along a unit axis.
-fn without(vector: Vector, axis: Vector) -> Vector { vector - axis * vector.dot(axis) }
 
 pub fn Cuboid.shifted(self, shift: Int) -> Cuboid {
   Cuboid {

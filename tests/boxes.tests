@@ -1,6 +1,10 @@
 import closest { Feature, Shape, between }
+import random { Rng }
 import vectors { vec3 }
+import ./answers { expect_exact_answer }
+import ./exact { box_axes }
 import ./helpers { gap, is_near, spot }
+import ./scenes { Frame, Kind, Recipe, scene, small }
 
 fn crate() -> Shape { Shape.box(vec3(0, 0, 0), vec3(8, 4, 2)) }
 
@@ -104,6 +108,47 @@ test "a turned box is named by its own axes" {
   found = between(box, Shape.point(vec3(7, 9, 1)))
   expect found.first.feature == :box_face(:high_x) and is_near(found.first.point, vec3(4, 5, 1))
   expect between(box, Shape.point(vec3(-3, 4, 9))).first.feature == :edge(6, 7)
+}
+
+test "a turned box is exact however nearly parallel its directions are" (seed: u64) {
+  set_time_limit(300s)
+  var rng = random.new(seed)
+  for kind in Kind.all {
+    (box, other) = scene(edit rng, :turned_box, kind)
+    [x, y, _] = box.frame.axes
+    angle = small(edit rng, 14.5)
+    directions = [x * any_length(edit rng), (x + y * angle) * any_length(edit rng)]
+    frame = Frame { ..box.frame, axes: box_axes(directions[0], directions[1]) }
+    expect_exact_answer(Recipe { ..Recipe.turned_box(frame, box.half_size), directions }, other)
+  }
+}
+
+// It may be negative, so that directions are nearly opposite too.
+fn any_length(edit rng: Rng) -> F64 {
+  (if rng.chance(0.5) { 1.0 } else { -1.0 })
+    * F64(10).pow(F64(rng.between(-290, 290)) * F64(rng.below(2)))
+}
+
+test "a turned box's y axis isn't lost in the rounding of a nearly parallel direction" {
+  (x_axis, y_axis) = (vec3(3.0, 4, 12), vec3(3.0, 4, 12) + vec3(4.0, -3, 0) * F64(1).ldexp(-40))
+  box = Shape.turned_box(vec3(0, 0, 0), vec3(1, 5, 1), x_axis, y_axis)
+  found = between(box, Shape.point(vec3(8, -6, 0))).first
+  expect found.feature == :box_face(:high_y) and is_near(found.point, vec3(4, -3, 0))
+}
+
+test "a turned box's directions are parallel if they're within about 2e-15 of it" {
+  (origin, size) = (vec3(0.0, 0, 0), vec3(1.0, 1, 1))
+  x = vec3(each(1.0, -7.0, 1e-300, 1e300), 0, 0)
+  way = each(1.0, -3.0)
+  expect Shape.turned_box(origin, size, x, vec3(1, 0, 1.7e-15) * way) fails :parallel_axes
+  expect Shape.turned_box(origin, size, x, vec3(1, 0, 1.9e-15) * way) succeeds
+}
+
+test "a turned box's directions may be as short as a float can be" {
+  (center, size, speck) = (vec3(1.0, 2, 3), vec3(3.0, 2, 1), 5e-324)
+  short = Shape.turned_box(center, size, vec3(3.0, 4, 0) * speck, vec3(0.0, 1, 1) * speck)
+  long = Shape.turned_box(center, size, vec3(3, 4, 0), vec3(0, 1, 1))
+  expect between(short, Shape.point(vec3(9, 9, 9))) == between(long, Shape.point(vec3(9, 9, 9)))
 }
 
 test "a turned box needs two directions, and a size that isn't negative" {

@@ -88,6 +88,24 @@ fn Mix.is_nearer_than(self, other: Mix) -> Bool {
   own.dot(own).compare(others.dot(others)) < 0
 }
 
+// Returns the unit axes of a turned box, with no rounding until they're given their lengths.
+pub fn box_axes(x_axis: Vector, y_axis: Vector) -> [Vector; 3] {
+  // Every bit counts when the directions are nearly parallel, so this reads more of them.
+  x = Exact.of(x_axis, 3 * bits - x_axis.max_abs_component().frexp().1)
+  z = x.cross(Exact.of(y_axis, 3 * bits - y_axis.max_abs_component().frexp().1))
+  [x.unit(), z.cross(x).unit(), z.unit()]
+}
+
+fn Exact.unit(self) -> Vector {
+  Vector { x: @share_of(@x), y: @share_of(@y), z: @share_of(@z) }
+}
+
+// Returns one of the coordinates divided by the length.
+fn Exact.share_of(self, part: Integer) -> F64 {
+  squared = part.pow(2).divide_to_float(@dot(self)) else panic("the vector isn't 0")
+  F64(part.sign()) * squared.sqrt()
+}
+
 fn Exact.of(point: Vector, shift: Int) -> Exact {
   Exact { x: whole(point.x, shift), y: whole(point.y, shift), z: whole(point.z, shift) }
 }
@@ -102,6 +120,14 @@ fn Exact.times(self, k: Integer) -> Exact { Exact { x: @x.mul(k), y: @y.mul(k), 
 
 fn Exact.dot(self, b: Exact) -> Integer { @x.mul(b.x).add(@y.mul(b.y)).add(@z.mul(b.z)) }
 
+fn Exact.cross(self, b: Exact) -> Exact {
+  Exact {
+    x: @y.mul(b.z).sub(@z.mul(b.y)),
+    y: @z.mul(b.x).sub(@x.mul(b.z)),
+    z: @x.mul(b.y).sub(@y.mul(b.x)),
+  }
+}
+
 fn at(x: F64, y: F64, z: F64) -> Vector { Vector { x, y, z } }
 
 test "the model finds distances that are known" {
@@ -110,4 +136,8 @@ test "the model finds distances that are known" {
   expect hull_distance(corners, [at(1, -3, -4)]) == 5
   expect hull_distance(corners, [at(1, 1, -2), at(9, 9, -7)]) == 2
   expect hull_distance(corners, [at(1, 1, 1)]) == 0
+}
+
+test "the model finds axes that are known" {
+  expect box_axes(at(0, 2, 0), at(0, 9, -1e-9)) == [at(0, 1, 0), at(0, 0, -1), at(-1, 0, 0)]
 }

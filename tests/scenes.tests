@@ -7,18 +7,25 @@ import vectors { vec3 }
 pub type Kind = point | segment | triangle | box | turned_box | sphere | capsule
 
 // A shape as plain numbers, which both the package and the model can read. Only a turned box has a
-// `frame` and a `half_size`.
+// `frame`, a `half_size` and the `directions` that it's made from.
 pub data Recipe {
   kind: Kind,
   corners: List<Vector>,
   radius: F64 = 0.0,
   frame: Frame = world,
   half_size: Vector = Vector.zero(),
+  directions: [Vector; 2] = [Vector.zero(); 2],
 }
 
 pub fn Recipe.turned_box(frame: Frame, half_size: Vector) -> Recipe {
   corners = box_corners(-half_size, half_size).map(corner => frame.place(corner))
-  Recipe { kind: :turned_box, corners, frame, half_size }
+  Recipe {
+    kind: :turned_box,
+    corners,
+    frame,
+    half_size,
+    directions: [frame.axes[0], frame.axes[1]],
+  }
 }
 
 pub fn Recipe.shape(self) -> Shape {
@@ -27,7 +34,7 @@ pub fn Recipe.shape(self) -> Shape {
     :segment => Shape.segment(@corners[0], @corners[1])
     :triangle => Shape.triangle(@corners[0], @corners[1], @corners[2])
     :box => Shape.box(@corners[0], @corners[7])
-    :turned_box => Shape.turned_box(@frame.origin, @half_size, @frame.axes[0], @frame.axes[1])
+    :turned_box => Shape.turned_box(@frame.origin, @half_size, @directions[0], @directions[1])
     :sphere => Shape.sphere(@corners[0], @radius)
     :capsule => Shape.capsule(@corners[0], @corners[1], @radius)
   }
@@ -36,7 +43,7 @@ pub fn Recipe.shape(self) -> Shape {
 // Returns the same shape, with every length multiplied by 2^shift.
 pub fn Recipe.scaled(self, shift: Int) -> Recipe {
   Recipe {
-    kind: @kind,
+    ..self,
     corners: @corners.map(corner => corner.map(x => x.ldexp(shift))),
     radius: @radius.ldexp(shift),
     frame: Frame { ..@frame, origin: @frame.origin.map(x => x.ldexp(shift)) },
@@ -141,4 +148,4 @@ pub fn grid_point(edit rng: Rng, steps: Int) -> Vector {
 fn any_vector(edit rng: Rng) -> Vector { vec3(rng.normal(), rng.normal(), rng.normal()) }
 
 // Returns a number between 1 and 10^-digits, with each order of magnitude as likely as the next.
-fn small(edit rng: Rng, digits: F64) -> F64 { F64(10).pow(-digits * rng.float()) }
+pub fn small(edit rng: Rng, digits: F64) -> F64 { F64(10).pow(-digits * rng.float()) }
