@@ -94,3 +94,18 @@ pub proof fn gap_is_symmetric(a: Solid, b: Solid) {
   unfold gap_between
   core.gap_is_symmetric(a.core, b.core)
 }
+
+// The gap that's worked out is reported as 0 up to README.md's bound, and as it is from just above.
+// The prover only follows rounding in floats of a moderate size.
+pub proof fn touching_is_bounded(a: Solid, b: Solid) {
+  spec reach = max(a.core.reach, b.core.reach)
+  spec gap = core.gap_between(a.core, b.core).distance - (a.radius + b.radius)
+
+  require 1e-50 <= reach <= 1e50
+
+  claim if gap <= 1.4e-14 * reach { gap_between(a, b).distance == 0.0 }
+  claim if gap >= 1.43e-14 * reach { gap_between(a, b).distance == gap }
+
+  unfold gap_between
+  prove 1.4e-14 * reach <= 8.0 * tolerance_at(reach) < 1.43e-14 * reach
+}

@@ -66,7 +66,10 @@ pub fn Recipe.reach(self) -> F64 {
 // Where a grid lies in space.
 pub data Frame { origin: Vector, axes: [Vector; 3] }
 
-const world = Frame { origin: vec3(0, 0, 0), axes: [vec3(1, 0, 0), vec3(0, 1, 0), vec3(0, 0, 1)] }
+pub const world = Frame {
+  origin: vec3(0, 0, 0),
+  axes: [vec3(1, 0, 0), vec3(0, 1, 0), vec3(0, 0, 1)],
+}
 
 pub fn Frame.random(edit rng: Rng) -> Frame {
   origin = if rng.chance(0.7) { Vector.zero() } else { any_vector(edit rng) / small(edit rng, 6) }
@@ -126,7 +129,7 @@ fn Grid.noise(self, edit rng: Rng) -> Vector {
   if rng.chance(0.5) { Vector.zero() } else { any_vector(edit rng) * @nudge }
 }
 
-fn box_corners(low: Vector, high: Vector) -> List<Vector> {
+pub fn box_corners(low: Vector, high: Vector) -> List<Vector> {
   var corners = List<Vector>()
   for z in [low.z, high.z] {
     for y in [low.y, high.y] {
