@@ -7,7 +7,9 @@ must not panic
 
 import ./geometry/core { Core }
 import ./geometry/cuboid { Cuboid }
-import ./geometry/feature
+import ./geometry/feature {
+  is_of_box, is_of_capsule, is_of_point, is_of_segment, is_of_sphere, is_of_triangle,
+}
 import ./geometry/solid { Solid, gap_between }
 import ./geometry/space
 
@@ -50,8 +52,17 @@ Invalid is Shown {
 // A shape whose numbers have been checked. Make it once, and use it in as many queries as you like.
 pub type Shape { solid: Solid }
 
+// Returns true for each feature that a query may name on this shape. The function that makes a
+// shape claims which those can be.
+pub spec fn Shape.has(self, part: Feature) -> Bool { @solid.has(part) }
+
 pub fn Shape.point(position: Vector) -> Shape fails Invalid {
   claim succeeds == is_in_range(position)
+  claim if succeeds {
+    every part: Feature {
+      if result.has(part) { is_of_point(part) }
+    }
+  }
 
   check_range(position)
   Shape { solid: Solid { core: Core.point(position, 0) } }
@@ -60,6 +71,11 @@ pub fn Shape.point(position: Vector) -> Shape fails Invalid {
 // Makes the segment from corner 0 at `a` to corner 1 at `b`.
 pub fn Shape.segment(a: Vector, b: Vector) -> Shape fails Invalid {
   claim succeeds == (is_in_range(a) and is_in_range(b))
+  claim if succeeds {
+    every part: Feature {
+      if result.has(part) { is_of_segment(part) }
+    }
+  }
 
   check_range(a)
   check_range(b)
@@ -70,6 +86,11 @@ pub fn Shape.segment(a: Vector, b: Vector) -> Shape fails Invalid {
 // answered as the segment or point that they cover, and they keep their numbers.
 pub fn Shape.triangle(a: Vector, b: Vector, c: Vector) -> Shape fails Invalid {
   claim succeeds == (is_in_range(a) and is_in_range(b) and is_in_range(c))
+  claim if succeeds {
+    every part: Feature {
+      if result.has(part) { is_of_triangle(part) }
+    }
+  }
 
   check_range(a)
   check_range(b)
@@ -86,6 +107,11 @@ pub fn Shape.box(low: Vector, high: Vector) -> Shape fails Invalid {
       and low.x <= high.x
       and low.y <= high.y
       and low.z <= high.z)
+  claim if succeeds {
+    every part: Feature {
+      if result.has(part) { is_of_box(part) }
+    }
+  }
 
   check_range(low)
   check_range(high)
@@ -106,6 +132,12 @@ pub fn Shape.turned_box(center: Vector, half_size: Vector, x_axis: Vector, y_axi
     is_size(half_size.x) and is_size(half_size.y) and is_size(half_size.z)
   }
 
+  claim if succeeds {
+    every part: Feature {
+      if result.has(part) { is_of_box(part) }
+    }
+  }
+
   check_range(center)
   check_size(half_size.x)
   check_size(half_size.y)
@@ -119,6 +151,11 @@ pub fn Shape.turned_box(center: Vector, half_size: Vector, x_axis: Vector, y_axi
 // Makes a solid ball. With a radius of 0 it's a point.
 pub fn Shape.sphere(center: Vector, radius: F64) -> Shape fails Invalid {
   claim succeeds == (is_in_range(center) and is_size(radius))
+  claim if succeeds {
+    every part: Feature {
+      if result.has(part) { is_of_sphere(part, radius) }
+    }
+  }
 
   check_range(center)
   check_size(radius)
@@ -129,6 +166,11 @@ pub fn Shape.sphere(center: Vector, radius: F64) -> Shape fails Invalid {
 // With a radius of 0 it's that segment, and with no length it's a sphere.
 pub fn Shape.capsule(a: Vector, b: Vector, radius: F64) -> Shape fails Invalid {
   claim succeeds == (is_in_range(a) and is_in_range(b) and is_size(radius))
+  claim if succeeds {
+    every part: Feature {
+      if result.has(part) { is_of_capsule(part, radius) }
+    }
+  }
 
   check_range(a)
   check_range(b)
@@ -166,6 +208,9 @@ pub fn between(first: Shape, second: Shape) -> Gap {
   claim identical(result, gap_between(first.solid, second.solid))
   claim result.distance >= 0.0
   claim if result.distance == 0.0 { identical(result.first.point, result.second.point) }
+  claim first.has(result.first.feature) and second.has(result.second.feature) by {
+    solid.features_belong(first.solid, second.solid)
+  }
 
   gap_between(first.solid, second.solid)
 }

@@ -1,7 +1,7 @@
 // A *core* is a shape without its radius, in its simplest form. This module finds that form, and
 // sends each pair of cores to the routine for their kinds.
 import ./cuboid { Cuboid }
-import ./feature { Corner, Feature, Spot }
+import ./feature { Corner, Feature, Spot, edge_between, is_of_box }
 import ./search { Convex, Polyhedron }
 import ./segment { Segment }
 import ./space { Pair, Vector, compare, shifted, spacing_reach, tolerance_at, working_shift }
@@ -61,11 +61,16 @@ fn base_first(corners: [Vector; 3]) -> [Corner; 3] {
 
 // Makes a box, or if it's thin along more than one axis, the segment or point that's left.
 pub fn Core.box(box: Cuboid) -> Core {
+  claim every feature: Feature {
+    if result.has(feature) { is_of_box(feature) }
+  }
+
   reach = box.reach()
   size = box.high - box.low
   tolerance = tolerance_at(reach)
   far_corner = Int(size.x > tolerance) + 2 * Int(size.y > tolerance) + 4 * Int(size.z > tolerance)
-  if far_corner is 0 | 1 | 2 | 4 {
+  if far_corner == 0 { return Core.point(box.corner(0), 0) }
+  if far_corner is 1 | 2 | 4 {
     return Core.segment(box.corner(0), box.corner(far_corner), 0, far_corner)
   }
 
@@ -73,6 +78,23 @@ pub fn Core.box(box: Cuboid) -> Core {
 }
 
 pub fn Core.is_point(self) -> Bool { @form is :point(_, _) }
+
+// Returns true if the feature is one of the core's.
+pub spec fn Core.has(self, feature: Feature) -> Bool {
+  match @form {
+    :point(_, number) => feature == :corner(number)
+    :segment(_, start, end) => is_on_edge(feature, start, end)
+    :triangle(_, [a, b, c]) => feature == :face
+      or is_on_edge(feature, a, b)
+      or is_on_edge(feature, b, c)
+      or is_on_edge(feature, c, a)
+    :box(_) => is_of_box(feature)
+  }
+}
+
+spec fn is_on_edge(feature: Feature, start: Corner, end: Corner) -> Bool {
+  feature == :corner(start) or feature == :corner(end) or feature == edge_between(start, end)
+}
 
 // If the core is a segment, returns the number of the end that the point is level with or beyond.
 pub fn Core.end_passed_by(self, point: Vector, tolerance: F64) -> Corner? {
@@ -121,6 +143,8 @@ fn ordinary_gap(a: Core, b: Core) -> Gap {
 }
 
 fn gap_in_order(a: Core, b: Core) -> Gap {
+  claim a.has(result.first.feature) and b.has(result.second.feature)
+
   pair = a.form.nearest_to(b.form, tolerance_at(max(a.reach, b.reach)))
   Gap { distance: pair.distance(), first: a.spot(pair.first), second: b.spot(pair.second) }
 }
@@ -203,6 +227,8 @@ fn Form.nearest_to_polyhedron<P: Convex + Polyhedron>(self, other: P, tolerance:
 // Names a point of the core by where it lies, and not by the route that found it. So a point gets
 // the same name whatever the other shape is.
 fn Core.spot(self, point: Vector) -> Spot {
+  claim @has(result.feature)
+
   tolerance = tolerance_at(@reach)
   match @form {
     :point(own, number) => Spot { point: own, feature: :corner(number) }
@@ -214,12 +240,31 @@ fn Core.spot(self, point: Vector) -> Spot {
 
 // Names a point in the same way, for a core that hasn't been rescaled.
 pub fn Core.feature_at(self, point: Vector) -> Feature {
+  claim @has(result)
+
   shift = working_shift(@reach)
   if shift == 0 {
     @spot(point).feature
   } else {
     @shifted(shift).spot(shifted(point, shift)).feature
   }
+}
+
+pub proof fn features_belong(a: Core, b: Core) {
+  claim a.has(gap_between(a, b).first.feature) and b.has(gap_between(a, b).second.feature)
+
+  unfold gap_between
+  ordinary_features_belong(a, b)
+
+  // Rescaling a core doesn't change its features.
+  shift = working_shift(max(a.reach, b.reach))
+  ordinary_features_belong(a.shifted(shift), b.shifted(shift))
+}
+
+proof fn ordinary_features_belong(a: Core, b: Core) {
+  claim a.has(ordinary_gap(a, b).first.feature) and b.has(ordinary_gap(a, b).second.feature)
+
+  unfold ordinary_gap
 }
 
 pub proof fn gap_is_symmetric(a: Core, b: Core) {

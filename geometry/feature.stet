@@ -37,3 +37,30 @@ fn dimensions_of(feature: Feature) -> Int {
     :inside => 3
   }
 }
+
+// The features that each kind of shape has, as README.md lists them.
+
+pub spec fn is_of_point(feature: Feature) -> Bool { feature is :corner(0) }
+
+pub spec fn is_of_segment(feature: Feature) -> Bool { feature is :corner(0 | 1) | :edge(0, 1) }
+
+pub spec fn is_of_triangle(feature: Feature) -> Bool {
+  feature is :corner(0..=2) | :edge(0, 1) | :edge(0, 2) | :edge(1, 2) | :face
+}
+
+pub spec fn is_of_box(feature: Feature) -> Bool {
+  feature is :corner(0..=7) | :box_face(_) | :inside
+    or feature is :edge(0, 1) | :edge(2, 3) | :edge(4, 5) | :edge(6, 7)
+    or feature is :edge(0, 2) | :edge(1, 3) | :edge(4, 6) | :edge(5, 7)
+    or feature is :edge(0, 4) | :edge(1, 5) | :edge(2, 6) | :edge(3, 7)
+}
+
+pub spec fn is_of_sphere(feature: Feature, radius: F64) -> Bool {
+  if radius == 0.0 { is_of_point(feature) } else { feature is :sphere_surface | :inside }
+}
+
+// A capsule with no length is a sphere.
+pub spec fn is_of_capsule(feature: Feature, radius: F64) -> Bool {
+  if radius == 0.0 { return is_of_segment(feature) }
+  feature is :cap(0 | 1) | :side | :sphere_surface | :inside
+}

@@ -7,6 +7,17 @@ import ./space { Vector, tolerance_at }
 
 pub data Solid { core: Core, radius: F64 = 0.0 }
 
+// Returns true if the feature is one of the solid's.
+pub spec fn Solid.has(self, feature: Feature) -> Bool {
+  if @radius == 0.0 { return @core.has(feature) }
+  match feature {
+    :sphere_surface => @core.is_point()
+    :cap(end) => not @core.is_point() and @core.has(:corner(end))
+    :side => not @core.is_point()
+    else => feature == :inside
+  }
+}
+
 // It's inlined so that a caller who only wants the distance doesn't pay for naming the features.
 pub inline fn gap_between(a: Solid, b: Solid) -> Gap {
   cores = core.gap_between(a.core, b.core)
@@ -86,6 +97,13 @@ fn shared_point(a: Spot, b: Spot) -> Vector {
     y: min(a.point.y, b.point.y),
     z: min(a.point.z, b.point.z),
   }
+}
+
+pub proof fn features_belong(a: Solid, b: Solid) {
+  claim a.has(gap_between(a, b).first.feature) and b.has(gap_between(a, b).second.feature)
+
+  unfold gap_between
+  core.features_belong(a.core, b.core)
 }
 
 pub proof fn gap_is_symmetric(a: Solid, b: Solid) {
