@@ -11,7 +11,7 @@ import ./geometry/feature {
   is_of_box, is_of_capsule, is_of_point, is_of_segment, is_of_sphere, is_of_triangle,
 }
 import ./geometry/solid { Solid, gap_between }
-import ./geometry/space
+import ./geometry/space { tolerance_at }
 
 // A point or a direction. Make one with `vectors.vec3(x, y, z)`.
 pub type Vector = space.Vector
@@ -223,4 +223,30 @@ pub proof fn swapping_shapes_swaps_the_answer(a: Shape, b: Shape) {
   claim identical(between(a, b), between(b, a).swapped())
 
   solid.gap_is_symmetric(a.solid, b.solid)
+}
+
+// A triangle with two equal corners is answered exactly as the segment that's left. Its corners
+// keep their own numbers.
+pub proof fn a_doubled_corner_leaves_a_segment(a: Vector, b: Vector, other: Shape) {
+  require is_in_range(a), is_in_range(b)
+
+  spec expected = between(Shape.segment(a, b), other)
+
+  claim identical(between(Shape.triangle(a, b, a), other), expected)
+  claim identical(between(Shape.triangle(a, b, b), other), expected)
+  claim identical(between(Shape.triangle(a, a, b), other), expected.with_corner_1_as_2())
+
+  prove identical(Shape.triangle(a, a, b).solid, Solid { core: Core.segment(a, b, 0, 2) })
+  solid.numbers_only_name(a, b, other.solid)
+}
+
+// One with three is answered exactly as that point.
+pub proof fn three_equal_corners_leave_a_point(a: Vector, other: Shape) {
+  require is_in_range(a)
+
+  claim identical(between(Shape.triangle(a, a, a), other), between(Shape.point(a), other))
+
+  prove (a - a).max_abs_component() == 0.0
+  prove tolerance_at(a.max_abs_component()) >= 0.0
+  prove identical(Core.segment(a, a, 0, 1), Core.point(a, 0))
 }

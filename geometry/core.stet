@@ -33,6 +33,13 @@ pub fn Core.segment(a: Vector, b: Vector, a_number: Corner, b_number: Corner) ->
 
 // Makes a triangle, or if it has collapsed, the segment or point that's left.
 pub fn Core.triangle(corners: [Vector; 3]) -> Core {
+  // Meshes often repeat a corner, and that takes no arithmetic to see.
+  if corners[2] == corners[0] or corners[2] == corners[1] {
+    return Core.segment(corners[0], corners[1], 0, 1)
+  }
+
+  if corners[1] == corners[0] { return Core.segment(corners[0], corners[2], 0, 2) }
+
   reach = corners[0].abs().max(corners[1].abs()).max(corners[2].abs()).max_abs_component()
   shift = working_shift(reach)
   var working = corners, tolerance = tolerance_at(reach)
@@ -52,7 +59,7 @@ pub fn Core.triangle(corners: [Vector; 3]) -> Core {
 }
 
 // Returns the corners' numbers, starting with the ends of the longest edge. A tie goes to the lower
-// numbers, so of two corners in the same place, it's the lower that's named.
+// numbers.
 fn base_first(corners: [Vector; 3]) -> [Corner; 3] {
   [a, b, c] = corners
   (ab, ac, bc) = ((b - a).length_squared(), (c - a).length_squared(), (c - b).length_squared())
@@ -110,6 +117,17 @@ pub data Gap { distance: F64, first: Spot, second: Spot }
 // Returns the answer for the same shapes in the other order.
 pub fn Gap.swapped(self) -> Gap { Gap { distance: @distance, first: @second, second: @first } }
 
+// Returns the same answer for a first shape, a segment, whose corner 1 is known as corner 2.
+pub spec fn Gap.with_corner_1_as_2(self) -> Gap {
+  feature: Feature = match @first.feature {
+    :corner(1) => :corner(2)
+    :edge(0, 1) => :edge(0, 2)
+    else => @first.feature
+  }
+
+  Gap { ..self, first: Spot { ..@first, feature } }
+}
+
 pub fn gap_between(a: Core, b: Core) -> Gap {
   shift = working_shift(max(a.reach, b.reach))
   if shift == 0 { return ordinary_gap(a, b) }
@@ -143,8 +161,6 @@ fn ordinary_gap(a: Core, b: Core) -> Gap {
 }
 
 fn gap_in_order(a: Core, b: Core) -> Gap {
-  claim a.has(result.first.feature) and b.has(result.second.feature)
-
   pair = a.form.nearest_to(b.form, tolerance_at(max(a.reach, b.reach)))
   Gap { distance: pair.distance(), first: a.spot(pair.first), second: b.spot(pair.second) }
 }
@@ -265,6 +281,87 @@ proof fn ordinary_features_belong(a: Core, b: Core) {
   claim a.has(ordinary_gap(a, b).first.feature) and b.has(ordinary_gap(a, b).second.feature)
 
   unfold ordinary_gap
+  in_order_features_belong(a, b)
+  in_order_features_belong(b, a)
+}
+
+proof fn in_order_features_belong(a: Core, b: Core) {
+  claim a.has(gap_in_order(a, b).first.feature) and b.has(gap_in_order(a, b).second.feature)
+
+  unfold gap_in_order
+}
+
+// The number that a segment's end is given changes nothing but what's named.
+pub proof fn numbers_only_name(a: Vector, b: Vector, other: Core) {
+  claim identical(
+    gap_between(Core.segment(a, b, 0, 2), other),
+    gap_between(Core.segment(a, b, 0, 1), other).with_corner_1_as_2(),
+  )
+
+  unfold gap_between
+  spec one = Core.segment(a, b, 0, 1)
+  spec two = Core.segment(a, b, 0, 2)
+  ordinary_numbers_only_name(one, two, other)
+  shift = working_shift(max(one.reach, other.reach))
+  ordinary_numbers_only_name(one.shifted(shift), two.shifted(shift), other.shifted(shift))
+}
+
+spec fn is_renumbered(one: Core, two: Core) -> Bool {
+  identical(one.reach, two.reach) and match one.form {
+    :point(point, 0) => identical(two.form, :point(point, 0))
+    :point(point, 1) => identical(two.form, :point(point, 2))
+    :segment(segment, 0, 1) => identical(two.form, :segment(segment, 0, 2))
+    :segment(segment, 1, 0) => identical(two.form, :segment(segment, 2, 0))
+    else => false
+  }
+}
+
+proof fn ordinary_numbers_only_name(one: Core, two: Core, other: Core) {
+  require is_renumbered(one, two)
+
+  claim identical(ordinary_gap(two, other), ordinary_gap(one, other).with_corner_1_as_2())
+
+  unfold ordinary_gap
+  in_order_numbers_only_name(one, two, other)
+}
+
+proof fn in_order_numbers_only_name(one: Core, two: Core, other: Core) {
+  require is_renumbered(one, two)
+
+  claim identical(gap_in_order(two, other), gap_in_order(one, other).with_corner_1_as_2())
+  claim if other.form.rank() <= one.form.rank() {
+    identical(
+      gap_in_order(other, two).swapped(),
+      gap_in_order(other, one).swapped().with_corner_1_as_2(),
+    )
+  }
+
+  unfold gap_in_order
+  numbers_move_no_point(one, two, other.form, tolerance_at(max(one.reach, other.reach)))
+  numbers_move_no_point(one, two, other.form, tolerance_at(max(other.reach, one.reach)))
+}
+
+proof fn numbers_move_no_point(one: Core, two: Core, other: Form, tolerance: F64) {
+  require is_renumbered(one, two)
+
+  claim identical(one.form.nearest_to(other, tolerance), two.form.nearest_to(other, tolerance))
+  claim if other.rank() <= one.form.rank() {
+    identical(other.nearest_to(one.form, tolerance), other.nearest_to(two.form, tolerance))
+  }
+
+  unfold Form.nearest_to
+  if other is :segment(segment, _, _) { numbers_move_no_point_near(one, two, segment, tolerance) }
+}
+
+proof fn numbers_move_no_point_near(one: Core, two: Core, other: Segment, tolerance: F64) {
+  require is_renumbered(one, two)
+
+  claim identical(
+    one.form.nearest_to_segment(other, tolerance),
+    two.form.nearest_to_segment(other, tolerance),
+  )
+
+  unfold Form.nearest_to_segment
 }
 
 pub proof fn gap_is_symmetric(a: Core, b: Core) {

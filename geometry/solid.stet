@@ -127,3 +127,13 @@ pub proof fn touching_is_bounded(a: Solid, b: Solid) {
   unfold gap_between
   prove 1.4e-14 * reach <= 8.0 * tolerance_at(reach) < 1.43e-14 * reach
 }
+
+pub proof fn numbers_only_name(a: Vector, b: Vector, other: Solid) {
+  claim identical(
+    gap_between(Solid { core: Core.segment(a, b, 0, 2) }, other),
+    gap_between(Solid { core: Core.segment(a, b, 0, 1) }, other).with_corner_1_as_2(),
+  )
+
+  unfold gap_between
+  core.numbers_only_name(a, b, other.core)
+}

@@ -123,6 +123,13 @@ test "a collapsed triangle gives exactly the answer of its segment or point" (se
   }
 }
 
+test "a doubled corner gives the segment's answer, even if its length is too small to square" {
+  (a, b) = (vec3(1.0, 0, 0), vec3(1.0, -1e-200, 0))
+  other = Shape.point(vec3(9, 9, 9))
+  expect between(Shape.triangle(a, a, b), other).first.point
+    == between(Shape.segment(a, b), other).first.point
+}
+
 test "a collapsed triangle's corners keep their numbers" {
   flat = Shape.triangle(vec3(0.3, 0.6, 0.9), vec3(0.1, 0.2, 0.3), vec3(0.7, 1.4, 2.1))
   expect between(flat, Shape.point(vec3(0, 0, 0))).first.feature == :corner(1)
