@@ -7,6 +7,8 @@ import ./segment { Segment }
 import ./space { Pair, Vector, compare, shifted, spacing_reach, tolerance_at, working_shift }
 import ./triangle { Triangle, normal_of }
 
+part proofs/core
+
 // Each form has the numbers that the caller knows its corners by.
 type Form =
   | point(Vector, Corner)
@@ -265,121 +267,3 @@ pub fn Core.feature_at(self, point: Vector) -> Feature {
     @shifted(shift).spot(shifted(point, shift)).feature
   }
 }
-
-pub proof fn features_belong(a: Core, b: Core) {
-  claim a.has(gap_between(a, b).first.feature) and b.has(gap_between(a, b).second.feature)
-
-  unfold gap_between
-  ordinary_features_belong(a, b)
-
-  // Rescaling a core doesn't change its features.
-  shift = working_shift(max(a.reach, b.reach))
-  ordinary_features_belong(a.shifted(shift), b.shifted(shift))
-}
-
-proof fn ordinary_features_belong(a: Core, b: Core) {
-  claim a.has(ordinary_gap(a, b).first.feature) and b.has(ordinary_gap(a, b).second.feature)
-
-  unfold ordinary_gap
-  in_order_features_belong(a, b)
-  in_order_features_belong(b, a)
-}
-
-proof fn in_order_features_belong(a: Core, b: Core) {
-  claim a.has(gap_in_order(a, b).first.feature) and b.has(gap_in_order(a, b).second.feature)
-
-  unfold gap_in_order
-}
-
-// The number that a segment's end is given changes nothing but what's named.
-pub proof fn numbers_only_name(a: Vector, b: Vector, other: Core) {
-  claim identical(
-    gap_between(Core.segment(a, b, 0, 2), other),
-    gap_between(Core.segment(a, b, 0, 1), other).with_corner_1_as_2(),
-  )
-
-  unfold gap_between
-  spec one = Core.segment(a, b, 0, 1)
-  spec two = Core.segment(a, b, 0, 2)
-  ordinary_numbers_only_name(one, two, other)
-  shift = working_shift(max(one.reach, other.reach))
-  ordinary_numbers_only_name(one.shifted(shift), two.shifted(shift), other.shifted(shift))
-}
-
-spec fn is_renumbered(one: Core, two: Core) -> Bool {
-  identical(one.reach, two.reach) and match one.form {
-    :point(point, 0) => identical(two.form, :point(point, 0))
-    :point(point, 1) => identical(two.form, :point(point, 2))
-    :segment(segment, 0, 1) => identical(two.form, :segment(segment, 0, 2))
-    :segment(segment, 1, 0) => identical(two.form, :segment(segment, 2, 0))
-    else => false
-  }
-}
-
-proof fn ordinary_numbers_only_name(one: Core, two: Core, other: Core) {
-  require is_renumbered(one, two)
-
-  claim identical(ordinary_gap(two, other), ordinary_gap(one, other).with_corner_1_as_2())
-
-  unfold ordinary_gap
-  in_order_numbers_only_name(one, two, other)
-}
-
-proof fn in_order_numbers_only_name(one: Core, two: Core, other: Core) {
-  require is_renumbered(one, two)
-
-  claim identical(gap_in_order(two, other), gap_in_order(one, other).with_corner_1_as_2())
-  claim if other.form.rank() <= one.form.rank() {
-    identical(
-      gap_in_order(other, two).swapped(),
-      gap_in_order(other, one).swapped().with_corner_1_as_2(),
-    )
-  }
-
-  unfold gap_in_order
-  numbers_move_no_point(one, two, other.form, tolerance_at(max(one.reach, other.reach)))
-  numbers_move_no_point(one, two, other.form, tolerance_at(max(other.reach, one.reach)))
-}
-
-proof fn numbers_move_no_point(one: Core, two: Core, other: Form, tolerance: F64) {
-  require is_renumbered(one, two)
-
-  claim identical(one.form.nearest_to(other, tolerance), two.form.nearest_to(other, tolerance))
-  claim if other.rank() <= one.form.rank() {
-    identical(other.nearest_to(one.form, tolerance), other.nearest_to(two.form, tolerance))
-  }
-
-  unfold Form.nearest_to
-  if other is :segment(segment, _, _) { numbers_move_no_point_near(one, two, segment, tolerance) }
-}
-
-proof fn numbers_move_no_point_near(one: Core, two: Core, other: Segment, tolerance: F64) {
-  require is_renumbered(one, two)
-
-  claim identical(
-    one.form.nearest_to_segment(other, tolerance),
-    two.form.nearest_to_segment(other, tolerance),
-  )
-
-  unfold Form.nearest_to_segment
-}
-
-pub proof fn gap_is_symmetric(a: Core, b: Core) {
-  claim identical(gap_between(a, b), gap_between(b, a).swapped())
-
-  unfold gap_between
-  ordinary_gap_is_symmetric(a, b)
-
-  // Cores that are rescaled get the same shift in either order.
-  shift = working_shift(max(a.reach, b.reach))
-  ordinary_gap_is_symmetric(a.shifted(shift), b.shifted(shift))
-}
-
-proof fn ordinary_gap_is_symmetric(a: Core, b: Core) {
-  claim identical(ordinary_gap(a, b), ordinary_gap(b, a).swapped())
-
-  unfold ordinary_gap
-  order_is_antisymmetric(a.form, b.form)
-}
-
-proof fn order_is_antisymmetric(a: Form, b: Form) { claim a.compare(b) == -b.compare(a) }
