@@ -5,9 +5,10 @@ import ./feature { Corner, Feature, Spot, edge_between, is_of_box }
 import ./search { Convex, Polyhedron }
 import ./segment { Segment }
 import ./space { Pair, Vector, compare, shifted, spacing_reach, tolerance_at, working_shift }
+import ./span { are_mid_span, is_within, ordered, reach_of, runs_along }
 import ./triangle { Triangle, normal_of }
 
-part proofs/core
+part proofs/core, proofs/core_span
 
 // Each form has the numbers that the caller knows its corners by.
 type Form =
@@ -29,7 +30,10 @@ pub fn Core.segment(a: Vector, b: Vector, a_number: Corner, b_number: Corner) ->
   (start, start_number) = if is_in_order { (a, a_number) } else { (b, b_number) }
   (end, end_number) = if is_in_order { (b, b_number) } else { (a, a_number) }
   reach = max(a.max_abs_component(), b.max_abs_component())
-  if (b - a).max_abs_component() <= tolerance_at(reach) { return Core.point(start, start_number) }
+  if (end - start).max_abs_component() <= tolerance_at(reach) {
+    return Core.point(start, start_number)
+  }
+
   Core { form: :segment(Segment { start, end }, start_number, end_number), reach }
 }
 

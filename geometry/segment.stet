@@ -1,7 +1,13 @@
 // Closest points on a straight segment.
 import ./feature { Corner, Spot, edge_between }
 import ./search { Convex }
-import ./space { Pair, Vector, are_within, shifted }
+import ./space { Pair, Vector, are_within, shifted, tolerance_at }
+import ./span {
+  are_mid_span, is_mid_span, is_moderate, is_within, reach_of, runs_along, share_a_span,
+  shared_span,
+}
+
+part proofs/segment
 
 // The two ends may be the same point.
 pub data Segment { start: Vector, end: Vector }

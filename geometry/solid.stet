@@ -3,7 +3,9 @@
 // their cores' closest points.
 import ./core { Core, Gap }
 import ./feature { Feature, Spot, smaller_of }
+import ./segment { Segment }
 import ./space { Vector, tolerance_at }
+import ./span { are_mid_span, is_within, runs_along }
 
 part proofs/solid
 

@@ -39,3 +39,39 @@ pub proof fn numbers_only_name(a: Vector, b: Vector, other: Solid) {
   unfold gap_between
   core.numbers_only_name(a, b, other.core)
 }
+
+pub proof fn parallel_gap_is_mid_span(a: Solid, b: Solid, a_line: Segment, b_line: Segment) {
+  spec gap = gap_between(a, b)
+
+  require a.radius == 0.0, b.radius == 0.0, a.core.is_segment(a_line), b.core.is_segment(b_line)
+  require runs_along(a_line, b_line), runs_along(b_line, a_line)
+
+  claim are_mid_span(gap.first.point, gap.second.point, a_line, b_line, 1.5e-6)
+    or are_mid_span(gap.first.point, gap.second.point, b_line, a_line, 1.5e-6)
+
+  unfold gap_between
+  spec cores = core.gap_between(a.core, b.core)
+  core.parallel_gap_is_mid_span(a.core, b.core, a_line, b_line)
+  segment.is_not_tiny(a_line, b_line)
+  segment.is_not_tiny(b_line, a_line)
+
+  // If they touch, both points move to the one that they share.
+  spec contact = 8.0 * tolerance_at(max(a.core.reach, b.core.reach))
+  prove contact <= 1.9e-11
+  if not (cores.distance - (a.radius + b.radius) > contact) {
+    spec point = shared_point(cores.first, cores.second)
+    prove not (cores.distance > 2e-11)
+    prove is_within(cores.first.point - cores.second.point, 5e-11)
+    shared_point_is_near(cores.first, cores.second)
+    segment.near_mid_span(cores.first.point, point, a_line, b_line)
+    segment.near_mid_span(cores.first.point, point, b_line, a_line)
+  }
+}
+
+proof fn shared_point_is_near(a: Spot, b: Spot) {
+  require is_within(a.point, 1001.0),
+    is_within(b.point, 1001.0),
+    is_within(a.point - b.point, 5e-11)
+
+  claim is_within(shared_point(a, b), 1001.0) and is_within(shared_point(a, b) - a.point, 1e-10)
+}

@@ -1,0 +1,128 @@
+// Carries the middle of a parallel span from the routine for segments up to the gap between cores.
+part of core
+
+// Returns true if the core is this segment, with ends 0 and 1.
+pub spec fn Core.is_segment(self, line: Segment) -> Bool {
+  @form is :segment(own, start, end)
+    and identical(own, line)
+    and edge_between(start, end) == :edge(0, 1)
+    and identical(@reach, reach_of(line))
+}
+
+pub proof fn segment_stays_one(a: Vector, b: Vector, other: Segment) {
+  require runs_along(ordered(a, b), other)
+
+  claim Core.segment(a, b, 0, 1).is_segment(ordered(a, b))
+
+  segment.is_not_tiny(ordered(a, b), other)
+  prove identical(max(a.max_abs_component(), b.max_abs_component()), reach_of(ordered(a, b)))
+  prove tolerance_at(reach_of(ordered(a, b))) <= 2e-12
+}
+
+// Returns true if both spots are on their edges, in the middle of the span as measured along
+// either.
+pub spec fn Gap.is_mid_span(self, a: Segment, b: Segment, error: F64) -> Bool {
+  (p, q) = (@first.point, @second.point)
+  @first.feature == :edge(0, 1)
+    and @second.feature == :edge(0, 1)
+    and (are_mid_span(p, q, a, b, error) or are_mid_span(p, q, b, a, error))
+}
+
+// Returns true if the points are in range, and are close together if the distance is tiny.
+pub spec fn Gap.is_consistent(self) -> Bool {
+  is_within(@first.point, 1001.0)
+    and is_within(@second.point, 1001.0)
+    and 0.0 <= @distance <= 1e4
+    and (@distance > 2e-11 or is_within(@first.point - @second.point, 5e-11))
+}
+
+pub proof fn parallel_gap_is_mid_span(a: Core, b: Core, a_line: Segment, b_line: Segment) {
+  require a.is_segment(a_line),
+    b.is_segment(b_line),
+    runs_along(a_line, b_line),
+    runs_along(b_line, a_line)
+
+  claim gap_between(a, b).is_mid_span(a_line, b_line, 6e-7) and gap_between(a, b).is_consistent()
+
+  unfold gap_between
+  segment.is_not_tiny(a_line, b_line)
+  segment.is_not_tiny(b_line, a_line)
+  prove working_shift(max(a.reach, b.reach)) == 0
+  ordinary_gap_is_mid_span(a, b, a_line, b_line)
+}
+
+proof fn ordinary_gap_is_mid_span(a: Core, b: Core, a_line: Segment, b_line: Segment) {
+  require a.is_segment(a_line),
+    b.is_segment(b_line),
+    runs_along(a_line, b_line),
+    runs_along(b_line, a_line)
+
+  claim ordinary_gap(a, b).is_mid_span(a_line, b_line, 6e-7) and ordinary_gap(a, b).is_consistent()
+
+  unfold ordinary_gap
+  in_order_gap_is_mid_span(a, b, a_line, b_line)
+  in_order_gap_is_mid_span(b, a, b_line, a_line)
+  if a.form.compare(b.form) == 0 {
+    segment.is_not_tiny(a_line, b_line)
+    prove a_line.start == b_line.start and a_line.end == b_line.end
+    segment.half_way_is_mid_span(a_line, b_line)
+    segment.mid_span_is_kept(a_line.at(0.5), a_line, b_line)
+    segment.mid_span_is_kept(b_line.at(0.5), a_line, b_line)
+    prove is_within(a_line.at(0.5) - b_line.at(0.5), 5e-11)
+  }
+}
+
+proof fn in_order_gap_is_mid_span(a: Core, b: Core, a_line: Segment, b_line: Segment) {
+  require a.is_segment(a_line),
+    b.is_segment(b_line),
+    runs_along(a_line, b_line),
+    runs_along(b_line, a_line)
+
+  claim gap_in_order(a, b).is_mid_span(a_line, b_line, 6e-7) and gap_in_order(a, b).is_consistent()
+  claim gap_in_order(a, b).swapped().is_consistent()
+
+  unfold gap_in_order
+  spec tolerance = tolerance_at(max(a.reach, b.reach))
+  spec pair = b_line.nearest_to_segment(a_line, tolerance)
+  segments_go_to_their_routine(a.form, b.form, tolerance)
+  prove identical(max(a.reach, b.reach), max(reach_of(b_line), reach_of(a_line)))
+  segment.nearest_is_mid_span(b_line, a_line)
+  if are_mid_span(pair.first, pair.second, a_line, b_line, 6e-7) {
+    segment.mid_span_is_kept(pair.first, a_line, b_line)
+    segment.mid_span_is_kept(pair.second, a_line, b_line)
+  } else {
+    segment.mid_span_is_kept(pair.first, b_line, a_line)
+    segment.mid_span_is_kept(pair.second, b_line, a_line)
+  }
+
+  short_pair_is_close(pair.swapped())
+}
+
+proof fn short_pair_is_close(pair: Pair) {
+  require is_within(pair.first, 1001.0), is_within(pair.second, 1001.0)
+
+  claim 0.0 <= pair.distance() <= 1e4
+  claim if not (pair.distance() > 2e-11) {
+    is_within(pair.first - pair.second, 5e-11) and is_within(pair.second - pair.first, 5e-11)
+  }
+
+  prove if pair.distance() <= 2e-11 { (pair.second - pair.first).length_squared() <= 5e-22 }
+  prove if pair.distance() <= 2e-11 { is_within(pair.second - pair.first, 3e-11) }
+}
+
+proof fn segments_go_to_their_routine(a: Form, b: Form, tolerance: F64) {
+  claim if a is :segment(a_line, _, _) and b is :segment(b_line, _, _) {
+    identical(a.nearest_to(b, tolerance), b_line.nearest_to_segment(a_line, tolerance).swapped())
+  }
+
+  unfold Form.nearest_to
+  if a is :segment(a_line, _, _) { segment_goes_to_its_routine(b, a_line, tolerance) }
+}
+
+proof fn segment_goes_to_its_routine(form: Form, other: Segment, tolerance: F64) {
+  claim if form is :segment(line, _, _) {
+    identical(form.nearest_to_segment(other, tolerance), line.nearest_to_segment(other, tolerance))
+  }
+
+  unfold Form.nearest_to_segment
+}

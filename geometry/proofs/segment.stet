@@ -1,0 +1,351 @@
+// Proves that the routine for two segments finds the middle of a parallel span. The prover follows
+// rounding best in short formulas, so each lemma takes one step, and adds its share to the error.
+part of segment
+
+proof fn at_is_linear(segment: Segment, fraction: F64, axis: Vector) {
+  require is_moderate(segment), is_within(axis, 2001.0), 0.0 <= fraction <= 1.0
+
+  spec start = segment.start.dot(axis)
+  spec end = segment.end.dot(axis)
+  claim (segment.at(fraction).dot(axis) - (start + fraction * (end - start))).abs() <= 3e-8
+  claim is_within(segment.at(fraction), 1001.0)
+}
+
+proof fn dot_is_linear(a: Vector, b: Vector, axis: Vector) {
+  require is_within(a, 1001.0), is_within(b, 1001.0), is_within(axis, 2001.0)
+  claim ((a - b).dot(axis) - (a.dot(axis) - b.dot(axis))).abs() <= 2e-8
+  claim a.dot(axis).abs() <= 1e7 and b.dot(axis).abs() <= 1e7
+}
+
+// Returns true if `part` is to `whole` as the way from `start` to `goal` is to the way to `end`.
+spec fn can_land(part: F64, whole: F64, start: F64, end: F64, goal: F64) -> Bool {
+  start.abs() <= 1e7
+    and end.abs() <= 1e7
+    and goal.abs() <= 1e7
+    and 0.0 < part < whole
+    and 1e-4 <= whole <= 3e7
+    and (whole - (end - start)).abs() <= 6e-8
+    and (part - (goal - start)).abs() <= 1e-7
+}
+
+proof fn fraction_lands(part: F64, whole: F64, start: F64, end: F64, goal: F64) {
+  spec fraction = fraction_of(part, whole)
+
+  require can_land(part, whole, start, end, goal)
+
+  claim 0.0 <= fraction <= 1.0
+  claim (start + fraction * (end - start) - goal).abs() <= 2e-7
+
+  prove 0.0 <= fraction <= 1.0
+  prove (fraction * whole - part).abs() <= 1e-8
+  prove (fraction * whole - fraction * (end - start)).abs() <= 7e-8
+}
+
+proof fn at_lands(segment: Segment, axis: Vector, part: F64, whole: F64, goal: F64) {
+  spec point = segment.at(fraction_of(part, whole))
+
+  require is_moderate(segment), is_within(axis, 2001.0)
+  require can_land(part, whole, segment.start.dot(axis), segment.end.dot(axis), goal)
+
+  claim (point.dot(axis) - goal).abs() <= 2.5e-7 and is_within(point, 1001.0)
+
+  fraction_lands(part, whole, segment.start.dot(axis), segment.end.dot(axis), goal)
+  at_is_linear(segment, fraction_of(part, whole), axis)
+}
+
+proof fn at_lands_backward(segment: Segment, axis: Vector, part: F64, whole: F64, goal: F64) {
+  spec point = segment.at(fraction_of(part, whole))
+
+  require is_moderate(segment), is_within(axis, 2001.0)
+  require can_land(part, whole, -segment.start.dot(axis), -segment.end.dot(axis), -goal)
+
+  claim (point.dot(axis) - goal).abs() <= 2.5e-7 and is_within(point, 1001.0)
+
+  fraction_lands(part, whole, -segment.start.dot(axis), -segment.end.dot(axis), -goal)
+  at_is_linear(segment, fraction_of(part, whole), axis)
+}
+
+proof fn nearest_is_level(segment: Segment, point: Vector, goal: F64) {
+  spec axis = segment.direction()
+  spec start = segment.start.dot(axis)
+  spec end = segment.end.dot(axis)
+
+  require is_moderate(segment), is_within(point, 1001.0), (point.dot(axis) - goal).abs() <= 2.5e-7
+  require start + 2e-4 <= goal <= end - 2e-4
+
+  claim (segment.nearest_to_point(point).dot(axis) - goal).abs() <= 6e-7
+  claim is_within(segment.nearest_to_point(point), 1001.0)
+
+  prove is_within(axis, 2001.0)
+  dot_is_linear(point, segment.start, axis)
+  dot_is_linear(segment.end, segment.start, axis)
+  at_lands(segment, axis, (point - segment.start).dot(axis), axis.length_squared(), point.dot(axis))
+}
+
+proof fn either_way_can_land(
+  origin: F64,
+  from: F64,
+  to: F64,
+  start: F64,
+  end: F64,
+  goal: F64,
+  middle: F64,
+) {
+  require origin.abs() <= 1e7, goal.abs() <= 1e7, from.abs() <= 1e7, to.abs() <= 1e7
+  require (start - (from - origin)).abs() <= 2e-8, (end - (to - origin)).abs() <= 2e-8
+  require (middle - (goal - origin)).abs() <= 4.5e-8
+  require min(start, end) + 2e-4 <= middle <= max(start, end) - 2e-4
+
+  claim if start <= end { can_land(middle - start, end - start, from, to, goal) }
+  claim if start > end { can_land(start - middle, start - end, -from, -to, -goal) }
+
+  prove start.abs() <= 2.1e7 and end.abs() <= 2.1e7 and middle.abs() <= 2.1e7
+}
+
+// The code measures from the longer segment's start, at `origin`, and gets `start`, `end` and
+// `size` for the places `from`, `to` and `far`. The middle that it finds is the same, but for
+// rounding.
+proof fn middle_is_unmoved(
+  origin: F64,
+  far: F64,
+  from: F64,
+  to: F64,
+  start: F64,
+  end: F64,
+  size: F64,
+) {
+  spec low = max(min(origin, far), min(from, to))
+  spec high = min(max(origin, far), max(from, to))
+  spec goal = (low + high) / 2.0
+  spec middle = (max(min(start, end), 0.0) + min(max(start, end), size)) / 2.0
+
+  require origin.abs() <= 1e7, far.abs() <= 1e7, from.abs() <= 1e7, to.abs() <= 1e7
+  require (start - (from - origin)).abs() <= 2e-8, (end - (to - origin)).abs() <= 2e-8
+  require (size - (far - origin)).abs() <= 2e-8, size >= 0.0, high - low >= 5e-4
+
+  claim origin + 2e-4 <= goal <= far - 2e-4
+  claim if start <= end {
+    can_land(middle - start, end - start, from, to, goal)
+  } else {
+    can_land(start - middle, start - end, -from, -to, -goal)
+  }
+
+  prove origin < far
+  prove (max(min(start, end), 0.0) - (low - origin)).abs() <= 3e-8
+  prove (min(max(start, end), size) - (high - origin)).abs() <= 3e-8
+  prove (middle - (goal - origin)).abs() <= 4.5e-8
+  prove min(start, end) + 2e-4 <= middle <= max(start, end) - 2e-4
+  prove goal.abs() <= 1e7
+  either_way_can_land(origin, from, to, start, end, goal, middle)
+}
+
+proof fn parallel_pair_is_mid_span(longer: Segment, shorter: Segment, tolerance: F64) {
+  spec axis = longer.direction()
+  spec pair = nearest_when_parallel(longer, shorter, tolerance)
+
+  require is_moderate(longer), is_moderate(shorter), share_a_span(longer, shorter, axis, 5e-4)
+
+  claim is_mid_span(pair.second, longer, shorter, axis, 2.5e-7)
+  claim is_mid_span(pair.first, longer, shorter, axis, 6e-7)
+  claim is_within(pair.first, 1001.0) and is_within(pair.second, 1001.0)
+
+  prove is_within(axis, 2001.0)
+  dot_is_linear(shorter.start, longer.start, axis)
+  dot_is_linear(shorter.end, longer.start, axis)
+  dot_is_linear(longer.end, longer.start, axis)
+  prove axis.length_squared() >= 0.0
+  spec (low, high) = shared_span(longer, shorter, axis)
+  spec goal = (low + high) / 2.0
+  spec from = shorter.start.dot(axis)
+  spec to = shorter.end.dot(axis)
+  spec start = (shorter.start - longer.start).dot(axis)
+  spec end = (shorter.end - longer.start).dot(axis)
+  spec size = axis.length_squared()
+  spec middle = (max(min(start, end), 0.0) + min(max(start, end), size)) / 2.0
+  middle_is_unmoved(longer.start.dot(axis), longer.end.dot(axis), from, to, start, end, size)
+  if start <= end {
+    at_lands(shorter, axis, middle - start, end - start, goal)
+  } else {
+    at_lands_backward(shorter, axis, start - middle, start - end, goal)
+  }
+
+  prove (pair.second.dot(axis) - goal).abs() <= 2.5e-7
+  prove is_within(pair.second, 1001.0)
+  nearest_is_level(longer, pair.second, goal)
+  prove identical(pair.first, longer.nearest_to_point(pair.second))
+}
+
+pub proof fn is_not_tiny(a: Segment, b: Segment) {
+  require runs_along(a, b)
+
+  claim is_moderate(a) and is_moderate(b) and share_a_span(a, b, a.direction(), 5e-4)
+  claim 1e-4 <= a.direction().length_squared() <= 2e7
+  claim a.direction().max_abs_component() >= 1e-3 and 1e-4 <= reach_of(a) <= 1e3
+
+  unfold runs_along(a, b)
+  prove is_within(a.direction(), 2001.0)
+  dot_is_linear(a.end, a.start, a.direction())
+  prove a.direction().length_squared() >= 0.0
+  prove 1e-4 <= a.direction().length_squared() <= 2e7
+  prove a.direction().max_abs_component() >= 1e-3
+  reach_is_moderate(a)
+}
+
+proof fn reach_is_moderate(segment: Segment) {
+  require is_moderate(segment)
+
+  claim 0.0 <= reach_of(segment) <= 1e3
+  claim if segment.direction().max_abs_component() >= 1e-3 { reach_of(segment) >= 1e-4 }
+
+  prove is_within(segment.start, reach_of(segment)) and is_within(segment.end, reach_of(segment))
+  prove if reach_of(segment) < 1e-4 { is_within(segment.direction(), 3e-4) }
+}
+
+proof fn tolerance_is_enough(reach: F64, size: F64) {
+  require 1e-4 <= reach <= 1e3, 1e-4 <= size <= 2e7
+  claim 1e-29 * reach * reach * size <= 4.0 * tolerance_at(reach) * tolerance_at(reach) * size
+}
+
+pub proof fn nearest_is_mid_span(a: Segment, b: Segment) {
+  spec pair = a.nearest_to_segment(b, tolerance_at(max(reach_of(a), reach_of(b))))
+
+  require runs_along(a, b), runs_along(b, a)
+
+  claim are_mid_span(pair.first, pair.second, a, b, 6e-7)
+    or are_mid_span(pair.first, pair.second, b, a, 6e-7)
+  claim is_within(pair.first, 1001.0) and is_within(pair.second, 1001.0)
+
+  spec reach = max(reach_of(a), reach_of(b))
+  unfold runs_along(a, b)
+  is_not_tiny(a, b)
+  is_not_tiny(b, a)
+  tolerance_is_enough(reach, max(a.direction().length_squared(), b.direction().length_squared()))
+  parallel_pair_is_mid_span(a, b, tolerance_at(reach))
+  parallel_pair_is_mid_span(b, a, tolerance_at(reach))
+}
+
+// A segment shares its whole span with itself.
+pub proof fn half_way_is_mid_span(a: Segment, b: Segment) {
+  require runs_along(a, b), a.start == b.start, a.end == b.end
+
+  claim are_mid_span(a.at(0.5), b.at(0.5), a, b, 6e-7)
+  claim is_within(a.at(0.5), 1001.0) and is_within(b.at(0.5), 1001.0)
+
+  spec axis = a.direction()
+  spec (a_start, a_end) = (a.start.dot(axis), a.end.dot(axis))
+  spec (b_start, b_end) = (b.start.dot(axis), b.end.dot(axis))
+  is_not_tiny(a, b)
+  prove is_within(axis, 2001.0)
+  dot_is_linear(a.start, b.start, axis)
+  dot_is_linear(a.end, b.end, axis)
+  prove (a_start - b_start).abs() <= 3e-8 and (a_end - b_end).abs() <= 3e-8
+  at_is_linear(a, 0.5, axis)
+  at_is_linear(b, 0.5, axis)
+  twins_share_a_middle(a_start, a_end, b_start, b_end, a.at(0.5).dot(axis), b.at(0.5).dot(axis))
+}
+
+proof fn twins_share_a_middle(a: F64, b: F64, c: F64, d: F64, first: F64, second: F64) {
+  spec middle = (max(min(a, b), min(c, d)) + min(max(a, b), max(c, d))) / 2.0
+
+  require a.abs() <= 1e7, b.abs() <= 1e7, c.abs() <= 1e7, d.abs() <= 1e7
+  require (a - c).abs() <= 3e-8, (b - d).abs() <= 3e-8
+  require (first - (a + 0.5 * (b - a))).abs() <= 3e-8, (second - (c + 0.5 * (d - c))).abs() <= 3e-8
+
+  claim (first - middle).abs() <= 6e-7 and (second - middle).abs() <= 6e-7
+
+  prove (middle - (a + b) / 2.0).abs() <= 1e-7
+}
+
+proof fn near_points_are_level(p: Vector, q: Vector, axis: Vector) {
+  require is_within(p, 1001.0),
+    is_within(q, 1001.0),
+    is_within(axis, 2001.0),
+    is_within(p - q, 1e-10)
+  claim (p.dot(axis) - q.dot(axis)).abs() <= 7e-7
+}
+
+// Returns true if the point is named as on the edge, and isn't moved to an end.
+pub spec fn Segment.keeps(self, point: Vector) -> Bool {
+  tolerance = tolerance_at(reach_of(self))
+  not are_within(tolerance, point, @start) and not are_within(tolerance, point, @end)
+}
+
+// The middle of a span is too far from an end to be taken for it.
+pub proof fn mid_span_is_kept(point: Vector, a: Segment, b: Segment) {
+  require runs_along(a, b), is_within(point, 1001.0), is_mid_span(point, a, b, a.direction(), 6e-7)
+
+  claim a.keeps(point) and b.keeps(point)
+
+  spec axis = a.direction()
+  is_not_tiny(a, b)
+  reach_is_moderate(b)
+  prove is_within(axis, 2001.0)
+  dot_is_linear(a.start, a.end, axis)
+  dot_is_linear(b.start, b.end, axis)
+  middle_is_clear(
+    point.dot(axis),
+    a.start.dot(axis),
+    a.end.dot(axis),
+    b.start.dot(axis),
+    b.end.dot(axis),
+  )
+  are_apart(point, a.start, axis, reach_of(a))
+  are_apart(point, a.end, axis, reach_of(a))
+  are_apart(point, b.start, axis, reach_of(b))
+  are_apart(point, b.end, axis, reach_of(b))
+}
+
+proof fn middle_is_clear(place: F64, a: F64, b: F64, c: F64, d: F64) {
+  spec low = max(min(a, b), min(c, d))
+  spec high = min(max(a, b), max(c, d))
+
+  require a.abs() <= 1e7, b.abs() <= 1e7, c.abs() <= 1e7, d.abs() <= 1e7
+  require high - low >= 5e-4, (place - (low + high) / 2.0).abs() <= 6e-7
+
+  claim (place - a).abs() >= 1e-4 and (place - b).abs() >= 1e-4
+  claim (place - c).abs() >= 1e-4 and (place - d).abs() >= 1e-4
+
+  prove low + 2e-4 <= place <= high - 2e-4
+}
+
+proof fn are_apart(p: Vector, q: Vector, axis: Vector, reach: F64) {
+  require is_within(p, 1001.0), is_within(q, 1001.0), is_within(axis, 2001.0), 0.0 <= reach <= 1e3
+  require (p.dot(axis) - q.dot(axis)).abs() >= 1e-4
+
+  claim not are_within(tolerance_at(reach), p, q)
+
+  if is_within(p - q, 1e-10) { near_points_are_level(p, q, axis) }
+  prove (p - q).length_squared() >= 1e-21
+  prove 0.0 <= tolerance_at(reach) <= 2e-12
+}
+
+// A point that's a rounding away from the middle of a span is in the middle too.
+pub proof fn near_mid_span(point: Vector, near: Vector, a: Segment, b: Segment) {
+  spec axis = a.direction()
+
+  require runs_along(a, b),
+    is_within(point, 1001.0),
+    is_within(near, 1001.0),
+    is_within(near - point, 1e-10)
+
+  claim if is_mid_span(point, a, b, axis, 6e-7) { is_mid_span(near, a, b, axis, 1.5e-6) }
+
+  is_not_tiny(a, b)
+  prove is_within(axis, 2001.0)
+  near_points_are_level(near, point, axis)
+  dot_is_linear(near, point, axis)
+  dot_is_linear(a.start, a.end, axis)
+  dot_is_linear(b.start, b.end, axis)
+  spec (low, high) = shared_span(a, b, axis)
+  prove low.abs() <= 1e7 and high.abs() <= 1e7
+  errors_add(point.dot(axis), near.dot(axis), low, high)
+}
+
+proof fn errors_add(place: F64, near: F64, low: F64, high: F64) {
+  require place.abs() <= 1e7, near.abs() <= 1e7, low.abs() <= 1e7, high.abs() <= 1e7
+  require (near - place).abs() <= 7e-7
+
+  claim if (place - (low + high) / 2.0).abs() <= 6e-7 {
+    (near - (low + high) / 2.0).abs() <= 1.5e-6
+  }
+}
