@@ -267,6 +267,7 @@ pub proof fn parallel_segments_report_the_middle(a: Vector, b: Vector, c: Vector
   claim are_mid_span(gap.first.point, gap.second.point, first, second, 1.5e-6)
     or are_mid_span(gap.first.point, gap.second.point, second, first, 1.5e-6)
 
+  // Neither segment is short enough to be made a point.
   core.segment_stays_one(a, b, second)
   core.segment_stays_one(c, d, first)
   solid.parallel_gap_is_mid_span(

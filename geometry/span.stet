@@ -67,7 +67,4 @@ pub proof fn slanting_segments_run_along() {
   }
 
   claim runs_along(a, b) and runs_along(b, a)
-
-  unfold runs_along(a, b)
-  unfold runs_along(b, a)
 }

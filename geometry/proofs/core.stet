@@ -25,7 +25,7 @@ pub proof fn features_belong(a: Core, b: Core) {
   claim a.has(gap_between(a, b).first.feature) and b.has(gap_between(a, b).second.feature)
 
   unfold gap_between
-  ordinary_features_belong(a, b)
+  ordinary_features_belong(a, b)  // Most cores aren't rescaled.
 
   // Rescaling a core doesn't change its features.
   shift = working_shift(max(a.reach, b.reach))
@@ -36,6 +36,8 @@ proof fn ordinary_features_belong(a: Core, b: Core) {
   claim a.has(ordinary_gap(a, b).first.feature) and b.has(ordinary_gap(a, b).second.feature)
 
   unfold ordinary_gap
+
+  // The pair is worked out in one order or the other.
   in_order_features_belong(a, b)
   in_order_features_belong(b, a)
 }

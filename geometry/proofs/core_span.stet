@@ -47,7 +47,6 @@ pub proof fn parallel_gap_is_mid_span(a: Core, b: Core, a_line: Segment, b_line:
   unfold gap_between
   segment.is_not_tiny(a_line, b_line)
   segment.is_not_tiny(b_line, a_line)
-  prove working_shift(max(a.reach, b.reach)) == 0
   ordinary_gap_is_mid_span(a, b, a_line, b_line)
 }
 

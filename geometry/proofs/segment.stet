@@ -35,10 +35,6 @@ proof fn fraction_lands(part: F64, whole: F64, start: F64, end: F64, goal: F64) 
 
   claim 0.0 <= fraction <= 1.0
   claim (start + fraction * (end - start) - goal).abs() <= 2e-7
-
-  prove 0.0 <= fraction <= 1.0
-  prove (fraction * whole - part).abs() <= 1e-8
-  prove (fraction * whole - fraction * (end - start)).abs() <= 7e-8
 }
 
 proof fn at_lands(segment: Segment, axis: Vector, part: F64, whole: F64, goal: F64) {
@@ -149,11 +145,8 @@ proof fn parallel_pair_is_mid_span(longer: Segment, shorter: Segment, tolerance:
   claim is_mid_span(pair.first, longer, shorter, axis, 6e-7)
   claim is_within(pair.first, 1001.0) and is_within(pair.second, 1001.0)
 
-  prove is_within(axis, 2001.0)
   dot_is_linear(shorter.start, longer.start, axis)
   dot_is_linear(shorter.end, longer.start, axis)
-  dot_is_linear(longer.end, longer.start, axis)
-  prove axis.length_squared() >= 0.0
   spec (low, high) = shared_span(longer, shorter, axis)
   spec goal = (low + high) / 2.0
   spec from = shorter.start.dot(axis)
@@ -170,7 +163,6 @@ proof fn parallel_pair_is_mid_span(longer: Segment, shorter: Segment, tolerance:
   }
 
   prove (pair.second.dot(axis) - goal).abs() <= 2.5e-7
-  prove is_within(pair.second, 1001.0)
   nearest_is_level(longer, pair.second, goal)
   prove identical(pair.first, longer.nearest_to_point(pair.second))
 }
@@ -216,7 +208,6 @@ pub proof fn nearest_is_mid_span(a: Segment, b: Segment) {
   claim is_within(pair.first, 1001.0) and is_within(pair.second, 1001.0)
 
   spec reach = max(reach_of(a), reach_of(b))
-  unfold runs_along(a, b)
   is_not_tiny(a, b)
   is_not_tiny(b, a)
   tolerance_is_enough(reach, max(a.direction().length_squared(), b.direction().length_squared()))
@@ -315,8 +306,6 @@ proof fn are_apart(p: Vector, q: Vector, axis: Vector, reach: F64) {
   claim not are_within(tolerance_at(reach), p, q)
 
   if is_within(p - q, 1e-10) { near_points_are_level(p, q, axis) }
-  prove (p - q).length_squared() >= 1e-21
-  prove 0.0 <= tolerance_at(reach) <= 2e-12
 }
 
 // A point that's a rounding away from the middle of a span is in the middle too.
