@@ -89,6 +89,27 @@ test "swapping the shapes swaps the answer exactly" (seed: u64) {
   }
 }
 
+// Scaling by a power of two rounds nothing. So this notices a tie that's broken by comparing a
+// length with an area, or a tolerance that isn't rescaled, though the distance would still be
+// right.
+test "a change of units changes no choice of point or feature" (seed: u64) {
+  var rng = random.new(seed)
+  for first in Kind.all {
+    for second in Kind.all {
+      (a, b) = scene(edit rng, first, second)
+      expected = between(a.shape(), b.shape())
+      for shift in [-700, -30, 30, 700] {
+        found = between(a.scaled(shift).shape(), b.scaled(shift).shape())
+        expect found.distance == expected.distance.ldexp(shift)
+        for (spot, unscaled) in [(found.first, expected.first), (found.second, expected.second)] {
+          expect spot.point == unscaled.point.map(x => x.ldexp(shift))
+          expect spot.feature == unscaled.feature
+        }
+      }
+    }
+  }
+}
+
 test "parallel segments report the middle however they're turned" (seed: u64) {
   var rng = random.new(seed)
   for _ in 0..50 {

@@ -1,0 +1,91 @@
+// Pins the bounds that README.md gives for touching, parallel and collapsed shapes, from both
+// sides.
+import closest { Feature, Shape, Vector, between }
+import vectors { vec3 }
+import ./scenes { Frame, Kind, Recipe, box_corners, world }
+
+// Makes a shape that comes to the z axis at a height of 1, and lies from there to `depth` along x.
+fn shape_at_axis(kind: Kind, depth: F64) -> Recipe {
+  (front, back) = (vec3(0.0, 0, 1), vec3(depth, 0, 1))
+  radius = depth.abs() / 2.0
+  center = front.mix(back, 0.5)
+  half_size = Vector { x: radius, y: 0.5, z: 0.5 }
+  match kind {
+    :point => Recipe { kind, corners: [front] }
+    :segment => Recipe { kind, corners: [front, back] }
+    :triangle => Recipe { kind, corners: [front, back, vec3(depth, 1, 0)] }
+    :box => Recipe { kind, corners: box_corners(center - half_size, center + half_size) }
+    :turned_box => Recipe.turned_box(Frame { ..world, origin: center }, half_size)
+    :sphere => Recipe { kind, corners: [center], radius }
+    :capsule => Recipe { kind, corners: [center, back], radius }
+  }
+}
+
+test "a gap under 1.4e-14 of the largest coordinate is touching, and one that's just over isn't" {
+  (first, second) = (each(Kind.all), each(Kind.all))
+  for shift in [0, 20, -20, 900, -900] {
+    for (a_depth, b_depth) in [(2.0, 2.0), (2.0, 100.0), (100.0, 2.0)] {
+      a = shape_at_axis(first, -a_depth).scaled(shift)
+      b = shape_at_axis(second, b_depth).scaled(shift)
+      reach = max(a.reach(), b.reach())
+      expect closest.distance(a.shape(), b.moved(vec3(1.39e-14 * reach, 0, 0)).shape()) == 0
+      expect closest.distance(a.shape(), b.moved(vec3(1.46e-14 * reach, 0, 0)).shape()) > 0
+    }
+  }
+}
+
+test "shapes that touch across a gap that's too small to count keep the features that face it" {
+  plate = Shape.triangle(vec3(0, 0, 0), vec3(1, 0, 0), vec3(0, 1, 0))
+  height = each(1e-14, -1e-14)
+  found = between(plate, Shape.point(vec3(0.5, 0, height)))
+  expect found.distance == 0 and found.first.feature == :edge(0, 1)
+}
+
+// In the tests below, the largest coordinate is the unit, so 2e-15 of it lies between these.
+const just_under = 1.7e-15
+const just_over = 2.1e-15
+
+fn any_unit() -> F64 { each(1.0, 1e6, 1e-200, 1e200) }
+
+test "segments are parallel if moving each end by about 2e-15 would make them so" {
+  unit = any_unit()
+  rail = Shape.segment(vec3(0, 0, 0), vec3(unit, 0, 0))
+  for (tilt, x) in [(just_under, 0.5), (just_over, 0.25)] {
+    rod = Shape.segment(vec3(0.25, 0.001 - tilt, 0) * unit, vec3(0.75, 0.001 + tilt, 0) * unit)
+    expect (between(rail, rod).second.point.x / unit).is_near(x, 1e-12)
+  }
+}
+
+test "a triangle is collapsed if a corner is within about 2e-15 of the opposite edge" {
+  unit = any_unit()
+  above = Shape.point(vec3(0.5, 1, 0) * unit)
+  for (height, feature) in [(just_under, Feature.edge(0, 1)), (just_over, Feature.corner(2))] {
+    thin = Shape.triangle(vec3(0, 0, 0), vec3(unit, 0, 0), vec3(0.5, height, 0) * unit)
+    expect between(thin, above).first.feature == feature
+  }
+}
+
+test "a box is collapsed if it's under about 2e-15 thick along two axes" {
+  unit = any_unit()
+  length = each(vec3(1.0, 0, 0), vec3(0.0, 1, 0), vec3(0.0, 0, 1))
+  across = vec3(1.0, 1, 1) - length
+  beside = Shape.point((length / 2.0 + across) * unit)
+  rod = Shape.segment(vec3(0, 0, 0), length * unit)
+  thin = Shape.box(vec3(0, 0, 0), (length + across * just_under) * unit)
+  expect between(thin, beside).first.point == between(rod, beside).first.point
+  thicker = Shape.box(vec3(0, 0, 0), (length + across * just_over) * unit)
+  expect between(thicker, beside).first.point.dot(across) > 0
+}
+
+test "a point is taken for a corner only if it's within about 2e-15 of it" {
+  unit = any_unit()
+  shape = each(
+    Shape.segment(vec3(0, 0, 0), vec3(unit, 0, 0)),
+    Shape.triangle(vec3(0, 0, 0), vec3(unit, 0, 0), vec3(0, unit, 0)),
+    Shape.box(vec3(0, 0, 0), vec3(unit, unit, unit)),
+  )
+
+  for (x, feature) in [(just_under, Feature.corner(0)), (just_over, Feature.edge(0, 1))] {
+    expect between(shape, Shape.point(vec3(x, -1, -1) * unit)).first.feature == feature
+  }
+}
