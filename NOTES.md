@@ -9,18 +9,20 @@
 ## Rules that must always hold
 1. The gap is the true shortest distance, to within rounding, however thin, small, large or nearly parallel the shapes are.
 2. Shapes that touch or overlap are never reported as clear of each other.
-3. Each point lies on the corner, edge or face that's named for it, and the two points are the gap apart.
+3. Each point lies on the corner, edge or face that's named for it, and the two points are the gap apart. That feature is one that its shape has, and the smallest that holds the point, even where the shapes touch.
 4. Swapping the shapes gives the same distance and swaps the points.
 5. A triangle that's collapsed to a segment or a point is answered as that simpler shape.
 6. Parallel segments that run alongside each other report the middle of their shared span.
 7. Bad numbers are refused when a shape is made, and no query crashes, hangs or answers with a NaN.
 
 ## Other rules
-- Two boxes with exactly the same axes report the middle of the edge, face or space that they share.
+- Two boxes with exactly the same axes report the middle of the edge, face or space that they share. Turned boxes that are made from the same two directions have the same axes.
 - Other triangles and boxes that are apart, with parallel edges or faces, report the middle of the longest equally near stretch along an edge of either. If they touch, any shared point may be reported, though it's always the same one for the same shapes.
 - A segment that passes through a box reports the middle of the part inside.
 - Where a sphere or a capsule overlaps another shape, the shared point is on the shortest line from its center or axis to the other shape, or to that shape's center or axis, in the middle of the part that's in both.
 - The rim where a capsule's cap meets its side belongs to the cap.
+- A point that's within about 2e-15 of a corner, an edge or a rim, as a share of its own shape's largest coordinate, is named as on it.
+- A shared point is `:inside` a sphere or a capsule only if it's deeper than the bound for touching, so solids that only just touch meet on their surfaces.
 - A flat box is named by its low side, whichever side the other shape is on.
 - Of two corners in the same place, the lower number is named. The middle one of three corners in line is never named, as it's part of the edge between the other two.
 - A turned box's `y_axis` needn't be at right angles to its `x_axis`. Only the part that is counts.

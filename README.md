@@ -41,13 +41,19 @@ Making a shape fails with `closest.Invalid` for a NaN, a number beyond ±1e300 (
 - **Rounding.** Errors are relative to the largest coordinate of the two shapes, so keep them near the origin if you can. The distance is right to 5e-14 of that coordinate, and a gap under 1.4e-14 of it counts as touching. Shapes count as parallel or collapsed if moving their corners by about 2e-15 of their coordinates would make them so. That forgives an F64's rounding, but not an F32's.
 
 ## Speed
-On one core of a server, a query takes 20 to 60 ns among points, spheres, segments and capsules, 50 to 180 ns for one of those against a triangle or a box, and 400 to 500 ns among triangles and boxes. Two boxes with the same axes take 90 ns. bench/main.stet prints the whole table.
+On one core of a server, a query takes 20 to 60 ns among points, spheres, segments and capsules, 50 to 180 ns for one of those against a triangle or a box, and 400 to 500 ns among triangles and boxes. Two boxes with the same axes take 90 ns. bench/main.stet prints the whole table. It reads only the distance, and using the points and features too adds up to 20 ns.
 
 ## What's proved, and what's tested
 Proved, for every input:
 - Swapping the shapes gives the same distance, and swaps the points and features, bit for bit.
-- The distance is never negative or NaN, and when it's 0 the two points are the same. That it's 0 only for shapes that touch is tested.
+- The feature that's named is one that its shape has, by the table above. So a triangle's corner is from 0 to 2, and a box's edge is a real one, with the lower number first. A sphere with no radius has a point's features, and a capsule with none has a segment's. That a capsule is only given `:sphere_surface` when it has no length is tested.
+- A triangle with a repeated corner gets exactly the answer of the segment that's left, under its own corner numbers, and one with all three the same gets that of the point. Three different corners in line are only tested.
+- The distance is never negative or NaN, and when it's 0 the two points are the same. That it's 0 only for shapes that touch is tested, and so is that the points are finite.
 - Nothing panics, and a query always ends and allocates no memory.
 - A shape is refused exactly when a number is out of range or a size is negative. For a turned box it's only proved that those are refused. That good ones are accepted, and parallel axes aren't, is tested.
 
-The geometry itself is only tested. Every pair of kinds is compared with an exact model in big integers (tests/exact.tests), on generated shapes that are thin, nearly parallel, touching, and from 1e-323 to 1e295 in size. That checks the distance, that overlapping shapes are never called clear, and that each point is finite and on its feature. Other tests cover the middle of a parallel span, and collapsed shapes.
+Proved, within a range:
+- Two segments that are parallel to within rounding, in any direction, report the middle of their shared span. That covers coordinates within ±1000, and a span of 0.03 or more. Measured along one of the segments, both points are within 1.5e-6, divided by its length, of the middle. Other sizes, a tighter error, and the same rule for capsules, edges and faces are only tested.
+- The gap that a query works out is reported as 0 up to 1.4e-14 of the largest coordinate, and as it is from 1.43e-14, if that coordinate is between 1e-50 and 1e50. Working out the gap and that coordinate is only tested.
+
+The rest of the geometry is only tested. Every pair of kinds is compared with an exact model in big integers (tests/exact.tests), on generated shapes that are thin, nearly parallel, just touching or sharing a corner, and from 1e-323 to 1e295 in size. That checks the distance, that overlapping shapes are never called clear, and that each point is on the feature that's named for it and not on that feature's border (tests/answers.tests). The model also checks turned boxes whose two directions are as little as 3e-15 from parallel. Other tests cover the middle that boxes with the same axes share, the bounds for touching, parallel and collapsed shapes, and that scaling both shapes by a power of two changes no choice of point or feature.
