@@ -12,10 +12,7 @@ import ./geometry/feature {
 }
 import ./geometry/solid { Solid, gap_between }
 import ./geometry/space { tolerance_at }
-import ./geometry/span { are_mid_span, ordered, runs_along }
-import ./geometry/segment
-
-pub type Segment = segment.Segment
+import ./geometry/span { are_in_the_middle, ordered, run_alongside }
 
 // A point or a direction. Make one with `vectors.vec3(x, y, z)`.
 pub type Vector = space.Vector
@@ -258,22 +255,20 @@ pub proof fn three_equal_corners_leave_a_point(a: Vector, other: Shape) {
 // Parallel segments that run alongside each other report the middle of their shared span, as
 // measured along one of them. geometry/span.stet says which segments this covers.
 pub proof fn parallel_segments_report_the_middle(a: Vector, b: Vector, c: Vector, d: Vector) {
-  spec (first, second) = (ordered(a, b), ordered(c, d))
   spec gap = between(Shape.segment(a, b), Shape.segment(c, d))
 
   require is_in_range(a), is_in_range(b), is_in_range(c), is_in_range(d)
-  require runs_along(first, second), runs_along(second, first)
+  require run_alongside(a, b, c, d)
 
-  claim are_mid_span(gap.first.point, gap.second.point, first, second, 1.5e-6)
-    or are_mid_span(gap.first.point, gap.second.point, second, first, 1.5e-6)
+  claim are_in_the_middle(gap.first.point, gap.second.point, a, b, c, d, 1.5e-6)
 
   // Neither segment is short enough to be made a point.
-  core.segment_stays_one(a, b, second)
-  core.segment_stays_one(c, d, first)
+  core.segment_stays_one(a, b, ordered(c, d))
+  core.segment_stays_one(c, d, ordered(a, b))
   solid.parallel_gap_is_mid_span(
     Shape.segment(a, b).solid,
     Shape.segment(c, d).solid,
-    first,
-    second,
+    ordered(a, b),
+    ordered(c, d),
   )
 }

@@ -3,6 +3,25 @@
 import ./segment { Segment }
 import ./space { Vector, compare }
 
+// Returns true if the rule covers the segments from `a` to `b` and from `c` to `d`.
+pub spec fn run_alongside(a: Vector, b: Vector, c: Vector, d: Vector) -> Bool {
+  runs_along(ordered(a, b), ordered(c, d)) and runs_along(ordered(c, d), ordered(a, b))
+}
+
+// Returns true if `p` and `q` are in the middle of those segments' span, as measured along either.
+pub spec fn are_in_the_middle(
+  p: Vector,
+  q: Vector,
+  a: Vector,
+  b: Vector,
+  c: Vector,
+  d: Vector,
+  error: F64,
+) -> Bool {
+  (first, second) = (ordered(a, b), ordered(c, d))
+  are_mid_span(p, q, first, second, error) or are_mid_span(p, q, second, first, error)
+}
+
 // Returns the segment between two points, with its ends in the order that a query takes them.
 pub spec fn ordered(a: Vector, b: Vector) -> Segment {
   if compare(a, b) <= 0 { Segment { start: a, end: b } } else { Segment { start: b, end: a } }

@@ -21,19 +21,19 @@ pub proof fn segment_stays_one(a: Vector, b: Vector, other: Segment) {
 
 // Returns true if both spots are on their edges, in the middle of the span as measured along
 // either.
-pub spec fn Gap.is_mid_span(self, a: Segment, b: Segment, error: F64) -> Bool {
-  (p, q) = (@first.point, @second.point)
-  @first.feature == :edge(0, 1)
-    and @second.feature == :edge(0, 1)
+pub spec fn has_mid_span_spots(gap: Gap, a: Segment, b: Segment, error: F64) -> Bool {
+  (p, q) = (gap.first.point, gap.second.point)
+  gap.first.feature == :edge(0, 1)
+    and gap.second.feature == :edge(0, 1)
     and (are_mid_span(p, q, a, b, error) or are_mid_span(p, q, b, a, error))
 }
 
 // Returns true if the points are in range, and are close together if the distance is tiny.
-pub spec fn Gap.is_consistent(self) -> Bool {
-  is_within(@first.point, 1001.0)
-    and is_within(@second.point, 1001.0)
-    and 0.0 <= @distance <= 1e4
-    and (@distance > 2e-11 or is_within(@first.point - @second.point, 5e-11))
+pub spec fn is_consistent(gap: Gap) -> Bool {
+  is_within(gap.first.point, 1001.0)
+    and is_within(gap.second.point, 1001.0)
+    and 0.0 <= gap.distance <= 1e4
+    and (gap.distance > 2e-11 or is_within(gap.first.point - gap.second.point, 5e-11))
 }
 
 pub proof fn parallel_gap_is_mid_span(a: Core, b: Core, a_line: Segment, b_line: Segment) {
@@ -42,7 +42,8 @@ pub proof fn parallel_gap_is_mid_span(a: Core, b: Core, a_line: Segment, b_line:
     runs_along(a_line, b_line),
     runs_along(b_line, a_line)
 
-  claim gap_between(a, b).is_mid_span(a_line, b_line, 6e-7) and gap_between(a, b).is_consistent()
+  claim has_mid_span_spots(gap_between(a, b), a_line, b_line, 6e-7)
+    and is_consistent(gap_between(a, b))
 
   unfold gap_between
   segment.is_not_tiny(a_line, b_line)
@@ -56,7 +57,8 @@ proof fn ordinary_gap_is_mid_span(a: Core, b: Core, a_line: Segment, b_line: Seg
     runs_along(a_line, b_line),
     runs_along(b_line, a_line)
 
-  claim ordinary_gap(a, b).is_mid_span(a_line, b_line, 6e-7) and ordinary_gap(a, b).is_consistent()
+  claim has_mid_span_spots(ordinary_gap(a, b), a_line, b_line, 6e-7)
+    and is_consistent(ordinary_gap(a, b))
 
   unfold ordinary_gap
   in_order_gap_is_mid_span(a, b, a_line, b_line)
@@ -77,8 +79,9 @@ proof fn in_order_gap_is_mid_span(a: Core, b: Core, a_line: Segment, b_line: Seg
     runs_along(a_line, b_line),
     runs_along(b_line, a_line)
 
-  claim gap_in_order(a, b).is_mid_span(a_line, b_line, 6e-7) and gap_in_order(a, b).is_consistent()
-  claim gap_in_order(a, b).swapped().is_consistent()
+  claim has_mid_span_spots(gap_in_order(a, b), a_line, b_line, 6e-7)
+    and is_consistent(gap_in_order(a, b))
+  claim is_consistent(gap_in_order(a, b).swapped())
 
   unfold gap_in_order
   spec tolerance = tolerance_at(max(a.reach, b.reach))
