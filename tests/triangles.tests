@@ -100,6 +100,22 @@ test "a triangle that's too small to multiply is still found beside a long segme
     .is_near(closest.distance(Shape.point(vec3(0, 0, 0)), rail), 1e276)
 }
 
+test "a needle is nearest on its short edge, and not at a corner of it" {
+  (origin, width) = each((vec3(0.0, 0, 0), 1e-8), (vec3(5e5, 4e6, 0), 2e-5))
+  (tip, a, b) = (origin + vec3(1.0, 0, 0), origin, origin + vec3(0, width, 0))
+  needle = each(Shape.triangle(a, b, tip), Shape.triangle(b, a, tip))
+  on_edge = a.mix(b, 0.5)
+  found = between(needle, Shape.point(on_edge))
+  expect found.distance == 0 and found.first.feature == :edge(0, 1)
+  expect between(needle, Shape.point(on_edge + vec3(0.0, 0, 1))).first.feature == :edge(0, 1)
+}
+
+test "a needle that touches a segment with its short edge isn't clear of it" {
+  (x, y) = (5.9668858608005408e-14, -0.87222878227698331)
+  needle = Shape.triangle(vec3(x, y, 0), vec3(-8.7063650331163835e-09, y, 0), vec3(x, 0, 1))
+  expect closest.distance(needle, Shape.segment(vec3(-2.0 * x, y, 0), vec3(0, -y, 0))) == 0
+}
+
 test "a triangle and a capsule" {
   expect between(plate(), Shape.capsule(vec3(1, 2, 3), vec3(4, 4, 9), 1))
     == gap(2, spot(1, 2, 0, :face), spot(1, 2, 2, :cap(0)))
