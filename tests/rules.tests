@@ -3,7 +3,7 @@ import closest { Shape, Vector, between }
 import random
 import vectors { vec3 }
 import ./answers { accuracy, expect_exact_answer }
-import ./scenes { Frame, Kind, grid_point, scene }
+import ./scenes { Frame, Kind, grid_point, scene, thin_scene }
 
 const scenes_per_run = 4
 
@@ -57,6 +57,20 @@ test "so does the answer for shapes that share a corner, as neighbors in a mesh 
       if rng.chance(0.5) { b = b.scaled(rng.between(-12, 12)) }
       b.corners[rng.below(b.corners.size)] = a.corners[rng.below(a.corners.size)]
       expect_exact_answer(a, b)
+    }
+  }
+}
+
+test "so does the answer close to a needle or a sliver" (seed: u64) {
+  set_time_limit(300s)
+  var rng = random.new(seed)
+  for first in [Kind.triangle, :box, :turned_box] {
+    for second in Kind.all {
+      // A triangle has the most ways to be thin.
+      for _ in 0..(if first == :triangle { 8 } else { 1 }) {
+        (a, b) = thin_scene(edit rng, first, second)
+        expect_exact_answer(a, b)
+      }
     }
   }
 }

@@ -88,8 +88,8 @@ pub fn Frame.place(self, point: Vector) -> Vector {
 }
 
 // What the two shapes of a scene share: a frame, how many steps their corners may be from their
-// centers, and how far they may be nudged off the grid.
-type Grid { frame: Frame, steps: Int, nudge: F64 }
+// centers, how far they may be nudged off the grid, and the length of a step along each axis.
+type Grid { frame: Frame, steps: Int, nudge: F64, spacing: Vector = vec3(1, 1, 1) }
 
 pub fn scene(edit rng: Rng, first: Kind, second: Kind) -> (Recipe, Recipe) {
   nudge = if rng.chance(0.3) { 0.0 } else if rng.chance(0.3) { 1.0 } else { small(edit rng, 17) }
@@ -99,17 +99,33 @@ pub fn scene(edit rng: Rng, first: Kind, second: Kind) -> (Recipe, Recipe) {
   (a, b)
 }
 
+// Makes a needle or a sliver, and a small shape that's on or near a line between two of its
+// corners.
+pub fn thin_scene(edit rng: Rng, first: Kind, second: Kind) -> (Recipe, Recipe) {
+  nudge = if rng.chance(0.5) { 0.0 } else { small(edit rng, 17) }
+  grid = Grid { frame: Frame.random(edit rng), steps: 1, nudge }
+  thickness = small(edit rng, 15)
+  spacing = vec3(1, thickness, if rng.chance(0.7) { thickness } else { 1.0 })
+  thin = Grid { ..grid, spacing }.recipe(edit rng, first)
+  speck = grid.recipe(edit rng, second).scaled(-rng.below(50))
+
+  (from, to) = (rng.below(thin.corners.size), rng.below(thin.corners.size))
+  place = thin.corners[from].mix(thin.corners[to], rng.float()) + grid.noise(edit rng)
+  (thin, speck.moved(place - speck.corners[0]))
+}
+
 fn Grid.recipe(self, edit rng: Rng, kind: Kind) -> Recipe {
   center = grid_point(edit rng, 2)
   size = if rng.chance(0.85) { 1.0 } else { small(edit rng, 17) }
   var points = List<Vector>()
   for _ in 0..3 {
-    points.push(@frame.place(center + grid_point(edit rng, @steps) * size + @noise(edit rng)))
+    point = center + grid_point(edit rng, @steps) * size + @noise(edit rng)
+    points.push(@frame.place(point * @spacing))
   }
 
   radius = F64(rng.below(4)) / 2.0 * size
   extents = vec3(F64(rng.below(4)), F64(rng.below(4)), F64(rng.below(4))) / 2.0
-  half_size = (extents * size + @noise(edit rng)).abs()
+  half_size = (extents * size + @noise(edit rng)).abs() * @spacing
   match kind {
     :point => Recipe { kind, corners: points[..1] }
     :segment => Recipe { kind, corners: points[..2] }
