@@ -56,12 +56,15 @@ pub Triangle is Polyhedron {
     [base, b_slope, a_slope] = @edges()
     if @wall_along(base).depth_of(foot) <= 0.0 { return base.nearest_to_point(point) }
 
-    // Above the base, the line through `c` parts the regions of the other two edges.
+    // Past an end of the base, the edge from that end is nearest. `c` can't be asked which end that
+    // is, since a needle has it level with one, to within rounding.
+    [a_end, b_end] = @end_walls()
+    if a_end.depth_of(foot) <= 0.0 { return a_slope.nearest_to_point(point) }
+    if b_end.depth_of(foot) <= 0.0 { return b_slope.nearest_to_point(point) }
+
+    // Between the ends, the line through `c` parts the regions of those two edges.
     slope = if (foot - @c).dot(base.direction()) < 0.0 { a_slope } else { b_slope }
-    is_past_an_end = @end_walls().any(wall => wall.depth_of(foot) <= 0.0)
-    if is_past_an_end or @wall_along(slope).depth_of(foot) <= 0.0 {
-      return slope.nearest_to_point(point)
-    }
+    if @wall_along(slope).depth_of(foot) <= 0.0 { return slope.nearest_to_point(point) }
 
     // The foot of a distant point is off the plane by that point's rounding, and this removes it.
     @project(foot)
