@@ -116,6 +116,15 @@ test "a needle that touches a segment with its short edge isn't clear of it" {
   expect closest.distance(needle, Shape.segment(vec3(-2.0 * x, y, 0), vec3(0, -y, 0))) == 0
 }
 
+test "a point that's in line with a needle's short edge, but far beyond it, isn't on its face" {
+  corner = vec3(-5.9542854684915224e-09, -2.8983755433209615e-09, -3.4438850447880582e-11)
+  tip = vec3(-0.43523086703238933, 0.89525113452435079, -0.095391291610384857)
+  point = vec3(-0.079813927715564587, -0.038851132907771972, -0.00046163388282265952)
+  found = between(Shape.triangle(vec3(0, 0, 0), corner, tip), Shape.point(point))
+  expect found.distance.is_near((point - corner).length(), 5e-14)
+  expect found.first.feature == :corner(1)
+}
+
 test "a triangle and a capsule" {
   expect between(plate(), Shape.capsule(vec3(1, 2, 3), vec3(4, 4, 9), 1))
     == gap(2, spot(1, 2, 0, :face), spot(1, 2, 2, :cap(0)))
