@@ -1,8 +1,9 @@
 import closest { Feature, Shape, between }
 import random
 import vectors { vec3 }
+import ./answers { accuracy }
 import ./helpers { gap, is_near, spot }
-import ./scenes { Frame, Kind, scene }
+import ./scenes { Frame, Kind, scene, small }
 
 fn plate() -> Shape { Shape.triangle(vec3(0, 0, 0), vec3(8, 0, 0), vec3(0, 8, 0)) }
 
@@ -123,6 +124,36 @@ test "a point that's in line with a needle's short edge, but far beyond it, isn'
   found = between(Shape.triangle(vec3(0, 0, 0), corner, tip), Shape.point(point))
   expect found.distance.is_near((point - corner).length(), 5e-14)
   expect found.first.feature == :corner(1)
+}
+
+// The borders of the regions run along the edges and at right angles to them, and that's where
+// rounding decides. The answer is known without the model, so this can try many more points.
+test "a point that's straight out from the furthest corner is that far from any triangle" (
+  seed: u64,
+) {
+  var rng = random.new(seed)
+  for _ in 0..500 {
+    frame = Frame.random(edit rng)
+    width = small(edit rng, 15)
+    flat = [
+      vec3(0.0, 0, 0),
+      vec3(F64(rng.between(-1, 1) * rng.below(2)) * small(edit rng, 17), width, 0),
+      vec3(1, F64(rng.between(-2, 2)) * width / 2.0, 0),
+    ]
+
+    start = rng.below(3)
+    [a, b, c] = [flat[start], flat[(start + 1) % 3], flat[(start + 2) % 3]]
+    triangle = Shape.triangle(frame.place(a), frame.place(b), frame.place(c))
+    for edge in [b - a, c - b, a - c] {
+      across = vec3(-edge.y, edge.x, 0)
+      for direction in [edge, -edge, across, -across] {
+        corner = flat.max_by(corner => corner.dot(direction)) else panic("there are three")
+        offset = direction / direction.length() * small(edit rng, 6) + vec3(0, 0, F64(rng.below(2)))
+        found = closest.distance(triangle, Shape.point(frame.place(corner + offset)))
+        expect found.is_near(offset.length(), accuracy * (frame.origin.length() + 1.0))
+      }
+    }
+  }
 }
 
 test "a triangle and a capsule" {
