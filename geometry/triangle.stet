@@ -48,6 +48,10 @@ fn Triangle.end_walls(self) -> [Wall; 2] {
   [Wall { through: @a, inward: @b - @a }, Wall { through: @b, inward: @a - @b }]
 }
 
+// This runs through `c`, parallel to the base. A needle's short edge can be square to the base, and
+// then the other walls can leave a crack along its line that runs on far beyond `c`.
+fn Triangle.top_wall(self) -> Wall { Wall { through: @c, inward: @normal.cross(@a - @b) } }
+
 pub Triangle is Polyhedron {
   fn center(self) -> Vector { (@a + @b + @c) / 3.0 }
 
@@ -64,7 +68,9 @@ pub Triangle is Polyhedron {
 
     // Between the ends, the line through `c` parts the regions of those two edges.
     slope = if (foot - @c).dot(base.direction()) < 0.0 { a_slope } else { b_slope }
-    if @wall_along(slope).depth_of(foot) <= 0.0 { return slope.nearest_to_point(point) }
+    if @wall_along(slope).depth_of(foot) <= 0.0 or @top_wall().depth_of(foot) <= 0.0 {
+      return slope.nearest_to_point(point)
+    }
 
     // The foot of a distant point is off the plane by that point's rounding, and this removes it.
     @project(foot)
