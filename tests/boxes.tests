@@ -47,6 +47,18 @@ test "a segment alongside an edge or a face reports the middle of their span" {
     == gap(3, spot(2, 2, 2, :box_face(:high_z)), spot(2, 2, 5, :edge(0, 1)))
 }
 
+test "so does a long one, beside a box whose directions were measured between its corners" {
+  // 0.6 and 0.8 are rounded more at 1000 than at 0, so the box is slightly turned from the rail.
+  (corner, along, across) = (vec3(1000.0, 1000, 0), vec3(0.6, 0.8, 0), vec3(-0.8, 0.6, 0))
+  (x_axis, y_axis) = ((corner + along) - corner, (corner + across) - corner)
+  center = corner + (along + across) / 2.0
+  box = Shape.turned_box(center, vec3(0.5, 0.5, 0.5), x_axis, y_axis)
+  (height, feature) = each((0.0, Feature.box_face(:low_y)), (2.0, Feature.edge(4, 5)))
+  middle = center - across * 3.0 + vec3(0, 0, height)
+  found = between(box, Shape.segment(middle - along * 100.0, middle + along * 150.0))
+  expect found.first.feature == feature and is_near(found.second.point, middle)
+}
+
 test "a segment through a box reports the middle of the part inside" {
   expect between(crate(), Shape.segment(vec3(-1, 1, 1), vec3(15, 1, 1)))
     == gap(0, spot(4, 1, 1, :inside), spot(4, 1, 1, :edge(0, 1)))
