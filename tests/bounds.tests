@@ -1,8 +1,9 @@
 // Pins the bounds that README.md gives for touching, parallel and collapsed shapes, from both
 // sides.
 import closest { Feature, Shape, Vector, between }
+import random { Rng }
 import vectors { vec3 }
-import ./scenes { Frame, Kind, Recipe, box_corners, world }
+import ./scenes { Frame, Kind, Recipe, box_corners, small, world }
 
 // Makes a shape that comes to the z axis at a height of 1, and lies from there to `depth` along x.
 fn shape_at_axis(kind: Kind, depth: F64) -> Recipe {
@@ -53,6 +54,71 @@ test "segments are parallel if moving each end by about 2e-15 would make them so
   for (tilt, x) in [(just_under, 0.5), (just_over, 0.25)] {
     rod = Shape.segment(vec3(0.25, 0.001 - tilt, 0) * unit, vec3(0.75, 0.001 + tilt, 0) * unit)
     expect (between(rail, rod).second.point.x / unit).is_near(x, 1e-12)
+  }
+}
+
+// Makes a shape whose top is level at z = 0, and has an edge from -half.x to half.x at y = -half.y.
+fn part(kind: Kind, frame: Frame, half: Vector) -> Shape {
+  (start, end) = (frame.place(vec3(-half.x, -half.y, 0)), frame.place(vec3(half.x, -half.y, 0)))
+  match kind {
+    :segment => Shape.segment(start, end)
+    :triangle => Shape.triangle(start, end, frame.place(vec3(0, half.y, 0)))
+    else => Shape.turned_box(frame.place(vec3(0, 0, -half.z)), half, frame.axes[0], frame.axes[1])
+  }
+}
+
+// Tilts a rail that runs along `half_span` and far beyond, and expects the middle of the span only
+// while the ends of that span move by no more than rounding.
+fn expect_parallel_bound(
+  edit rng: Rng,
+  shape: Shape,
+  frame: Frame,
+  middle: Vector,
+  half_span: Vector,
+) {
+  (back, forward) = (-2.0 / small(edit rng, 3), 2.0 / small(edit rng, 3))
+  ends = [back, forward].map(place => frame.place(middle + half_span * place))
+  reach = max(ends[0].max_abs_component(), ends[1].max_abs_component())
+  for (tilt, expected) in [(0.0, 0.0), (1e-15, 0.0), (-1e-15, 0.0), (1e-13, -1.0), (-1e-13, 1.0)] {
+    step = half_span + vec3(0, 0, tilt * reach)
+    rail = Shape.segment(frame.place(middle + step * back), frame.place(middle + step * forward))
+    found = between(shape, rail).second.point
+
+    // Even at the steeper tilt, the last fiftieth of the way is all equally near, within rounding.
+    miss = found - frame.place(middle + half_span * expected)
+    expect miss.length() <= half_span.length() / 20.0
+  }
+}
+
+test "a rail is parallel to an edge or a face by the same bound, however much longer it is" (
+  seed: u64,
+) {
+  var rng = random.new(seed)
+  for kind in [Kind.segment, :triangle, :turned_box] {
+    for _ in 0..10 {
+      frame = Frame.random(edit rng)
+      half = vec3(small(edit rng, 1), small(edit rng, 1), F64(rng.below(2)))
+      shape = part(kind, frame, half)
+      for y in [-half.y, -half.y - 1.0] {
+        expect_parallel_bound(edit rng, shape, frame, vec3(0, y, 1), vec3(half.x, 0, 0))
+      }
+
+      // Halfway up a triangle, its face is half as wide.
+      half_span = vec3(if kind == :triangle { half.x / 2.0 } else { half.x }, 0, 0)
+      if kind != :segment {
+        expect_parallel_bound(edit rng, shape, frame, vec3(0, 0, 1), half_span)
+      }
+    }
+  }
+}
+
+test "so is one that crosses a narrow box at any angle" (seed: u64) {
+  var rng = random.new(seed)
+  for _ in 0..30 {
+    frame = Frame.random(edit rng)
+    half = vec3(1.0 / small(edit rng, 2), small(edit rng, 1), F64(rng.below(2)))
+    half_span = vec3((2.0 * rng.float() - 1.0) * small(edit rng, 2) * half.x, half.y, 0)
+    expect_parallel_bound(edit rng, part(:turned_box, frame, half), frame, vec3(0, 0, 1), half_span)
   }
 }
 
