@@ -140,9 +140,9 @@ pub Cuboid is Convex {
     step = @along_axes(other.direction())
     (low, high) = (@low - start, @high - start)
     crossings = [
-      Crossing.new(low.x, high.x, step.x, tolerance),
-      Crossing.new(low.y, high.y, step.y, tolerance),
-      Crossing.new(low.z, high.z, step.z, tolerance),
+      Crossing.new(0, low, high, step, tolerance),
+      Crossing.new(1, low, high, step, tolerance),
+      Crossing.new(2, low, high, step, tolerance),
     ]
 
     (from, to) = nearest_fractions(crossings)
@@ -169,15 +169,45 @@ pub fn Cuboid.nearest_to_parallel(self, other: Cuboid) -> Pair {
 // distance from the slab is `weight` times the square of how far outside it is.
 type Crossing { enter: F64, leave: F64, weight: F64 }
 
-// The slab runs from `low` to `high`, and the segment from 0 to `step`.
-fn Crossing.new(low: F64, high: F64, step: F64, tolerance: F64) -> Crossing {
+type Axis = Int where 0 <= it < 3
+
+// The box runs from `low` to `high`, and the segment from 0 to `step`.
+fn Crossing.new(axis: Axis, low: Vector, high: Vector, step: Vector, tolerance: F64) -> Crossing {
   // A segment that's parallel to the slab is as near to it at one place as at any other.
-  if step.abs() <= 2.0 * tolerance {
+  if is_parallel_to_slab(axis, low, high, step, tolerance) {
     return Crossing { enter: -F64.infinity(), leave: F64.infinity(), weight: 0.0 }
   }
 
-  (near, far) = if step > 0.0 { (low, high) } else { (high, low) }
-  Crossing { enter: near / step, leave: far / step, weight: step * step }
+  rise = step.component(axis)
+  (near, far) = if rise > 0.0 { (low, high) } else { (high, low) }
+  Crossing {
+    enter: near.component(axis) / rise,
+    leave: far.component(axis) / rise,
+    weight: rise * rise,
+  }
+}
+
+// Returns true if moving the ends of the segment, or else the corners of the box, by the tolerance
+// could make the two parallel.
+fn is_parallel_to_slab(
+  axis: Axis,
+  low: Vector,
+  high: Vector,
+  step: Vector,
+  tolerance: F64,
+) -> Bool {
+  rise = step.component(axis).abs()
+  if rise <= 2.0 * tolerance { return true }
+
+  // Of a longer segment, only the rise while it crosses one of the other slabs counts, which is
+  // `slope * width`. But a slope also brings it nearer by up to `height * slope * slope` outside
+  // that slab, which is what counts if the box is thin. Both are multiplied here by `run` squared.
+  height = max(max(low.component(axis), -high.component(axis)), 0.0) + rise
+  [(axis + 1) % 3, (axis + 2) % 3].any(other => {
+    run = step.component(other).abs()
+    width = high.component(other) - low.component(other)
+    rise * (width * run + height * rise) <= 2.0 * tolerance * run * run
+  })
 }
 
 // Returns the range of fractions at which the segment is nearest to the box. It's a single fraction
