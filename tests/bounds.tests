@@ -58,12 +58,12 @@ test "segments are parallel if moving each end by about 2e-15 would make them so
 }
 
 // Makes a shape whose top is level at z = 0, and has an edge from -half.x to half.x at y = -half.y.
-fn part(kind: Kind, frame: Frame, half: Vector) -> Shape {
+fn part_of_kind(kind: Kind, frame: Frame, half: Vector) -> Recipe {
   (start, end) = (frame.place(vec3(-half.x, -half.y, 0)), frame.place(vec3(half.x, -half.y, 0)))
   match kind {
-    :segment => Shape.segment(start, end)
-    :triangle => Shape.triangle(start, end, frame.place(vec3(0, half.y, 0)))
-    else => Shape.turned_box(frame.place(vec3(0, 0, -half.z)), half, frame.axes[0], frame.axes[1])
+    :segment => Recipe { kind, corners: [start, end] }
+    :triangle => Recipe { kind, corners: [start, end, frame.place(vec3(0, half.y, 0))] }
+    else => Recipe.turned_box(Frame { ..frame, origin: frame.place(vec3(0, 0, -half.z)) }, half)
   }
 }
 
@@ -71,18 +71,18 @@ fn part(kind: Kind, frame: Frame, half: Vector) -> Shape {
 // while the ends of that span move by no more than rounding.
 fn expect_parallel_bound(
   edit rng: Rng,
-  shape: Shape,
+  part: Recipe,
   frame: Frame,
   middle: Vector,
   half_span: Vector,
 ) {
   (back, forward) = (-2.0 / small(edit rng, 3), 2.0 / small(edit rng, 3))
   ends = [back, forward].map(place => frame.place(middle + half_span * place))
-  reach = max(ends[0].max_abs_component(), ends[1].max_abs_component())
+  reach = max(part.reach(), max(ends[0].max_abs_component(), ends[1].max_abs_component()))
   for (tilt, expected) in [(0.0, 0.0), (1e-15, 0.0), (-1e-15, 0.0), (1e-13, -1.0), (-1e-13, 1.0)] {
     step = half_span + vec3(0, 0, tilt * reach)
     rail = Shape.segment(frame.place(middle + step * back), frame.place(middle + step * forward))
-    found = between(shape, rail).second.point
+    found = between(part.shape(), rail).second.point
 
     // Even at the steeper tilt, the last fiftieth of the way is all equally near, within rounding.
     miss = found - frame.place(middle + half_span * expected)
@@ -98,15 +98,15 @@ test "a rail is parallel to an edge or a face by the same bound, however much lo
     for _ in 0..10 {
       frame = Frame.random(edit rng)
       half = vec3(small(edit rng, 1), small(edit rng, 1), F64(rng.below(2)))
-      shape = part(kind, frame, half)
+      part = part_of_kind(kind, frame, half)
       for y in [-half.y, -half.y - 1.0] {
-        expect_parallel_bound(edit rng, shape, frame, vec3(0, y, 1), vec3(half.x, 0, 0))
+        expect_parallel_bound(edit rng, part, frame, vec3(0, y, 1), vec3(half.x, 0, 0))
       }
 
       // Halfway up a triangle, its face is half as wide.
       half_span = vec3(if kind == :triangle { half.x / 2.0 } else { half.x }, 0, 0)
       if kind != :segment {
-        expect_parallel_bound(edit rng, shape, frame, vec3(0, 0, 1), half_span)
+        expect_parallel_bound(edit rng, part, frame, vec3(0, 0, 1), half_span)
       }
     }
   }
@@ -118,7 +118,8 @@ test "so is one that crosses a narrow box at any angle" (seed: u64) {
     frame = Frame.random(edit rng)
     half = vec3(1.0 / small(edit rng, 2), small(edit rng, 1), F64(rng.below(2)))
     half_span = vec3((2.0 * rng.float() - 1.0) * small(edit rng, 2) * half.x, half.y, 0)
-    expect_parallel_bound(edit rng, part(:turned_box, frame, half), frame, vec3(0, 0, 1), half_span)
+    plank = part_of_kind(:turned_box, frame, half)
+    expect_parallel_bound(edit rng, plank, frame, vec3(0, 0, 1), half_span)
   }
 }
 
