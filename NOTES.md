@@ -1,11 +1,7 @@
 # Notes
 
 ## Open questions about the spec
-- **Are boxes, spheres and capsules solid?** The spec doesn't say. They're solid here, since a clearance check mustn't pass a part that's buried in another. So shapes that overlap have a gap of 0, and there's no depth of overlap.
-- **May a box be turned?** It may. There's one call for a box along the axes, and one for a turned box.
-- **How exactly parallel, or collapsed?** To within the rounding of the coordinates, since numbers such as 0.1 and 0.3 are seldom exactly in line as floats. Coordinates that came from F32s, as in an STL file, are rounded far more than that, so their slanting parallel edges report an end of the span and not its middle. The alternative is a tolerance that the caller chooses.
-- **How exact do the points have to be?** Only the distance has a bound. At a shallow angle the points can slide to a pair that's equally near within rounding, by 4e-7 of the largest coordinate in one case with edges 0.04° from parallel, and a corner is then named as an edge. Of random triangles that meet only at a corner of both, up to 1 pair in 5,000 is named by two edges, about 1e-14 from that corner. Always naming the true feature would take exact arithmetic, and slower queries.
-- **Whose corners does a collapsed triangle name?** Its own. The distance and the points are the simpler shape's, but the corners keep the numbers that the caller gave them, so that they can be looked up in a mesh.
+None.
 
 ## Rules that must always hold
 1. The gap is the true shortest distance, to within rounding, however thin, small, large or nearly parallel the shapes are.

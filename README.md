@@ -38,7 +38,7 @@ Making a shape fails with `closest.Invalid` for a NaN, a number beyond ±1e300 (
 - **Touching or overlapping.** Boxes, spheres and capsules are solid. The distance is 0, and both shapes get the same point. There's no depth of overlap.
 - **Parallel.** Segments and capsules report the middle of their shared span, with each other or alongside an edge or a face.
 - **Collapsed.** A triangle or a box that has shrunk to a segment or a point is answered as one, and keeps its corners' numbers. A sphere with no radius is a point. A capsule with no radius is a segment, and with no length it's a sphere.
-- **Rounding.** Errors are relative to the largest coordinate of the two shapes, so keep them near the origin if you can. The distance is right to 5e-14 of that coordinate, and a gap under 1.4e-14 of it counts as touching. Shapes count as parallel or collapsed if moving their corners by about 2e-15 of their coordinates would make them so. That forgives an F64's rounding, but not an F32's.
+- **Rounding.** Errors are relative to the largest coordinate of the two shapes, so keep them near the origin if you can. The distance is right to 5e-14 of that coordinate, and a gap under 1.4e-14 of it counts as touching. Shapes count as parallel or collapsed if moving their corners by about 2e-15 of their coordinates would make them so. That forgives an F64's rounding, but not an F32's, and callers can't choose another tolerance.
 - **Points are less exact than the distance.** They're always on their shapes and the gap apart, but where edges or faces are at a shallow angle, many pairs are equally near to within rounding, and any of those may be reported. So an answer that's exactly at a corner can come back a little way along an edge, and be named as on that edge. That can happen even at a corner that two shapes share.
 
 ## Speed
