@@ -78,7 +78,7 @@ fn is_smallest_feature(recipe: Recipe, spot: Spot, error: F64) -> Bool {
   border.all(part => hull_distance(part.map(n => corners[n]), [point]) > 0)
 }
 
-table corners_of(face: BoxFace) -> [Int; 4] {
+pub table corners_of(face: BoxFace) -> [Int; 4] {
   :low_x  => [0, 2, 4, 6]
   :high_x => [1, 3, 5, 7]
   :low_y  => [0, 1, 4, 5]

@@ -1,7 +1,11 @@
 // Shapes that have a corner in common, as neighbors in a mesh or a path do.
-import closest { Feature, Shape, Spot, Vector, between }
+import closest { BoxFace, Feature, Shape, Spot, Vector, between }
+import random { Rng }
 import vectors { vec3 }
+import ./answers { corners_of, expect_exact_answer }
+import ./exact { hull_distance }
 import ./helpers { gap }
+import ./scenes { Frame, Kind, Recipe, any_vector, box_corners, small }
 
 fn expect_meeting(a: Shape, b: Shape, point: Vector, on_a: Feature, on_b: Feature) {
   expected = gap(0, Spot { point, feature: on_a }, Spot { point, feature: on_b })
@@ -55,4 +59,153 @@ test "segments that cross just past their ends name their edges" {
   a = Shape.segment(vec3(0, 0, 0), vec3(8, 0, 0))
   b = Shape.segment(vec3(1e-12, -1e-12, 0), vec3(1e-12, 5, 0))
   expect_meeting(a, b, vec3(1e-12, 0, 0), :edge(0, 1), :edge(0, 1))
+}
+
+const kinds = [Kind.point, :segment, :triangle, :box]
+
+// Makes a shape that has a corner, of any number, at `tip`. A segment's other end and a box's
+// opposite corner are `one` from there, and a triangle's corners are `one` and `other`.
+fn shape_from(edit rng: Rng, kind: Kind, tip: Vector, one: Vector, other: Vector) -> Recipe {
+  if kind == :box {
+    return Recipe { kind, corners: box_corners(tip.min(tip + one), tip.max(tip + one)) }
+  }
+
+  var corners: List<Vector> = [tip]
+  if kind != :point { corners.push(tip + one) }
+  if kind == :triangle { corners.push(tip + other) }
+  rng.shuffle(edit corners)
+  Recipe { kind, corners }
+}
+
+fn expect_tip(a: Recipe, b: Recipe, tip: Vector) {
+  expect_meeting(a.shape(), b.shape(), tip, corner_at(a, tip), corner_at(b, tip))
+}
+
+fn corner_at(recipe: Recipe, tip: Vector) -> Feature {
+  :corner(recipe.corners.find(tip) else panic("the tip is a corner"))
+}
+
+// Returns how near `other` comes to the sides of a shape that don't hold the tip. Two convex shapes
+// have more than the tip in common only if that's 0 for one of them.
+fn far_side_gap(recipe: Recipe, tip: Vector, other: Recipe) -> F64 {
+  sides: List<List<Vector>> = if recipe.kind == :box {
+    BoxFace.all.map(face => corners_of(face).map(n => recipe.corners[n]))
+  } else {
+    [recipe.corners.filter(corner => corner != tip)]
+  }
+
+  far_sides = sides.filter(side => not side.is_empty() and not side.has(tip))
+  far_sides.map(side => hull_distance(side, other.corners)).min() else F64.infinity()
+}
+
+// Each coordinate is 0 a quarter of the time.
+fn sparse_vector(edit rng: Rng) -> Vector {
+  any_vector(edit rng).map(part => if rng.chance(0.25) { 0.0 } else { part })
+}
+
+fn any_shift(edit rng: Rng) -> Int {
+  if rng.chance(0.5) { 0 } else { rng.between(-1074, 960) }
+}
+
+test "shapes that the model says meet only at a corner name it, however narrow the angle" (
+  seed: u64,
+) {
+  set_time_limit(300s)
+  var rng = random.new(seed)
+  for first in kinds {
+    for second in kinds {
+      // Most edges leave the tip in nearly the same direction, and often in one plane.
+      (tip, axis) = (Frame.random(edit rng).origin, sparse_vector(edit rng))
+      (spread, angle) = (sparse_vector(edit rng), small(edit rng, 15))
+      edges = List.filled_by(4, _ => {
+        lean = any_vector(edit rng) * spread * (if rng.chance(0.7) { angle } else { 1.0 })
+        (axis + lean) * small(edit rng, 2)
+      })
+
+      shift = any_shift(edit rng)
+      a = shape_from(edit rng, first, tip, edges[0], edges[1]).scaled(shift)
+      b = shape_from(edit rng, second, tip, edges[2], edges[3]).scaled(shift)
+      corner = tip.map(x => x.ldexp(shift))
+
+      // They're parallel if moving two corners by about 2e-15 each would close the gap.
+      parallel = 4.2e-15 * max(max(a.reach(), b.reach()), F64.smallest_normal())
+      if min(far_side_gap(a, corner, b), far_side_gap(b, corner, a)) > parallel {
+        expect_tip(a, b, corner)
+      } else {
+        expect_exact_answer(a, b)
+      }
+    }
+  }
+}
+
+// Returns a step with no negative part. Often some parts are as short as rounding, or all are.
+fn thin_step(edit rng: Rng) -> Vector {
+  sparse_vector(edit rng).abs().map(part => {
+    if rng.chance(0.5) { part } else { part * 1e-14 * small(edit rng, 2) }
+  })
+}
+
+test "so do shapes on opposite sides of a corner, however collapsed or unlike in size" (seed: u64) {
+  var rng = random.new(seed)
+  for first in kinds {
+    for second in kinds {
+      for _ in 0..10 {
+        (a_unit, b_unit) = (F64(1).ldexp(any_shift(edit rng)), F64(1).ldexp(any_shift(edit rng)))
+        tip = sparse_vector(edit rng) * min(a_unit, b_unit)
+        way = any_vector(edit rng)
+        steps = [a_unit, a_unit, -b_unit, -b_unit].map(unit => thin_step(edit rng) * way * unit)
+        a = shape_from(edit rng, first, tip, steps[0], steps[1])
+        b = shape_from(edit rng, second, tip, steps[2], steps[3])
+        expect_tip(a, b, tip)
+      }
+    }
+  }
+}
+
+test "a segment that runs from a corner along or through a shape reports the middle" (seed: u64) {
+  var rng = random.new(seed)
+  for kind in kinds[1..] {
+    for _ in 0..30 {
+      frame = Frame.random(edit rng)
+      tip = frame.origin
+      one = if kind == :box { sparse_vector(edit rng) } else { frame.axes[0] }
+      other = frame.axes[0] * rng.normal() + frame.axes[1]
+      part = shape_from(edit rng, kind, tip, one, other)
+
+      // This leads from the tip to where the segment leaves the shape, if it's long enough to.
+      across = match kind {
+        :triangle => one.mix(other, F64(rng.below(5)) / 4.0)
+        :box => one.map(side => {
+          if side.abs() == one.max_abs_component() { side } else { side * F64(rng.below(3)) / 2.0 }
+        })
+        else => one
+      }
+
+      length = F64(rng.between(1, 8)) / 4.0
+      rod = shape_from(edit rng, :segment, tip, across * length, Vector.zero())
+      shift = rng.between(-900, 900) * rng.below(2)
+      found = between(part.scaled(shift).shape(), rod.scaled(shift).shape())
+      miss = found.first.point.map(x => x.ldexp(-shift)) - (tip + across * min(length, 1.0) / 2.0)
+      expect found.distance == 0 and miss.length() <= 1e-9 * (tip.length() + 1.0)
+    }
+  }
+}
+
+test "a triangle that cuts through a box from its corner isn't moved to that corner" {
+  blade = Shape.triangle(vec3(0, 0, 0), vec3(90, -9, 9), vec3(-9, 90, 9))
+  found = between(Shape.box(vec3(0, 0, 0), vec3(2, 2, 2)), blade)
+  expect found.distance == 0 and found.second.feature == :face
+}
+
+test "the middle of three corners in line is part of an edge, even where another shape meets it" {
+  (start, end) = (vec3(0.0, 0, 0), vec3(8.0, 0, 0))
+  middle = vec3(each(3.0, 1e-15), 0, 0)
+  rod = Shape.segment(middle, vec3(5, 1, 0))
+  expect between(Shape.triangle(start, end, middle), rod) == between(Shape.segment(start, end), rod)
+}
+
+test "a capsule has corners only if it has no radius" {
+  (tip, end) = (vec3(0.0, 0, 0), vec3(6.0, 2, 1))
+  expect_meeting(facet(), Shape.capsule(tip, end, 0), tip, :corner(1), :corner(0))
+  expect between(facet(), Shape.capsule(tip, end, 1)).second.feature == :inside
 }

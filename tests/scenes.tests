@@ -164,7 +164,7 @@ pub fn grid_point(edit rng: Rng, steps: Int) -> Vector {
   vec3(F64(x), F64(y), F64(z))
 }
 
-fn any_vector(edit rng: Rng) -> Vector { vec3(rng.normal(), rng.normal(), rng.normal()) }
+pub fn any_vector(edit rng: Rng) -> Vector { vec3(rng.normal(), rng.normal(), rng.normal()) }
 
 // Returns a number between 1 and 10^-digits, with each order of magnitude as likely as the next.
 pub fn small(edit rng: Rng, digits: F64) -> F64 { F64(10).pow(-digits * rng.float()) }
