@@ -1,7 +1,7 @@
 # Notes
 
 ## Open questions about the spec
-None.
+- **Is the middle one of three corners in line a corner, when another shape meets it there?** The owner wants a common corner named, on collapsed shapes too, but rule 5 makes that triangle a segment, which has no corner there. Rule 5 is kept, so the edge is named.
 
 ## Rules that must always hold
 1. The gap is the true shortest distance, to within rounding, however thin, small, large or nearly parallel the shapes are.
@@ -9,8 +9,9 @@ None.
 3. Each point lies on the corner, edge or face that's named for it, and the two points are the gap apart. That feature is one that its shape has, and the smallest that holds the point, even where the shapes touch.
 4. Swapping the shapes gives the same distance and swaps the points.
 5. A triangle that's collapsed to a segment or a point is answered as that simpler shape.
-6. Parallel segments that run alongside each other report the middle of their shared span.
+6. Parallel segments that run alongside each other report the middle of their shared span, even if they have an end in common.
 7. Bad numbers are refused when a shape is made, and no query crashes, hangs or answers with a NaN.
+8. Points, segments, triangles and boxes along the axes that meet only at a corner of both report exactly that point, and both name it as a corner, unless they count as parallel.
 
 ## Other rules
 - Two boxes with exactly the same axes report the middle of the edge, face or space that they share. Turned boxes that are made from the same two directions have the same axes.
@@ -20,7 +21,7 @@ None.
 - The rim where a capsule's cap meets its side belongs to the cap.
 - A point that's within about 2e-15 of a corner, an edge or a rim, as a share of its own shape's largest coordinate, is named as on it.
 - A shared point is `:inside` a sphere or a capsule only if it's deeper than the bound for touching, so solids that only just touch meet on their surfaces.
-- A flat box is named by its low side, whichever side the other shape is on.
-- Of two corners in the same place, the lower number is named. The middle one of three corners in line is never named, as it's part of the edge between the other two.
+- A flat box is named by its low side, whichever side the other shape is on, unless rule 8 names a corner that's a rounding above that side.
+- Of two corners in the same place, the lower number is named. The middle one of three corners in line is never named, as it's part of the edge between the other two. But rule 8 names one that's within about 4e-15 of an end, and not exactly in line.
 - A turned box's `y_axis` needn't be at right angles to its `x_axis`. Only the part that is counts.
 - For shapes whose coordinates are all below 2.2e-308, errors are relative to that number, since floats get no finer.

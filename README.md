@@ -36,10 +36,11 @@ Making a shape fails with `closest.Invalid` for a NaN, a number beyond ±1e300 (
 
 ## Special cases
 - **Touching or overlapping.** Boxes, spheres and capsules are solid. The distance is 0, and both shapes get the same point. There's no depth of overlap.
+- **Meeting at a corner.** If two shapes have a corner at exactly the same coordinates, and nothing else in common, both points are exactly there, and each shape names that corner. That holds however narrow the angle, until the shapes count as parallel. It covers points, segments, triangles and boxes made by `Shape.box`, collapsed or not, but not the middle one of three corners in line, which is part of an edge.
 - **Parallel.** Segments and capsules report the middle of their shared span, with each other or alongside an edge or a face.
 - **Collapsed.** A triangle or a box that has shrunk to a segment or a point is answered as one, and keeps its corners' numbers. A sphere with no radius is a point. A capsule with no radius is a segment, and with no length it's a sphere.
 - **Rounding.** Errors are relative to the largest coordinate of the two shapes, so keep them near the origin if you can. The distance is right to 5e-14 of that coordinate, and a gap under 1.4e-14 of it counts as touching. Shapes count as parallel or collapsed if moving their corners by about 2e-15 of their coordinates would make them so. That forgives an F64's rounding, but not an F32's, and callers can't choose another tolerance.
-- **Points are less exact than the distance.** They're always on their shapes and the gap apart, but where edges or faces are at a shallow angle, many pairs are equally near to within rounding, and any of those may be reported. So an answer that's exactly at a corner can come back a little way along an edge, and be named as on that edge. That can happen even at a corner that two shapes share.
+- **Points are less exact than the distance.** They're always on their shapes and the gap apart, but where edges or faces are at a shallow angle, many pairs are equally near to within rounding, and any of those may be reported. So an answer that's exactly at a corner can come back a little way along an edge, and be named as on that edge.
 
 ## Speed
 On one core of a server, a query takes 20 to 60 ns among points, spheres, segments and capsules, 50 to 180 ns for one of those against a triangle or a box, and 400 to 500 ns among triangles and boxes. Two boxes with the same axes take 90 ns. bench/main.stet prints the whole table. It reads only the distance, and using the points and features too adds up to 20 ns.
@@ -59,4 +60,4 @@ Proved, within a range:
 - Two segments that are parallel to within rounding, in any direction, report the middle of their shared span. That covers coordinates within ±1000, and a span of 0.03 or more. Measured along one of the segments, both points are within 1.5e-6, divided by its length, of the middle. Other sizes, a tighter error, and the same rule for capsules, edges and faces are only tested.
 - The gap that a query works out is reported as 0 up to 1.4e-14 of the largest coordinate, and as it is from 1.43e-14, if that coordinate is between 1e-50 and 1e50. That coordinate is a corner's or a center's, without the radius. Working it out, and the gap, is only tested.
 
-The rest of the geometry is only tested. Every pair of kinds is compared with an exact model in big integers (tests/exact.tests), on generated shapes that are needles or slivers, nearly parallel, just touching or sharing a corner, and from 1e-323 to 1e295 in size. That checks the distance, that overlapping shapes are never called clear, and that each point is on the feature that's named for it and not on that feature's border (tests/answers.tests). The model also checks turned boxes whose two directions are as little as 3e-15 from parallel. Other tests cover the borders between a triangle's regions, the middle that boxes with the same axes share, the bounds for touching, parallel and collapsed shapes, and that scaling both shapes by a power of two changes no choice of point or feature.
+The rest of the geometry is only tested. Every pair of kinds is compared with an exact model in big integers (tests/exact.tests), on generated shapes that are needles or slivers, nearly parallel, just touching or sharing a corner, and from 1e-323 to 1e295 in size. That checks the distance, that overlapping shapes are never called clear, and that each point is on the feature that's named for it and not on that feature's border (tests/answers.tests). The model also checks turned boxes whose two directions are as little as 3e-15 from parallel. That shapes which meet only at a corner name it is only tested, with the model saying which pairs those are (tests/corners.tests). Other tests cover the borders between a triangle's regions, the middle that boxes with the same axes share, the bounds for touching, parallel and collapsed shapes, and that scaling both shapes by a power of two changes no choice of point or feature.

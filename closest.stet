@@ -117,7 +117,7 @@ pub fn Shape.box(low: Vector, high: Vector) -> Shape fails Invalid {
   check_range(low)
   check_range(high)
   if low.x > high.x or low.y > high.y or low.z > high.z { fail :negative_size }
-  Shape { solid: Solid { core: Core.box(Cuboid.aligned(low, high)) } }
+  Shape { solid: Solid { core: Core.aligned_box(low, high) } }
 }
 
 // Makes a solid box that's turned. `half_size` is how far it goes from its center along each of its

@@ -1,10 +1,13 @@
 // A *core* is a shape without its radius, in its simplest form. This module finds that form, and
 // sends each pair of cores to the routine for their kinds.
+import ./corners { Corners }
 import ./cuboid { Cuboid }
 import ./feature { Corner, Feature, Spot, edge_between, is_of_box }
 import ./search { Convex, Polyhedron }
 import ./segment { Segment }
-import ./space { Pair, Vector, compare, shifted, spacing_reach, tolerance_at, working_shift }
+import ./space {
+  Pair, Vector, are_within, compare, shifted, spacing_reach, tolerance_at, working_shift,
+}
 import ./span { are_mid_span, is_within, ordered, reach_of, runs_along }
 import ./triangle { Triangle, normal_of }
 
@@ -17,24 +20,28 @@ type Form =
   | triangle(Triangle, [Corner; 3])
   | box(Cuboid)
 
-pub type Core { form: Form, pub readonly reach: F64 }
+pub type Core { form: Form, pub readonly reach: F64, pub readonly corners: Corners }
 
 pub fn Core.point(point: Vector, number: Corner) -> Core {
-  Core { form: :point(point, number), reach: point.max_abs_component() }
+  corners = Corners.listed([point; 3], [number; 3])
+  Core { form: :point(point, number), reach: point.max_abs_component(), corners }
 }
 
 // Makes a segment, or a point if it has no length.
 pub fn Core.segment(a: Vector, b: Vector, a_number: Corner, b_number: Corner) -> Core {
+  if a == b { return Core.point(a, a_number) }
+
   // With its ends in a fixed order, a segment rounds the same way whichever end was given first.
   is_in_order = compare(a, b) <= 0
   (start, start_number) = if is_in_order { (a, a_number) } else { (b, b_number) }
   (end, end_number) = if is_in_order { (b, b_number) } else { (a, a_number) }
   reach = max(a.max_abs_component(), b.max_abs_component())
+  corners = Corners.listed([a, b, b], [a_number, b_number, b_number])
   if (end - start).max_abs_component() <= tolerance_at(reach) {
-    return Core.point(start, start_number)
+    return Core { ..Core.point(start, start_number), corners }
   }
 
-  Core { form: :segment(Segment { start, end }, start_number, end_number), reach }
+  Core { form: :segment(Segment { start, end }, start_number, end_number), reach, corners }
 }
 
 // Makes a triangle, or if it has collapsed, the segment or point that's left.
@@ -55,13 +62,26 @@ pub fn Core.triangle(corners: [Vector; 3]) -> Core {
   }
 
   [a, b, c] = base_first(working)
-  normal = normal_of(working[a], working[b], working[c], tolerance)
-    else return Core.segment(corners[a], corners[b], a, b)
+  given = Corners.listed(corners, [0, 1, 2])
+  normal = normal_of(working[a], working[b], working[c], tolerance) else {
+    base = Core.segment(corners[a], corners[b], a, b)
+    if is_middle(working[c], working[a], working[b], tolerance) { return base }
+    return Core { ..base, corners: given }
+  }
 
   Core {
     form: :triangle(Triangle { a: corners[a], b: corners[b], c: corners[c], normal }, [a, b, c]),
     reach,
+    corners: given,
   }
+}
+
+// Returns true if a collapsed triangle's third corner is part of the edge from `a` to `b`, and
+// false if it's beside one of those ends, and so is as much a corner as they are.
+fn is_middle(corner: Vector, a: Vector, b: Vector, tolerance: F64) -> Bool {
+  (from_a, to_b) = (corner - a, b - corner)
+  if from_a.cross(to_b) == Vector.zero() and from_a.dot(to_b) > 0.0 { return true }
+  not are_within(2.0 * tolerance, corner, a) and not are_within(2.0 * tolerance, corner, b)
 }
 
 // Returns the corners' numbers, starting with the ends of the longest edge. A tie goes to the lower
@@ -87,14 +107,18 @@ pub fn Core.box(box: Cuboid) -> Core {
     return Core.segment(box.corner(0), box.corner(far_corner), 0, far_corner)
   }
 
-  Core { form: :box(box), reach }
+  Core { form: :box(box), reach, corners: :turned }
+}
+
+pub fn Core.aligned_box(low: Vector, high: Vector) -> Core {
+  Core { ..Core.box(Cuboid.aligned(low, high)), corners: :aligned(low, high) }
 }
 
 pub fn Core.is_point(self) -> Bool { @form is :point(_, _) }
 
 // Returns true if the feature is one of the core's.
 pub spec fn Core.has(self, feature: Feature) -> Bool {
-  match @form {
+  @corners.has(feature) or match @form {
     :point(_, number) => feature == :corner(number)
     :segment(_, start, end) => is_on_edge(feature, start, end)
     :triangle(_, [a, b, c]) => feature == :face
@@ -154,7 +178,48 @@ fn Core.shifted(self, shift: Int) -> Core {
     :box(box) => :box(box.shifted(shift))
   }
 
-  Core { form, reach: spacing_reach(@reach).ldexp(shift) }
+  Core { ..self, form, reach: spacing_reach(@reach).ldexp(shift) }
+}
+
+// Given a corner of both cores, returns true if an edge of this one meets the other somewhere else
+// too, or would by the bound for parallel.
+pub fn Core.runs_into(self, other: Core, corner: Vector) -> Bool {
+  shift = working_shift(max(@reach, other.reach))
+  if shift == 0 { return @ordinary_runs_into(other, corner) }
+  @shifted(shift).ordinary_runs_into(other.shifted(shift), shifted(corner, shift))
+}
+
+fn Core.ordinary_runs_into(self, other: Core, corner: Vector) -> Bool {
+  tolerance = tolerance_at(max(@reach, other.reach))
+  var meets = false
+  @form.each_edge(edge => if not meets { meets = other.form.meets_beyond(corner, edge, tolerance) })
+  meets
+}
+
+fn Form.each_edge(self, visit: fn(Segment)) {
+  match self {
+    :point(_, _) => {}
+    :segment(segment, _, _) => visit(segment)
+    :triangle(triangle, _) => triangle.each_edge(visit)
+    :box(box) => box.each_edge(visit)
+  }
+}
+
+// Returns true if the edge meets this form anywhere but at that corner of it.
+fn Form.meets_beyond(self, corner: Vector, edge: Segment, tolerance: F64) -> Bool {
+  // The middle of a stretch that ends this near the corner would be named as on the corner anyway.
+  near = 2.0 * tolerance
+  pair = @nearest_to_segment(edge, tolerance)
+  if not are_within(near, corner, edge.nearest_to_point(corner)) {
+    return pair.distance() <= tolerance
+  }
+
+  // An edge from the corner always touches, and at a narrow angle rounding can put the pair far
+  // along it. So only a span counts.
+  :triangle(triangle, _) = self else return pair.span > near
+  [edge.start, edge.end].any(
+    end => triangle.span_from_corner(Segment { start: corner, end }, tolerance) > near
+  )
 }
 
 // Each pair of shapes is worked out in one order only, so that swapping them can't change how

@@ -74,12 +74,14 @@ fn Cuboid.to_world(self, local: Vector) -> Vector {
   @origin + (@axes[0] * local.x + @axes[1] * local.y + @axes[2] * local.z)
 }
 
-pub fn Cuboid.corner(self, number: Corner) -> Vector {
-  @to_world(Vector {
-    x: if (number & 1) == 0 { @low.x } else { @high.x },
-    y: if (number & 2) == 0 { @low.y } else { @high.y },
-    z: if (number & 4) == 0 { @low.z } else { @high.z },
-  })
+pub fn Cuboid.corner(self, number: Corner) -> Vector { @to_world(box_corner(@low, @high, number)) }
+
+pub fn box_corner(low: Vector, high: Vector, number: Corner) -> Vector {
+  Vector {
+    x: if (number & 1) == 0 { low.x } else { high.x },
+    y: if (number & 2) == 0 { low.y } else { high.y },
+    z: if (number & 4) == 0 { low.z } else { high.z },
+  }
 }
 
 // Returns the size of the largest coordinate of any corner.

@@ -33,6 +33,8 @@ pub inline fn gap_between(a: Solid, b: Solid) -> Gap {
     return Gap { distance, first: a.surface_spot(cores), second: b.surface_spot(cores.swapped()) }
   }
 
+  if corner_meeting(a, b) is some((first, second)) { return Gap { distance: 0.0, first, second } }
+
   first = a.overlap_spot(cores, b.radius, contact)
   second = b.overlap_spot(cores.swapped(), a.radius, contact)
   point = shared_point(first, second)
@@ -41,6 +43,20 @@ pub inline fn gap_between(a: Solid, b: Solid) -> Gap {
     first: a.spot_moved_to(first, point),
     second: b.spot_moved_to(second, point),
   }
+}
+
+// If the solids meet only at a corner of both, returns it. The closest pair can't be relied on for
+// that, since edges at a narrow angle stay within rounding of each other well beyond the corner.
+fn corner_meeting(a: Solid, b: Solid) -> (Spot, Spot)? {
+  if a.radius != 0.0 or b.radius != 0.0 { return none }
+  first = try a.core.corners.only_one_shared_with(b.core.corners)
+  second = try b.core.corners.only_one_shared_with(a.core.corners)
+
+  // If two convex shapes share any more, some of it is on an edge of one of them.
+  if a.core.runs_into(b.core, first.point) or b.core.runs_into(a.core, second.point) { return none }
+
+  point = shared_point(first, second)  // One may have a 0 where the other has -0.
+  (Spot { ..first, point }, Spot { ..second, point })
 }
 
 // Returns the spot that faces the other solid. This solid's core is the first of `cores`.

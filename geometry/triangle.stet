@@ -42,6 +42,11 @@ fn Triangle.wall_along(self, edge: Segment) -> Wall {
   Wall { through: edge.start, inward: @normal.cross(edge.direction()) }
 }
 
+fn Triangle.edge_walls(self) -> [Wall; 3] {
+  [base, b_slope, a_slope] = @edges()
+  [@wall_along(base), @wall_along(b_slope), @wall_along(a_slope)]
+}
+
 // These cut across the ends of the base. The walls along the edges would do without them, but for
 // rounding, which can make two that meet at a sharp corner seem to meet far beyond it.
 fn Triangle.end_walls(self) -> [Wall; 2] {
@@ -94,7 +99,7 @@ pub Triangle is Convex {
   }
 
   fn nearest_to_segment(self, other: Segment, tolerance: F64) -> Pair {
-    (from, to) = @span_over_face(other, tolerance)
+    (from, to) = @span_over_face(other, @edge_walls(), tolerance)
       else return @improve_at_edges(@pair_with(other.nearest_to_point(@center())), other, tolerance)
 
     from_height = @height_of(other.at(from))
@@ -131,15 +136,34 @@ fn Triangle.improve_at_edges(self, start: Pair, other: Segment, tolerance: F64) 
   search.pair()
 }
 
+// For a segment that starts at one of the corners, returns the length of it that lies in the face.
+pub fn Triangle.span_from_corner(self, segment: Segment, tolerance: F64) -> F64 {
+  // Measured from any other point, a wall could miss the corner by a rounding, and a segment at a
+  // narrow angle outside it would seem to start with a long stretch inside.
+  var walls = @edge_walls()
+  for i, edge in @edges() {
+    if edge.end == segment.start { walls[i].through = edge.end }
+  }
+
+  (_, to) = @span_over_face(segment, walls, tolerance) else return 0.0
+  step = segment.direction() * to
+  if step.dot(@normal).abs() <= 2.0 * tolerance { step.length() } else { 0.0 }
+}
+
 // Returns the fractions of the segment between which it's straight above or below the face.
-fn Triangle.span_over_face(self, segment: Segment, tolerance: F64) -> (F64, F64)? {
+fn Triangle.span_over_face(
+  self,
+  segment: Segment,
+  edge_walls: [Wall; 3],
+  tolerance: F64,
+) -> (F64, F64)? {
   // A face that's smaller than the tolerance is no nearer than its edges, and its walls may vanish.
   if are_within(tolerance, @a, @b) { return none }
 
-  [base, b_slope, a_slope] = @edges()
+  [base, b_slope, a_slope] = edge_walls
   [a_end, b_end] = @end_walls()
   var from = 0.0, to = 1.0
-  for wall in [@wall_along(base), @wall_along(b_slope), @wall_along(a_slope), a_end, b_end] {
+  for wall in [base, b_slope, a_slope, a_end, b_end] {
     start = wall.depth_of(segment.start)
     end = wall.depth_of(segment.end)
     if start < 0.0 and end < 0.0 { return none }

@@ -204,6 +204,13 @@ test "the middle of three corners in line is part of an edge, even where another
   expect between(Shape.triangle(start, end, middle), rod) == between(Shape.segment(start, end), rod)
 }
 
+test "a corner that's only a rounding from the others is named by its own number" {
+  a = vec3(-1.1625263894828752, 0.7622139555410685, -1.4379020410773284)
+  b = vec3(-1.162526389482875, 0.7622139555410692, -1.437902041077329)
+  c = vec3(-1.1625263894828752, 0.7622139555410687, -1.4379020410773287)
+  expect_meeting(Shape.triangle(a, b, c), Shape.point(c), c, :corner(2), :corner(0))
+}
+
 test "a capsule has corners only if it has no radius" {
   (tip, end) = (vec3(0.0, 0, 0), vec3(6.0, 2, 1))
   expect_meeting(facet(), Shape.capsule(tip, end, 0), tip, :corner(1), :corner(0))

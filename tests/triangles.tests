@@ -167,7 +167,11 @@ test "a collapsed triangle gives exactly the answer of its segment or point" (se
     (segment, other) = scene(edit rng, :segment, kind)
     (a, b) = (segment.corners[0], segment.corners[1])
     expected = between(segment.shape(), other.shape())
-    middle = a.mix(b, 0.3)
+
+    // On a segment that's only a few roundings long, a third corner is beside an end, and so is
+    // named if the other shape has a corner there too.
+    var middle = a.mix(b, 0.3)
+    if other.corners.has(middle) and (middle - a).length() <= 4e-15 * segment.reach() { middle = a }
     for [p, q, r] in [[a, b, a], [a, a, b], [b, a, b], [middle, a, b], [b, middle, a]] {
       found = between(Shape.triangle(p, q, r), other.shape())
       expect found.distance == expected.distance
