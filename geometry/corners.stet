@@ -4,6 +4,8 @@ import ./cuboid { box_corner }
 import ./feature { Corner, Feature, Spot }
 import ./space { Vector }
 
+part proofs/corners
+
 pub type Corners =
   | listed([Vector; 3], [Corner; 3])  // The lowest number is first, and a corner may be repeated.
   | aligned(Vector, Vector)           // Those of a box along the axes, from low to high.
@@ -16,6 +18,12 @@ pub spec fn Corners.has(self, feature: Feature) -> Bool {
     :aligned(_, _) => feature is :corner(_)
     :turned => false
   }
+}
+
+// Returns true if each corner is at one of these two places.
+pub spec fn Corners.are_at(self, start: Vector, end: Vector) -> Bool {
+  self is :listed(points, _)
+    and points.all(point => identical(point, start) or identical(point, end))
 }
 
 // If there's just one place where both shapes have a corner, returns this shape's spot there.

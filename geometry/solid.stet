@@ -2,6 +2,7 @@
 // of a segment, and the other shapes have a radius of 0. Two solids are nearest on the line between
 // their cores' closest points.
 import ./core { Core, Gap }
+import ./corners
 import ./feature { Feature, Spot, smaller_of }
 import ./segment { Segment }
 import ./space { Vector, tolerance_at }
@@ -33,7 +34,7 @@ pub inline fn gap_between(a: Solid, b: Solid) -> Gap {
     return Gap { distance, first: a.surface_spot(cores), second: b.surface_spot(cores.swapped()) }
   }
 
-  if corner_meeting(a, b) is some((first, second)) { return Gap { distance: 0.0, first, second } }
+  if corner_meeting(a, b) is some(gap) { return gap }
 
   first = a.overlap_spot(cores, b.radius, contact)
   second = b.overlap_spot(cores.swapped(), a.radius, contact)
@@ -47,7 +48,7 @@ pub inline fn gap_between(a: Solid, b: Solid) -> Gap {
 
 // If the solids meet only at a corner of both, returns it. The closest pair can't be relied on for
 // that, since edges at a narrow angle stay within rounding of each other well beyond the corner.
-fn corner_meeting(a: Solid, b: Solid) -> (Spot, Spot)? {
+fn corner_meeting(a: Solid, b: Solid) -> Gap? {
   if a.radius != 0.0 or b.radius != 0.0 { return none }
   first = try a.core.corners.only_one_shared_with(b.core.corners)
   second = try b.core.corners.only_one_shared_with(a.core.corners)
@@ -56,7 +57,7 @@ fn corner_meeting(a: Solid, b: Solid) -> (Spot, Spot)? {
   if a.core.runs_into(b.core, first.point) or b.core.runs_into(a.core, second.point) { return none }
 
   point = shared_point(first, second)  // One may have a 0 where the other has -0.
-  (Spot { ..first, point }, Spot { ..second, point })
+  Gap { distance: 0.0, first: Spot { ..first, point }, second: Spot { ..second, point } }
 }
 
 // Returns the spot that faces the other solid. This solid's core is the first of `cores`.

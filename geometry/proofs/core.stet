@@ -120,3 +120,37 @@ proof fn numbers_move_no_point_near(one: Core, two: Core, other: Segment, tolera
 
   unfold Form.nearest_to_segment
 }
+
+pub proof fn numbers_change_no_contact(a: Vector, b: Vector, other: Core, corner: Vector) {
+  spec one = Core.segment(a, b, 0, 1)
+  spec two = Core.segment(a, b, 0, 2)
+
+  claim one.runs_into(other, corner) == two.runs_into(other, corner)
+  claim other.runs_into(one, corner) == other.runs_into(two, corner)
+
+  unfold Core.runs_into
+  ordinary_numbers_change_no_contact(one, two, other, corner)
+  shift = working_shift(max(one.reach, other.reach))
+  ordinary_numbers_change_no_contact(
+    one.shifted(shift),
+    two.shifted(shift),
+    other.shifted(shift),
+    shifted(corner, shift),
+  )
+}
+
+proof fn ordinary_numbers_change_no_contact(one: Core, two: Core, other: Core, corner: Vector) {
+  require is_renumbered(one, two)
+
+  claim one.ordinary_runs_into(other, corner) == two.ordinary_runs_into(other, corner)
+  claim other.ordinary_runs_into(one, corner) == other.ordinary_runs_into(two, corner)
+
+  unfold Core.ordinary_runs_into
+  spec tolerance = tolerance_at(max(other.reach, one.reach))
+  prove every edge: Segment {
+    one.form.meets_beyond(corner, edge, tolerance) == two.form.meets_beyond(corner, edge, tolerance)
+  } by {
+    unfold Form.meets_beyond
+    numbers_move_no_point_near(one, two, edge, tolerance)
+  }
+}

@@ -7,6 +7,7 @@ pub spec fn Core.is_segment(self, line: Segment) -> Bool {
     and identical(own, line)
     and edge_between(start, end) == :edge(0, 1)
     and identical(@reach, reach_of(line))
+    and @corners.are_at(line.start, line.end)
 }
 
 pub proof fn segment_stays_one(a: Vector, b: Vector, other: Segment) {
@@ -15,6 +16,7 @@ pub proof fn segment_stays_one(a: Vector, b: Vector, other: Segment) {
   claim Core.segment(a, b, 0, 1).is_segment(ordered(a, b))
 
   segment.is_not_tiny(ordered(a, b), other)
+  prove a != b
   prove identical(max(a.max_abs_component(), b.max_abs_component()), reach_of(ordered(a, b)))
   prove tolerance_at(reach_of(ordered(a, b))) <= 2e-12
 }
@@ -127,4 +129,32 @@ proof fn segment_goes_to_its_routine(form: Form, other: Segment, tolerance: F64)
   }
 
   unfold Form.nearest_to_segment
+}
+
+// Segments that run alongside each other share more than an end.
+pub proof fn parallel_cores_run_on(
+  a: Core,
+  b: Core,
+  a_line: Segment,
+  b_line: Segment,
+  end: Vector,
+) {
+  require a.is_segment(a_line), b.is_segment(b_line)
+  require runs_along(a_line, b_line), runs_along(b_line, a_line)
+  require identical(end, a_line.start) or identical(end, a_line.end)
+
+  claim a.runs_into(b, end)
+
+  unfold Core.runs_into
+  unfold Core.ordinary_runs_into
+  unfold Form.meets_beyond
+  spec tolerance = tolerance_at(max(a.reach, b.reach))
+  segment.is_not_tiny(a_line, b_line)
+  segment.is_not_tiny(b_line, a_line)
+  prove identical(max(a.reach, b.reach), max(reach_of(b_line), reach_of(a_line)))
+  segment_goes_to_its_routine(b.form, a_line, tolerance)
+  segment.ends_are_on_it(a_line, end, 2.0 * tolerance)
+  segment.nearest_has_a_span(b_line, a_line)
+  prove b.form.meets_beyond(end, a_line, tolerance)
+  prove a.ordinary_runs_into(b, end)
 }

@@ -215,6 +215,91 @@ pub proof fn nearest_is_mid_span(a: Segment, b: Segment) {
   parallel_pair_is_mid_span(b, a, tolerance_at(reach))
 }
 
+// The span that's found is far longer than any tolerance.
+pub proof fn nearest_has_a_span(a: Segment, b: Segment) {
+  spec reach = max(reach_of(a), reach_of(b))
+
+  require runs_along(a, b), runs_along(b, a)
+
+  claim a.nearest_to_segment(b, tolerance_at(reach)).span > 2.0 * tolerance_at(reach)
+
+  is_not_tiny(a, b)
+  is_not_tiny(b, a)
+  tolerance_is_enough(reach, max(a.direction().length_squared(), b.direction().length_squared()))
+  prove 0.0 <= tolerance_at(reach) <= 2e-12
+  parallel_pair_has_a_span(a, b, tolerance_at(reach))
+  parallel_pair_has_a_span(b, a, tolerance_at(reach))
+}
+
+proof fn parallel_pair_has_a_span(longer: Segment, shorter: Segment, tolerance: F64) {
+  spec axis = longer.direction()
+
+  require is_moderate(longer), is_moderate(shorter), share_a_span(longer, shorter, axis, 5e-4)
+  require 1e-4 <= axis.length_squared() <= 2e7, 0.0 <= tolerance <= 2e-12
+
+  claim nearest_when_parallel(longer, shorter, tolerance).span > 2.0 * tolerance
+
+  prove is_within(axis, 2001.0)
+  dot_is_linear(shorter.start, longer.start, axis)
+  dot_is_linear(shorter.end, longer.start, axis)
+  dot_is_linear(longer.end, longer.start, axis)
+  spec (from, to) = (shorter.start.dot(axis), shorter.end.dot(axis))
+  spec start = (shorter.start - longer.start).dot(axis)
+  spec end = (shorter.end - longer.start).dot(axis)
+  spec size = axis.length_squared()
+  span_is_unshrunk(longer.start.dot(axis), longer.end.dot(axis), from, to, start, end, size)
+  span_is_long(max(min(start, end), 0.0), min(max(start, end), size), size)
+}
+
+// The places are those of `middle_is_unmoved`.
+proof fn span_is_unshrunk(
+  origin: F64,
+  far: F64,
+  from: F64,
+  to: F64,
+  start: F64,
+  end: F64,
+  size: F64,
+) {
+  spec low = max(min(origin, far), min(from, to))
+  spec high = min(max(origin, far), max(from, to))
+
+  require origin.abs() <= 1e7, far.abs() <= 1e7, from.abs() <= 1e7, to.abs() <= 1e7
+  require (start - (from - origin)).abs() <= 2e-8, (end - (to - origin)).abs() <= 2e-8
+  require (size - (far - origin)).abs() <= 2e-8, size >= 0.0, high - low >= 5e-4
+
+  claim max(min(start, end), 0.0) + 4e-4 <= min(max(start, end), size)
+
+  prove start.abs() <= 2.1e7 and end.abs() <= 2.1e7 and size <= 2.1e7
+  prove origin < far
+  prove 4e-4 <= size
+  prove 4e-4 <= max(start, end)
+  prove min(start, end) + 4e-4 <= size
+  prove min(start, end) + 4e-4 <= max(start, end)
+}
+
+proof fn span_is_long(low: F64, high: F64, size: F64) {
+  require 0.0 <= low, low + 4e-4 <= high <= size, 1e-4 <= size <= 2e7
+
+  claim high > low and (high - low) / size.sqrt() >= 1e-8
+
+  prove low <= 2e7
+  prove 3e-4 <= high - low <= 3e7
+  prove 1e-3 <= size.sqrt() <= 5e3
+}
+
+pub proof fn ends_are_on_it(segment: Segment, end: Vector, tolerance: F64) {
+  require is_moderate(segment), 1e-4 <= segment.direction().length_squared() <= 2e7
+  require identical(end, segment.start) or identical(end, segment.end), 0.0 <= tolerance <= 1.0
+
+  claim are_within(tolerance, end, segment.nearest_to_point(end))
+
+  prove is_within(segment.direction(), 2001.0)
+  prove (segment.start - segment.start).dot(segment.direction()) == 0.0
+  prove identical(segment.nearest_to_point(end), end)
+  prove (end - end).length_squared() == 0.0
+}
+
 // A segment shares its whole span with itself.
 pub proof fn half_way_is_mid_span(a: Segment, b: Segment) {
   require runs_along(a, b), a.start == b.start, a.end == b.end
