@@ -247,8 +247,6 @@ pub proof fn three_equal_corners_leave_a_point(a: Vector, other: Shape) {
 
   claim identical(between(Shape.triangle(a, a, a), other), between(Shape.point(a), other))
 
-  prove (a - a).max_abs_component() == 0.0
-  prove tolerance_at(a.max_abs_component()) >= 0.0
   prove identical(Core.segment(a, a, 0, 1), Core.point(a, 0))
 }
 

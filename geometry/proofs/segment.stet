@@ -282,10 +282,6 @@ proof fn span_is_long(low: F64, high: F64, size: F64) {
   require 0.0 <= low, low + 4e-4 <= high <= size, 1e-4 <= size <= 2e7
 
   claim high > low and (high - low) / size.sqrt() >= 1e-8
-
-  prove low <= 2e7
-  prove 3e-4 <= high - low <= 3e7
-  prove 1e-3 <= size.sqrt() <= 5e3
 }
 
 pub proof fn ends_are_on_it(segment: Segment, end: Vector, tolerance: F64) {
@@ -294,7 +290,6 @@ pub proof fn ends_are_on_it(segment: Segment, end: Vector, tolerance: F64) {
 
   claim are_within(tolerance, end, segment.nearest_to_point(end))
 
-  prove is_within(segment.direction(), 2001.0)
   prove (segment.start - segment.start).dot(segment.direction()) == 0.0
   prove identical(segment.nearest_to_point(end), end)
   prove (end - end).length_squared() == 0.0
