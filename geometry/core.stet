@@ -216,10 +216,14 @@ fn Form.meets_beyond(self, corner: Vector, edge: Segment, tolerance: F64) -> Boo
 
   // An edge from the corner always touches, and at a narrow angle rounding can put the pair far
   // along it. So only a span counts.
-  :triangle(triangle, _) = self else return pair.span > near
-  [edge.start, edge.end].any(
-    end => triangle.span_from_corner(Segment { start: corner, end }, tolerance) > near
-  )
+  match self {
+    :triangle(triangle, _) => [edge.start, edge.end].any(
+      end => triangle.span_from_corner(Segment { start: corner, end }, tolerance) > near
+    )
+    // An edge this short is parallel to every side, so it has a span even if it points away.
+    :box(_) if edge.direction().max_abs_component() <= near => false
+    else => pair.span > near
+  }
 }
 
 // Each pair of shapes is worked out in one order only, so that swapping them can't change how

@@ -211,6 +211,12 @@ test "a corner that's only a rounding from the others is named by its own number
   expect_meeting(Shape.triangle(a, b, c), Shape.point(c), c, :corner(2), :corner(0))
 }
 
+test "an edge that's a few roundings long, and points away from a box, meets it at the corner" {
+  tip = vec3(1.0, 0, 0)
+  sheet = Shape.box(vec3(0, -1, -1e-16), tip)
+  expect_meeting(sheet, Shape.segment(tip, vec3(1, 3e-15, 3e-15)), tip, :corner(7), :corner(0))
+}
+
 test "a capsule has corners only if it has no radius" {
   (tip, end) = (vec3(0.0, 0, 0), vec3(6.0, 2, 1))
   expect_meeting(facet(), Shape.capsule(tip, end, 0), tip, :corner(1), :corner(0))
