@@ -1,7 +1,7 @@
 # Notes
 
 ## Open questions about the spec
-- **Is the middle one of three corners in line a corner, when another shape meets it there?** The owner wants a common corner named, on collapsed shapes too, but rule 5 makes that triangle a segment, which has no corner there. Rule 5 is kept, so the edge is named.
+- **Does a shape that's collapsed only to within rounding fill the same space as its simpler shape?** Against that very shape, rule 5 gives it one direction in either order, and rule 10 would want opposite ones. Rule 5 is kept, so the two count as filling the same space.
 
 ## Rules that must always hold
 1. The gap is the true shortest distance, to within rounding, however thin, small, large or nearly parallel the shapes are.
@@ -12,14 +12,18 @@
 6. Parallel segments that run alongside each other report the middle of their shared span, even if they have an end in common.
 7. Bad numbers are refused when a shape is made, and no query crashes, hangs or answers with a NaN.
 8. Points, segments, triangles and boxes along the axes that meet only at a corner of both report exactly that point, and both name it as a corner, unless they count as parallel.
+9. A separation's way out is real and the shortest, to within rounding, however small the gap or depth. Sliding the second shape along the direction by any length adds that length to the signed distance, and no slide shorter than the depth, in any direction, parts the shapes.
+10. Swapping the shapes gives the same signed distance and the opposite direction, and swaps the points and features, ties included. Only where both fill exactly the same space is the same signed distance enough.
+11. The signed distance is positive just when the gap is, and then the distance, points and features are exactly the gap's.
+12. A separation's direction has a length of 1, and its second point is the first plus the signed distance times the direction. Its features are as in rule 3, and never `:inside`. Rules 5 to 8 hold for it too, and rule 6 where the shapes stand after the slide.
 
 ## Other rules
 - Two boxes with exactly the same axes report the middle of the edge, face or space that they share. Turned boxes that are made from the same two directions have the same axes.
 - Other triangles and boxes that are apart, with parallel edges or faces, report the middle of the longest equally near stretch along an edge of either. If they touch, any shared point may be reported, though it's always the same one for the same shapes.
-- A segment that passes through a box reports the middle of the part inside.
-- Where a sphere or a capsule overlaps another shape, the shared point is on the shortest line from its center or axis to the other shape, or to that shape's center or axis, in the middle of the part that's in both.
+- In `between`, a segment that passes through a box reports the middle of the part inside.
+- Where a sphere or a capsule overlaps another shape, the shared point that `between` gives is on the shortest line from its center or axis to the other shape, or to that shape's center or axis, in the middle of the part that's in both.
 - The rim where a capsule's cap meets its side belongs to the cap.
-- A point that's within about 2e-15 of a corner, an edge or a rim, as a share of its own shape's largest coordinate, is named as on it.
+- A point that's within about 2e-15 of a corner, an edge or a rim, as a share of its own shape's largest coordinate, is named as on it. In the separation of shapes that touch or overlap, not counting a radius, it's a share of the largest coordinate of both.
 - A shared point is `:inside` a sphere or a capsule only if it's deeper than the bound for touching, so solids that only just touch meet on their surfaces.
 - A flat box is named by its low side, whichever side the other shape is on, unless rule 8 names a corner that's a rounding above that side.
 - Of two corners in the same place, the lower number is named. The middle one of three corners in line is never named, as it's part of the edge between the other two. But rule 8 names one that's within about 4e-15 of an end, and not exactly in line.
