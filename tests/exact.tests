@@ -11,9 +11,13 @@ type Mix { numerator: Exact, denominator: Integer, corners: List<Exact> }
 // The points are read to this many bits of the largest coordinate, which is far more than it has.
 const bits = 80
 
+fn shift_for(points: [Vector]) -> Int {
+  largest = points.map(point => point.max_abs_component()).max() else panic("no points")
+  bits - largest.frexp().1
+}
+
 pub fn hull_distance(first: [Vector], second: [Vector]) -> F64 {
-  largest = (first + second).map(point => point.max_abs_component()).max() else panic("no points")
-  shift = bits - largest.frexp().1
+  shift = shift_for(first + second)
 
   // The hulls are as far apart as the hull of their differences is from the origin.
   differences = first.flat_map(a => second.map(b => Exact.of(a, shift).minus(Exact.of(b, shift))))
@@ -88,6 +92,54 @@ fn Mix.is_nearer_than(self, other: Mix) -> Bool {
   own.dot(own).compare(others.dot(others)) < 0
 }
 
+// Returns the distance between two hulls, or minus the shortest slide that parts them. Each has up
+// to three corners, or a box's eight.
+pub fn signed_distance(first: [Vector], second: [Vector]) -> F64 {
+  gap = hull_distance(first, second)
+  if gap > 0 { return gap }
+
+  // The slide takes the origin to the nearest face of the hull of their differences, and each of
+  // its faces runs along two of their edges. If it has no face, it has no depth.
+  shift = shift_for(first + second)
+  (a, b) = (Hull.of(first, shift), Hull.of(second, shift))
+  edges = a.edges + b.edges
+  normals = edges.flat_map(one => edges.map(other => one.cross(other)))
+  -(normals.filter_map(normal => b.slide_past(a, normal)).min() else 0.0).ldexp(-shift)
+}
+
+type Hull { corners: List<Exact>, edges: List<Exact> }
+
+fn Hull.of(points: [Vector], shift: Int) -> Hull {
+  given = points.map(point => Exact.of(point, shift))
+  if given.size <= 3 {
+    sides = List.filled_by(given.size, i => given[i].minus(given[(i + 1) % given.size]))
+    return Hull { corners: given, edges: sides }
+  }
+
+  // Rounding bends a turned box's faces, so it's built again from the edges at one corner.
+  edges = [1, 2, 4].map(n => given[0].minus(given[n]))
+  var corners: List<Exact> = [given[0]]
+  for edge in edges { corners += corners.map(corner => corner.minus(edge)) }
+  Hull { corners, edges }
+}
+
+// Returns how far this hull has to slide in a direction to be wholly past the other, or none if the
+// direction is 0.
+fn Hull.slide_past(self, other: Hull, direction: Exact) -> F64? {
+  overlap = other.extent(direction).add(@extent(direction.times(Integer.from_int(-1))))
+  if direction.dot(direction).is_zero() { none } else { direction.share_of(overlap) }
+}
+
+fn Hull.extent(self, direction: Exact) -> Integer {
+  var most = @corners[0].dot(direction)
+  for corner in @corners[1..] {
+    height = corner.dot(direction)
+    if height.compare(most) > 0 { most = height }
+  }
+
+  most
+}
+
 // Returns the unit axes of a turned box, with no rounding until they're given their lengths.
 pub fn box_axes(x_axis: Vector, y_axis: Vector) -> [Vector; 3] {
   // Every bit counts when the directions are nearly parallel, so this reads more of them.
@@ -100,7 +152,7 @@ fn Exact.unit(self) -> Vector {
   Vector { x: @share_of(@x), y: @share_of(@y), z: @share_of(@z) }
 }
 
-// Returns one of the coordinates divided by the length.
+// Returns a number, such as one of the coordinates, divided by the length.
 fn Exact.share_of(self, part: Integer) -> F64 {
   squared = part.pow(2).divide_to_float(@dot(self)) else panic("the vector isn't 0")
   F64(part.sign()) * squared.sqrt()
@@ -136,6 +188,20 @@ test "the model finds distances that are known" {
   expect hull_distance(corners, [at(1, -3, -4)]) == 5
   expect hull_distance(corners, [at(1, 1, -2), at(9, 9, -7)]) == 2
   expect hull_distance(corners, [at(1, 1, 1)]) == 0
+}
+
+test "the model finds depths that are known" {
+  plate = [at(0, 0, 0), at(8, 0, 0), at(0, 8, 0)]
+  expect signed_distance(plate, [at(2, 2, 3)]) == 3
+  expect signed_distance(plate, plate) == 0
+  expect signed_distance(plate[..2], plate[..2]) == 0
+  expect signed_distance(plate, [at(3, 1, -0.5), at(3, 1, 5)]) == -0.5
+  expect signed_distance(plate, [at(3, 1, -4), at(3, 1, 5)]) == -1
+
+  cube = List.filled_by(8, n => at(F64(n % 2), F64(n / 2 % 2), F64(n / 4)) * 4.0)
+  expect signed_distance(cube, cube) == -4
+  expect signed_distance(cube, [at(1, 2, 3.5)]) == -0.5
+  expect signed_distance([at(1, 5, 2), at(5, 1, 2)], cube) == -F64(2).sqrt()
 }
 
 test "the model finds axes that are known" {
