@@ -158,6 +158,10 @@ pub spec fn Gap.with_corner_1_as_2(self) -> Gap {
   Gap { ..self, first: Spot { ..@first, feature } }
 }
 
+// Returns the largest gap that counts as touching. It's more than all the rounding in a query, so
+// shapes that touch are never called clear.
+pub fn contact_bound(a: Core, b: Core) -> F64 { 8.0 * tolerance_at(max(a.reach, b.reach)) }
+
 pub fn gap_between(a: Core, b: Core) -> Gap {
   shift = working_shift(max(a.reach, b.reach))
   if shift == 0 { return ordinary_gap(a, b) }

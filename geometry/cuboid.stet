@@ -4,7 +4,7 @@ import vectors { vec3 }
 import ./feature { Corner, Spot }
 import ./search { Convex, Polyhedron }
 import ./segment { Segment }
-import ./space { Pair, Vector, shifted, tolerance_at }
+import ./space { Pair, Vector, precise_cross, shifted, tolerance_at, unit }
 
 // The box holds the points from `low` to `high` in the frame that `origin` and the three unit
 // `axes` make. A box along the world's axes uses the world's frame, so that it's never rounded.
@@ -28,28 +28,6 @@ pub fn Cuboid.turned(center: Vector, half_size: Vector, x_axis: Vector, y_axis: 
 // Scales a direction by a power of two, which doesn't turn it as a division's rounding would.
 fn near_unit(direction: Vector) -> Vector {
   shifted(direction, -direction.max_abs_component().frexp().1)
-}
-
-// The plain cross product of nearly parallel directions is mostly rounding, and this one isn't.
-fn precise_cross(a: Vector, b: Vector) -> Vector {
-  Vector {
-    x: difference_of_products(a.y, b.z, a.z, b.y),
-    y: difference_of_products(a.z, b.x, a.x, b.z),
-    z: difference_of_products(a.x, b.y, a.y, b.x),
-  }
-}
-
-// Returns a * b - c * d by Kahan's method, which puts back what rounding takes from c * d.
-fn difference_of_products(a: F64, b: F64, c: F64, d: F64) -> F64 {
-  rounded = c * d
-  a.mul_add(b, -rounded) - c.mul_add(d, -rounded)
-}
-
-fn unit(direction: Vector) -> Vector? {
-  largest = direction.max_abs_component()
-  if largest == 0.0 { return none }
-  moderate = direction / largest  // Its square can't overflow or vanish.
-  moderate / moderate.length()
 }
 
 pub fn Cuboid.shifted(self, shift: Int) -> Cuboid {

@@ -27,9 +27,7 @@ pub spec fn Solid.has(self, feature: Feature) -> Bool {
 pub inline fn gap_between(a: Solid, b: Solid) -> Gap {
   cores = core.gap_between(a.core, b.core)
   distance = cores.distance - (a.radius + b.radius)
-
-  // This is more than all the rounding in a query, so shapes that touch are never called clear.
-  contact = 8.0 * tolerance_at(max(a.core.reach, b.core.reach))
+  contact = core.contact_bound(a.core, b.core)
   if distance > contact {
     return Gap { distance, first: a.surface_spot(cores), second: b.surface_spot(cores.swapped()) }
   }

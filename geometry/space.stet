@@ -23,6 +23,29 @@ pub fn are_within(tolerance: F64, a: Vector, b: Vector) -> Bool {
   (a - b).length_squared() <= tolerance * tolerance
 }
 
+// The plain cross product of nearly parallel directions is mostly rounding, and this one isn't.
+pub fn precise_cross(a: Vector, b: Vector) -> Vector {
+  Vector {
+    x: difference_of_products(a.y, b.z, a.z, b.y),
+    y: difference_of_products(a.z, b.x, a.x, b.z),
+    z: difference_of_products(a.x, b.y, a.y, b.x),
+  }
+}
+
+// Returns a * b - c * d by Kahan's method, which puts back what rounding takes from c * d.
+fn difference_of_products(a: F64, b: F64, c: F64, d: F64) -> F64 {
+  rounded = c * d
+  a.mul_add(b, -rounded) - c.mul_add(d, -rounded)
+}
+
+// Returns the direction with a length of 1, or none if it's 0.
+pub fn unit(direction: Vector) -> Vector? {
+  largest = direction.max_abs_component()
+  if largest == 0.0 { return none }
+  moderate = direction / largest  // Its square can't overflow or vanish.
+  moderate / moderate.length()
+}
+
 // Returns -1, 0 or 1 as `a` comes before, with or after `b`, going by x, then y, then z.
 pub fn compare(a: Vector, b: Vector) -> Int {
   if a.x != b.x { return compare_numbers(a.x, b.x) }
