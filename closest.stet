@@ -1,5 +1,5 @@
 // The closest points of two simple shapes in space, and the feature of each shape that holds its
-// point.
+// point. For shapes that overlap, it also finds how deep, and which way is out.
 
 pub module
 
@@ -19,6 +19,9 @@ pub type Vector = space.Vector
 
 // An answer: the `distance`, and a Spot on the `first` shape and on the `second`.
 pub type Gap = core.Gap
+
+// What `separation` finds: a signed `distance`, a `direction`, and the `first` and `second` Spots.
+pub type Separation = core.Separation
 
 // A `point`, and the smallest `feature` of its shape that holds it.
 pub type Spot = feature.Spot
@@ -218,6 +221,14 @@ pub fn between(first: Shape, second: Shape) -> Gap {
 
 // Returns the distance that `between` finds.
 pub fn distance(first: Shape, second: Shape) -> F64 { between(first, second).distance }
+
+// Returns the gap between two shapes, 0 if they only touch, or minus the depth if they overlap. The
+// depth is the length of the shortest slide that takes the second shape out of the first, and the
+// direction, whose length is 1, is the way to slide it. In an overlap, the spots are the two that
+// meet after that slide, where they are before it. Shapes that are apart get those of `between`.
+pub fn separation(first: Shape, second: Shape) -> Separation {
+  solid.separation(first.solid, second.solid)
+}
 
 // Swapping the shapes gives the same distance and swaps the spots, down to the last bit.
 pub proof fn swapping_shapes_swaps_the_answer(a: Shape, b: Shape) {

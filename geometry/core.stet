@@ -5,13 +5,14 @@ import ./cuboid { Cuboid }
 import ./feature { Corner, Feature, Spot, edge_between, is_of_box }
 import ./search { Convex, Polyhedron }
 import ./segment { Segment }
+import ./slab { Outlined, Slab }
 import ./space {
   Pair, Vector, are_within, compare, shifted, spacing_reach, tolerance_at, working_shift,
 }
 import ./span { are_mid_span, is_within, ordered, reach_of, runs_along }
 import ./triangle { Triangle, normal_of }
 
-part proofs/core, proofs/core_span
+part core_separation, proofs/core, proofs/core_span
 
 // Each form has the numbers that the caller knows its corners by.
 type Form =
@@ -324,7 +325,12 @@ fn Form.nearest_to_polyhedron<P: Convex + Polyhedron>(self, other: P, tolerance:
 fn Core.spot(self, point: Vector) -> Spot {
   claim @has(result.feature)
 
-  tolerance = tolerance_at(@reach)
+  @spot_within(point, tolerance_at(@reach))
+}
+
+fn Core.spot_within(self, point: Vector, tolerance: F64) -> Spot {
+  claim @has(result.feature)
+
   match @form {
     :point(own, number) => Spot { point: own, feature: :corner(number) }
     :segment(segment, start, end) => segment.spot(point, start, end, tolerance)

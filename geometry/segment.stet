@@ -1,7 +1,7 @@
 // Closest points on a straight segment.
 import ./feature { Corner, Spot, edge_between }
 import ./search { Convex }
-import ./space { Pair, Vector, are_within, shifted, tolerance_at }
+import ./space { Pair, Vector, are_within, shifted, tolerance_at, unit }
 import ./span {
   are_mid_span, is_mid_span, is_moderate, is_within, reach_of, runs_along, share_a_span,
   shared_span,
@@ -16,7 +16,14 @@ pub fn Segment.shifted(self, shift: Int) -> Segment {
   Segment { start: shifted(@start, shift), end: shifted(@end, shift) }
 }
 
+pub fn Segment.moved(self, step: Vector) -> Segment {
+  Segment { start: @start + step, end: @end + step }
+}
+
 pub fn Segment.direction(self) -> Vector { @end - @start }
+
+// Returns a unit vector at right angles to the segment, or none if the segment has no length.
+pub fn Segment.any_normal(self) -> Vector? { (try unit(@direction())).unit_perpendicular() }
 
 // Returns the point that's this fraction of the way along. At 0 or 1, or beyond, it's exactly an
 // end.

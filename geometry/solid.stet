@@ -1,11 +1,11 @@
 // A *solid* is every point within a radius of a core. That makes a sphere of a point and a capsule
 // of a segment, and the other shapes have a radius of 0. Two solids are nearest on the line between
 // their cores' closest points.
-import ./core { Core, Gap }
+import ./core { Core, Gap, Separation, directed }
 import ./corners
 import ./feature { Feature, Spot, smaller_of }
 import ./segment { Segment }
-import ./space { Vector, tolerance_at }
+import ./space { Vector, compare_numbers, tolerance_at }
 import ./span { are_mid_span, is_within, runs_along }
 
 part proofs/solid
@@ -26,16 +26,52 @@ pub spec fn Solid.has(self, feature: Feature) -> Bool {
 // It's inlined so that a caller who only wants the distance doesn't pay for naming the features.
 pub inline fn gap_between(a: Solid, b: Solid) -> Gap {
   cores = core.gap_between(a.core, b.core)
-  distance = cores.distance - (a.radius + b.radius)
-  contact = core.contact_bound(a.core, b.core)
-  if distance > contact {
-    return Gap { distance, first: a.surface_spot(cores), second: b.surface_spot(cores.swapped()) }
-  }
-
+  if clear_gap(a, b, cores) is some(gap) { return gap }
   if corner_meeting(a, b) is some(gap) { return gap }
 
+  contact = core.contact_bound(a.core, b.core)
   first = a.overlap_spot(cores, b.radius, contact)
   second = b.overlap_spot(cores.swapped(), a.radius, contact)
+  meeting(a, first, b, second)
+}
+
+// Each pair is worked out in one order only, so that swapping it can't change how a tie is broken.
+pub fn separation(a: Solid, b: Solid) -> Separation {
+  if a.compare(b) <= 0 { separation_in_order(a, b) } else { separation_in_order(b, a).swapped() }
+}
+
+// Orders solids by core, and then by radius. It returns 0 only for two that fill the same space.
+pub fn Solid.compare(self, other: Solid) -> Int {
+  order = @core.compare(other.core)
+  if order != 0 { order } else { compare_numbers(@radius, other.radius) }
+}
+
+fn separation_in_order(a: Solid, b: Solid) -> Separation {
+  nearest = core.gap_between(a.core, b.core)
+  cores = core.separation(a.core, b.core, nearest)
+  direction = cores.direction
+  if clear_gap(a, b, nearest) is some(gap) { return directed(gap, direction) }
+
+  // A radius adds as much to the depth in every direction, so the cores' way out is the solids'.
+  distance = cores.distance - (a.radius + b.radius)
+  first = a.spot_facing(direction, cores.first)
+  second = b.spot_facing(-direction, cores.second)
+  if distance < -core.contact_bound(a.core, b.core) {
+    return Separation { distance, direction, first, second }
+  }
+
+  directed(corner_meeting(a, b) else meeting(a, first, b, second), direction)
+}
+
+// Returns the answer for solids that are apart, or none if they touch or overlap.
+inline fn clear_gap(a: Solid, b: Solid, cores: Gap) -> Gap? {
+  distance = cores.distance - (a.radius + b.radius)
+  if not (distance > core.contact_bound(a.core, b.core)) { return none }
+  Gap { distance, first: a.surface_spot(cores), second: b.surface_spot(cores.swapped()) }
+}
+
+// Returns the answer for solids that touch, given a spot on each that only rounding keeps apart.
+inline fn meeting(a: Solid, first: Spot, b: Solid, second: Spot) -> Gap {
   point = shared_point(first, second)
   Gap {
     distance: 0.0,
@@ -62,6 +98,13 @@ fn corner_meeting(a: Solid, b: Solid) -> Gap? {
 fn Solid.surface_spot(self, cores: Gap) -> Spot {
   if @radius == 0.0 { return cores.first }
   point = point_along(cores, @radius)
+  Spot { point, feature: @surface_around(point) }
+}
+
+// Returns the spot that's furthest in a unit direction, given the core's.
+fn Solid.spot_facing(self, direction: Vector, on_core: Spot) -> Spot {
+  if @radius == 0.0 { return on_core }
+  point = on_core.point + direction * @radius
   Spot { point, feature: @surface_around(point) }
 }
 

@@ -23,6 +23,10 @@ pub fn Triangle.shifted(self, shift: Int) -> Triangle {
   Triangle { ..self, a: shifted(@a, shift), b: shifted(@b, shift), c: shifted(@c, shift) }
 }
 
+pub fn Triangle.moved(self, step: Vector) -> Triangle {
+  Triangle { ..self, a: @a + step, b: @b + step, c: @c + step }
+}
+
 fn Triangle.edges(self) -> [Segment; 3] {
   [Segment { start: @a, end: @b }, Segment { start: @b, end: @c }, Segment { start: @c, end: @a }]
 }
