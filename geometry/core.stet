@@ -5,7 +5,7 @@ import ./cuboid { Cuboid }
 import ./feature { Corner, Feature, Spot, edge_between, is_of_box }
 import ./search { Convex, Polyhedron }
 import ./segment { Segment }
-import ./slab { Outlined, Slab }
+import ./slab { Fit, Outlined, Slab }
 import ./space {
   Pair, Vector, are_within, compare, shifted, spacing_reach, tolerance_at, working_shift,
 }
@@ -167,11 +167,14 @@ pub fn gap_between(a: Core, b: Core) -> Gap {
   shift = working_shift(max(a.reach, b.reach))
   if shift == 0 { return ordinary_gap(a, b) }
 
-  gap = ordinary_gap(a.shifted(shift), b.shifted(shift))
+  ordinary_gap(a.shifted(shift), b.shifted(shift)).shifted(-shift)
+}
+
+fn Gap.shifted(self, shift: Int) -> Gap {
   Gap {
-    distance: gap.distance.ldexp(-shift),
-    first: Spot { ..gap.first, point: shifted(gap.first.point, -shift) },
-    second: Spot { ..gap.second, point: shifted(gap.second.point, -shift) },
+    distance: @distance.ldexp(shift),
+    first: Spot { ..@first, point: shifted(@first.point, shift) },
+    second: Spot { ..@second, point: shifted(@second.point, shift) },
   }
 }
 

@@ -14,29 +14,81 @@ pub fn directed(gap: Gap, direction: Vector) -> Separation {
   Separation { distance: gap.distance, direction, first: gap.first, second: gap.second }
 }
 
+fn Separation.undirected(self) -> Gap {
+  Gap { distance: @distance, first: @first, second: @second }
+}
+
+fn Gap.pair(self) -> Pair { Pair { first: @first.point, second: @second.point } }
+
 // Orders cores by kind, and then by position. It returns 0 only for two in the same place.
 pub fn Core.compare(self, other: Core) -> Int { @form.compare(other.form) }
 
-// Returns the separation of two cores, given what `gap_between` finds for them.
-pub fn separation(a: Core, b: Core, gap: Gap) -> Separation {
-  if gap.distance > contact_bound(a, b) { return directed(gap, direction_across(gap)) }
-
+// Returns the direction for cores that are apart, and that have to keep the points in `gap`.
+pub fn direction_across(a: Core, b: Core, gap: Gap) -> Vector {
   shift = working_shift(max(a.reach, b.reach))
-  if shift == 0 { return ordinary_way_out(a, b) }
-
-  found = ordinary_way_out(a.shifted(shift), b.shifted(shift))
-  Separation {
-    distance: found.distance.ldexp(-shift),
-    direction: found.direction,
-    first: Spot { ..found.first, point: shifted(found.first.point, -shift) },
-    second: Spot { ..found.second, point: shifted(found.second.point, -shift) },
-  }
+  if shift == 0 { return ordinary_direction_across(a, b, gap.pair()) }
+  ordinary_direction_across(a.shifted(shift), b.shifted(shift), gap.shifted(shift).pair())
 }
 
-fn direction_across(gap: Gap) -> Vector { (gap.second.point - gap.first.point) / gap.distance }
+// A slide that's this far off the best direction loses only 1.1e-14 of its length.
+const harmless_turn = 1.5e-7
+
+fn ordinary_direction_across(a: Core, b: Core, pair: Pair) -> Vector {
+  tolerance = tolerance_at(max(a.reach, b.reach))
+  fit = slab.best_fit(pair, a.form, b.form, tolerance)
+  if fit.is_good(tolerance) { return fit.direction }
+
+  // A pair that's closest only to within rounding can be askew. The direction follows it if it can,
+  // but above all it has to be a real way out.
+  joining = pair.direction()
+  if are_within(harmless_turn, joining, fit.direction) { joining } else { fit.direction }
+}
+
+// Returns the separation of the cores of solids that touch or overlap, given the gap between them.
+// They have to be in the order of `compare`.
+pub fn separation(a: Core, b: Core, gap: Gap) -> Separation {
+  shift = working_shift(max(a.reach, b.reach))
+  if shift == 0 { return ordinary_separation(a, b, gap) }
+
+  found = ordinary_separation(a.shifted(shift), b.shifted(shift), gap.shifted(shift))
+  directed(found.undirected().shifted(-shift), found.direction)
+}
+
+fn ordinary_separation(a: Core, b: Core, gap: Gap) -> Separation {
+  if gap.distance > contact_bound(a, b) { way_across(a, b, gap.pair()) } else { way_out(a, b) }
+}
+
+// Returns the separation of cores that only a radius joins, so `a` is a point or a segment.
+fn way_across(a: Core, b: Core, nearest: Pair) -> Separation {
+  fit = straightened(nearest, a.form, b.form, tolerance_at(max(a.reach, b.reach)))
+  (first, second) = (a.spot(fit.pair.first), b.spot(fit.pair.second))
+  Separation { distance: fit.pair.distance(), direction: fit.direction, first, second }
+}
+
+// Returns a closest pair that isn't askew, with its direction. `a` is a point or a segment.
+fn straightened(nearest: Pair, a: Form, b: Form, tolerance: F64) -> Fit {
+  var fit = slab.best_fit(nearest, a, b, tolerance)
+  if fit.is_good(tolerance) { return fit }
+
+  // Moving just one point comes first, since that keeps the middle of a parallel span.
+  fit.try_pair(Pair { ..nearest, first: a.nearest_to_point(nearest.second) }, a, b, tolerance)
+
+  // These are all the pairs that can be closest if nothing is taken for parallel.
+  b.each_edge(edge => fit.try_pair(a.nearest_to_segment(edge, 0.0), a, b, tolerance))
+  a.each_edge(
+    axis => for end in [axis.start, axis.end] {
+      fit.try_pair(Pair { first: end, second: b.nearest_to_point(end) }, a, b, tolerance)
+    }
+  )
+
+  // A needle's normal is too rough to lead to the right point of its face, but the direction does.
+  aim = fit.pair.first + fit.direction * fit.pair.distance()
+  fit.try_pair(Pair { ..fit.pair, second: b.nearest_to_point(aim) }, a, b, tolerance)
+  fit
+}
 
 // Returns the separation of cores that touch or overlap.
-fn ordinary_way_out(a: Core, b: Core) -> Separation {
+fn way_out(a: Core, b: Core) -> Separation {
   tolerance = tolerance_at(max(a.reach, b.reach))
   Slab { direction, width } = slab.widest(a.form, b.form, tolerance)
 

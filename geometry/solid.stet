@@ -48,11 +48,13 @@ pub fn Solid.compare(self, other: Solid) -> Int {
 
 fn separation_in_order(a: Solid, b: Solid) -> Separation {
   nearest = core.gap_between(a.core, b.core)
-  cores = core.separation(a.core, b.core, nearest)
-  direction = cores.direction
-  if clear_gap(a, b, nearest) is some(gap) { return directed(gap, direction) }
+  if clear_gap(a, b, nearest) is some(gap) {
+    return directed(gap, core.direction_across(a.core, b.core, nearest))
+  }
 
   // A radius adds as much to the depth in every direction, so the cores' way out is the solids'.
+  cores = core.separation(a.core, b.core, nearest)
+  direction = cores.direction
   distance = cores.distance - (a.radius + b.radius)
   first = a.spot_facing(direction, cores.first)
   second = b.spot_facing(-direction, cores.second)

@@ -67,3 +67,6 @@ pub fn Pair.spanning(self, span: F64, tolerance: F64) -> Pair {
 }
 
 pub fn Pair.distance(self) -> F64 { (@second - @first).length() }
+
+// Returns the unit direction from the first point to the second, which has to be somewhere else.
+pub fn Pair.direction(self) -> Vector { (@second - @first) / @distance() }

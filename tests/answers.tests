@@ -1,6 +1,7 @@
-// Judges one answer by the exact model: its distance, its points and the features that it names.
-import closest { BoxFace, Spot, Vector, between }
-import ./exact { hull_distance }
+// Judges both queries' answers by the exact model: their distances, directions, points and
+// features.
+import closest { BoxFace, Separation, Spot, Vector, between, separation }
+import ./exact { hull_distance, signed_distance }
 import ./scenes { Recipe }
 
 // The error that README.md allows, as a share of the largest coordinate.
@@ -19,6 +20,55 @@ pub fn expect_exact_answer(a: Recipe, b: Recipe) {
     expect is_right_part_of_capsule(recipe, spot, error)
     expect is_smallest_feature(recipe, spot, error)
     if found.distance > 0 { expect spot.feature != :inside }
+  }
+
+  expect_exact_separation(a, b)
+}
+
+pub fn expect_exact_separation(a: Recipe, b: Recipe) {
+  found = separation(a.shape(), b.shape())
+  exact = signed_distance(a.corners, b.corners) - a.radius - b.radius
+  size = max(max(a.reach(), a.radius), max(b.reach(), b.radius))
+  error = accuracy * max(size, F64.smallest_normal())
+  expect (found.distance - exact).abs() <= error
+  expect_right_direction(a, b, found, exact, error)
+
+  gap = between(a.shape(), b.shape())
+  expect max(found.distance, 0.0) == gap.distance
+  if found.distance > 0 {
+    expect (found.first, found.second) == (gap.first, gap.second)
+  }
+
+  if found.distance == 0 { expect found.first.point == found.second.point }
+  for (recipe, spot) in [(a, found.first), (b, found.second)] {
+    expect spot.feature != :inside
+    expect distance_to_feature(recipe, spot) <= error
+    expect is_right_part_of_capsule(recipe, spot, error)
+    expect is_smallest_feature(recipe, spot, error)
+  }
+}
+
+fn expect_right_direction(a: Recipe, b: Recipe, found: Separation, exact: F64, error: F64) {
+  direction = found.direction
+  expect direction.length().is_near(1, 1e-15)
+
+  // If the shapes are the signed distance apart along the direction, every slide adds its length.
+  is_widest = (a.extent(direction) + b.extent(-direction) + exact).abs() <= error
+  stray = hull_distance([found.first.point + direction * found.distance], [found.second.point])
+  if found.distance <= 0 {
+    expect is_widest
+    expect stray <= error
+  } else if is_widest {
+    // These are the points of `between`, which may be too far askew to follow, as README.md says.
+    expect stray <= error or 1.4e-7 * found.distance < stray <= found.distance.sqrt() * error.sqrt()
+  } else {
+    // They're askew, and the direction follows them. Sliding along it still has to work.
+    expect stray <= error
+    for share in [1e-3, 1.0, 1e3] {
+      length = share * error / accuracy
+      slid = hull_distance(a.corners, b.moved(direction * length).corners) - a.radius - b.radius
+      expect (slid - (exact + length)).abs() <= error * max(share, 1.0)
+    }
   }
 }
 

@@ -63,6 +63,11 @@ pub fn Recipe.reach(self) -> F64 {
   @corners.map(corner => corner.max_abs_component()).max() else panic("a shape has corners")
 }
 
+// Returns how far the shape goes in a unit direction.
+pub fn Recipe.extent(self, direction: Vector) -> F64 {
+  @radius + (@corners.map(corner => corner.dot(direction)).max() else panic("a shape has corners"))
+}
+
 // Where a grid lies in space.
 pub data Frame { origin: Vector, axes: [Vector; 3] }
 
@@ -94,6 +99,37 @@ type Grid { frame: Frame, steps: Int, nudge: F64, spacing: Vector = vec3(1, 1, 1
 pub fn scene(edit rng: Rng, first: Kind, second: Kind) -> (Recipe, Recipe) {
   nudge = if rng.chance(0.3) { 0.0 } else if rng.chance(0.3) { 1.0 } else { small(edit rng, 17) }
   grid = Grid { frame: Frame.random(edit rng), steps: rng.between(1, 3), nudge }
+  a = grid.recipe(edit rng, first)
+  b = grid.recipe(edit rng, second)
+  (a, b)
+}
+
+// Makes shapes that have a point in common, which is often a corner or the middle of an edge.
+pub fn overlapping_scene(edit rng: Rng, first: Kind, second: Kind) -> (Recipe, Recipe) {
+  (a, b) = if rng.chance(0.8) {
+    scene(edit rng, first, second)
+  } else {
+    thin_scene(edit rng, first, second)
+  }
+
+  (a, b.moved(a.any_point(edit rng) - b.any_point(edit rng)))
+}
+
+fn Recipe.any_point(self, edit rng: Rng) -> Vector {
+  var point = @corners[rng.below(@corners.size)]
+  for _ in 0..rng.below(4) {
+    share = if rng.chance(0.5) { 0.5 } else { rng.float() }
+    point = point.mix(@corners[rng.below(@corners.size)], share)
+  }
+
+  point
+}
+
+// Makes two needles or slivers that lie nearly along one line, and are often through each other.
+pub fn needle_scene(edit rng: Rng, first: Kind, second: Kind) -> (Recipe, Recipe) {
+  thickness = small(edit rng, 16)
+  spacing = vec3(1, thickness, if rng.chance(0.6) { thickness } else { small(edit rng, 16) })
+  grid = Grid { frame: Frame.random(edit rng), steps: 3, nudge: F64(rng.below(2)), spacing }
   a = grid.recipe(edit rng, first)
   b = grid.recipe(edit rng, second)
   (a, b)
