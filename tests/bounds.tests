@@ -1,6 +1,6 @@
 // Pins the bounds that README.md gives for touching, parallel and collapsed shapes, from both
 // sides.
-import closest { Feature, Shape, Vector, between }
+import closest { Feature, Shape, Vector, between, separation }
 import random { Rng }
 import vectors { vec3 }
 import ./scenes { Frame, Kind, Recipe, box_corners, small, world }
@@ -31,6 +31,21 @@ test "a gap under 1.4e-14 of the largest coordinate is touching, and one that's 
       reach = max(a.reach(), b.reach())
       expect closest.distance(a.shape(), b.moved(vec3(1.39e-14 * reach, 0, 0)).shape()) == 0
       expect closest.distance(a.shape(), b.moved(vec3(1.46e-14 * reach, 0, 0)).shape()) > 0
+    }
+  }
+}
+
+test "so is a depth" {
+  (first, second) = (each(Kind.box, :turned_box, :sphere, :capsule), each(Kind.all))
+  for shift in [0, 20, -20, 900, -900] {
+    for (a_depth, b_depth) in [(2.0, 2.0), (2.0, 100.0), (100.0, 2.0)] {
+      a = shape_at_axis(first, -a_depth).scaled(shift)
+      b = shape_at_axis(second, b_depth).scaled(shift)
+      reach = max(a.reach(), b.reach())
+      touch = separation(a.shape(), b.moved(vec3(-1.39e-14 * reach, 0, 0)).shape())
+      expect touch.distance == 0 and touch.first.point == touch.second.point
+      expect touch.first.feature != :inside and touch.second.feature != :inside
+      expect separation(a.shape(), b.moved(vec3(-1.46e-14 * reach, 0, 0)).shape()).distance < 0
     }
   }
 }

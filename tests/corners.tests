@@ -1,16 +1,21 @@
 // Shapes that have a corner in common, as neighbors in a mesh or a path do.
-import closest { BoxFace, Feature, Shape, Spot, Vector, between }
+import closest { BoxFace, Feature, Shape, Spot, Vector, between, separation }
 import random { Rng }
 import vectors { vec3 }
 import ./answers { corners_of, expect_exact_answer }
 import ./exact { hull_distance }
-import ./helpers { gap }
+import ./helpers { gap, is_near }
 import ./scenes { Frame, Kind, Recipe, any_vector, box_corners, small }
 
 fn expect_meeting(a: Shape, b: Shape, point: Vector, on_a: Feature, on_b: Feature) {
   expected = gap(0, Spot { point, feature: on_a }, Spot { point, feature: on_b })
   expect between(a, b) == expected
   expect between(b, a) == expected.swapped()
+  for found in [separation(a, b), separation(b, a).swapped()] {
+    expect found.distance == 0 and (found.first.feature, found.second.feature) == (on_a, on_b)
+    expect found.first.point == found.second.point and is_near(found.first.point, point)
+    if on_a is :corner(_) { expect found.first.point == point }
+  }
 }
 
 fn facet() -> Shape { Shape.triangle(vec3(3, 3, 2), vec3(0, 0, 0), vec3(2, 3, 0)) }

@@ -1,7 +1,9 @@
 // Separations whose answers are known.
 import closest { Separation, Shape, Spot, Vector, separation }
+import random { Rng }
 import vectors { vec3 }
 import ./helpers { is_near, spot }
+import ./scenes { Frame, Kind, Recipe, any_vector, small }
 
 fn expect_separation(a: Shape, b: Shape, distance: F64, direction: Vector, spots: [Spot; 2]) {
   found = separation(a, b)
@@ -87,4 +89,104 @@ test "spheres with one center part in some direction, and in its opposite when t
   first = Spot { point: center + direction, feature: :sphere_surface }
   second = Spot { point: center - direction * 2.0, feature: :sphere_surface }
   expect_separation(a, b, -3, direction, [first, second])
+}
+
+// Returns a gap or a depth of up to a quarter, which is often 0 or only a hair.
+fn any_height(edit rng: Rng) -> F64 { F64(rng.between(-1, 1)) * small(edit rng, 17) / 4.0 }
+
+fn tilted(edit rng: Rng) -> Frame {
+  Frame { ..Frame.random(edit rng), origin: any_vector(edit rng) }
+}
+
+// Makes a shape whose top is level at z = 0, with an edge from (0, 0) to (8, 0).
+fn floor_in(frame: Frame, kind: Kind) -> Shape {
+  (start, end) = (frame.place(vec3(0, 0, 0)), frame.place(vec3(8, 0, 0)))
+  match kind {
+    :segment => Shape.segment(start, end)
+    :triangle => Shape.triangle(start, end, frame.place(vec3(0, 8, 0)))
+    else => box_in(frame, vec3(4, 4, -4), vec3(4, 4, 4))
+  }
+}
+
+fn box_in(frame: Frame, center: Vector, half_size: Vector) -> Shape {
+  Shape.turned_box(frame.place(center), half_size, frame.axes[0], frame.axes[1])
+}
+
+test "a box on a tilted plate, or a hair above or into it, gets the plate's normal" (seed: u64) {
+  var rng = random.new(seed)
+  for _ in 0..50 {
+    (frame, height) = (tilted(edit rng), any_height(edit rng))
+    half_width = F64(rng.between(1, 9))  // The wider ones overhang.
+    crate = box_in(frame, vec3(2, 2, height + 1.0), vec3(half_width, half_width, 1))
+    found = separation(floor_in(frame, :triangle), crate)
+    expect found.distance.is_near(height, 1e-12)
+    expect (found.direction - frame.axes[2]).length() <= 5e-14
+  }
+}
+
+test "a corner that's pressed into a face is named, however low its edges lie" (seed: u64) {
+  var rng = random.new(seed)
+  for kind in [Kind.triangle, :turned_box] {
+    for _ in 0..30 {
+      frame = tilted(edit rng)
+      rise = small(edit rng, 9)
+
+      // A part that's more than halfway through a plate would leave by the other side.
+      low = vec3(2, 2, any_height(edit rng) * (if kind == :triangle { rise } else { 1.0 }))
+      tip = frame.place(low)
+      (one, other) = (frame.place(low + vec3(1, 0, rise)), frame.place(low + vec3(0, 1, rise)))
+      for part in [Shape.segment(tip, one), Shape.triangle(tip, one, other)] {
+        found = separation(floor_in(frame, kind), part)
+        expect found.second.feature == :corner(0) and found.second.point == tip
+        expect found.first.feature is :face | :box_face(:high_z)
+      }
+    }
+  }
+}
+
+test "a capsule that's sunk along a face reports the middle of what it covers" (seed: u64) {
+  var rng = random.new(seed)
+  for (kind, middle) in [(Kind.triangle, 4.0), (Kind.turned_box, 5.0)] {
+    for _ in 0..30 {
+      (frame, height, radius) = (tilted(edit rng), any_height(edit rng), F64(rng.below(2)))
+      (start, end) = (frame.place(vec3(2, 2, height)), frame.place(vec3(20, 2, height)))
+      found = separation(floor_in(frame, kind), Shape.capsule(start, end, radius))
+      expect is_near(found.first.point, frame.place(vec3(middle, 2, 0)))
+    }
+  }
+}
+
+test "so does one that's along an edge, even right on it" (seed: u64) {
+  var rng = random.new(seed)
+  for kind in [Kind.segment, :triangle, :turned_box] {
+    for _ in 0..30 {
+      frame = tilted(edit rng)
+      (y, z) = (-any_height(edit rng).abs(), any_height(edit rng))
+      arm = Shape.capsule(frame.place(vec3(2, y, z)), frame.place(vec3(20, y, z)), 1)
+      found = separation(floor_in(frame, kind), arm)
+      expect found.second.feature == :side
+      for point in [found.first.point, found.second.point] {
+        expect (point - frame.origin).dot(frame.axes[0]).is_near(5, 1e-12)
+      }
+    }
+  }
+}
+
+test "so do turned boxes with the same axes" (seed: u64) {
+  var rng = random.new(seed)
+  for _ in 0..30 {
+    (frame, height) = (tilted(edit rng), any_height(edit rng))
+    first = Spot { point: frame.place(vec3(6.5, 2, 0)), feature: :box_face(:high_z) }
+    second = Spot { point: frame.place(vec3(6.5, 2, height)), feature: :box_face(:low_z) }
+    crate = box_in(frame, vec3(8, 2, height + 1.0), vec3(3, 1, 1))
+    expect_separation(floor_in(frame, :turned_box), crate, height, frame.axes[2], [first, second])
+  }
+}
+
+test "triangles that overlap in one plane have no depth, and part along its normal" (seed: u64) {
+  var rng = random.new(seed)
+  frame = tilted(edit rng)
+  [a, b, c] = [frame.place(vec3(1, 1, 0)), frame.place(vec3(9, 2, 0)), frame.place(vec3(-3, 4, 0))]
+  found = separation(floor_in(frame, :triangle), Shape.triangle(a, b, c))
+  expect found.distance == 0 and found.direction.cross(frame.axes[2]).length() <= 5e-14
 }

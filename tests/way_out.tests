@@ -1,9 +1,10 @@
 // Tries the rules for a separation on generated shapes of every pair of kinds. The scenes in
 // rules.tests are judged for it too.
-import closest { Vector, separation }
+import closest { Shape, Vector, separation }
 import random
 import vectors { vec3 }
 import ./answers { expect_exact_separation }
+import ./exact { hull_distance }
 import ./scenes { Kind, Recipe, box_corners, needle_scene, overlapping_scene, scene, small }
 
 test "the way out of an overlap agrees with the exact model, at any size" (seed: u64) {
@@ -75,4 +76,93 @@ test "so are a cap's, just over a needle's face" {
   blunt = vec3(0.9999996167729623, 4.0607117843138273e-7, 8.881642759536668e-7)
   needle = Recipe { kind: :triangle, corners: [vec3(3, 0, -1), blunt, vec3(1, 0, 0)] }
   expect_exact_separation(needle, Recipe { kind: :capsule, corners: ends, radius: 1 })
+}
+
+test "the largest overlaps have a finite answer" {
+  most = closest.max_coordinate
+  (low, high) = (vec3(-most, -most, -most), vec3(most, most, most))
+  shapes = [
+    Shape.box(low, high),
+    Shape.turned_box(high, high, vec3(1, 1, 1), vec3(1, 0, 0)),
+    Shape.triangle(low, high, vec3(most, -most, 0)),
+    Shape.capsule(low, high, most),
+    Shape.capsule(vec3(0, 0, 0), vec3(1e-300, 0, 0), most),
+    Shape.sphere(vec3(5e-324, 0, 0), most),
+    Shape.point(vec3(0, 0, 0)),
+  ]
+
+  for a in shapes {
+    for b in shapes {
+      found = separation(a, b)
+      expect found.distance.is_finite() and found.direction.length().is_near(1, 1e-15)
+      expect found.first.point.is_finite() and found.second.point.is_finite()
+    }
+  }
+}
+
+test "swapping the shapes turns the answer around exactly, ties included" (seed: u64) {
+  var rng = random.new(seed)
+  for first in Kind.all {
+    for second in Kind.all {
+      (a, b) = overlapping_scene(edit rng, first, second)
+      (found, swapped) = (separation(a.shape(), b.shape()), separation(b.shape(), a.shape()))
+      expect found.distance == swapped.distance
+      if found != swapped.swapped() {
+        expect a.radius == b.radius and covers(a, b) and covers(b, a)
+      }
+    }
+  }
+}
+
+// Returns true if each corner of `b` is in `a`, or within the bound for collapsing it to `a`.
+fn covers(a: Recipe, b: Recipe) -> Bool {
+  b.corners.all(corner => hull_distance(a.corners, [corner]) <= 4e-15 * b.reach())
+}
+
+test "a collapsed shape gets exactly the separation of the simpler one, ties included" (seed: u64) {
+  var rng = random.new(seed)
+  for kind in Kind.all {
+    (segment, recipe) = overlapping_scene(edit rng, :segment, kind)
+    (a, b, other) = (segment.corners[0], segment.corners[1], recipe.shape())
+    above = a + vec3(0.0, 0, 2)
+    pairs = [
+      (Shape.triangle(a, b, a), Shape.segment(a, b)),
+      (Shape.triangle(a, above, a + vec3(0.0, 0, 1)), Shape.segment(a, above)),
+      (Shape.triangle(a, a, a), Shape.point(a)),
+      (Shape.capsule(a, b, 0), Shape.segment(a, b)),
+      (Shape.capsule(a, a, 1), Shape.sphere(a, 1)),
+      (Shape.sphere(a, 0), Shape.point(a)),
+      (Shape.box(a, a), Shape.point(a)),
+    ]
+
+    for (collapsed, simple) in pairs {
+      expect separation(collapsed, other) == separation(simple, other)
+      expect separation(simple, collapsed) == separation(simple, simple)
+    }
+
+    // A box keeps its own corner numbers.
+    found = separation(Shape.box(a, above), other)
+    var expected = separation(Shape.segment(a, above), other)
+    expected.first.feature = found.first.feature
+    expect found == expected
+  }
+}
+
+test "a change of units changes no choice of direction, point or feature" (seed: u64) {
+  var rng = random.new(seed)
+  for first in Kind.all {
+    for second in Kind.all {
+      (a, b) = overlapping_scene(edit rng, first, second)
+      expected = separation(a.shape(), b.shape())
+      for shift in [-700, -30, 30, 700] {
+        found = separation(a.scaled(shift).shape(), b.scaled(shift).shape())
+        expect found.distance == expected.distance.ldexp(shift)
+        expect found.direction == expected.direction
+        for (spot, unscaled) in [(found.first, expected.first), (found.second, expected.second)] {
+          expect spot.point == unscaled.point.map(x => x.ldexp(shift))
+          expect spot.feature == unscaled.feature
+        }
+      }
+    }
+  }
 }
