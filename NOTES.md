@@ -27,5 +27,6 @@
 - A shared point is `:inside` a sphere or a capsule only if it's deeper than the bound for touching, so solids that only just touch meet on their surfaces.
 - A flat box is named by its low side, whichever side the other shape is on, unless rule 8 names a corner that's a rounding above that side.
 - Of two corners in the same place, the lower number is named. The middle one of three corners in line is never named, as it's part of the edge between the other two. But rule 8 names one that's within about 4e-15 of an end, and not exactly in line.
+- Where several ways out are equally good, a face's normal comes first, and then a direction at right angles to an edge of each shape.
 - A turned box's `y_axis` needn't be at right angles to its `x_axis`. Only the part that is counts.
 - For shapes whose coordinates are all below 2.2e-308, errors are relative to that number, since floats get no finer.

@@ -127,11 +127,15 @@ Form is Outlined {
 
   fn each_normal(self, visit: fn(Vector)) {
     match self {
-      :point(_, _) => {}
-      :segment(segment, _, _) => if segment.any_normal() is some(normal) { visit(normal) }
+      :point(_, _) | :segment(_, _, _) => {}
       :triangle(triangle, _) => visit(triangle.normal)
       :box(box) => for axis in box.axes { visit(axis) }
     }
+  }
+
+  fn segment_normal(self) -> Vector? {
+    :segment(segment, _, _) = self else return none
+    segment.any_normal()
   }
 
   fn each_edge_direction(self, visit: fn(Vector)) {

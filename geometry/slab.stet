@@ -8,9 +8,11 @@ pub trait Outlined {
   // Returns the greatest `point.dot(direction)` of any point of the shape.
   extent(self, direction: Vector) -> F64
 
-  // Visits the unit normal of each face, or of one of a parallel pair. A segment has many normals,
-  // and visits any one.
+  // Visits the unit normal of each face, or of one of a parallel pair.
   each_normal(self, visit: fn(Vector))
+
+  // If the shape is a segment, returns any one of its unit normals.
+  segment_normal(self) -> Vector?
 
   // Visits the direction of each edge, or of one of a parallel set.
   each_edge_direction(self, visit: fn(Vector))
@@ -112,6 +114,10 @@ fn each_axis<S: Outlined>(first: S, second: S, visit: fn(Vector)) {
   first.each_edge_direction(one => second.each_edge_direction(other => {
     if unit(precise_cross(one, other)) is some(axis) { visit(axis) }
   }))
+
+  // Shapes on one line have no other way out.
+  if first.segment_normal() is some(axis) { visit(axis) }
+  if second.segment_normal() is some(axis) { visit(axis) }
 }
 
 // A later direction has to win by this much, so that a face's normal beats a rounded copy of it.

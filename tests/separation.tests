@@ -81,6 +81,12 @@ test "segments that cross have no depth, and part at right angles to both" {
   expect_separation(a, b, 0, found.direction, [spot(1, 0, 0, :edge(0, 1)); 2])
 }
 
+test "so do segments that meet in a T, though other directions are as good" {
+  bar = Shape.segment(vec3(0, 0, 0), vec3(4, 0, 0))
+  found = separation(bar, Shape.segment(vec3(1, 0, 0), vec3(1, 3, 4)))
+  expect found.distance == 0 and is_near(found.direction.abs(), vec3(0, 0.8, 0.6))
+}
+
 test "spheres with one center part in some direction, and in its opposite when they're swapped" {
   center = vec3(1.0, 2, 3)
   (a, b) = (Shape.sphere(center, 1), Shape.sphere(center, 2))
