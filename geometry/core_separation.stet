@@ -94,8 +94,11 @@ fn way_out(a: Core, b: Core) -> Separation {
 
   // The points that meet are the closest pair after the slide. It goes a little too far, since a
   // corner that rounding left in a face would meet it along an edge, or inside a box.
-  slide = direction * (2.0 * tolerance - width)
-  pair = a.form.nearest_to(b.form.moved(slide), tolerance)
+  slide = direction * (tolerance / 2.0 - width)
+  slid = b.form.moved(slide)
+  var pair = a.form.nearest_to(slid, tolerance)
+  pair = a.form.drawn_to_corner(pair, slid, tolerance)
+  pair = slid.drawn_to_corner(pair.swapped(), a.form, tolerance).swapped()
 
   // The slide brings the rounding of both cores to each point, so they're named by one tolerance.
   Separation {
@@ -104,6 +107,22 @@ fn way_out(a: Core, b: Core) -> Separation {
     first: a.spot_within(pair.first, tolerance),
     second: b.spot_within(pair.second - slide, tolerance),
   }
+}
+
+// Across so small a gap, a short stretch beside a corner can pass for a parallel span. This moves a
+// pair, whose first point is on this form, to a corner that's right beside it and just as close.
+fn Form.drawn_to_corner(self, pair: Pair, other: Form, tolerance: F64) -> Pair {
+  var best = pair, limit = pair.distance() + tolerance
+  @each_edge(
+    edge => for corner in [edge.start, edge.end] {
+      if are_within(64.0 * tolerance, corner, pair.first) {
+        drawn = Pair { first: corner, second: other.nearest_to_point(corner) }
+        if drawn.distance() < limit { (best, limit) = (drawn, drawn.distance()) }
+      }
+    }
+  )
+
+  best
 }
 
 fn Form.moved(self, step: Vector) -> Form {

@@ -106,14 +106,14 @@ fn overshoot(start: Vector, end: Vector, point: Vector) -> F64 {
   (point - end).dot(axis) / axis.length()
 }
 
-// Returns false if the point is exactly on the border of its feature, which should have been named
+// Returns false if the point is within the margin of its feature's border, which should be named
 // instead. A capsule's rim is the border of its side. A point that's inside a round shape has to be
 // deeper than rounding could put it, or solids that only just touch would seem to overlap.
-fn is_smallest_feature(recipe: Recipe, spot: Spot, error: F64) -> Bool {
+pub fn is_smallest_feature(recipe: Recipe, spot: Spot, error: F64, margin: F64 = 0.0) -> Bool {
   (corners, point) = (recipe.corners, spot.point)
   border: List<List<Int>> = match spot.feature {
     :corner(_) | :sphere_surface | :cap(_) => []
-    :side => return [0, 1].all(n => overshoot(corners[1 - n], corners[n], point) < 0)
+    :side => return [0, 1].all(n => overshoot(corners[1 - n], corners[n], point) < -margin)
     :edge(m, n) => [[m], [n]]
     :face => [[0, 1], [1, 2], [2, 0]]
     :box_face(face) => {
@@ -125,7 +125,7 @@ fn is_smallest_feature(recipe: Recipe, spot: Spot, error: F64) -> Bool {
     :inside => BoxFace.all.map(face => copy corners_of(face)[..])
   }
 
-  border.all(part => hull_distance(part.map(n => corners[n]), [point]) > 0)
+  border.all(part => hull_distance(part.map(n => corners[n]), [point]) > margin)
 }
 
 pub table corners_of(face: BoxFace) -> [Int; 4] {
