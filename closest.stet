@@ -227,8 +227,48 @@ pub fn distance(first: Shape, second: Shape) -> F64 { between(first, second).dis
 // direction, whose length is 1, is the way to slide it. In an overlap, the spots are the two that
 // meet after that slide, where they are before it. Shapes that are apart get those of `between`.
 pub fn separation(first: Shape, second: Shape) -> Separation {
+  claim terminates
+  claim never allocates
+  claim identical(result, solid.separation(first.solid, second.solid))
+  claim if result.distance == 0.0 { identical(result.first.point, result.second.point) }
+  claim first.has(result.first.feature) and second.has(result.second.feature)
+
   solid.separation(first.solid, second.solid)
 }
+
+// The two queries agree on which shapes are apart, and on those shapes' distance and spots.
+pub proof fn shapes_that_are_apart_keep_their_gap(a: Shape, b: Shape) {
+  spec gap = between(a, b)
+  spec found = separation(a, b)
+
+  claim if gap.distance > 0.0 {
+    found.distance == gap.distance
+      and identical(found.first, gap.first)
+      and identical(found.second, gap.second)
+  } else {
+    found.distance <= 0.0
+  }
+
+  solid.separation_agrees(a.solid, b.solid)
+}
+
+// Swapping the shapes also turns a separation's direction around, down to the last bit, unless they
+// are one and the same shape once they're collapsed.
+pub proof fn swapping_shapes_reverses_the_way_out(a: Shape, b: Shape) {
+  spec found = separation(a, b)
+  spec swapped = separation(b, a)
+
+  require not a.coincides_with(b)
+
+  claim identical(swapped.distance, found.distance)
+    and identical(swapped.direction, -found.direction)
+  claim identical(swapped.first, found.second) and identical(swapped.second, found.first)
+
+  solid.separation_is_symmetric(a.solid, b.solid)
+}
+
+// Returns true if the shapes collapse to the same kind, with the same coordinates and radius.
+pub spec fn Shape.coincides_with(self, other: Shape) -> Bool { @solid.compare(other.solid) == 0 }
 
 // Swapping the shapes gives the same distance and swaps the spots, down to the last bit.
 pub proof fn swapping_shapes_swaps_the_answer(a: Shape, b: Shape) {

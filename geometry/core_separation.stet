@@ -47,6 +47,8 @@ fn ordinary_direction_across(a: Core, b: Core, pair: Pair) -> Vector {
 // Returns the separation of the cores of solids that touch or overlap, given the gap between them.
 // They have to be in the order of `compare`.
 pub fn separation(a: Core, b: Core, gap: Gap) -> Separation {
+  claim a.has(result.first.feature) and b.has(result.second.feature)
+
   shift = working_shift(max(a.reach, b.reach))
   if shift == 0 { return ordinary_separation(a, b, gap) }
 
@@ -60,6 +62,8 @@ fn ordinary_separation(a: Core, b: Core, gap: Gap) -> Separation {
 
 // Returns the separation of cores that only a radius joins, so `a` is a point or a segment.
 fn way_across(a: Core, b: Core, nearest: Pair) -> Separation {
+  claim a.has(result.first.feature) and b.has(result.second.feature)
+
   fit = straightened(nearest, a.form, b.form, tolerance_at(max(a.reach, b.reach)))
   (first, second) = (a.spot(fit.pair.first), b.spot(fit.pair.second))
   Separation { distance: fit.pair.distance(), direction: fit.direction, first, second }
@@ -89,6 +93,8 @@ fn straightened(nearest: Pair, a: Form, b: Form, tolerance: F64) -> Fit {
 
 // Returns the separation of cores that touch or overlap.
 fn way_out(a: Core, b: Core) -> Separation {
+  claim a.has(result.first.feature) and b.has(result.second.feature)
+
   tolerance = tolerance_at(max(a.reach, b.reach))
   Slab { direction, width } = slab.widest(a.form, b.form, tolerance)
 

@@ -42,7 +42,7 @@ pub fn widest<S: Outlined>(first: S, second: S, tolerance: F64) -> Slab {
 }
 
 // A closest pair of shapes that are apart, and how well a direction suits it. A pair is *askew* if
-// it isn't in line with the way out. That can be by as much as 1e-8, and not show in its distance.
+// it isn't in line with the way out. That can be by as much as 1e-7, and not show in its distance.
 pub data Fit {
   pair: Pair,
   direction: Vector,

@@ -8,7 +8,7 @@ import ./segment { Segment }
 import ./space { Vector, compare_numbers, tolerance_at }
 import ./span { are_mid_span, is_within, runs_along }
 
-part proofs/solid
+part proofs/solid, proofs/solid_separation
 
 pub data Solid { core: Core, radius: F64 = 0.0 }
 
@@ -37,6 +37,9 @@ pub inline fn gap_between(a: Solid, b: Solid) -> Gap {
 
 // Each pair is worked out in one order only, so that swapping it can't change how a tie is broken.
 pub fn separation(a: Solid, b: Solid) -> Separation {
+  claim if result.distance == 0.0 { identical(result.first.point, result.second.point) }
+  claim a.has(result.first.feature) and b.has(result.second.feature)
+
   if a.compare(b) <= 0 { separation_in_order(a, b) } else { separation_in_order(b, a).swapped() }
 }
 
@@ -47,7 +50,15 @@ pub fn Solid.compare(self, other: Solid) -> Int {
 }
 
 fn separation_in_order(a: Solid, b: Solid) -> Separation {
+  claim if result.distance == 0.0 { identical(result.first.point, result.second.point) }
+  claim a.has(result.first.feature) and b.has(result.second.feature)
+  claim match clear_gap(a, b, core.gap_between(a.core, b.core)) {
+    some(gap) => identical(result, directed(gap, result.direction))
+    none => result.distance <= 0.0
+  }
+
   nearest = core.gap_between(a.core, b.core)
+  proof core.features_belong(a.core, b.core)
   if clear_gap(a, b, nearest) is some(gap) {
     return directed(gap, core.direction_across(a.core, b.core, nearest))
   }

@@ -21,6 +21,12 @@ proof fn ordinary_gap_is_symmetric(a: Core, b: Core) {
 
 proof fn order_is_antisymmetric(a: Form, b: Form) { claim a.compare(b) == -b.compare(a) }
 
+pub proof fn cores_have_one_order(a: Core, b: Core) {
+  claim a.compare(b) == -b.compare(a)
+
+  order_is_antisymmetric(a.form, b.form)
+}
+
 pub proof fn features_belong(a: Core, b: Core) {
   claim a.has(gap_between(a, b).first.feature) and b.has(gap_between(a, b).second.feature)
 
