@@ -1,6 +1,7 @@
 # Notes
 
 ## Open questions about the spec
+- **Which gives way when the points of `between` are out of line with the way out?** Shapes that are apart must keep those points, the direction must join them, and a slide along it must add its length. Where edges are tiny or all but parallel, the points can be askew by up to about 1e-7 of the largest coordinate, and then not all three can hold. Rules 9 and 11 are kept: the direction joins the points only if that turns it by under 1.5e-7. Mending the points would change what `between` answers.
 - **Does a shape that's collapsed only to within rounding fill the same space as its simpler shape?** Against that very shape, rule 5 gives it one direction in either order, and rule 10 would want opposite ones. Rule 5 is kept, so the two count as filling the same space.
 
 ## Rules that must always hold
@@ -15,7 +16,7 @@
 9. A separation's way out is real and the shortest, to within rounding, however small the gap or depth. Sliding the second shape along the direction by any length adds that length to the signed distance, and no slide shorter than the depth, in any direction, parts the shapes.
 10. Swapping the shapes gives the same signed distance and the opposite direction, and swaps the points and features, ties included. Only where both fill exactly the same space is the same signed distance enough.
 11. The signed distance is positive just when the gap is, and then the distance, points and features are exactly the gap's.
-12. A separation's direction has a length of 1, and its second point is the first plus the signed distance times the direction. Its features are as in rule 3, and never `:inside`. Rules 5 to 8 hold for it too, and rule 6 where the shapes stand after the slide.
+12. A separation's direction has a length of 1, and its second point is the first plus the signed distance times the direction, except as in the first question above. Its features are as in rule 3, and never `:inside`. Rules 5 to 8 hold for it too, and rule 6 where the shapes stand after the slide.
 
 ## Other rules
 - Two boxes with exactly the same axes report the middle of the edge, face or space that they share. Turned boxes that are made from the same two directions have the same axes.
