@@ -297,8 +297,6 @@ pub proof fn three_equal_corners_leave_a_point(a: Vector, other: Shape) {
   require is_in_range(a)
 
   claim identical(between(Shape.triangle(a, a, a), other), between(Shape.point(a), other))
-
-  prove identical(Core.segment(a, a, 0, 1), Core.point(a, 0))
 }
 
 // Parallel segments that run alongside each other report the middle of their shared span, as

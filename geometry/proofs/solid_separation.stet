@@ -23,9 +23,9 @@ pub proof fn separation_agrees(a: Solid, b: Solid) {
   claim agrees_with(separation(a, b), gap_between(a, b))
 
   unfold separation
-
-  // The pair is worked out in one order or the other, and the gap is the same in both.
   in_order_separation_agrees(a, b)
+
+  // The pair may be worked out in the other order, and its gap is the same in both.
   in_order_separation_agrees(b, a)
   gap_is_symmetric(a, b)
 }
