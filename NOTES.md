@@ -1,8 +1,7 @@
 # Notes
 
 ## Open questions about the spec
-- **Which gives way when the points of `between` are out of line with the way out?** Shapes that are apart must keep those points, the direction must join them, and a slide along it must add its length. Where edges are tiny or all but parallel, the points can be askew by up to about 1e-7 of the largest coordinate, and then not all three can hold. Rules 9 and 11 are kept: the direction joins the points only if that turns it by under 1.5e-7. Mending the points would change what `between` answers.
-- **Does a shape that's collapsed only to within rounding fill the same space as its simpler shape?** Against that very shape, rule 5 gives it one direction in either order, and rule 10 would want opposite ones. Rule 5 is kept, so the two count as filling the same space.
+None.
 
 ## Rules that must always hold
 1. The gap is the true shortest distance, to within rounding, however thin, small, large or nearly parallel the shapes are.
@@ -11,12 +10,15 @@
 4. Swapping the shapes gives the same distance and swaps the points.
 5. A triangle that's collapsed to a segment or a point is answered as that simpler shape.
 6. Parallel segments that run alongside each other report the middle of their shared span, even if they have an end in common.
-7. Bad numbers are refused when a shape is made, and no query crashes, hangs or answers with a NaN.
+7. Bad numbers are refused when a shape is made or slid, and no query crashes, hangs or answers with a NaN.
 8. Points, segments, triangles and boxes along the axes that meet only at a corner of both report exactly that point, and both name it as a corner, unless they count as parallel.
 9. A separation's way out is real and the shortest, to within rounding, however small the gap or depth. Sliding the second shape along the direction by any length adds that length to the signed distance, and no slide shorter than the depth, in any direction, parts the shapes.
-10. Swapping the shapes gives the same signed distance and the opposite direction, and swaps the points and features, ties included. Only where both fill exactly the same space is the same signed distance enough.
+10. Swapping the shapes gives the same signed distance and the opposite direction, and swaps the points and features, ties included. Only where both fill exactly the same space is the same signed distance enough. A shape that's collapsed to within rounding fills the same space as its simpler shape.
 11. The signed distance is positive just when the gap is, and then the distance, points and features are exactly the gap's.
-12. A separation's direction has a length of 1, and its second point is the first plus the signed distance times the direction, except as in the first question above. Its features are as in rule 3, and never `:inside`. Rules 5 to 8 hold for it too, and rule 6 where the shapes stand after the slide.
+12. A separation's direction has a length of 1, and its second point is the first plus the signed distance times the direction. The exception is shapes that are apart, whose closest points are askew: they keep those points, and the direction stays the real way out. Its features are as in rule 3, and never `:inside`. Rules 5 to 8 hold for it too, and rule 6 where the shapes stand after the slide.
+13. A slid shape is a shape like any other, so all of these rules hold for it. It keeps its size, radius and axes to within rounding, however many times it's slid, and its features keep their numbers and names. The shape that was given stays where it was.
+14. Sliding two shapes by the same vector leaves their signed distance the same, to within rounding.
+15. Sliding a shape by zero changes no answer.
 
 ## Other rules
 - Two boxes with exactly the same axes report the middle of the edge, face or space that they share. Turned boxes that are made from the same two directions have the same axes.
@@ -31,3 +33,5 @@
 - Where several ways out are equally good, a face's normal comes first, and then a direction at right angles to an edge of each shape.
 - A turned box's `y_axis` needn't be at right angles to its `x_axis`. Only the part that is counts.
 - For shapes whose coordinates are all below 2.2e-308, errors are relative to that number, since floats get no finer.
+- A slid shape is judged where it now stands. One that's slid so far out that it's smaller than the rounding there is collapsed, and gets its features back when it's slid in again. One that was made far out keeps the rounding that it was given with, so near the origin it may no longer count as collapsed, parallel or touching.
+- A slide is refused just when the shape couldn't be made where it would end up. The vector itself may be beyond ±1e300.
