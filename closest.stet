@@ -54,7 +54,18 @@ Invalid is Shown {
 }
 
 // A shape whose numbers have been checked. Make it once, and use it in as many queries as you like.
-pub type Shape { solid: Solid }
+pub type Shape { solid: Solid, given: Given }
+
+// The numbers that a shape was made from. A slide starts from these, since the solid has lost
+// whatever collapsed, and what collapses depends on where the shape stands.
+type Given =
+  | point(Vector)
+  | segment(Vector, Vector)
+  | triangle(Vector, Vector, Vector)
+  | box(Vector, Vector)
+  | turned_box(Vector, Vector, Vector, Vector)
+  | sphere(Vector, F64)
+  | capsule(Vector, Vector, F64)
 
 // Returns true for each feature that a query may name on this shape. The function that makes a
 // shape claims which those can be.
@@ -69,7 +80,7 @@ pub fn Shape.point(position: Vector) -> Shape fails Invalid {
   }
 
   check_range(position)
-  Shape { solid: Solid { core: Core.point(position, 0) } }
+  Shape { solid: Solid { core: Core.point(position, 0) }, given: :point(position) }
 }
 
 // Makes the segment from corner 0 at `a` to corner 1 at `b`.
@@ -83,7 +94,7 @@ pub fn Shape.segment(a: Vector, b: Vector) -> Shape fails Invalid {
 
   check_range(a)
   check_range(b)
-  Shape { solid: Solid { core: Core.segment(a, b, 0, 1) } }
+  Shape { solid: Solid { core: Core.segment(a, b, 0, 1) }, given: :segment(a, b) }
 }
 
 // Makes the flat triangle with corners 0, 1 and 2 at `a`, `b` and `c`. If they're in line, it's
@@ -99,7 +110,7 @@ pub fn Shape.triangle(a: Vector, b: Vector, c: Vector) -> Shape fails Invalid {
   check_range(a)
   check_range(b)
   check_range(c)
-  Shape { solid: Solid { core: Core.triangle([a, b, c]) } }
+  Shape { solid: Solid { core: Core.triangle([a, b, c]) }, given: :triangle(a, b, c) }
 }
 
 // Makes the solid box along the axes that runs from `low` to `high`. A corner's number adds 1 if
@@ -120,7 +131,7 @@ pub fn Shape.box(low: Vector, high: Vector) -> Shape fails Invalid {
   check_range(low)
   check_range(high)
   if low.x > high.x or low.y > high.y or low.z > high.z { fail :negative_size }
-  Shape { solid: Solid { core: Core.aligned_box(low, high) } }
+  Shape { solid: Solid { core: Core.aligned_box(low, high) }, given: :box(low, high) }
 }
 
 // Makes a solid box that's turned. `half_size` is how far it goes from its center along each of its
@@ -149,7 +160,10 @@ pub fn Shape.turned_box(center: Vector, half_size: Vector, x_axis: Vector, y_axi
   check_range(x_axis)
   check_range(y_axis)
   box = Cuboid.turned(center, half_size, x_axis, y_axis) else fail :parallel_axes
-  Shape { solid: Solid { core: Core.box(box) } }
+  Shape {
+    solid: Solid { core: Core.box(box) },
+    given: :turned_box(center, half_size, x_axis, y_axis),
+  }
 }
 
 // Makes a solid ball. With a radius of 0 it's a point.
@@ -163,7 +177,7 @@ pub fn Shape.sphere(center: Vector, radius: F64) -> Shape fails Invalid {
 
   check_range(center)
   check_size(radius)
-  Shape { solid: Solid { core: Core.point(center, 0), radius } }
+  Shape { solid: Solid { core: Core.point(center, 0), radius }, given: :sphere(center, radius) }
 }
 
 // Makes the solid of every point within `radius` of a segment, with cap 0 at `a` and cap 1 at `b`.
@@ -179,7 +193,25 @@ pub fn Shape.capsule(a: Vector, b: Vector, radius: F64) -> Shape fails Invalid {
   check_range(a)
   check_range(b)
   check_size(radius)
-  Shape { solid: Solid { core: Core.segment(a, b, 0, 1), radius } }
+  Shape { solid: Solid { core: Core.segment(a, b, 0, 1), radius }, given: :capsule(a, b, radius) }
+}
+
+// Returns the shape slid by `step`, without turning. Its features keep their numbers and names. It
+// fails with `:out_of_range` if the shape couldn't be made where it would end up.
+pub fn Shape.slid_by(self, step: Vector) -> Shape fails Invalid {
+  // Adding 0 would turn a -0 into 0, and an answer would show that.
+  if step == Vector.zero() { return self }
+
+  match @given {
+    :point(position) => Shape.point(position + step)
+    :segment(a, b) => Shape.segment(a + step, b + step)
+    :triangle(a, b, c) => Shape.triangle(a + step, b + step, c + step)
+    :box(low, high) => Shape.box(low + step, high + step)
+    :turned_box(center, half_size, x_axis, y_axis) =>
+      Shape.turned_box(center + step, half_size, x_axis, y_axis)
+    :sphere(center, radius) => Shape.sphere(center + step, radius)
+    :capsule(a, b, radius) => Shape.capsule(a + step, b + step, radius)
+  }
 }
 
 spec fn is_in_range(v: Vector) -> Bool {

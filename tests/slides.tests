@@ -1,0 +1,117 @@
+// Slides whose answers are known.
+import closest { Gap, Shape, between, separation }
+import vectors { vec3 }
+import ./helpers { gap, is_near, spot }
+
+fn expect_gap(a: Shape, b: Shape, expected: Gap) {
+  signed = separation(a, b)
+  swapped = separation(b, a).swapped()
+  for found in [
+    between(a, b),
+    between(b, a).swapped(),
+    gap(signed.distance, signed.first, signed.second),
+    gap(swapped.distance, swapped.first, swapped.second),
+  ] {
+    expect found.distance.is_near(expected.distance, 1e-12)
+    for (own, wanted) in [(found.first, expected.first), (found.second, expected.second)] {
+      expect is_near(own.point, wanted.point) and own.feature == wanted.feature
+    }
+  }
+}
+
+fn plate() -> Shape { Shape.triangle(vec3(0, 0, 0), vec3(8, 0, 0), vec3(0, 8, 0)) }
+
+test "a capsule slides out of a plate, and the one that was given stays in it" {
+  arm = Shape.capsule(vec3(2, 2, 0.75), vec3(2, 2, 5), 1)
+  (rise, distance) = each((0.25, 0.0), (2.25, 2.0))
+  slid = arm.slid_by(vec3(0, 0, rise))
+  expect_gap(plate(), slid, gap(distance, spot(2, 2, 0, :face), spot(2, 2, distance, :cap(0))))
+  expect is_near(separation(plate(), slid).direction, vec3(0, 0, 1))
+  expect is_near(separation(slid, plate()).direction, vec3(0, 0, -1))
+  expect separation(plate(), arm).distance == -0.25
+}
+
+test "a slid box keeps its corners' numbers" {
+  box = Shape.box(vec3(0, 0, 0), vec3(4, 4, 4)).slid_by(vec3(10, 0, 0))
+  expected = gap(F64(3).sqrt(), spot(14, 4, 4, :corner(7)), spot(15, 5, 5, :corner(0)))
+  expect_gap(box, Shape.point(vec3(15, 5, 5)), expected)
+}
+
+test "a slid triangle keeps its edges' numbers" {
+  expected = gap(5, spot(5, 2, 3, :edge(0, 1)), spot(5, -1, 7, :corner(0)))
+  expect_gap(plate().slid_by(vec3(1, 2, 3)), Shape.point(vec3(5, -1, 7)), expected)
+}
+
+test "a turned box slides along the world's axes, and keeps its own" {
+  box = Shape.turned_box(vec3(0, 0, 0), vec3(1, 2, 3), vec3(0, 1, 0), vec3(-1, 0, 0))
+  expected = gap(3, spot(7, 0, 0, :box_face(:low_y)), spot(10, 0, 0, :corner(0)))
+  expect_gap(box.slid_by(vec3(5, 0, 0)), Shape.point(vec3(10, 0, 0)), expected)
+}
+
+test "a segment that's slid twice reports the middle of its new span" {
+  rod = Shape.segment(vec3(0, 1, 0), vec3(4, 1, 0)).slid_by(vec3(2, 0, 0)).slid_by(vec3(4, 1, 0))
+  expected = gap(2, spot(7, 2, 0, :edge(0, 1)), spot(7, 0, 0, :edge(0, 1)))
+  expect_gap(rod, Shape.segment(vec3(0, 0, 0), vec3(8, 0, 0)), expected)
+}
+
+test "both shapes may be slid" {
+  ball = Shape.sphere(vec3(1, 1, 1), 2).slid_by(vec3(-1, -1, 4))
+  dot = Shape.point(vec3(3, 3, 3)).slid_by(vec3(-3, -3, -3))
+  expect_gap(ball, dot, gap(3, spot(0, 0, 3, :sphere_surface), spot(0, 0, 0, :corner(0))))
+}
+
+test "a shape that's collapsed where it's made has all its features nearer the origin" {
+  far = vec3(1e15, 0, 0)
+  (shape, nearest) = each(
+    (Shape.box(far, far + vec3(1.0, 1, 1)), spot(1, 1, 1, :corner(7))),
+    (
+      Shape.turned_box(far, vec3(0.5, 0.5, 0.5), vec3(0, 1, 0), vec3(-1, 0, 0)),
+      spot(0.5, 0.5, 0.5, :corner(5)),
+    ),
+    (Shape.segment(far, far + vec3(1.0, 1, 1)), spot(1, 1, 1, :corner(1))),
+    (
+      Shape.triangle(far + vec3(0.0, -9, 9), far + vec3(0.0, 9, -9), far + vec3(1.0, 0, 0)),
+      spot(1, 0, 0, :corner(2)),
+    ),
+  )
+
+  expect between(shape.slid_by(-far), Shape.point(vec3(2, 2, 2))).first == nearest
+}
+
+// Returns a shape of each kind whose furthest corner or center is at x = `reach`.
+fn any_shape_reaching(reach: F64) -> Shape {
+  (origin, tip, up) = (vec3(0.0, 0, 0), vec3(reach, 0, 0), vec3(0.0, 0, 1))
+  each(
+    Shape.point(tip),
+    Shape.segment(origin, tip),
+    Shape.triangle(origin, up, tip),
+    Shape.box(origin.min(tip), origin.max(tip)),
+    Shape.turned_box(tip, up, up, vec3(0, 1, 0)),
+    Shape.sphere(tip, 1),
+    Shape.capsule(tip, origin, 1),
+  )
+}
+
+test "a slide is refused if it's not a number, or takes the shape out of range" {
+  most = closest.max_coordinate
+  way = each(1.0, -1.0)
+  shape = any_shape_reaching(way * most / 2.0)
+  expect closest.distance(shape.slid_by(vec3(way * most / 2.0, 0, 0)), plate()).is_finite()
+  for bad in [way * most * 0.51, way * F64.max_value(), way * F64.infinity(), F64.nan()] {
+    expect shape.slid_by(vec3(bad, 0, 0)) fails :out_of_range
+  }
+
+  expect shape.slid_by(vec3(0, F64.nan(), 0)) fails :out_of_range
+  expect shape.slid_by(vec3(0, 0, F64.nan())) fails :out_of_range
+}
+
+test "a slide may cross the whole range" {
+  most = closest.max_coordinate
+  slid = Shape.point(vec3(-most, 0, 0)).slid_by(vec3(2.0 * most, 0, 0))
+  expect between(slid, plate()).first.point == vec3(most, 0, 0)
+}
+
+test "sliding by zero keeps even the sign of a zero" {
+  dot = Shape.point(vec3(-0.0, 0, 1))
+  expect between(dot.slid_by(vec3(0, 0, 0)), plate()).first.point.x.bits() == F64(-0.0).bits()
+}
