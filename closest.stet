@@ -13,6 +13,7 @@ import ./geometry/feature {
 import ./geometry/solid { Solid, gap_between }
 import ./geometry/space { tolerance_at }
 import ./geometry/span { are_in_the_middle, ordered, run_alongside }
+import ./geometry/travel { Travel, no_travel }
 
 // A point or a direction. Make one with `vectors.vec3(x, y, z)`.
 pub type Vector = space.Vector
@@ -54,10 +55,10 @@ Invalid is Shown {
 }
 
 // A shape whose numbers have been checked. Make it once, and use it in as many queries as you like.
-pub type Shape { solid: Solid, given: Given }
+pub type Shape { solid: Solid, given: Given, travel: Travel = no_travel }
 
-// The numbers that a shape was made from. A slide starts from these, since the solid has lost
-// whatever collapsed, and what collapses depends on where the shape stands.
+// The numbers that a shape was made from, before any travel. Every slide starts from these, since
+// the solid has lost whatever collapsed, and what collapses depends on where the shape stands.
 type Given =
   | point(Vector)
   | segment(Vector, Vector)
@@ -202,15 +203,20 @@ pub fn Shape.slid_by(self, step: Vector) -> Shape fails Invalid {
   // Adding 0 would turn a -0 into 0, and an answer would show that.
   if step == Vector.zero() { return self }
 
-  match @given {
-    :point(position) => Shape.point(position + step)
-    :segment(a, b) => Shape.segment(a + step, b + step)
-    :triangle(a, b, c) => Shape.triangle(a + step, b + step, c + step)
-    :box(low, high) => Shape.box(low + step, high + step)
+  total = @travel.plus(step)
+  Shape { ..self, solid: @given.made_after(total).solid, travel: total }
+}
+
+fn Given.made_after(self, total: Travel) -> Shape fails Invalid {
+  match self {
+    :point(position) => Shape.point(total.carry(position))
+    :segment(a, b) => Shape.segment(total.carry(a), total.carry(b))
+    :triangle(a, b, c) => Shape.triangle(total.carry(a), total.carry(b), total.carry(c))
+    :box(low, high) => Shape.box(total.carry(low), total.carry(high))
     :turned_box(center, half_size, x_axis, y_axis) =>
-      Shape.turned_box(center + step, half_size, x_axis, y_axis)
-    :sphere(center, radius) => Shape.sphere(center + step, radius)
-    :capsule(a, b, radius) => Shape.capsule(a + step, b + step, radius)
+      Shape.turned_box(total.carry(center), half_size, x_axis, y_axis)
+    :sphere(center, radius) => Shape.sphere(total.carry(center), radius)
+    :capsule(a, b, radius) => Shape.capsule(total.carry(a), total.carry(b), radius)
   }
 }
 

@@ -96,3 +96,25 @@ test "sliding along a separation's direction by the depth leaves the shapes touc
     }
   }
 }
+
+test "a shape that's slid away and back keeps its size, however far it went" (seed: u64) {
+  var rng = random.new(seed)
+  for first in Kind.all {
+    for second in Kind.all {
+      (a, b) = any_scene(edit rng, first, second)
+      step = any_vector(edit rng) / small(edit rng, 290)
+      expect_same_answers(a.shape().slid_by(step).slid_by(-step), a.shape(), b.shape())
+    }
+  }
+}
+
+test "a path of small steps ends where one slide by their exact sum does" (seed: u64) {
+  var rng = random.new(seed)
+  for kind in Kind.all {
+    (a, b) = any_scene(edit rng, kind, Kind.all[rng.below(Kind.all.size)])
+    step = any_step(edit rng, a)
+    var slid = a.shape()
+    for _ in 0..256 { slid = slid.slid_by(step / 256.0) }
+    expect_same_answers(slid, a.shape().slid_by(step), b.moved(step).shape())
+  }
+}

@@ -115,3 +115,29 @@ test "sliding by zero keeps even the sign of a zero" {
   dot = Shape.point(vec3(-0.0, 0, 1))
   expect between(dot.slid_by(vec3(0, 0, 0)), plate()).first.point.x.bits() == F64(-0.0).bits()
 }
+
+// Slides a shape by (0.1, 0.2, 0.3), in steps that each round its corners by different amounts.
+fn stepped(shape: Shape) -> Shape {
+  var slid = shape
+  for _ in 0..10_000 { slid = slid.slid_by(vec3(1e-5, 2e-5, 3e-5)) }
+  slid
+}
+
+test "a segment that's stepped along a path stays parallel to another" {
+  rod = stepped(Shape.segment(vec3(0, 0, 0), vec3(4, 4, 0)))
+  rail = Shape.segment(vec3(2.1, 2.2, 1.3), vec3(8.1, 8.2, 1.3))
+  expect_gap(rod, rail, gap(1, spot(3.1, 3.2, 0.3, :edge(0, 1)), spot(3.1, 3.2, 1.3, :edge(0, 1))))
+}
+
+test "a collapsed triangle that's stepped along a path stays collapsed" {
+  flat = stepped(Shape.triangle(vec3(0, 0, 0), vec3(4, 4, 0), vec3(1, 1, 0)))
+  side = each(1.0, -1.0)
+  found = between(flat, Shape.point(vec3(1.1 + side, 1.2 - side, 0.3)))
+  expect found.first.feature == :edge(0, 1) and is_near(found.first.point, vec3(1.1, 1.2, 0.3))
+}
+
+test "a small slide isn't lost after a large one" {
+  far = vec3(1e17, 0, 0)
+  slid = Shape.point(far).slid_by(-far).slid_by(vec3(0.25, 0, 0))
+  expect between(slid, plate()).first.point == vec3(0.25, 0, 0)
+}
