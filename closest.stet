@@ -56,6 +56,11 @@ Invalid is Shown {
 
 // A shape whose numbers have been checked. Make it once, and use it in as many queries as you like.
 pub type Shape { solid: Solid, given: Given, travel: Travel = no_travel }
+  claim every part: Feature {
+    if @has(part) { @may_have(part) }
+  }
+
+  claim @solid.radius == @given.radius()
 
 // The numbers that a shape was made from, before any travel. Every slide starts from these, since
 // the solid has lost whatever collapsed, and what collapses depends on where the shape stands.
@@ -68,16 +73,33 @@ type Given =
   | sphere(Vector, F64)
   | capsule(Vector, Vector, F64)
 
-// Returns true for each feature that a query may name on this shape. The function that makes a
-// shape claims which those can be.
+spec fn Given.radius(self) -> F64 {
+  match self {
+    :sphere(_, radius) | :capsule(_, _, radius) => radius
+    else => 0.0
+  }
+}
+
+// Returns true for each feature that a query may name on this shape, where it stands now.
 pub spec fn Shape.has(self, part: Feature) -> Bool { @solid.has(part) }
+
+// Returns true for each feature that it may have anywhere. The function that makes a shape claims
+// which those are, and a slide keeps them.
+pub spec fn Shape.may_have(self, part: Feature) -> Bool {
+  match @given {
+    :point(_) => is_of_point(part)
+    :segment(_, _) => is_of_segment(part)
+    :triangle(_, _, _) => is_of_triangle(part)
+    :box(_, _) | :turned_box(_, _, _, _) => is_of_box(part)
+    :sphere(_, radius) => is_of_sphere(part, radius)
+    :capsule(_, _, radius) => is_of_capsule(part, radius)
+  }
+}
 
 pub fn Shape.point(position: Vector) -> Shape fails Invalid {
   claim succeeds == is_in_range(position)
   claim if succeeds {
-    every part: Feature {
-      if result.has(part) { is_of_point(part) }
-    }
+    every part: Feature { result.may_have(part) == is_of_point(part) }
   }
 
   check_range(position)
@@ -88,9 +110,7 @@ pub fn Shape.point(position: Vector) -> Shape fails Invalid {
 pub fn Shape.segment(a: Vector, b: Vector) -> Shape fails Invalid {
   claim succeeds == (is_in_range(a) and is_in_range(b))
   claim if succeeds {
-    every part: Feature {
-      if result.has(part) { is_of_segment(part) }
-    }
+    every part: Feature { result.may_have(part) == is_of_segment(part) }
   }
 
   check_range(a)
@@ -103,9 +123,7 @@ pub fn Shape.segment(a: Vector, b: Vector) -> Shape fails Invalid {
 pub fn Shape.triangle(a: Vector, b: Vector, c: Vector) -> Shape fails Invalid {
   claim succeeds == (is_in_range(a) and is_in_range(b) and is_in_range(c))
   claim if succeeds {
-    every part: Feature {
-      if result.has(part) { is_of_triangle(part) }
-    }
+    every part: Feature { result.may_have(part) == is_of_triangle(part) }
   }
 
   check_range(a)
@@ -124,9 +142,7 @@ pub fn Shape.box(low: Vector, high: Vector) -> Shape fails Invalid {
       and low.y <= high.y
       and low.z <= high.z)
   claim if succeeds {
-    every part: Feature {
-      if result.has(part) { is_of_box(part) }
-    }
+    every part: Feature { result.may_have(part) == is_of_box(part) }
   }
 
   check_range(low)
@@ -149,9 +165,7 @@ pub fn Shape.turned_box(center: Vector, half_size: Vector, x_axis: Vector, y_axi
   }
 
   claim if succeeds {
-    every part: Feature {
-      if result.has(part) { is_of_box(part) }
-    }
+    every part: Feature { result.may_have(part) == is_of_box(part) }
   }
 
   check_range(center)
@@ -171,9 +185,7 @@ pub fn Shape.turned_box(center: Vector, half_size: Vector, x_axis: Vector, y_axi
 pub fn Shape.sphere(center: Vector, radius: F64) -> Shape fails Invalid {
   claim succeeds == (is_in_range(center) and is_size(radius))
   claim if succeeds {
-    every part: Feature {
-      if result.has(part) { is_of_sphere(part, radius) }
-    }
+    every part: Feature { result.may_have(part) == is_of_sphere(part, radius) }
   }
 
   check_range(center)
@@ -186,9 +198,7 @@ pub fn Shape.sphere(center: Vector, radius: F64) -> Shape fails Invalid {
 pub fn Shape.capsule(a: Vector, b: Vector, radius: F64) -> Shape fails Invalid {
   claim succeeds == (is_in_range(a) and is_in_range(b) and is_size(radius))
   claim if succeeds {
-    every part: Feature {
-      if result.has(part) { is_of_capsule(part, radius) }
-    }
+    every part: Feature { result.may_have(part) == is_of_capsule(part, radius) }
   }
 
   check_range(a)
@@ -200,6 +210,15 @@ pub fn Shape.capsule(a: Vector, b: Vector, radius: F64) -> Shape fails Invalid {
 // Returns the shape slid by `step`, without turning. Its features keep their numbers and names. It
 // fails with `:out_of_range` if the shape couldn't be made where it would end up.
 pub fn Shape.slid_by(self, step: Vector) -> Shape fails Invalid {
+  claim terminates
+  claim never allocates
+  claim if step == Vector.zero() { succeeds and identical(result, self) }
+  claim if not step.is_finite() { fails }
+  claim if succeeds { result.solid.radius == @solid.radius }
+  claim if succeeds {
+    every part: Feature { result.may_have(part) == @may_have(part) }
+  }
+
   // Adding 0 would turn a -0 into 0, and an answer would show that.
   if step == Vector.zero() { return self }
 
