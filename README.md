@@ -1,5 +1,5 @@
 # closest
-Finds how near two simple shapes come in space, for snapping tools and clearance checks. Give it any two points, segments, triangles, boxes, spheres or capsules. It returns the gap, a point on each shape, and the corner, edge or face that holds each point. If they overlap, it also says how deep, and which way is out.
+Finds how near two simple shapes come in space, for snapping tools and clearance checks. Give it any two points, segments, triangles, boxes, spheres or capsules. It returns the gap, a point on each shape, and the corner, edge or face that holds each point. If they overlap, it also says how deep, and which way is out. Any shape can be slid, to try that move.
 
 Add it to a Stet project with `stet add PATH_TO_THIS_FOLDER local/closest`, and then:
 
@@ -41,6 +41,23 @@ Its errors are relative to the largest coordinate or radius. The signed distance
 
 There's one exception. For shapes that are apart, with edges that are tiny or all but parallel, the points of `between` can be out of line with the way out, by up to about 1e-7. The direction follows them if that turns it by under 1.5e-7, which no slide would show. Otherwise it stays the real way out, and misses the second point by that much.
 
+## Sliding a shape
+`shape.slid_by(step)` returns the shape slid by a vector, without turning. This slides that arm out of the plate:
+
+```stet
+freed = arm.slid_by(found.direction * -found.distance)
+Console.print("{closest.separation(plate, freed).distance}")     // 0
+raised = freed.slid_by(vec3(0, 0, 2))
+Console.print("{closest.separation(plate, raised).distance}")    // 2
+Console.print("{closest.separation(plate, arm).distance}")       // still -0.25
+```
+
+The result is the shape that you'd get by adding the step to each corner or center, to within rounding. It keeps its size, radius and axes, and its features keep their numbers and names. It can go in any query, and be slid again. A shape remembers its first numbers and the sum of its steps, so rounding doesn't build up along a path.
+
+Whether it counts as collapsed depends on where it stands. A small shape that's slid very far out is answered as a point there, and has its features again when it's slid back.
+
+A slide fails with `:out_of_range` if the step has a NaN, or would take a corner or a center beyond ±1e300. A turned box is judged by its center.
+
 ## Shapes and their features
 | Shape | Features |
 |-|-|
@@ -69,6 +86,8 @@ On one core of a server, `between` takes 20 to 60 ns among points, spheres, segm
 
 `separation` takes 50 to 120 ns, 90 to 270 ns and 500 to 750 ns on those three groups, where few of the shapes overlap. Where most do, it takes 50 to 150 ns, 100 to 500 ns and 1.2 to 2.3 µs, and 0.8 µs for two boxes with the same axes.
 
+A slide takes from 25 ns for a point to 150 ns for a turned box. A shape takes about 420 bytes, so queries are slower in a scene that doesn't fit in the processor's cache.
+
 ## What's proved, and what's tested
 That the distance is the shortest, that the way out is real and the shortest, and that each point lies on the feature that's named for it, is only tested.
 
@@ -78,7 +97,8 @@ Proved, for every input:
 - The feature that either query names is one that its shape has, by the table above. So a triangle's corner is from 0 to 2, and a box's edge is a real one, with the lower number first. A sphere with no radius has a point's features, and a capsule with none has a segment's. That a capsule is only given `:sphere_surface` when it has no length is tested.
 - In `between`, a triangle with a repeated corner gets exactly the answer of the segment that's left, under its own corner numbers, and one with all three the same gets that of the point. Three different corners in line are only tested.
 - The distance of `between` is never negative or NaN, and when it's 0 the two points are the same. That it's 0 only for shapes that touch is tested, and so is that the points are finite.
-- Nothing panics, and a query always ends and allocates no memory.
+- Sliding by zero returns the very same shape, so it changes no answer. A slid shape has the same radius, and a query only names features of its kind, however often it's slid. A step that's NaN or infinite is refused. That other slides succeed, and where the shape and each of its features end up, is only tested.
+- Nothing panics, and a query or a slide always ends and allocates no memory.
 - A shape is refused exactly when a number is out of range or a size is negative. For a turned box it's only proved that those are refused. That good ones are accepted, and parallel axes aren't, is tested.
 
 Proved of `between`, within a range:
@@ -88,3 +108,5 @@ Proved of `between`, within a range:
 The rest of the geometry is only tested. Every pair of kinds is compared with an exact model in big integers (tests/exact.tests), on generated shapes that are needles or slivers, nearly parallel, just touching or sharing a corner, and from 1e-323 to 1e295 in size. That checks the distance, that overlapping shapes are never called clear, and that each point is on the feature that's named for it and not on that feature's border (tests/answers.tests). The model also checks turned boxes whose two directions are as little as 3e-15 from parallel. That shapes which meet only at a corner name it is only tested, with the model saying which pairs those are (tests/corners.tests). Other tests cover the borders between a triangle's regions, the middle that boxes with the same axes share, the bounds for touching, parallel and collapsed shapes, and that scaling both shapes by a power of two changes no choice of point or feature.
 
 The model judges `separation` on those same shapes, and on ones that overlap deeply or by a hair (tests/way_out.tests). That checks the depth, the direction and its length, the points, and that no feature is `:inside`. Its middles, its bound for touching, its answers for collapsed shapes and common corners, and that its numbers are finite are only tested too.
+
+A slid shape of each kind has to get exactly the answers of one that's made in that place, which the model judges (tests/slide_rules.tests). That sliding both shapes by one vector keeps their signed distance is only tested, to 5e-14 of the largest coordinate or radius before or after. So is that a path of many steps, or a slide far out and back, doesn't bend a shape.
