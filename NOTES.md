@@ -1,7 +1,7 @@
 # Notes
 
 ## Open questions about the spec
-None.
+- **Do queries have to keep their speed in scenes that outgrow the processor's cache?** To keep rules 5, 6 and 13 along a path, a shape holds its first numbers and its travel, which takes it from about 270 bytes to 420. A query does the same work, but fewer shapes fit in the cache, and a scan of two million takes about half as long again. The rules are kept.
 
 ## Rules that must always hold
 1. The gap is the true shortest distance, to within rounding, however thin, small, large or nearly parallel the shapes are.
