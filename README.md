@@ -89,23 +89,29 @@ On one core of a server, `between` takes 20 to 60 ns among points, spheres, segm
 A slide takes from 25 ns for a point to 150 ns for a turned box. A shape takes about 420 bytes, so queries are slower in a scene that doesn't fit in the processor's cache.
 
 ## What's proved, and what's tested
-That the distance is the shortest, that the way out is real and the shortest, and that each point lies on the feature that's named for it, is only tested.
+The geometry is almost all tested, and not proved. That goes for these rules:
+- The distance is the shortest. It's 0 for shapes that touch or overlap, and for no others.
+- The depth is right, and the way out is real and the shortest.
+- Each point lies on the feature that's named for it, and every number in an answer is finite.
+- A slide puts the shape and each of its features in the right place.
 
 Proved, for every input:
-- Swapping the shapes gives the same distance, and swaps the points and features, bit for bit. For `separation` it also gives the opposite direction. That proof leaves out two shapes that collapse to the same kind, with the same coordinates and radius. That those get the same signed distance is tested.
-- The signed distance is positive just when the distance of `between` is, and then the two queries give the same distance, points and features. It's never NaN, and when it's 0 the two points are the same.
-- The feature that either query names is one that its shape has, by the table above. So a triangle's corner is from 0 to 2, and a box's edge is a real one, with the lower number first. A sphere with no radius has a point's features, and a capsule with none has a segment's. That a capsule is only given `:sphere_surface` when it has no length is tested.
-- In `between`, a triangle with a repeated corner gets exactly the answer of the segment that's left, under its own corner numbers, and one with all three the same gets that of the point. Three different corners in line are only tested.
-- The distance of `between` is never negative or NaN, and when it's 0 the two points are the same. That it's 0 only for shapes that touch is tested, and so is that the points are finite.
-- Sliding by zero returns the very same shape, so it changes no answer. A slid shape has the same radius, and a query only names features of its kind, however often it's slid. A step that's NaN or infinite is refused. That other slides succeed, and where the shape and each of its features end up, is only tested.
-- Nothing panics, and a query or a slide always ends and allocates no memory.
-- A shape is refused exactly when a number is out of range or a size is negative. For a turned box it's only proved that those are refused. That good ones are accepted, and parallel axes aren't, is tested.
+- **Swapping the shapes** in `between` gives the same distance, and swaps the points and features, bit for bit.
+- **Swapping them in `separation`** does too, and gives the opposite direction, unless the code takes the two for the same shape. It's only tested that it does so just for shapes that fill the same space, and that those get the same signed distance.
+- **The distance** of `between` is never negative, and neither query's is NaN. When it's 0, the two points are the same.
+- **The two queries agree** on which shapes are apart, and give those the same distance, points and features.
+- **A named feature** is one that the table above lists for that kind of shape. A sphere with no radius has a point's features, and a capsule with none has a segment's. A capsule may also be given `:sphere_surface`, and it's only tested that this needs it to have collapsed to a sphere.
+- **Making a shape** fails exactly when a number is out of range or a size is negative. For a turned box it's only proved that those fail. It's tested that parallel axes fail too, and that good boxes don't.
+- **Sliding** by zero returns the very same shape, so it changes no answer. Any slide keeps the radius and the kind's list of features, and a step that's NaN or infinite fails. It's only tested that other slides fail just when they'd leave the range.
+- **Nothing panics.** `between`, `separation` and `slid_by` always end, and allocate no memory.
 
-Proved of `between`, within a range:
-- Two segments that are parallel to within rounding, in any direction, report the middle of their shared span. That covers coordinates within ±1000, and a span of 0.03 or more. Measured along one of the segments, both points are within 1.5e-6, divided by its length, of the middle. Other sizes, a tighter error, and the same rule for capsules, edges and faces are only tested.
-- The gap that a query works out is reported as 0 up to 1.4e-14 of the largest coordinate, and as it is from 1.43e-14, if that coordinate is between 1e-50 and 1e50. That coordinate is a corner's or a center's, without the radius. Working it out, and the gap, is only tested.
+Proved of `between`, for shapes that haven't been slid:
+- **A triangle with a repeated corner** gets exactly the answer of the segment or point that's left, under its own corner numbers. Three different corners in line are only tested.
+- **Parallel segments** report the middle of their shared span, if their coordinates are within ±1000 and the span is 0.03 or more. They may point in any direction, and need only be parallel to within rounding. Measured along one of them, both points are within 1.5e-6, divided by its length, of the middle. Other sizes, a tighter error, and the same rule for capsules, edges and faces are only tested.
 
-The rest of the geometry is only tested. Every pair of kinds is compared with an exact model in big integers (tests/exact.tests), on generated shapes that are needles or slivers, nearly parallel, just touching or sharing a corner, and from 1e-323 to 1e295 in size. That checks the distance, that overlapping shapes are never called clear, and that each point is on the feature that's named for it and not on that feature's border (tests/answers.tests). The model also checks turned boxes whose two directions are as little as 3e-15 from parallel. That shapes which meet only at a corner name it is only tested, with the model saying which pairs those are (tests/corners.tests). Other tests cover the borders between a triangle's regions, the middle that boxes with the same axes share, the bounds for touching, parallel and collapsed shapes, and that scaling both shapes by a power of two changes no choice of point or feature.
+The bound for touching is partly proved. Once `between` has measured a gap, and the largest coordinate of any corner or center, it reports 0 for a gap of up to 1.4e-14 of that coordinate, and the gap itself from 1.43e-14. That covers a largest coordinate from 1e-50 to 1e50. The two measurements are only tested.
+
+The tests compare every pair of kinds with an exact model in big integers (tests/exact.tests), on generated shapes that are needles or slivers, nearly parallel, just touching or sharing a corner, and from 1e-323 to 1e295 in size. That checks the distance, that overlapping shapes are never called clear, and that each point is on the feature that's named for it and not on that feature's border (tests/answers.tests). The model also checks turned boxes whose two directions are as little as 3e-15 from parallel. That shapes which meet only at a corner name it is only tested, with the model saying which pairs those are (tests/corners.tests). Other tests cover the borders between a triangle's regions, the middle that boxes with the same axes share, the bounds for touching, parallel and collapsed shapes, and that scaling both shapes by a power of two changes no choice of point or feature.
 
 The model judges `separation` on those same shapes, and on ones that overlap deeply or by a hair (tests/way_out.tests). That checks the depth, the direction and its length, the points, and that no feature is `:inside`. Its middles, its bound for touching, its answers for collapsed shapes and common corners, and that its numbers are finite are only tested too.
 
