@@ -1,23 +1,7 @@
 // Slides whose answers are known.
-import closest { Gap, Shape, between, separation }
+import closest { Shape, between, separation }
 import vectors { vec3 }
-import ./helpers { gap, is_near, spot }
-
-fn expect_gap(a: Shape, b: Shape, expected: Gap) {
-  signed = separation(a, b)
-  swapped = separation(b, a).swapped()
-  for found in [
-    between(a, b),
-    between(b, a).swapped(),
-    gap(signed.distance, signed.first, signed.second),
-    gap(swapped.distance, swapped.first, swapped.second),
-  ] {
-    expect found.distance.is_near(expected.distance, 1e-12)
-    for (own, wanted) in [(found.first, expected.first), (found.second, expected.second)] {
-      expect is_near(own.point, wanted.point) and own.feature == wanted.feature
-    }
-  }
-}
+import ./helpers { expect_gap, gap, is_near, spot }
 
 fn plate() -> Shape { Shape.triangle(vec3(0, 0, 0), vec3(8, 0, 0), vec3(0, 8, 0)) }
 
@@ -140,4 +124,49 @@ test "a small slide isn't lost after a large one" {
   far = vec3(1e17, 0, 0)
   slid = Shape.point(far).slid_by(-far).slid_by(vec3(0.25, 0, 0))
   expect between(slid, plate()).first.point == vec3(0.25, 0, 0)
+}
+
+const home = vec3(-100.0, -100, 0)
+
+test "parallel segments that are slid toward the origin keep their middle" {
+  a = Shape.segment(vec3(100.1, 100.1, 0), vec3(100.5, 100.3, 0)).slid_by(home)
+  b = Shape.segment(vec3(100.2, 100.2, 1), vec3(100.6, 100.4, 1)).slid_by(home)
+  (first, second) = (spot(0.36, 0.23, 0, :edge(0, 1)), spot(0.34, 0.27, 1, :edge(0, 1)))
+  expect_gap(a, b, gap(F64(1.002).sqrt(), first, second))
+}
+
+test "a collapsed triangle that's slid toward the origin stays collapsed" {
+  flat = Shape.triangle(vec3(100.1, 100.1, 0), vec3(100.3, 100.2, 0), vec3(100.5, 100.3, 0))
+  dot = Shape.point(vec3(100.2, 100.4, 0))
+  expected = gap(F64(0.05).sqrt(), spot(0.3, 0.2, 0, :edge(0, 2)), spot(0.2, 0.4, 0, :corner(0)))
+  expect_gap(flat.slid_by(home), dot.slid_by(home), expected)
+}
+
+test "a point that's slid toward the origin with its segment stays on it" {
+  rod = Shape.segment(vec3(100.1, 100, 0), vec3(100.3, 100.2, 0)).slid_by(home)
+  dot = Shape.point(vec3(100.2, 100.1, 0)).slid_by(home)
+  expect_gap(rod, dot, gap(0, spot(0.2, 0.1, 0, :edge(0, 1)), spot(0.2, 0.1, 0, :corner(0))))
+}
+
+fn tile() -> Shape { Shape.triangle(vec3(0, 0, 0), vec3(1, 0, 0), vec3(0, 1, 0)) }
+
+test "a distant sphere that's slid by its gap touches" {
+  ball = Shape.sphere(vec3(300, 400, 500), 0.1)
+  found = separation(tile(), ball)
+  expected = gap(0, spot(0, 1, 0, :corner(2)), spot(0, 1, 0, :sphere_surface))
+  expect_gap(tile(), ball.slid_by(found.direction * -found.distance), expected)
+}
+
+test "a place that a shape only passed through doesn't widen the bound for touching" {
+  dot = Shape.point(vec3(0.25, 0.25, 1e-13)).slid_by(vec3(1000, 0, 0)).slid_by(vec3(-1000, 0, 0))
+  expected = gap(1e-13, spot(0.25, 0.25, 0, :face), spot(0.25, 0.25, 1e-13, :corner(0)))
+  expect_gap(tile(), dot, expected)
+}
+
+test "a gap that counts where the shapes were made still counts at the origin" {
+  step = vec3(-100.0, 0, 0)
+  far_tile = Shape.triangle(vec3(100, 0, 0), vec3(101, 0, 0), vec3(100, 1, 0))
+  dot = Shape.point(vec3(100.25, 0.25, 1e-11))
+  expected = gap(1e-11, spot(0.25, 0.25, 0, :face), spot(0.25, 0.25, 1e-11, :corner(0)))
+  expect_gap(far_tile.slid_by(step), dot.slid_by(step), expected)
 }
