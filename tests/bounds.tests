@@ -50,6 +50,24 @@ test "so is a depth" {
   }
 }
 
+test "a slid shape's largest coordinate is where it was made or where it stands, and not between" {
+  (first, second) = (each(Kind.all), each(Kind.all))
+  for (made, passed, stands) in [
+    (1e3, 1e9, 0.0),
+    (0.0, 1e9, 1e3),
+    (0.0, 1e9, 0.0),
+    (1e3, 0.0, 5e2),
+  ] {
+    a = shape_at_axis(first, -2).moved(vec3(0, stands, 0))
+    b = shape_at_axis(second, 2)
+    (start, end) = (b.moved(vec3(0, made, 0)), b.moved(vec3(0, stands, 0)))
+    slid = start.shape().slid_by(vec3(0, passed - made, 0)).slid_by(vec3(0, stands - passed, 0))
+    reach = max(a.reach(), max(start.reach(), end.reach()))
+    expect closest.distance(a.shape(), slid.slid_by(vec3(1.39e-14 * reach, 0, 0))) == 0
+    expect closest.distance(a.shape(), slid.slid_by(vec3(1.46e-14 * reach, 0, 0))) > 0
+  }
+}
+
 test "shapes that touch across a gap that's too small to count keep the features that face it" {
   plate = Shape.triangle(vec3(0, 0, 0), vec3(1, 0, 0), vec3(0, 1, 0))
   height = each(1e-14, -1e-14)

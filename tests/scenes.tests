@@ -150,6 +150,25 @@ pub fn thin_scene(edit rng: Rng, first: Kind, second: Kind) -> (Recipe, Recipe) 
   (thin, speck.moved(place - speck.corners[0]))
 }
 
+// Makes a shape from small whole numbers, so that what isn't touching or parallel is far from it.
+pub fn whole_shape(edit rng: Rng, kind: Kind) -> Recipe {
+  points = List.filled_by(3, _ => grid_point(edit rng, 3))
+  radius = F64(rng.between(1, 4)) / 2.0
+  [x, y, z] = world.axes
+  match kind {
+    :point => Recipe { kind, corners: points[..1] }
+    :segment => Recipe { kind, corners: points[..2] }
+    :triangle => Recipe { kind, corners: points }
+    :sphere => Recipe { kind, corners: points[..1], radius }
+    :capsule => Recipe { kind, corners: points[..2], radius }
+    :box => Recipe { kind, corners: box_corners(-points[0].abs(), points[1].abs()) }
+    :turned_box => {
+      axes = [(x + y).normalize_or_zero(), (y - x).normalize_or_zero(), z]
+      Recipe.turned_box(Frame { origin: points[0], axes }, points[1].abs() + points[2].abs())
+    }
+  }
+}
+
 fn Grid.recipe(self, edit rng: Rng, kind: Kind) -> Recipe {
   center = grid_point(edit rng, 2)
   size = if rng.chance(0.85) { 1.0 } else { small(edit rng, 17) }

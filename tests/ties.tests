@@ -1,30 +1,12 @@
 // Separations of shapes whose corners are small whole numbers. Most have a tie of some kind, but
 // what isn't on a corner or an edge is well clear of it, so names and middles aren't in doubt.
 import closest { Shape, Vector, separation }
-import random { Rng }
+import random
 import vectors { vec3 }
 import ./answers { accuracy, expect_exact_separation, is_smallest_feature }
 import ./exact { hull_distance }
 import ./helpers { spot }
-import ./scenes { Frame, Kind, Recipe, box_corners, grid_point, world }
-
-fn whole_shape(edit rng: Rng, kind: Kind) -> Recipe {
-  points = List.filled_by(3, _ => grid_point(edit rng, 3))
-  radius = F64(rng.between(1, 4)) / 2.0
-  [x, y, z] = world.axes
-  match kind {
-    :point => Recipe { kind, corners: points[..1] }
-    :segment => Recipe { kind, corners: points[..2] }
-    :triangle => Recipe { kind, corners: points }
-    :sphere => Recipe { kind, corners: points[..1], radius }
-    :capsule => Recipe { kind, corners: points[..2], radius }
-    :box => Recipe { kind, corners: box_corners(-points[0].abs(), points[1].abs()) }
-    :turned_box => {
-      axes = [(x + y).normalize_or_zero(), (y - x).normalize_or_zero(), z]
-      Recipe.turned_box(Frame { origin: points[0], axes }, points[1].abs() + points[2].abs())
-    }
-  }
-}
+import ./scenes { Kind, Recipe, whole_shape }
 
 test "an overlap names the smallest feature, and not one that's only a rounding away" (seed: u64) {
   set_time_limit(300s)
