@@ -1,7 +1,7 @@
 # Notes
 
 ## Open questions about the spec
-- **Do queries have to keep their speed in scenes that outgrow the processor's cache?** To keep rules 5, 6 and 13 along a path, a shape holds its first numbers and its travel, which takes it from about 270 bytes to 420. A query does the same work, but fewer shapes fit in the cache, and a scan of two million takes about half as long again. The rules are kept.
+None.
 
 ## Rules that must always hold
 1. The gap is the true shortest distance, to within rounding, however thin, small, large or nearly parallel the shapes are.
@@ -19,6 +19,7 @@
 13. A slid shape is a shape like any other, so all of these rules hold for it. It keeps its size, radius and axes to within rounding, however many times it's slid, and its features keep their numbers and names. The shape that was given stays where it was.
 14. Sliding two shapes by the same vector leaves their signed distance the same, to within rounding.
 15. Sliding a shape by zero changes no answer.
+16. Shapes that are parallel, collapsed or touching as they were typed stay so when they're slid together toward the origin. For a slid shape, every bound for rounding goes by its largest coordinate where it was made or where it now stands, whichever is larger, and never by a place that it only passed through.
 
 ## Other rules
 - Two boxes with exactly the same axes report the middle of the edge, face or space that they share. Turned boxes that are made from the same two directions have the same axes.
@@ -33,5 +34,4 @@
 - Where several ways out are equally good, a face's normal comes first, and then a direction at right angles to an edge of each shape.
 - A turned box's `y_axis` needn't be at right angles to its `x_axis`. Only the part that is counts.
 - For shapes whose coordinates are all below 2.2e-308, errors are relative to that number, since floats get no finer.
-- A slid shape is judged where it now stands. One that's slid so far out that it's smaller than the rounding there is collapsed, and gets its features back when it's slid in again. One that was made far out keeps the rounding that it was given with, so near the origin it may no longer count as collapsed, parallel or touching.
 - A slide is refused just when the shape couldn't be made where it would end up. The vector itself may be beyond ±1e300.

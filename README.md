@@ -54,7 +54,9 @@ Console.print("{closest.separation(plate, arm).distance}")       // still -0.25
 
 The result is the shape that you'd get by adding the step to each corner or center, to within rounding. It keeps its size, radius and axes, and its features keep their numbers and names. It can go in any query, and be slid again. A shape remembers its first numbers and the sum of its steps, so rounding doesn't build up along a path.
 
-Whether it counts as collapsed depends on where it stands. A small shape that's slid very far out is answered as a point there, and has its features again when it's slid back.
+**A slid shape's largest coordinate** is the one where it was made or where it now stands, whichever is larger. Every bound for rounding on this page goes by that: for parallel, collapsed and touching shapes, for being on a corner or an edge, and for errors. So a scene that's slid toward the origin stays as it was typed, and a distant sphere that's slid by its gap touches.
+
+The limit is that sliding home wins back no precision. For a shape that was made 1,000 away, a gap under 1.4e-11 is touching wherever it goes, and one that was collapsed where it was made stays so. Places that it only passed through don't count. A small shape that's slid very far out is answered as a point there, and has its features again when it's slid back. But if it's slid back by a gap that was measured out there, it can end a hair from touching.
 
 A slide fails with `:out_of_range` if the step has a NaN, or would take a corner or a center beyond ±1e300. A turned box is judged by its center.
 
@@ -78,7 +80,7 @@ Making a shape fails with `closest.Invalid` for a NaN, a number beyond ±1e300 (
 - **Meeting at a corner.** If two shapes have a corner at exactly the same coordinates, and nothing else in common, both points are exactly there, and each shape names that corner. That holds however narrow the angle, until the shapes count as parallel. It covers points, segments, triangles and boxes made by `Shape.box`, collapsed or not, but not the middle one of three corners in line, which is part of an edge.
 - **Parallel.** Segments and capsules report the middle of their shared span, with each other or alongside an edge or a face.
 - **Collapsed.** A triangle or a box that has shrunk to a segment or a point is answered as one, and keeps its corners' numbers. A sphere with no radius is a point. A capsule with no radius is a segment, and with no length it's a sphere.
-- **Rounding.** Errors are relative to the largest coordinate of the two shapes, so keep them near the origin if you can. The distance is right to 5e-14 of that coordinate, and a gap under 1.4e-14 of it counts as touching. Shapes count as parallel or collapsed if moving their corners by about 2e-15 of their coordinates would make them so. That forgives an F64's rounding, but not an F32's, and callers can't choose another tolerance.
+- **Rounding.** Errors are relative to the largest coordinate of the two shapes, so make them near the origin if you can. The distance is right to 5e-14 of that coordinate, and a gap under 1.4e-14 of it counts as touching. Shapes count as parallel or collapsed if moving their corners by about 2e-15 of their coordinates would make them so. That forgives an F64's rounding, but not an F32's, and callers can't choose another tolerance.
 - **Points are less exact than the distance.** They're always on their shapes and the gap apart, but where edges or faces are at a shallow angle, many pairs are equally near to within rounding, and any of those may be reported. So an answer that's exactly at a corner can come back a little way along an edge, and be named as on that edge.
 
 ## Speed
@@ -115,4 +117,4 @@ The tests compare every pair of kinds with an exact model in big integers (tests
 
 The model judges `separation` on those same shapes, and on ones that overlap deeply or by a hair (tests/way_out.tests). That checks the depth, the direction and its length, the points, and that no feature is `:inside`. Its middles, its bound for touching, its answers for collapsed shapes and common corners, and that its numbers are finite are only tested too.
 
-A slid shape of each kind has to get exactly the answers of one that's made in that place, which the model judges (tests/slide_rules.tests). That sliding both shapes by one vector keeps their signed distance is only tested, to 5e-14 of the largest coordinate or radius before or after. So is that a path of many steps, or a slide far out and back, doesn't bend a shape.
+The model judges slid shapes of each kind too, and one that's slid further out has to get exactly the answers of one that's made there (tests/slide_rules.tests). Which coordinate a slid shape's bounds go by is only tested, as is that scenes typed in tenths stay parallel, collapsed and touching when they're slid home (tests/slid_home.tests). That sliding both shapes by one vector keeps their signed distance is only tested, to 5e-14 of the largest coordinate or radius before or after. So is that a path of many steps, or a slide far out and back, doesn't bend a shape.

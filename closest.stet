@@ -55,12 +55,21 @@ Invalid is Shown {
 }
 
 // A shape whose numbers have been checked. Make it once, and use it in as many queries as you like.
-pub type Shape { solid: Solid, given: Given, travel: Travel = no_travel }
+pub type Shape { solid: Solid, given: Given, given_reach: F64, travel: Travel = no_travel }
   claim every part: Feature {
     if @has(part) { @may_have(part) }
   }
 
   claim @solid.radius == @given.radius()
+
+fn Shape.as_given(given: Given, solid: Solid) -> Shape {
+  proved require solid.radius == given.radius()
+  proved require every part: Feature {
+    if solid.has(part) { given.may_have(part) }
+  }
+
+  Shape { solid, given, given_reach: solid.core.reach }
+}
 
 // The numbers that a shape was made from, before any travel. Every slide starts from these, since
 // the solid has lost whatever collapsed, and what collapses depends on where the shape stands.
@@ -85,8 +94,10 @@ pub spec fn Shape.has(self, part: Feature) -> Bool { @solid.has(part) }
 
 // Returns true for each feature that it may have anywhere. The function that makes a shape claims
 // which those are, and a slide keeps them.
-pub spec fn Shape.may_have(self, part: Feature) -> Bool {
-  match @given {
+pub spec fn Shape.may_have(self, part: Feature) -> Bool { @given.may_have(part) }
+
+spec fn Given.may_have(self, part: Feature) -> Bool {
+  match self {
     :point(_) => is_of_point(part)
     :segment(_, _) => is_of_segment(part)
     :triangle(_, _, _) => is_of_triangle(part)
@@ -103,7 +114,7 @@ pub fn Shape.point(position: Vector) -> Shape fails Invalid {
   }
 
   check_range(position)
-  Shape { solid: Solid { core: Core.point(position, 0) }, given: :point(position) }
+  Shape.as_given(:point(position), Solid { core: Core.point(position, 0) })
 }
 
 // Makes the segment from corner 0 at `a` to corner 1 at `b`.
@@ -115,7 +126,7 @@ pub fn Shape.segment(a: Vector, b: Vector) -> Shape fails Invalid {
 
   check_range(a)
   check_range(b)
-  Shape { solid: Solid { core: Core.segment(a, b, 0, 1) }, given: :segment(a, b) }
+  Shape.as_given(:segment(a, b), Solid { core: Core.segment(a, b, 0, 1) })
 }
 
 // Makes the flat triangle with corners 0, 1 and 2 at `a`, `b` and `c`. If they're in line, it's
@@ -129,7 +140,7 @@ pub fn Shape.triangle(a: Vector, b: Vector, c: Vector) -> Shape fails Invalid {
   check_range(a)
   check_range(b)
   check_range(c)
-  Shape { solid: Solid { core: Core.triangle([a, b, c]) }, given: :triangle(a, b, c) }
+  Shape.as_given(:triangle(a, b, c), Solid { core: Core.triangle([a, b, c]) })
 }
 
 // Makes the solid box along the axes that runs from `low` to `high`. A corner's number adds 1 if
@@ -148,7 +159,7 @@ pub fn Shape.box(low: Vector, high: Vector) -> Shape fails Invalid {
   check_range(low)
   check_range(high)
   if low.x > high.x or low.y > high.y or low.z > high.z { fail :negative_size }
-  Shape { solid: Solid { core: Core.aligned_box(low, high) }, given: :box(low, high) }
+  Shape.as_given(:box(low, high), Solid { core: Core.aligned_box(low, high) })
 }
 
 // Makes a solid box that's turned. `half_size` is how far it goes from its center along each of its
@@ -175,10 +186,7 @@ pub fn Shape.turned_box(center: Vector, half_size: Vector, x_axis: Vector, y_axi
   check_range(x_axis)
   check_range(y_axis)
   box = Cuboid.turned(center, half_size, x_axis, y_axis) else fail :parallel_axes
-  Shape {
-    solid: Solid { core: Core.box(box) },
-    given: :turned_box(center, half_size, x_axis, y_axis),
-  }
+  Shape.as_given(:turned_box(center, half_size, x_axis, y_axis), Solid { core: Core.box(box) })
 }
 
 // Makes a solid ball. With a radius of 0 it's a point.
@@ -190,7 +198,7 @@ pub fn Shape.sphere(center: Vector, radius: F64) -> Shape fails Invalid {
 
   check_range(center)
   check_size(radius)
-  Shape { solid: Solid { core: Core.point(center, 0), radius }, given: :sphere(center, radius) }
+  Shape.as_given(:sphere(center, radius), Solid { core: Core.point(center, 0), radius })
 }
 
 // Makes the solid of every point within `radius` of a segment, with cap 0 at `a` and cap 1 at `b`.
@@ -204,11 +212,12 @@ pub fn Shape.capsule(a: Vector, b: Vector, radius: F64) -> Shape fails Invalid {
   check_range(a)
   check_range(b)
   check_size(radius)
-  Shape { solid: Solid { core: Core.segment(a, b, 0, 1), radius }, given: :capsule(a, b, radius) }
+  Shape.as_given(:capsule(a, b, radius), Solid { core: Core.segment(a, b, 0, 1), radius })
 }
 
 // Returns the shape slid by `step`, without turning. Its features keep their numbers and names. It
-// fails with `:out_of_range` if the shape couldn't be made where it would end up.
+// fails with `:out_of_range` if the shape couldn't be made where it would end up. Its bounds for
+// rounding go by its largest coordinate there or where it was made, whichever is larger.
 pub fn Shape.slid_by(self, step: Vector) -> Shape fails Invalid {
   claim terminates
   claim never allocates
@@ -223,20 +232,29 @@ pub fn Shape.slid_by(self, step: Vector) -> Shape fails Invalid {
   if step == Vector.zero() { return self }
 
   total = @travel.plus(step)
-  Shape { ..self, solid: @given.made_after(total).solid, travel: total }
+  Shape { ..self, solid: Solid { ..@solid, core: @core_after(total) }, travel: total }
 }
 
-fn Given.made_after(self, total: Travel) -> Shape fails Invalid {
-  match self {
-    :point(position) => Shape.point(total.carry(position))
-    :segment(a, b) => Shape.segment(total.carry(a), total.carry(b))
-    :triangle(a, b, c) => Shape.triangle(total.carry(a), total.carry(b), total.carry(c))
-    :box(low, high) => Shape.box(total.carry(low), total.carry(high))
-    :turned_box(center, half_size, x_axis, y_axis) =>
-      Shape.turned_box(total.carry(center), half_size, x_axis, y_axis)
-    :sphere(center, radius) => Shape.sphere(total.carry(center), radius)
-    :capsule(a, b, radius) => Shape.capsule(total.carry(a), total.carry(b), radius)
+fn Shape.core_after(self, total: Travel) -> Core fails Invalid {
+  match @given {
+    :point(center) | :sphere(center, _) => Core.point(carried(center, total), 0, @given_reach)
+    :segment(a, b) | :capsule(a, b, _) =>
+      Core.segment(carried(a, total), carried(b, total), 0, 1, @given_reach)
+    :triangle(a, b, c) =>
+      Core.triangle([carried(a, total), carried(b, total), carried(c, total)], @given_reach)
+    :box(low, high) => Core.aligned_box(carried(low, total), carried(high, total), @given_reach)
+    :turned_box(center, half_size, x_axis, y_axis) => {
+      box = Cuboid.turned(carried(center, total), half_size, x_axis, y_axis)
+        else fail :parallel_axes
+      Core.box(box, @given_reach)
+    }
   }
+}
+
+fn carried(point: Vector, total: Travel) -> Vector fails Invalid {
+  end = total.carry(point)
+  check_range(end)
+  end
 }
 
 spec fn is_in_range(v: Vector) -> Bool {

@@ -21,40 +21,51 @@ type Form =
   | triangle(Triangle, [Corner; 3])
   | box(Cuboid)
 
+// Every bound for rounding goes by `reach`. A shape that has been slid keeps the rounding that it
+// was made with, so the functions that make a core take the `least_reach` that it may have.
 pub type Core { form: Form, pub readonly reach: F64, pub readonly corners: Corners }
 
-pub fn Core.point(point: Vector, number: Corner) -> Core {
+pub fn Core.point(point: Vector, number: Corner, least_reach: F64 = 0.0) -> Core {
   corners = Corners.listed([point; 3], [number; 3])
-  Core { form: :point(point, number), reach: point.max_abs_component(), corners }
+  Core { form: :point(point, number), reach: max(point.max_abs_component(), least_reach), corners }
 }
 
 // Makes a segment, or a point if it has no length.
-pub fn Core.segment(a: Vector, b: Vector, a_number: Corner, b_number: Corner) -> Core {
-  if a == b { return Core.point(a, a_number) }
+pub fn Core.segment(
+  a: Vector,
+  b: Vector,
+  a_number: Corner,
+  b_number: Corner,
+  least_reach: F64 = 0.0,
+) -> Core {
+  if a == b { return Core.point(a, a_number, least_reach) }
 
   // With its ends in a fixed order, a segment rounds the same way whichever end was given first.
   is_in_order = compare(a, b) <= 0
   (start, start_number) = if is_in_order { (a, a_number) } else { (b, b_number) }
   (end, end_number) = if is_in_order { (b, b_number) } else { (a, a_number) }
-  reach = max(a.max_abs_component(), b.max_abs_component())
+  reach = max(max(a.max_abs_component(), b.max_abs_component()), least_reach)
   corners = Corners.listed([a, b, b], [a_number, b_number, b_number])
   if (end - start).max_abs_component() <= tolerance_at(reach) {
-    return Core { ..Core.point(start, start_number), corners }
+    return Core { ..Core.point(start, start_number, least_reach), corners }
   }
 
   Core { form: :segment(Segment { start, end }, start_number, end_number), reach, corners }
 }
 
 // Makes a triangle, or if it has collapsed, the segment or point that's left.
-pub fn Core.triangle(corners: [Vector; 3]) -> Core {
+pub fn Core.triangle(corners: [Vector; 3], least_reach: F64 = 0.0) -> Core {
   // Meshes often repeat a corner, and that takes no arithmetic to see.
   if corners[2] == corners[0] or corners[2] == corners[1] {
-    return Core.segment(corners[0], corners[1], 0, 1)
+    return Core.segment(corners[0], corners[1], 0, 1, least_reach)
   }
 
-  if corners[1] == corners[0] { return Core.segment(corners[0], corners[2], 0, 2) }
+  if corners[1] == corners[0] {
+    return Core.segment(corners[0], corners[2], 0, 2, least_reach)
+  }
 
-  reach = corners[0].abs().max(corners[1].abs()).max(corners[2].abs()).max_abs_component()
+  furthest = corners[0].abs().max(corners[1].abs()).max(corners[2].abs())
+  reach = max(furthest.max_abs_component(), least_reach)
   shift = working_shift(reach)
   var working = corners, tolerance = tolerance_at(reach)
   if shift != 0 {
@@ -65,7 +76,7 @@ pub fn Core.triangle(corners: [Vector; 3]) -> Core {
   [a, b, c] = base_first(working)
   given = Corners.listed(corners, [0, 1, 2])
   normal = normal_of(working[a], working[b], working[c], tolerance) else {
-    base = Core.segment(corners[a], corners[b], a, b)
+    base = Core.segment(corners[a], corners[b], a, b, least_reach)
     if is_middle(working[c], working[a], working[b], tolerance) { return base }
     return Core { ..base, corners: given }
   }
@@ -94,25 +105,25 @@ fn base_first(corners: [Vector; 3]) -> [Corner; 3] {
 }
 
 // Makes a box, or if it's thin along more than one axis, the segment or point that's left.
-pub fn Core.box(box: Cuboid) -> Core {
+pub fn Core.box(box: Cuboid, least_reach: F64 = 0.0) -> Core {
   claim every feature: Feature {
     if result.has(feature) { is_of_box(feature) }
   }
 
-  reach = box.reach()
+  reach = max(box.reach(), least_reach)
   size = box.high - box.low
   tolerance = tolerance_at(reach)
   far_corner = Int(size.x > tolerance) + 2 * Int(size.y > tolerance) + 4 * Int(size.z > tolerance)
-  if far_corner == 0 { return Core.point(box.corner(0), 0) }
+  if far_corner == 0 { return Core.point(box.corner(0), 0, least_reach) }
   if far_corner is 1 | 2 | 4 {
-    return Core.segment(box.corner(0), box.corner(far_corner), 0, far_corner)
+    return Core.segment(box.corner(0), box.corner(far_corner), 0, far_corner, least_reach)
   }
 
   Core { form: :box(box), reach, corners: :turned }
 }
 
-pub fn Core.aligned_box(low: Vector, high: Vector) -> Core {
-  Core { ..Core.box(Cuboid.aligned(low, high)), corners: :aligned(low, high) }
+pub fn Core.aligned_box(low: Vector, high: Vector, least_reach: F64 = 0.0) -> Core {
+  Core { ..Core.box(Cuboid.aligned(low, high), least_reach), corners: :aligned(low, high) }
 }
 
 pub fn Core.is_point(self) -> Bool { @form is :point(_, _) }

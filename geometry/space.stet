@@ -4,7 +4,8 @@ import vectors { Vec3 }
 pub type Vector = Vec3<F64>
 
 // Returns the length below which a difference is put down to rounding. A shape's *reach* is the
-// size of its largest coordinate, and that's what sets the spacing of the floats around it.
+// size of its largest coordinate, where it stands or where it was made, and that's what sets the
+// spacing of the floats that it has been rounded to.
 pub fn tolerance_at(reach: F64) -> F64 { 8.0 * F64.epsilon() * spacing_reach(reach) }
 
 // Below the smallest normal float, the spacing stops shrinking.

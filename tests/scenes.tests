@@ -7,7 +7,8 @@ import vectors { vec3 }
 pub type Kind = point | segment | triangle | box | turned_box | sphere | capsule
 
 // A shape as plain numbers, which both the package and the model can read. Only a turned box has a
-// `frame`, a `half_size` and the `directions` that it's made from.
+// `frame`, a `half_size` and the `directions` that it's made from. One that was `slid` here has the
+// shape that arrived, and the largest coordinate where it was made.
 pub data Recipe {
   kind: Kind,
   corners: List<Vector>,
@@ -15,6 +16,7 @@ pub data Recipe {
   frame: Frame = world,
   half_size: Vector = Vector.zero(),
   directions: [Vector; 2] = [Vector.zero(); 2],
+  slid: (Shape, F64)? = none,
 }
 
 pub fn Recipe.turned_box(frame: Frame, half_size: Vector) -> Recipe {
@@ -29,6 +31,7 @@ pub fn Recipe.turned_box(frame: Frame, half_size: Vector) -> Recipe {
 }
 
 pub fn Recipe.shape(self) -> Shape {
+  if @slid is some((shape, _)) { return shape }
   match @kind {
     :point => Shape.point(@corners[0])
     :segment => Shape.segment(@corners[0], @corners[1])
@@ -59,8 +62,14 @@ pub fn Recipe.moved(self, offset: Vector) -> Recipe {
   Recipe { ..self, corners: @corners.map(corner => corner + offset) }
 }
 
+// `moved` makes the shape again in its new place, and this slides it there.
+pub fn Recipe.slid_by(self, step: Vector) -> Recipe {
+  Recipe { ..@moved(step), slid: (@shape().slid_by(step), @reach()) }
+}
+
 pub fn Recipe.reach(self) -> F64 {
-  @corners.map(corner => corner.max_abs_component()).max() else panic("a shape has corners")
+  here = @corners.map(corner => corner.max_abs_component()).max() else panic("a shape has corners")
+  if @slid is some((_, where_made)) { max(here, where_made) } else { here }
 }
 
 // Returns how far the shape goes in a unit direction.

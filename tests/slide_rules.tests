@@ -37,7 +37,9 @@ fn expect_same_answers(shape: Shape, expected: Shape, other: Shape) {
   expect separation(other, shape) == separation(other, expected)
 }
 
-test "a slid shape is answered as one that's made there, which the exact model judges" (seed: u64) {
+test "a slid shape agrees with the exact model, and further out with one that's made there" (
+  seed: u64,
+) {
   set_time_limit(300s)
   var rng = random.new(seed)
   for first in Kind.all {
@@ -47,8 +49,13 @@ test "a slid shape is answered as one that's made there, which the exact model j
       step = any_step(edit rng, a).map(x => x.ldexp(shift))
       (a, b) = (a.scaled(shift), b.scaled(shift))
       if rng.chance(0.7) { b = b.moved(step) }
-      expect_same_answers(a.shape().slid_by(step), a.moved(step).shape(), b.shape())
+      expect_exact_answer(a.slid_by(step), b)
       expect_exact_answer(a.moved(step), b)
+
+      // The package and the recipe round a box's largest coordinate differently.
+      if a.moved(step).reach() >= a.reach() * (1.0 + 1e-14) {
+        expect_same_answers(a.shape().slid_by(step), a.moved(step).shape(), b.shape())
+      }
     }
   }
 }

@@ -1,5 +1,5 @@
 // Slides whose answers are known.
-import closest { Shape, between, separation }
+import closest { Shape, Spot, Vector, between, separation }
 import vectors { vec3 }
 import ./helpers { expect_gap, gap, is_near, spot }
 
@@ -44,22 +44,35 @@ test "both shapes may be slid" {
   expect_gap(ball, dot, gap(3, spot(0, 0, 3, :sphere_surface), spot(0, 0, 0, :corner(0))))
 }
 
-test "a shape that's collapsed where it's made has all its features nearer the origin" {
-  far = vec3(1e15, 0, 0)
-  (shape, nearest) = each(
-    (Shape.box(far, far + vec3(1.0, 1, 1)), spot(1, 1, 1, :corner(7))),
+// Returns a shape that's about 1 across at `place`, and its spot that's nearest to (2, 2, 2) from
+// there.
+fn any_unit_shape_at(place: Vector) -> (Shape, Spot) {
+  each(
+    (Shape.box(place, place + vec3(1.0, 1, 1)), spot(1, 1, 1, :corner(7))),
     (
-      Shape.turned_box(far, vec3(0.5, 0.5, 0.5), vec3(0, 1, 0), vec3(-1, 0, 0)),
+      Shape.turned_box(place, vec3(0.5, 0.5, 0.5), vec3(0, 1, 0), vec3(-1, 0, 0)),
       spot(0.5, 0.5, 0.5, :corner(5)),
     ),
-    (Shape.segment(far, far + vec3(1.0, 1, 1)), spot(1, 1, 1, :corner(1))),
+    (Shape.segment(place, place + vec3(1.0, 1, 1)), spot(1, 1, 1, :corner(1))),
     (
-      Shape.triangle(far + vec3(0.0, -9, 9), far + vec3(0.0, 9, -9), far + vec3(1.0, 0, 0)),
+      Shape.triangle(place + vec3(0.0, -9, 9), place + vec3(0.0, 9, -9), place + vec3(1.0, 0, 0)),
       spot(1, 0, 0, :corner(2)),
     ),
   )
+}
 
-  expect between(shape.slid_by(-far), Shape.point(vec3(2, 2, 2))).first == nearest
+const far = vec3(1e15, 0, 0)
+
+test "a shape that's collapsed where it's made stays so nearer the origin" {
+  (shape, nearest) = any_unit_shape_at(far)
+  found = between(shape.slid_by(-far), Shape.point(vec3(2, 2, 2))).first
+  expect found.feature != nearest.feature
+  expect found.feature == between(shape, Shape.point(far + vec3(2.0, 2, 2))).first.feature
+}
+
+test "one that's collapsed only where it passed through has all its features again" {
+  (shape, nearest) = any_unit_shape_at(vec3(0, 0, 0))
+  expect between(shape.slid_by(far).slid_by(-far), Shape.point(vec3(2, 2, 2))).first == nearest
 }
 
 // Returns a shape of each kind whose furthest corner or center is at x = `reach`.
@@ -121,8 +134,8 @@ test "a collapsed triangle that's stepped along a path stays collapsed" {
 }
 
 test "a small slide isn't lost after a large one" {
-  far = vec3(1e17, 0, 0)
-  slid = Shape.point(far).slid_by(-far).slid_by(vec3(0.25, 0, 0))
+  start = vec3(1e17, 0, 0)
+  slid = Shape.point(start).slid_by(-start).slid_by(vec3(0.25, 0, 0))
   expect between(slid, plate()).first.point == vec3(0.25, 0, 0)
 }
 
