@@ -39,7 +39,11 @@ pub fn expect_exact_separation(a: Recipe, b: Recipe) {
     expect (found.first, found.second) == (gap.first, gap.second)
   }
 
-  if found.distance == 0 { expect found.first.point == found.second.point }
+  if found.distance == 0 {
+    expect found.first.point == found.second.point
+    expect gap.first.feature != :inside and gap.second.feature != :inside
+  }
+
   for (recipe, spot) in [(a, found.first), (b, found.second)] {
     expect spot.feature != :inside
     expect distance_to_feature(recipe, spot) <= error

@@ -1,7 +1,10 @@
 // The names of features where a shape touches another that's far larger.
-import closest { Feature, Shape, Spot, Vector, between }
+import closest { Feature, Shape, Spot, Vector, between, separation }
+import random { Rng }
 import vectors { vec3 }
-import ./helpers { expect_gap, expect_near, gap, spot }
+import ./answers { expect_exact_answer }
+import ./helpers { every_answer, expect_gap, expect_near, gap, spot }
+import ./scenes { Frame, Kind, Recipe, any_vector, scene, small }
 
 fn expect_contact(a: Shape, b: Shape, point: Vector, on_a: Feature, on_b: Feature) {
   expect_gap(a, b, gap(0, Spot { point, feature: on_a }, Spot { point, feature: on_b }))
@@ -35,4 +38,56 @@ test "a rail that's only just under a face is inside" {
   expected = gap(0, spot(0.5, 0.5, depth, :inside), spot(0.5, 0.5, depth, :edge(0, 1)))
   expect_near(between(unit_box(), rail), expected)
   expect_near(between(rail, unit_box()), expected.swapped())
+}
+
+fn expect_no_inside_if_touching(a: Shape, b: Shape) {
+  if separation(a, b).distance != 0 { return }
+  for found in every_answer(a, b) {
+    expect found.first.feature != :inside and found.second.feature != :inside
+  }
+}
+
+// Makes a shape at the origin, and one that's up to 2^50 times larger and touches it. Also returns
+// the way to press the larger one in.
+fn resting_scene(edit rng: Rng, first: Kind, second: Kind) -> (Recipe, Recipe, Vector) {
+  (part, other) = scene(edit rng, first, second)
+  a = part.moved(-part.corners[0])
+  b = other.moved(-other.corners[0]).scaled(rng.below(rng.between(1, 50)))
+  found = separation(a.shape(), b.shape())
+  (a, b.moved(found.direction * -found.distance), -found.direction)
+}
+
+test "where the separation is 0, neither query names :inside, up to the very bound" (seed: u64) {
+  var rng = random.new(seed)
+  for first in Kind.all {
+    for second in Kind.all {
+      (a, b, inward) = resting_scene(edit rng, first, second)
+      reach = max(a.reach(), b.reach())
+      for depth in [0.0, 1.4e-14 * rng.float(), 1.40e-14, 1.41e-14, 1.42e-14, 1.43e-14, 1.44e-14] {
+        expect_no_inside_if_touching(a.shape(), b.moved(inward * (depth * reach)).shape())
+      }
+    }
+  }
+}
+
+test "nor for a box so thin that it only touches itself" (seed: u64) {
+  var rng = random.new(seed)
+  for _ in 0..30 {
+    frame = Frame { ..Frame.random(edit rng), origin: any_vector(edit rng) }
+    sheet = Recipe.turned_box(frame, vec3(1, 1, 1e-13 * small(edit rng, 2))).shape()
+    expect_no_inside_if_touching(sheet, sheet)
+  }
+}
+
+test "a shape that rests on a far larger one agrees with the exact model" (seed: u64) {
+  set_time_limit(300s)
+  var rng = random.new(seed)
+  for first in Kind.all {
+    for second in Kind.all {
+      (a, b, inward) = resting_scene(edit rng, first, second)
+      depth = 3e-14 * rng.normal() * F64(rng.below(2)) * max(a.reach(), b.reach())
+      shift = if rng.chance(0.7) { 0 } else { rng.between(-1074, 900) }
+      expect_exact_answer(a.scaled(shift), b.moved(inward * depth).scaled(shift))
+    }
+  }
 }
