@@ -12,7 +12,7 @@ import ./space {
 import ./span { are_mid_span, is_within, ordered, reach_of, runs_along }
 import ./triangle { Triangle, normal_of }
 
-part core_separation, proofs/core, proofs/core_span
+part core_contact, core_separation, proofs/core, proofs/core_span
 
 // Each form has the numbers that the caller knows its corners by.
 type Form =
@@ -251,12 +251,20 @@ fn ordinary_gap(a: Core, b: Core) -> Gap {
   order = a.form.compare(b.form)
   if order < 0 { return gap_in_order(a, b) }
   if order > 0 { return gap_in_order(b, a).swapped() }
-  Gap { distance: 0.0, first: a.spot(a.form.middle()), second: b.spot(b.form.middle()) }
+
+  // A box that's thinner than the bound only touches itself, so its middle isn't named as inside.
+  contact = contact_bound(a, b)
+  Gap {
+    distance: 0.0,
+    first: a.spot_within(a.form.middle(), contact),
+    second: b.spot_within(b.form.middle(), contact),
+  }
 }
 
 fn gap_in_order(a: Core, b: Core) -> Gap {
   pair = a.form.nearest_to(b.form, tolerance_at(max(a.reach, b.reach)))
-  Gap { distance: pair.distance(), first: a.spot(pair.first), second: b.spot(pair.second) }
+  gap = Gap { distance: pair.distance(), first: a.spot(pair.first), second: b.spot(pair.second) }
+  if gap.distance > contact_bound(a, b) { gap } else { named_in_contact(a, b, gap) }
 }
 
 // Orders forms by kind, and then by position. It returns 0 only for two in the same place.

@@ -126,7 +126,11 @@ fn Solid.overlap_spot(self, cores: Gap, other_radius: F64, contact: F64) -> Spot
   if @radius == 0.0 { return cores.first }
   middle = (max(cores.distance - other_radius, 0.0) + min(@radius, cores.distance)) / 2.0
   point = point_along(cores, middle)
-  Spot { point, feature: if middle < @radius - contact { :inside } else { @surface_around(point) } }
+
+  // The separation measures the depth again, and may round it to under the bound for touching.
+  is_overlap = @radius + other_radius - cores.distance > 2.0 * contact
+  is_inside = is_overlap and middle < @radius - contact
+  Spot { point, feature: if is_inside { :inside } else { @surface_around(point) } }
 }
 
 // Moves a spot to the point that the solids share. That's only a rounding away, but it may be the
