@@ -40,6 +40,22 @@ test "a rail that's only just under a face is inside" {
   expect_near(between(rail, unit_box()), expected.swapped())
 }
 
+test "a long segment that touches a box only at a corner names it" {
+  rail = Shape.segment(vec3(-25, -25, 14), vec3(21, 21, -9))
+  expect_contact(unit_box(), rail, vec3(1, 1, 1), :corner(7), :edge(0, 1))
+}
+
+test "one that meets a triangle only on an edge names that" {
+  tile = Shape.triangle(vec3(0, 0, 0), vec3(2, 0, 0), vec3(0, 2, 0))
+  rail = Shape.segment(vec3(21, 21, -10), vec3(-25, -25, 13))
+  expect_contact(tile, rail, vec3(1, 1, 0), :edge(1, 2), :edge(0, 1))
+}
+
+test "a box on a floor that's far too large to measure it against keeps the middle of its face" {
+  floor = Shape.box(vec3(-1e15, -1e15, -100), vec3(1e15, 1e15, 0))
+  expect between(unit_box(), floor).first == spot(0.5, 0.5, 0, :box_face(:low_z))
+}
+
 fn expect_no_inside_if_touching(a: Shape, b: Shape) {
   if separation(a, b).distance != 0 { return }
   for found in every_answer(a, b) {
