@@ -1,10 +1,11 @@
 // The names of features where a shape touches another that's far larger.
+import arrays
 import closest { Feature, Shape, Spot, Vector, between, separation }
 import random { Rng }
 import vectors { vec3 }
 import ./answers { expect_exact_answer }
 import ./helpers { every_answer, expect_gap, expect_near, gap, spot }
-import ./scenes { Frame, Kind, Recipe, any_vector, scene, small }
+import ./scenes { Frame, Kind, Recipe, any_vector, grid_point, scene, small, whole_shape, world }
 
 fn expect_contact(a: Shape, b: Shape, point: Vector, on_a: Feature, on_b: Feature) {
   expect_gap(a, b, gap(0, Spot { point, feature: on_a }, Spot { point, feature: on_b }))
@@ -104,6 +105,76 @@ test "a shape that rests on a far larger one agrees with the exact model" (seed:
       depth = 3e-14 * rng.normal() * F64(rng.below(2)) * max(a.reach(), b.reach())
       shift = if rng.chance(0.7) { 0 } else { rng.between(-1074, 900) }
       expect_exact_answer(a.scaled(shift), b.moved(inward * depth).scaled(shift))
+    }
+  }
+}
+
+// Returns the points that lie furthest in a direction, each of them once.
+fn furthest(points: [Vector], direction: Vector) -> List<Vector> {
+  most = points.map(point => point.dot(direction)).max() else panic("a shape has corners")
+  var found = List<Vector>()
+  for point in points {
+    if point.dot(direction) == most { found.push_unique(point) }
+  }
+
+  found
+}
+
+// Makes a long shape that's wholly on the `up` side of `point`, and comes down to it along a line.
+fn rail_over(edit rng: Rng, kind: Kind, point: Vector, up: Vector, along: Vector) -> Recipe {
+  (back, forward) = (F64(rng.between(1, 500)), F64(rng.between(1, 500)))
+  ends: List<Vector> = [point - along * back, point + along * forward]
+  (x, lift) = (along.normalize_or_zero(), up.normalize_or_zero())
+  match kind {
+    :segment => Recipe { kind, corners: ends }
+    :capsule => Recipe { kind, corners: ends.map(end => end + lift * 3.0), radius: 3 }
+    :triangle => Recipe { kind, corners: ends + [point + up * back] }
+    else => {
+      y = (lift + lift.cross(x)).normalize_or_zero()
+      origin = point + x * (forward - back) + (y + x.cross(y)) * back
+      half_size = vec3(forward + back, back, back)
+      Recipe.turned_box(Frame { origin, axes: [x, y, x.cross(y)] }, half_size)
+    }
+  }
+}
+
+// Returns the same shape, turned into a frame.
+fn placed(recipe: Recipe, frame: Frame) -> Recipe {
+  if frame == world { return recipe }
+  if recipe.kind is not :box | :turned_box {
+    return Recipe { ..recipe, corners: recipe.corners.map(corner => frame.place(corner)) }
+  }
+
+  (low, high) = (recipe.corners[0], recipe.corners[7])
+  axes = arrays.map(recipe.frame.axes, axis => frame.place(axis))
+  half_size = if recipe.kind == :box { (high - low) / 2.0 } else { recipe.half_size }
+  Recipe.turned_box(Frame { origin: frame.place(low.mix(high, 0.5)), axes }, half_size)
+}
+
+test "a long shape that meets a small one only at a corner or on an edge names it" (seed: u64) {
+  var rng = random.new(seed)
+  for first in [Kind.segment, :triangle, :box] {
+    for second in [Kind.segment, :capsule, :triangle, :turned_box] {
+      for _ in 0..10 {
+        part = whole_shape(edit rng, first)
+        up = grid_point(edit rng, 3)
+        along = up.cross(any_vector(edit rng).map(x => (x * 2.0).round()))
+
+        // The rail crosses the middle of the top edge, or else passes a corner of the top.
+        top = furthest(part.corners, up)
+        passed = furthest(top, up.cross(along))
+        if along == Vector.zero() or passed.size > 1 { continue }
+        point = if top.size == 2 and rng.chance(0.5) { top[0].mix(top[1], 0.5) } else { passed[0] }
+
+        frame = Frame { ..Frame.random(edit rng), origin: Vector.zero() }
+        shape = placed(part, frame).shape()
+        rail = placed(rail_over(edit rng, second, point, up, along), frame).shape()
+        expected = between(part.shape(), Shape.point(point)).first.feature
+        for found in every_answer(shape, rail) {
+          expect found.distance == 0 and found.first.feature == expected
+          expect (found.first.point - frame.place(point)).length() <= 1e-8
+        }
+      }
     }
   }
 }
