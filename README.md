@@ -76,7 +76,7 @@ The smallest feature that holds a point is the one named. An edge is named by it
 Making a shape fails with `closest.Invalid` for a NaN, a number beyond ±1e300 (which leaves room for the distance to fit in a float), a negative size, or box axes that are zero or parallel. A query can't fail.
 
 ## Special cases
-- **Touching or overlapping.** Boxes, spheres and capsules are solid. `between` gives a distance of 0, and both shapes get the same point. For the depth, use `separation`. Where that's 0, neither query names `:inside`.
+- **Touching or overlapping.** Boxes, spheres and capsules are solid. `between` gives a distance of 0, and both shapes get the same point. For the depth, use `separation`. Where that's 0, neither query names `:inside`, and both name the face, edge or corner that's touched, however much larger the other shape is.
 - **Meeting at a corner.** If two shapes have a corner at exactly the same coordinates, and nothing else in common, both points are exactly there, and each shape names that corner. That holds however narrow the angle, until the shapes count as parallel. It covers points, segments, triangles and boxes made by `Shape.box`, collapsed or not, but not the middle one of three corners in line, which is part of an edge.
 - **Parallel.** Segments and capsules report the middle of their shared span, with each other or alongside an edge or a face.
 - **Collapsed.** A triangle or a box that has shrunk to a segment or a point is answered as one, and keeps its corners' numbers. A sphere with no radius is a point. A capsule with no radius is a segment, and with no length it's a sphere.

@@ -2,7 +2,7 @@
 // sends each pair of cores to the routine for their kinds.
 import ./corners { Corners }
 import ./cuboid { Cuboid }
-import ./feature { Corner, Feature, Spot, edge_between, is_of_box }
+import ./feature { Corner, Feature, Spot, edge_between, is_of_box, is_smaller }
 import ./search { Convex, Polyhedron }
 import ./segment { Segment }
 import ./slab { Fit, Outlined, Slab }
@@ -342,8 +342,7 @@ fn Form.nearest_to_polyhedron<P: Convex + Polyhedron>(self, other: P, tolerance:
   }
 }
 
-// Names a point of the core by where it lies, and not by the route that found it. So a point gets
-// the same name whatever the other shape is.
+// Names a point of the core by where it lies, and not by the route that found it.
 fn Core.spot(self, point: Vector) -> Spot {
   claim @has(result.feature)
 
@@ -358,17 +357,5 @@ fn Core.spot_within(self, point: Vector, tolerance: F64) -> Spot {
     :segment(segment, start, end) => segment.spot(point, start, end, tolerance)
     :triangle(triangle, numbers) => triangle.spot(point, numbers, tolerance)
     :box(box) => box.spot(point, tolerance)
-  }
-}
-
-// Names a point in the same way, for a core that hasn't been rescaled.
-pub fn Core.feature_at(self, point: Vector) -> Feature {
-  claim @has(result)
-
-  shift = working_shift(@reach)
-  if shift == 0 {
-    @spot(point).feature
-  } else {
-    @shifted(shift).spot(shifted(point, shift)).feature
   }
 }

@@ -26,8 +26,10 @@ pub fn edge_between(a: Corner, b: Corner) -> Feature { :edge(min(a, b), max(a, b
 
 // Returns the feature that has fewer dimensions, or `a` if they have as many.
 pub fn smaller_of(a: Feature, b: Feature) -> Feature {
-  if dimensions_of(b) < dimensions_of(a) { b } else { a }
+  if is_smaller(b, a) { b } else { a }
 }
+
+pub fn is_smaller(a: Feature, b: Feature) -> Bool { dimensions_of(a) < dimensions_of(b) }
 
 fn dimensions_of(feature: Feature) -> Int {
   match feature {

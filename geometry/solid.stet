@@ -88,8 +88,8 @@ inline fn meeting(a: Solid, first: Spot, b: Solid, second: Spot) -> Gap {
   point = shared_point(first, second)
   Gap {
     distance: 0.0,
-    first: a.spot_moved_to(first, point),
-    second: b.spot_moved_to(second, point),
+    first: a.spot_moved_to(first, point, b),
+    second: b.spot_moved_to(second, point, a),
   }
 }
 
@@ -135,10 +135,14 @@ fn Solid.overlap_spot(self, cores: Gap, other_radius: F64, contact: F64) -> Spot
 
 // Moves a spot to the point that the solids share. That's only a rounding away, but it may be the
 // very corner or edge that the spot just missed, as when the solids have a corner in common.
-fn Solid.spot_moved_to(self, spot: Spot, point: Vector) -> Spot {
-  if point == spot.point or spot.feature is :corner(_) { return Spot { ..spot, point } }
+// And where only a radius joins the cores, the spot hasn't yet allowed for the other's rounding.
+fn Solid.spot_moved_to(self, spot: Spot, point: Vector, other: Solid) -> Spot {
+  if spot.feature is :corner(_) { return Spot { ..spot, point } }
   if @radius == 0.0 {
-    return Spot { point, feature: smaller_of(spot.feature, @core.feature_at(point)) }
+    return Spot {
+      point,
+      feature: smaller_of(spot.feature, @core.feature_at(point, other.core.reach)),
+    }
   }
 
   Spot { point, feature: if spot.feature == :inside { :inside } else { @surface_around(point) } }

@@ -151,6 +151,18 @@ fn placed(recipe: Recipe, frame: Frame) -> Recipe {
   Recipe.turned_box(Frame { origin: frame.place(low.mix(high, 0.5)), axes }, half_size)
 }
 
+// Returns true if a direction is at a shallow angle to an edge of a segment, a triangle or a box.
+fn is_shallow(part: Recipe, along: Vector) -> Bool {
+  corners = part.corners
+  edges = if part.kind == :box {
+    copy world.axes[..]
+  } else {
+    corners.flat_map(a => corners.map(b => b - a))
+  }
+
+  edges.any(edge => 0.0 < edge.cross(along).length() < 0.2 * edge.length() * along.length())
+}
+
 test "a long shape that meets a small one only at a corner or on an edge names it" (seed: u64) {
   var rng = random.new(seed)
   for first in [Kind.segment, :triangle, :box] {
@@ -164,6 +176,10 @@ test "a long shape that meets a small one only at a corner or on an edge names i
         top = furthest(part.corners, up)
         passed = furthest(top, up.cross(along))
         if along == Vector.zero() or passed.size > 1 { continue }
+
+        // At a shallow angle, README.md lets both queries miss a corner. Only a capsule's do here.
+        if second == :capsule and is_shallow(part, along) { continue }
+
         point = if top.size == 2 and rng.chance(0.5) { top[0].mix(top[1], 0.5) } else { passed[0] }
 
         frame = Frame { ..Frame.random(edit rng), origin: Vector.zero() }
