@@ -109,13 +109,13 @@ test "so do turned boxes with the same axes, wherever their centers are" (seed: 
 }
 
 // A quarter of the sides have no length, so there are sheets, rods and points among the boxes.
-fn any_half_size(edit rng: Rng) -> Vector {
+pub fn any_half_size(edit rng: Rng) -> Vector {
   vec3(F64(rng.below(4)), F64(rng.below(4)), F64(rng.below(4))) * 0.75
 }
 
 // Given the low and high corners of two boxes, returns the middle of the part of the first that's
 // nearest to the second. That part runs between its nearest points to the second's two corners.
-fn middle_facing(own: (Vector, Vector), other: (Vector, Vector)) -> Vector {
+pub fn middle_facing(own: (Vector, Vector), other: (Vector, Vector)) -> Vector {
   (other.0.max(own.0).min(own.1) + other.1.max(own.0).min(own.1)) / 2.0
 }
 

@@ -91,7 +91,7 @@ pub fn Frame.random(edit rng: Rng) -> Frame {
   Frame.facing(origin, any_vector(edit rng), any_vector(edit rng))
 }
 
-fn Frame.facing(origin: Vector, toward_x: Vector, toward_y: Vector) -> Frame {
+pub fn Frame.facing(origin: Vector, toward_x: Vector, toward_y: Vector) -> Frame {
   x = toward_x.normalize_or_zero()
   y = x.cross(toward_y).cross(x).normalize_or_zero()
   Frame { origin, axes: [x, y, x.cross(y)] }
