@@ -22,9 +22,9 @@ None.
 16. Shapes that are parallel, collapsed or touching as they were typed stay so when they're slid together toward the origin. For a slid shape, every bound for rounding goes by its largest coordinate where it was made or where it now stands, whichever is larger, and never by a place that it only passed through.
 17. Where the separation is 0, neither query names `:inside`, however much larger one shape is.
 18. Where shapes meet at a corner or on an edge, `between` names it as well as the separation does. Only a shallow angle excuses either.
+19. Boxes that are lined up report the middle of the edge, face or space that they share, however their axes were written. Each names its features by its own axes.
 
 ## Other rules
-- Two boxes with exactly the same axes report the middle of the edge, face or space that they share. Turned boxes that are made from the same two directions have the same axes.
 - Other triangles and boxes that are apart, with parallel edges or faces, report the middle of the longest equally near stretch along an edge of either. If they touch, any shared point may be reported, though it's always the same one for the same shapes.
 - In `between`, a segment that passes through a box reports the middle of the part inside.
 - Where a sphere or a capsule overlaps another shape, the shared point that `between` gives is on the shortest line from its center or axis to the other shape, or to that shape's center or axis, in the middle of the part that's in both.

@@ -35,7 +35,7 @@ Console.print("{found.second.feature} {found.second.point.z}")   // cap(0) -0.25
 - **`direction`** has a length of 1, and is the way to slide the second shape away from the first. It's good however small the gap or depth. Of several that are as good, the same shapes always get the same one, and its opposite when they're swapped, unless they fill the same space.
 - **`first` and `second`** are a point and a feature on each shape, where the shapes stand now. In an overlap they're the points that meet after the slide, so the second is the first plus `distance` times `direction`. The feature is never `:inside`. Shapes that are apart get exactly the distance, points and features of `between`.
 
-The special cases below hold for it too. Parallel shapes, and boxes with the same axes, report the middle of what they share after the slide.
+The special cases below hold for it too. Parallel shapes, and boxes that are lined up, report the middle of what they share after the slide.
 
 Its errors are relative to the largest coordinate or radius. The signed distance and the points are right to 5e-14 of that, and so is what a slide along the direction adds to the distance, counting the slide's length as a coordinate. A depth under 1.4e-14 of the largest coordinate counts as touching, and both shapes then get the same point.
 
@@ -79,6 +79,7 @@ Making a shape fails with `closest.Invalid` for a NaN, a number beyond ±1e300 (
 - **Touching or overlapping.** Boxes, spheres and capsules are solid. `between` gives a distance of 0, and both shapes get the same point. For the depth, use `separation`. Where that's 0, neither query names `:inside`, and both name the face, edge or corner that's touched, however much larger the other shape is.
 - **Meeting at a corner.** If two shapes have a corner at exactly the same coordinates, and nothing else in common, both points are exactly there, and each shape names that corner. That holds however narrow the angle, until the shapes count as parallel. It covers points, segments, triangles and boxes made by `Shape.box`, collapsed or not, but not the middle one of three corners in line, which is part of an edge.
 - **Parallel.** Segments and capsules report the middle of their shared span, with each other or alongside an edge or a face.
+- **Lined up.** Boxes whose axes are parallel, in any order, sign or length, report the middle of the edge, face or space that they share. Each names its features by its own axes. They count as lined up if turning the smaller one to the other's axes would move its corners by no more than about 4e-15 of the largest coordinate.
 - **Collapsed.** A triangle or a box that has shrunk to a segment or a point is answered as one, and keeps its corners' numbers. A sphere with no radius is a point. A capsule with no radius is a segment, and with no length it's a sphere.
 - **Rounding.** Errors are relative to the largest coordinate of the two shapes, so make them near the origin if you can. The distance is right to 5e-14 of that coordinate, and a gap under 1.4e-14 of it counts as touching. Shapes count as parallel or collapsed if moving their corners by about 2e-15 of their coordinates would make them so. That forgives an F64's rounding, but not an F32's, and callers can't choose another tolerance.
 - **Points are less exact than the distance.** They're always on their shapes and the gap apart, but where edges or faces are at a shallow angle, many pairs are equally near to within rounding, and any of those may be reported. So an answer that's exactly at a corner can come back a little way along an edge, and be named as on that edge.
@@ -113,7 +114,7 @@ Proved of `between`, for shapes that haven't been slid:
 
 The bound for touching is partly proved. Once `between` has measured a gap, and the largest coordinate of any corner or center, it reports 0 for a gap of up to 1.4e-14 of that coordinate, and the gap itself from 1.43e-14. That covers a largest coordinate from 1e-50 to 1e50. The two measurements are only tested.
 
-The tests compare every pair of kinds with an exact model in big integers (tests/exact.tests), on generated shapes that are needles or slivers, nearly parallel, just touching or sharing a corner, and from 1e-323 to 1e295 in size. That checks the distance, that overlapping shapes are never called clear, and that each point is on the feature that's named for it and not on that feature's border (tests/answers.tests). The model also checks turned boxes whose two directions are as little as 3e-15 from parallel. That shapes which meet only at a corner name it is only tested, with the model saying which pairs those are (tests/corners.tests). Other tests cover the borders between a triangle's regions, the middle that boxes with the same axes share, the bounds for touching, parallel and collapsed shapes, and that scaling both shapes by a power of two changes no choice of point or feature.
+The tests compare every pair of kinds with an exact model in big integers (tests/exact.tests), on generated shapes that are needles or slivers, nearly parallel, just touching or sharing a corner, and from 1e-323 to 1e295 in size. That checks the distance, that overlapping shapes are never called clear, and that each point is on the feature that's named for it and not on that feature's border (tests/answers.tests). The model also checks turned boxes whose two directions are as little as 3e-15 from parallel. That shapes which meet only at a corner name it is only tested, with the model saying which pairs those are (tests/corners.tests). Other tests cover the borders between a triangle's regions, the middle that lined-up boxes share (tests/lined_up.tests), the bounds for touching, parallel and collapsed shapes, and that scaling both shapes by a power of two changes no choice of point or feature.
 
 The model judges `separation` on those same shapes, and on ones that overlap deeply or by a hair (tests/way_out.tests). That checks the depth, the direction and its length, the points, and that no feature is `:inside`. Its middles, its bound for touching, its answers for collapsed shapes and common corners, and that its numbers are finite are only tested too.
 

@@ -310,7 +310,8 @@ fn Form.nearest_to(self, other: Form, tolerance: F64) -> Pair {
     :point(point, _) => Pair { first: point, second: other.nearest_to_point(point) }
     :segment(segment, _, _) => other.nearest_to_segment(segment, tolerance).swapped()
     :triangle(triangle, _) => other.nearest_to_polyhedron(triangle, tolerance).swapped()
-    :box(box) if other is :box(twin) and twin.axes == box.axes => box.nearest_to_parallel(twin)
+    :box(box) if other is :box(twin) and box.nearest_if_lined_up(twin, tolerance) is some(pair) =>
+      pair
     :box(box) => other.nearest_to_polyhedron(box, tolerance).swapped()
   }
 }

@@ -10,8 +10,10 @@ import ./space { Pair, Vector, precise_cross, shifted, tolerance_at, unit }
 // `axes` make. A box along the world's axes uses the world's frame, so that it's never rounded.
 pub data Cuboid { origin: Vector, axes: [Vector; 3], low: Vector, high: Vector }
 
+const world_axes: [Vector; 3] = [vec3(1, 0, 0), vec3(0, 1, 0), vec3(0, 0, 1)]
+
 pub fn Cuboid.aligned(low: Vector, high: Vector) -> Cuboid {
-  Cuboid { origin: Vector.zero(), axes: [vec3(1, 0, 0), vec3(0, 1, 0), vec3(0, 0, 1)], low, high }
+  Cuboid { origin: Vector.zero(), axes: world_axes, low, high }
 }
 
 // Returns none if the directions don't span a plane.
@@ -132,9 +134,43 @@ pub Cuboid is Convex {
   }
 }
 
+// Returns the closest pair of two boxes, in the middle of what they share, or none unless they're
+// lined up.
+pub fn Cuboid.nearest_if_lined_up(self, other: Cuboid, tolerance: F64) -> Pair? {
+  if @axes == other.axes { return @nearest_to_parallel(other) }
+  if (@high - @low).length_squared() >= (other.high - other.low).length_squared() {
+    nearest_in_frame_of(self, other, tolerance)
+  } else {
+    (try nearest_in_frame_of(other, self, tolerance)).swapped()
+  }
+}
+
+// The smaller box is the one that's fitted to the other's axes, since that moves its corners less.
+fn nearest_in_frame_of(larger: Cuboid, smaller: Cuboid, tolerance: F64) -> Pair? {
+  // The fitted box holds the real one, so for boxes that are apart, neither point is inside.
+  fitted = try smaller.fitted_to_axes_of(larger, tolerance)
+  second = smaller.nearest_to_point(larger.nearest_to_parallel(fitted).second)
+  Pair { first: larger.nearest_to_point(second), second }
+}
+
+// Returns the least box along the other's axes that holds this one, or none if turning this one to
+// those axes, in any order and sign, would move a corner by more than twice the tolerance.
+fn Cuboid.fitted_to_axes_of(self, other: Cuboid, tolerance: F64) -> Cuboid? {
+  half = (@high - @low) / 2.0
+  var spread = Vector.zero(), stray = Vector.zero()
+  for axis in 0..3 {
+    arm = other.along_axes(@axes[axis]).abs() * half.component(axis)
+    spread += arm
+    stray += arm - arm * world_axes[arm.dominant_axis()]
+    if stray.max_abs_component() > 2.0 * tolerance { return none }
+  }
+
+  Cuboid { origin: @center(), axes: other.axes, low: -spread, high: spread }
+}
+
 // Returns the closest pair of two boxes that have the same axes. Along each axis that's their
 // facing sides, or else the middle of the span that they share.
-pub fn Cuboid.nearest_to_parallel(self, other: Cuboid) -> Pair {
+fn Cuboid.nearest_to_parallel(self, other: Cuboid) -> Pair {
   offset = @to_local(other.origin)
   low = @low.max(other.low + offset)
   high = @high.min(other.high + offset)
