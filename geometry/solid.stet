@@ -135,9 +135,10 @@ fn Solid.overlap_spot(self, cores: Gap, other_radius: F64, contact: F64) -> Spot
 
 // Moves a spot to the point that the solids share. That's only a rounding away, but it may be the
 // very corner or edge that the spot just missed, as when the solids have a corner in common.
-// And where only a radius joins the cores, the spot hasn't yet allowed for the other's rounding.
 fn Solid.spot_moved_to(self, spot: Spot, point: Vector, other: Solid) -> Spot {
-  if spot.feature is :corner(_) { return Spot { ..spot, point } }
+  // Where only a radius joins the cores, the spot's name hasn't allowed for the other's rounding.
+  is_named = point == spot.point and (other.radius == 0.0 or spot.feature == :inside)
+  if is_named or spot.feature is :corner(_) { return Spot { ..spot, point } }
   if @radius == 0.0 {
     return Spot {
       point,
