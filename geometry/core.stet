@@ -9,25 +9,26 @@ import ./slab { Fit, Outlined, Slab }
 import ./space {
   Pair, Vector, are_within, compare, shifted, spacing_reach, tolerance_at, working_shift,
 }
-import ./span { are_mid_span, is_within, ordered, reach_of, runs_along }
+import ./span { are_mid_span, is_moderate, is_within, ordered, reach_of, runs_along }
 import ./triangle { Triangle, normal_of }
 
 part core_contact, core_separation, proofs/core, proofs/core_span
 
-// Each form has the numbers that the caller knows its corners by.
-type Form =
-  | point(Vector, Corner)
-  | segment(Segment, Corner, Corner)
-  | triangle(Triangle, [Corner; 3])
-  | box(Cuboid)
+type Form = point(Vector) | segment(Segment) | triangle(Triangle) | box(Cuboid)
 
 // Every bound for rounding goes by `reach`. A shape that has been slid keeps the rounding that it
 // was made with, so the functions that make a core take the `least_reach` that it may have.
-pub type Core { form: Form, pub readonly reach: F64, pub readonly corners: Corners }
+pub type Core {
+  form: Form,
+  numbers: [Corner; 3] = [0; 3],  // What the caller calls the form's corners. A box knows its own.
+  pub readonly reach: F64,
+  pub readonly corners: Corners,
+}
 
 pub fn Core.point(point: Vector, number: Corner, least_reach: F64 = 0.0) -> Core {
   corners = Corners.listed([point; 3], [number; 3])
-  Core { form: :point(point, number), reach: max(point.max_abs_component(), least_reach), corners }
+  reach = max(point.max_abs_component(), least_reach)
+  Core { form: :point(point), numbers: [number; 3], reach, corners }
 }
 
 // Makes a segment, or a point if it has no length.
@@ -50,7 +51,8 @@ pub fn Core.segment(
     return Core { ..Core.point(start, start_number, least_reach), corners }
   }
 
-  Core { form: :segment(Segment { start, end }, start_number, end_number), reach, corners }
+  numbers = [start_number, end_number, end_number]
+  Core { form: :segment(Segment { start, end }), numbers, reach, corners }
 }
 
 // Makes a triangle, or if it has collapsed, the segment or point that's left.
@@ -82,7 +84,8 @@ pub fn Core.triangle(corners: [Vector; 3], least_reach: F64 = 0.0) -> Core {
   }
 
   Core {
-    form: :triangle(Triangle { a: corners[a], b: corners[b], c: corners[c], normal }, [a, b, c]),
+    form: :triangle(Triangle { a: corners[a], b: corners[b], c: corners[c], normal }),
+    numbers: [a, b, c],
     reach,
     corners: given,
   }
@@ -126,14 +129,15 @@ pub fn Core.aligned_box(low: Vector, high: Vector, least_reach: F64 = 0.0) -> Co
   Core { ..Core.box(Cuboid.aligned(low, high), least_reach), corners: :aligned(low, high) }
 }
 
-pub fn Core.is_point(self) -> Bool { @form is :point(_, _) }
+pub fn Core.is_point(self) -> Bool { @form is :point(_) }
 
 // Returns true if the feature is one of the core's.
 pub spec fn Core.has(self, feature: Feature) -> Bool {
+  [a, b, c] = @numbers
   @corners.has(feature) or match @form {
-    :point(_, number) => feature == :corner(number)
-    :segment(_, start, end) => is_on_edge(feature, start, end)
-    :triangle(_, [a, b, c]) => feature == :face
+    :point(_) => feature == :corner(a)
+    :segment(_) => is_on_edge(feature, a, b)
+    :triangle(_) => feature == :face
       or is_on_edge(feature, a, b)
       or is_on_edge(feature, b, c)
       or is_on_edge(feature, c, a)
@@ -147,10 +151,10 @@ spec fn is_on_edge(feature: Feature, start: Corner, end: Corner) -> Bool {
 
 // If the core is a segment, returns the number of the end that the point is level with or beyond.
 pub fn Core.end_passed_by(self, point: Vector, tolerance: F64) -> Corner? {
-  :segment(segment, start, end) = @form else return none
+  :segment(segment) = @form else return none
   (from_start, from_end) = segment.margins(point)
   if min(from_start, from_end) > tolerance { return none }
-  if from_start <= from_end { start } else { end }
+  if from_start <= from_end { @numbers[0] } else { @numbers[1] }
 }
 
 // The closest spots of two shapes, and how far apart they are.
@@ -191,9 +195,9 @@ fn Gap.shifted(self, shift: Int) -> Gap {
 
 fn Core.shifted(self, shift: Int) -> Core {
   form: Form = match @form {
-    :point(point, number) => :point(shifted(point, shift), number)
-    :segment(segment, start, end) => :segment(segment.shifted(shift), start, end)
-    :triangle(triangle, numbers) => :triangle(triangle.shifted(shift), numbers)
+    :point(point) => :point(shifted(point, shift))
+    :segment(segment) => :segment(segment.shifted(shift))
+    :triangle(triangle) => :triangle(triangle.shifted(shift))
     :box(box) => :box(box.shifted(shift))
   }
 
@@ -217,9 +221,9 @@ fn Core.ordinary_runs_into(self, other: Core, corner: Vector) -> Bool {
 
 fn Form.each_edge(self, visit: fn(Segment)) {
   match self {
-    :point(_, _) => {}
-    :segment(segment, _, _) => visit(segment)
-    :triangle(triangle, _) => triangle.each_edge(visit)
+    :point(_) => {}
+    :segment(segment) => visit(segment)
+    :triangle(triangle) => triangle.each_edge(visit)
     :box(box) => box.each_edge(visit)
   }
 }
@@ -236,7 +240,7 @@ fn Form.meets_beyond(self, corner: Vector, edge: Segment, tolerance: F64) -> Boo
   // An edge from the corner always touches, and at a narrow angle rounding can put the pair far
   // along it. So only a span counts.
   match self {
-    :triangle(triangle, _) => [edge.start, edge.end].any(
+    :triangle(triangle) => [edge.start, edge.end].any(
       end => triangle.span_from_corner(Segment { start: corner, end }, tolerance) > near
     )
     // An edge this short is parallel to every side, so it has a span even if it points away.
@@ -270,9 +274,9 @@ fn gap_in_order(a: Core, b: Core) -> Gap {
 // Orders forms by kind, and then by position. It returns 0 only for two in the same place.
 fn Form.compare(self, other: Form) -> Int {
   match (self, other) {
-    (:point(a, _), :point(b, _)) => compare(a, b)
-    (:segment(a, _, _), :segment(b, _, _)) => compare_all([a.start, a.end], [b.start, b.end])
-    (:triangle(a, _), :triangle(b, _)) => compare_all([a.a, a.b, a.c], [b.a, b.b, b.c])
+    (:point(a), :point(b)) => compare(a, b)
+    (:segment(a), :segment(b)) => compare_all([a.start, a.end], [b.start, b.end])
+    (:triangle(a), :triangle(b)) => compare_all([a.a, a.b, a.c], [b.a, b.b, b.c])
     (:box(a), :box(b)) => compare_all(a.vectors(), b.vectors())
     else => @rank() - other.rank()
   }
@@ -288,18 +292,18 @@ fn compare_all<n>(a: [Vector; n], b: [Vector; n]) -> Int {
 
 fn Form.rank(self) -> Int {
   match self {
-    :point(_, _) => 0
-    :segment(_, _, _) => 1
-    :triangle(_, _) => 2
+    :point(_) => 0
+    :segment(_) => 1
+    :triangle(_) => 2
     :box(_) => 3
   }
 }
 
 fn Form.middle(self) -> Vector {
   match self {
-    :point(point, _) => point
-    :segment(segment, _, _) => segment.at(0.5)
-    :triangle(triangle, _) => triangle.center()
+    :point(point) => point
+    :segment(segment) => segment.at(0.5)
+    :triangle(triangle) => triangle.center()
     :box(box) => box.center()
   }
 }
@@ -307,9 +311,9 @@ fn Form.middle(self) -> Vector {
 // Returns the closest pair, whose first point is on this form.
 fn Form.nearest_to(self, other: Form, tolerance: F64) -> Pair {
   match self {
-    :point(point, _) => Pair { first: point, second: other.nearest_to_point(point) }
-    :segment(segment, _, _) => other.nearest_to_segment(segment, tolerance).swapped()
-    :triangle(triangle, _) => other.nearest_to_polyhedron(triangle, tolerance).swapped()
+    :point(point) => Pair { first: point, second: other.nearest_to_point(point) }
+    :segment(segment) => other.nearest_to_segment(segment, tolerance).swapped()
+    :triangle(triangle) => other.nearest_to_polyhedron(triangle, tolerance).swapped()
     :box(box) if other is :box(twin) and box.nearest_if_lined_up(twin, tolerance) is some(pair) =>
       pair
     :box(box) => other.nearest_to_polyhedron(box, tolerance).swapped()
@@ -318,27 +322,27 @@ fn Form.nearest_to(self, other: Form, tolerance: F64) -> Pair {
 
 fn Form.nearest_to_point(self, point: Vector) -> Vector {
   match self {
-    :point(own, _) => own
-    :segment(segment, _, _) => segment.nearest_to_point(point)
-    :triangle(triangle, _) => triangle.nearest_to_point(point)
+    :point(own) => own
+    :segment(segment) => segment.nearest_to_point(point)
+    :triangle(triangle) => triangle.nearest_to_point(point)
     :box(box) => box.nearest_to_point(point)
   }
 }
 
 fn Form.nearest_to_segment(self, other: Segment, tolerance: F64) -> Pair {
   match self {
-    :point(point, _) => Pair { first: point, second: other.nearest_to_point(point) }
-    :segment(segment, _, _) => segment.nearest_to_segment(other, tolerance)
-    :triangle(triangle, _) => triangle.nearest_to_segment(other, tolerance)
+    :point(point) => Pair { first: point, second: other.nearest_to_point(point) }
+    :segment(segment) => segment.nearest_to_segment(other, tolerance)
+    :triangle(triangle) => triangle.nearest_to_segment(other, tolerance)
     :box(box) => box.nearest_to_segment(other, tolerance)
   }
 }
 
 fn Form.nearest_to_polyhedron<P: Convex + Polyhedron>(self, other: P, tolerance: F64) -> Pair {
   match self {
-    :point(point, _) => Pair { first: point, second: other.nearest_to_point(point) }
-    :segment(segment, _, _) => other.nearest_to_segment(segment, tolerance).swapped()
-    :triangle(triangle, _) => search.nearest_pair(triangle, other, tolerance)
+    :point(point) => Pair { first: point, second: other.nearest_to_point(point) }
+    :segment(segment) => other.nearest_to_segment(segment, tolerance).swapped()
+    :triangle(triangle) => search.nearest_pair(triangle, other, tolerance)
     :box(box) => search.nearest_pair(box, other, tolerance)
   }
 }
@@ -354,9 +358,9 @@ fn Core.spot_within(self, point: Vector, tolerance: F64) -> Spot {
   claim @has(result.feature)
 
   match @form {
-    :point(own, number) => Spot { point: own, feature: :corner(number) }
-    :segment(segment, start, end) => segment.spot(point, start, end, tolerance)
-    :triangle(triangle, numbers) => triangle.spot(point, numbers, tolerance)
+    :point(own) => Spot { point: own, feature: :corner(@numbers[0]) }
+    :segment(segment) => segment.spot(point, @numbers[0], @numbers[1], tolerance)
+    :triangle(triangle) => triangle.spot(point, @numbers, tolerance)
     :box(box) => box.spot(point, tolerance)
   }
 }

@@ -96,23 +96,32 @@ fn way_out(a: Core, b: Core) -> Separation {
   claim a.has(result.first.feature) and b.has(result.second.feature)
 
   tolerance = tolerance_at(max(a.reach, b.reach))
-  Slab { direction, width } = slab.widest(a.form, b.form, tolerance)
-
-  // The points that meet are the closest pair after the slide. It goes a little too far, since a
-  // corner that rounding left in a face would meet it along an edge, or inside a box.
-  slide = direction * (tolerance / 2.0 - width)
-  slid = b.form.moved(slide)
-  var pair = a.form.nearest_to(slid, tolerance)
-  pair = a.form.drawn_to_corner(pair, slid, tolerance)
-  pair = slid.drawn_to_corner(pair.swapped(), a.form, tolerance).swapped()
+  (Slab { direction, width }, pair) = parting(a.form, b.form, tolerance)
 
   // The slide brings the rounding of both cores to each point, so they're named by one tolerance.
   Separation {
     distance: width,
     direction,
     first: a.spot_within(pair.first, tolerance),
-    second: b.spot_within(pair.second - slide, tolerance),
+    second: b.spot_within(pair.second, tolerance),
   }
+}
+
+// Returns the widest slab, and the points that meet once `b` is slid out by it.
+fn parting(a: Form, b: Form, tolerance: F64) -> (Slab, Pair) {
+  // Having a claim keeps the prover out of this body, which is too large for its callers' proofs.
+  claim identical(result.0, slab.widest(a, b, tolerance))
+
+  widest = slab.widest(a, b, tolerance)
+
+  // The points that meet are the closest pair after the slide. It goes a little too far, since a
+  // corner that rounding left in a face would meet it along an edge, or inside a box.
+  slide = widest.direction * (tolerance / 2.0 - widest.width)
+  slid = b.moved(slide)
+  var pair = a.nearest_to(slid, tolerance)
+  pair = a.drawn_to_corner(pair, slid, tolerance)
+  pair = slid.drawn_to_corner(pair.swapped(), a, tolerance).swapped()
+  (widest, Pair { ..pair, second: pair.second - slide })
 }
 
 // Across so small a gap, a short stretch beside a corner can pass for a parallel span. This moves a
@@ -133,9 +142,9 @@ fn Form.drawn_to_corner(self, pair: Pair, other: Form, tolerance: F64) -> Pair {
 
 fn Form.moved(self, step: Vector) -> Form {
   match self {
-    :point(point, number) => :point(point + step, number)
-    :segment(segment, start, end) => :segment(segment.moved(step), start, end)
-    :triangle(triangle, numbers) => :triangle(triangle.moved(step), numbers)
+    :point(point) => :point(point + step)
+    :segment(segment) => :segment(segment.moved(step))
+    :triangle(triangle) => :triangle(triangle.moved(step))
     :box(box) => :box(Cuboid { ..box, origin: box.origin + step })
   }
 }
@@ -143,23 +152,23 @@ fn Form.moved(self, step: Vector) -> Form {
 Form is Outlined {
   fn extent(self, direction: Vector) -> F64 {
     match self {
-      :point(point, _) => point.dot(direction)
-      :segment(segment, _, _) => segment.extent(direction)
-      :triangle(triangle, _) => triangle.extent(direction)
+      :point(point) => point.dot(direction)
+      :segment(segment) => segment.extent(direction)
+      :triangle(triangle) => triangle.extent(direction)
       :box(box) => box.extent(direction)
     }
   }
 
   fn each_normal(self, visit: fn(Vector)) {
     match self {
-      :point(_, _) | :segment(_, _, _) => {}
-      :triangle(triangle, _) => visit(triangle.normal)
+      :point(_) | :segment(_) => {}
+      :triangle(triangle) => visit(triangle.normal)
       :box(box) => for axis in box.axes { visit(axis) }
     }
   }
 
   fn segment_normal(self) -> Vector? {
-    :segment(segment, _, _) = self else return none
+    :segment(segment) = self else return none
     segment.any_normal()
   }
 

@@ -70,11 +70,10 @@ pub proof fn numbers_only_name(a: Vector, b: Vector, other: Core) {
 }
 
 spec fn is_renumbered(one: Core, two: Core) -> Bool {
-  identical(one.reach, two.reach) and match one.form {
-    :point(point, 0) => identical(two.form, :point(point, 0))
-    :point(point, 1) => identical(two.form, :point(point, 2))
-    :segment(segment, 0, 1) => identical(two.form, :segment(segment, 0, 2))
-    :segment(segment, 1, 0) => identical(two.form, :segment(segment, 2, 0))
+  identical(one.reach, two.reach) and identical(one.form, two.form) and match one.form {
+    :point(_) => (one.numbers[0], two.numbers[0]) is (0, 0) | (1, 2)
+    :segment(_) => (one.numbers[0], one.numbers[1], two.numbers[0], two.numbers[1]) is (0, 1, 0, 2)
+      | (1, 0, 2, 0)
     else => false
   }
 }
@@ -92,39 +91,29 @@ proof fn in_order_numbers_only_name(one: Core, two: Core, other: Core) {
   require is_renumbered(one, two)
 
   claim identical(gap_in_order(two, other), gap_in_order(one, other).with_corner_1_as_2())
-  claim if other.form.rank() <= one.form.rank() {
-    identical(
-      gap_in_order(other, two).swapped(),
-      gap_in_order(other, one).swapped().with_corner_1_as_2(),
-    )
-  }
+  claim identical(gap_in_order(other, two), gap_in_order(other, one).with_second_renumbered())
 
   unfold gap_in_order
-  numbers_move_no_point(one, two, other.form, tolerance_at(max(one.reach, other.reach)))
-  numbers_move_no_point(one, two, other.form, tolerance_at(max(other.reach, one.reach)))
+  unfold named_in_contact
+  way_out_numbers_only_name(one, two, other)
 }
 
-proof fn numbers_move_no_point(one: Core, two: Core, other: Form, tolerance: F64) {
-  require is_renumbered(one, two)
+spec fn Gap.with_second_renumbered(self) -> Gap { @swapped().with_corner_1_as_2().swapped() }
 
-  claim identical(one.form.nearest_to(other, tolerance), two.form.nearest_to(other, tolerance))
-  claim if other.rank() <= one.form.rank() {
-    identical(other.nearest_to(one.form, tolerance), other.nearest_to(two.form, tolerance))
-  }
-
-  unfold Form.nearest_to
-  if other is :segment(segment, _, _) { numbers_move_no_point_near(one, two, segment, tolerance) }
-}
-
-proof fn numbers_move_no_point_near(one: Core, two: Core, other: Segment, tolerance: F64) {
+proof fn way_out_numbers_only_name(one: Core, two: Core, other: Core) {
   require is_renumbered(one, two)
 
   claim identical(
-    one.form.nearest_to_segment(other, tolerance),
-    two.form.nearest_to_segment(other, tolerance),
+    way_out(two, other).undirected(),
+    way_out(one, other).undirected().with_corner_1_as_2(),
   )
 
-  unfold Form.nearest_to_segment
+  claim identical(
+    way_out(other, two).undirected(),
+    way_out(other, one).undirected().with_second_renumbered(),
+  )
+
+  unfold way_out
 }
 
 pub proof fn numbers_change_no_contact(a: Vector, b: Vector, other: Core, corner: Vector) {
@@ -152,11 +141,4 @@ proof fn ordinary_numbers_change_no_contact(one: Core, two: Core, other: Core, c
   claim other.ordinary_runs_into(one, corner) == other.ordinary_runs_into(two, corner)
 
   unfold Core.ordinary_runs_into
-  spec tolerance = tolerance_at(max(other.reach, one.reach))
-  prove every edge: Segment {
-    one.form.meets_beyond(corner, edge, tolerance) == two.form.meets_beyond(corner, edge, tolerance)
-  } by {
-    unfold Form.meets_beyond
-    numbers_move_no_point_near(one, two, edge, tolerance)
-  }
 }

@@ -3,9 +3,9 @@ part of core
 
 // Returns true if the core is this segment, with ends 0 and 1.
 pub spec fn Core.is_segment(self, line: Segment) -> Bool {
-  @form is :segment(own, start, end)
+  @form is :segment(own)
     and identical(own, line)
-    and edge_between(start, end) == :edge(0, 1)
+    and edge_between(@numbers[0], @numbers[1]) == :edge(0, 1)
     and identical(@reach, reach_of(line))
     and @corners.are_at(line.start, line.end)
 }
@@ -72,6 +72,11 @@ proof fn ordinary_gap_is_mid_span(a: Core, b: Core, a_line: Segment, b_line: Seg
     segment.mid_span_is_kept(a_line.at(0.5), a_line, b_line)
     segment.mid_span_is_kept(b_line.at(0.5), a_line, b_line)
     prove is_within(a_line.at(0.5) - b_line.at(0.5), 5e-11)
+    segment.is_not_tiny(b_line, a_line)
+    prove 0.0 <= max(a.reach, b.reach) <= 1e3
+    prove 0.0 <= contact_bound(a, b) <= 2e-11
+    segment.kept_point_is_on_edge(a_line, a_line.at(0.5), contact_bound(a, b))
+    segment.kept_point_is_on_edge(b_line, b_line.at(0.5), contact_bound(a, b))
   }
 }
 
@@ -100,6 +105,38 @@ proof fn in_order_gap_is_mid_span(a: Core, b: Core, a_line: Segment, b_line: Seg
   }
 
   short_pair_is_close(pair.swapped())
+  segment.is_not_tiny(a_line, b_line)
+  segment.is_not_tiny(b_line, a_line)
+  unfold named_in_contact
+  kept_spot_is_sure(a, a_line, pair.second, tolerance)
+  kept_spot_is_sure(b, b_line, pair.first, tolerance)
+  prove identical(gap_in_order(a, b).first.point, pair.second)
+  prove identical(gap_in_order(a, b).second.point, pair.first)
+  prove identical(gap_in_order(a, b).distance, pair.swapped().distance())
+}
+
+proof fn kept_spot_is_sure(core: Core, line: Segment, point: Vector, tolerance: F64) {
+  spec on_edge = Spot { point, feature: :edge(0, 1) }
+
+  require core.is_segment(line), line.keeps(point), is_within(point, 1001.0), is_moderate(line)
+  require 0.0 <= core.reach <= 1e3, 0.0 <= tolerance <= 1.9e-12
+
+  claim identical(core.spot(point), on_edge)
+  claim identical(core.sure_spot(on_edge, tolerance), on_edge)
+
+  segment.kept_point_is_on_edge(line, point, tolerance_at(core.reach))
+  prove 0.0 <= doubt * tolerance <= 8e-9
+  prove is_within(line.at(0.5), 1001.0)
+  prove identical(core.form.middle(), line.at(0.5))
+  prove 0.0 <= (point - line.at(0.5)).max_abs_component() <= 2100.0
+  limit_is_in_range(doubt * tolerance, (point - core.form.middle()).max_abs_component())
+  segment.kept_point_is_on_edge(line, point, core.limited(doubt * tolerance, point))
+}
+
+proof fn limit_is_in_range(margin: F64, offset: F64) {
+  require 0.0 <= margin <= 8e-9, 0.0 <= offset <= 2100.0
+
+  claim 0.0 <= min(margin, offset / 8.0) <= 8e-9
 }
 
 proof fn short_pair_is_close(pair: Pair) {
@@ -115,16 +152,16 @@ proof fn short_pair_is_close(pair: Pair) {
 }
 
 proof fn segments_go_to_their_routine(a: Form, b: Form, tolerance: F64) {
-  claim if a is :segment(a_line, _, _) and b is :segment(b_line, _, _) {
+  claim if a is :segment(a_line) and b is :segment(b_line) {
     identical(a.nearest_to(b, tolerance), b_line.nearest_to_segment(a_line, tolerance).swapped())
   }
 
   unfold Form.nearest_to
-  if a is :segment(a_line, _, _) { segment_goes_to_its_routine(b, a_line, tolerance) }
+  if a is :segment(a_line) { segment_goes_to_its_routine(b, a_line, tolerance) }
 }
 
 proof fn segment_goes_to_its_routine(form: Form, other: Segment, tolerance: F64) {
-  claim if form is :segment(line, _, _) {
+  claim if form is :segment(line) {
     identical(form.nearest_to_segment(other, tolerance), line.nearest_to_segment(other, tolerance))
   }
 

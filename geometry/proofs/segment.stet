@@ -335,10 +335,17 @@ proof fn near_points_are_level(p: Vector, q: Vector, axis: Vector) {
   claim (p.dot(axis) - q.dot(axis)).abs() <= 7e-7
 }
 
-// Returns true if the point is named as on the edge, and isn't moved to an end.
+// Returns true if the point is too far from both ends to be taken for one, or even to be in doubt.
 pub spec fn Segment.keeps(self, point: Vector) -> Bool {
-  tolerance = tolerance_at(reach_of(self))
-  not are_within(tolerance, point, @start) and not are_within(tolerance, point, @end)
+  not are_within(8e-9, point, @start) and not are_within(8e-9, point, @end)
+}
+
+// So it's named as on the edge by any tolerance up to that, and isn't moved.
+pub proof fn kept_point_is_on_edge(segment: Segment, point: Vector, tolerance: F64) {
+  require segment.keeps(point), 0.0 <= tolerance <= 8e-9
+
+  claim not are_within(tolerance, point, segment.start)
+    and not are_within(tolerance, point, segment.end)
 }
 
 // The middle of a span is too far from an end to be taken for it.
@@ -360,10 +367,10 @@ pub proof fn mid_span_is_kept(point: Vector, a: Segment, b: Segment) {
     b.start.dot(axis),
     b.end.dot(axis),
   )
-  are_apart(point, a.start, axis, reach_of(a))
-  are_apart(point, a.end, axis, reach_of(a))
-  are_apart(point, b.start, axis, reach_of(b))
-  are_apart(point, b.end, axis, reach_of(b))
+  are_apart(point, a.start, axis)
+  are_apart(point, a.end, axis)
+  are_apart(point, b.start, axis)
+  are_apart(point, b.end, axis)
 }
 
 proof fn middle_is_clear(place: F64, a: F64, b: F64, c: F64, d: F64) {
@@ -379,13 +386,15 @@ proof fn middle_is_clear(place: F64, a: F64, b: F64, c: F64, d: F64) {
   prove low + 2e-4 <= place <= high - 2e-4
 }
 
-proof fn are_apart(p: Vector, q: Vector, axis: Vector, reach: F64) {
-  require is_within(p, 1001.0), is_within(q, 1001.0), is_within(axis, 2001.0), 0.0 <= reach <= 1e3
+proof fn are_apart(p: Vector, q: Vector, axis: Vector) {
+  require is_within(p, 1001.0), is_within(q, 1001.0), is_within(axis, 2001.0)
   require (p.dot(axis) - q.dot(axis)).abs() >= 1e-4
 
-  claim not are_within(tolerance_at(reach), p, q)
+  claim not are_within(8e-9, p, q)
 
-  if is_within(p - q, 1e-10) { near_points_are_level(p, q, axis) }
+  dot_is_linear(p, q, axis)
+  prove if are_within(8e-9, p, q) { is_within(p - q, 1e-8) }
+  prove if is_within(p - q, 1e-8) { (p - q).dot(axis).abs() <= 7e-5 }
 }
 
 // A point that's a rounding away from the middle of a span is in the middle too.
