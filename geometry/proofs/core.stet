@@ -124,7 +124,7 @@ pub proof fn numbers_change_no_contact(a: Vector, b: Vector, other: Core, corner
   claim other.runs_into(one, corner) == other.runs_into(two, corner)
 
   unfold Core.runs_into
-  ordinary_numbers_change_no_contact(one, two, other, corner)
+  ordinary_numbers_change_no_contact(one, two, other, corner)  // Most cores aren't rescaled.
   shift = working_shift(max(one.reach, other.reach))
   ordinary_numbers_change_no_contact(
     one.shifted(shift),

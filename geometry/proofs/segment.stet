@@ -393,8 +393,6 @@ proof fn are_apart(p: Vector, q: Vector, axis: Vector) {
   claim not are_within(8e-9, p, q)
 
   dot_is_linear(p, q, axis)
-  prove if are_within(8e-9, p, q) { is_within(p - q, 1e-8) }
-  prove if is_within(p - q, 1e-8) { (p - q).dot(axis).abs() <= 7e-5 }
 }
 
 // A point that's a rounding away from the middle of a span is in the middle too.

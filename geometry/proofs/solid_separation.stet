@@ -23,7 +23,7 @@ pub proof fn separation_agrees(a: Solid, b: Solid) {
   claim agrees_with(separation(a, b), gap_between(a, b))
 
   unfold separation
-  in_order_separation_agrees(a, b)
+  in_order_separation_agrees(a, b)  // The pair may be in order already.
 
   // The pair may be worked out in the other order, and its gap is the same in both.
   in_order_separation_agrees(b, a)
