@@ -1,5 +1,4 @@
 // The names of features where a shape touches another that's far larger.
-import arrays
 import closest { Feature, Shape, Spot, Vector, between, separation }
 import random { Rng }
 import vectors { vec3 }
@@ -146,7 +145,8 @@ fn placed(recipe: Recipe, frame: Frame) -> Recipe {
   }
 
   (low, high) = (recipe.corners[0], recipe.corners[7])
-  axes = arrays.map(recipe.frame.axes, axis => frame.place(axis))
+  [x, y, z] = recipe.frame.axes
+  axes = [frame.place(x), frame.place(y), frame.place(z)]
   half_size = if recipe.kind == :box { (high - low) / 2.0 } else { recipe.half_size }
   Recipe.turned_box(Frame { origin: frame.place(low.mix(high, 0.5)), axes }, half_size)
 }
