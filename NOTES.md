@@ -29,8 +29,9 @@ None.
 - In `between`, a segment that passes through a box reports the middle of the part inside.
 - Where a sphere or a capsule overlaps another shape, the shared point that `between` gives is on the shortest line from its center or axis to the other shape, or to that shape's center or axis, in the middle of the part that's in both.
 - The rim where a capsule's cap meets its side belongs to the cap.
-- A point that's within about 2e-15 of a corner, an edge or a rim, as a share of its own shape's largest coordinate, is named as on it. Where two shapes share the point, a corner's or an edge's bound is a share of the largest coordinate of both, and so it is in the separation of shapes that overlap, not counting a radius. The separation of those that touch or overlap so also takes a corner where they meet from up to 1.1e-13 away.
-- Where shapes touch, not counting a radius, and the point that `between` finds is within 7e-12 of their largest coordinate from a smaller feature, it gives the separation's points and features. But a shape that's itself as small as those bounds isn't named by a corner just for that.
+- A point that's within about 2e-15 of a corner, an edge or a rim, as a share of its own shape's largest coordinate, is named as on it. For a corner or an edge, it's a share of the largest coordinate of both shapes wherever they have the same point, and in the separation of shapes that overlap, not counting a radius. A separation that isn't positive, not counting a radius, also takes a corner where the shapes meet from up to 1.1e-13 away.
+- Where shapes only touch, not counting a radius, and `between` finds a point that's near a smaller feature but not on it, it gives the separation's points and features. Near means within 7e-12 of their largest coordinate.
+- In `between`, those wider bounds reach no further than an eighth of the way to a shape's middle, except to leave `:inside`. So a small part on a vast floor isn't named by a corner all over.
 - A shared point is `:inside` a sphere or a capsule only if it's deeper than the bound for touching, and the shapes overlap by twice that bound.
 - A flat box is named by its low side, whichever side the other shape is on, unless rule 8 names a corner that's a rounding above that side.
 - Of two corners in the same place, the lower number is named. The middle one of three corners in line is never named, as it's part of the edge between the other two. But rule 8 names one that's within about 4e-15 of an end, and not exactly in line.

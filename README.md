@@ -76,7 +76,7 @@ The smallest feature that holds a point is the one named. An edge is named by it
 Making a shape fails with `closest.Invalid` for a NaN, a number beyond ±1e300 (which leaves room for the distance to fit in a float), a negative size, or box axes that are zero or parallel. A query can't fail.
 
 ## Special cases
-- **Touching or overlapping.** Boxes, spheres and capsules are solid. `between` gives a distance of 0, and both shapes get the same point. For the depth, use `separation`. Where that's 0, neither query names `:inside`, and both name the face, edge or corner that's touched, however much larger the other shape is.
+- **Touching or overlapping.** Boxes, spheres and capsules are solid. `between` gives a distance of 0, and both shapes get the same point. For the depth, use `separation`. Where that's 0, neither query names `:inside`, however much larger one shape is. They name the face, edge or corner that's touched, to within the rounding of both shapes.
 - **Meeting at a corner.** If two shapes have a corner at exactly the same coordinates, and nothing else in common, both points are exactly there, and each shape names that corner. That holds however narrow the angle, until the shapes count as parallel. It covers points, segments, triangles and boxes made by `Shape.box`, collapsed or not, but not the middle one of three corners in line, which is part of an edge.
 - **Parallel.** Segments and capsules report the middle of their shared span, with each other or alongside an edge or a face.
 - **Lined up.** Boxes whose axes are parallel, in any order, sign or length, report the middle of the edge, face or space that they share. Each names its features by its own axes. They count as lined up if turning the smaller one to the other's axes would move its corners by no more than about 4e-15 of the largest coordinate.
@@ -85,11 +85,11 @@ Making a shape fails with `closest.Invalid` for a NaN, a number beyond ±1e300 (
 - **Points are less exact than the distance.** They're always on their shapes and the gap apart, but where edges or faces are at a shallow angle, many pairs are equally near to within rounding, and any of those may be reported. So an answer that's exactly at a corner can come back a little way along an edge, and be named as on that edge.
 
 ## Speed
-On one core of a server, `between` takes 20 to 60 ns among points, spheres, segments and capsules, 50 to 180 ns for one of those against a triangle or a box, and 400 to 500 ns among triangles and boxes. Two boxes with the same axes take 90 ns. bench/main.stet prints the whole table. For `between` it reads only the distance, and using the points and features too adds up to 20 ns.
+On one core of a server, `between` takes 20 to 60 ns among points, spheres, segments and capsules, 50 to 180 ns for one of those against a triangle or a box, and 400 to 500 ns among triangles and boxes. Two boxes with the same axes take 90 ns. bench/main.stet prints the whole table. For `between` it reads only the distance, and using the points and features too adds up to 20 ns. Naming the point where boxes overlap adds about 30 ns more.
 
 `separation` takes 50 to 120 ns, 90 to 270 ns and 500 to 750 ns on those three groups, where few of the shapes overlap. Where most do, it takes 50 to 150 ns, 100 to 500 ns and 1.2 to 2.3 µs, and 0.8 µs for two boxes with the same axes.
 
-A slide takes from 25 ns for a point to 150 ns for a turned box. A shape takes about 420 bytes, so queries are slower in a scene that doesn't fit in the processor's cache.
+A slide takes from 25 ns for a point to 150 ns for a turned box. A shape takes about 450 bytes, so queries are slower in a scene that doesn't fit in the processor's cache.
 
 ## What's proved, and what's tested
 The geometry is almost all tested, and not proved. That goes for these rules:
@@ -114,7 +114,7 @@ Proved of `between`, for shapes that haven't been slid:
 
 The bound for touching is partly proved. Once `between` has measured a gap, and the largest coordinate of any corner or center, it reports 0 for a gap of up to 1.4e-14 of that coordinate, and the gap itself from 1.43e-14. That covers a largest coordinate from 1e-50 to 1e50. The two measurements are only tested.
 
-The tests compare every pair of kinds with an exact model in big integers (tests/exact.tests), on generated shapes that are needles or slivers, nearly parallel, just touching or sharing a corner, and from 1e-323 to 1e295 in size. That checks the distance, that overlapping shapes are never called clear, and that each point is on the feature that's named for it and not on that feature's border (tests/answers.tests). The model also checks turned boxes whose two directions are as little as 3e-15 from parallel. That shapes which meet only at a corner name it is only tested, with the model saying which pairs those are (tests/corners.tests). Other tests cover the borders between a triangle's regions, the middle that lined-up boxes share (tests/lined_up.tests), the bounds for touching, parallel and collapsed shapes, and that scaling both shapes by a power of two changes no choice of point or feature.
+The tests compare every pair of kinds with an exact model in big integers (tests/exact.tests), on generated shapes that are needles or slivers, nearly parallel, just touching or sharing a corner, and from 1e-323 to 1e295 in size. That checks the distance, that overlapping shapes are never called clear, and that each point is on the feature that's named for it and not on that feature's border (tests/answers.tests). The model also checks turned boxes whose two directions are as little as 3e-15 from parallel. That shapes which meet only at a corner name it is only tested, with the model saying which pairs those are (tests/corners.tests). Other tests cover the borders between a triangle's regions, the middle that lined-up boxes share (tests/lined_up.tests), the bounds for touching, parallel and collapsed shapes, and that scaling both shapes by a power of two changes no choice of point or feature. That a touched shape is never `:inside`, and that a corner or an edge is named beside a far longer shape, are only tested too (tests/contacts.tests).
 
 The model judges `separation` on those same shapes, and on ones that overlap deeply or by a hair (tests/way_out.tests). That checks the depth, the direction and its length, the points, and that no feature is `:inside`. Its middles, its bound for touching, its answers for collapsed shapes and common corners, and that its numbers are finite are only tested too.
 

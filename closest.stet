@@ -62,6 +62,7 @@ pub type Shape { solid: Solid, given: Given, given_reach: F64, travel: Travel = 
 
   claim @solid.radius == @given.radius()
 
+// The shape keeps its first reach, since its numbers keep that rounding wherever it's slid.
 fn Shape.as_given(given: Given, solid: Solid) -> Shape {
   proved require solid.radius == given.radius()
   proved require every part: Feature {
@@ -72,7 +73,7 @@ fn Shape.as_given(given: Given, solid: Solid) -> Shape {
 }
 
 // The numbers that a shape was made from, before any travel. Every slide starts from these, since
-// the solid has lost whatever collapsed, and what collapses depends on where the shape stands.
+// the solid has lost whatever collapsed, and a shape may have collapsed only where it stands.
 type Given =
   | point(Vector)
   | segment(Vector, Vector)
