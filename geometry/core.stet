@@ -165,13 +165,15 @@ pub fn Gap.swapped(self) -> Gap { Gap { distance: @distance, first: @second, sec
 
 // Returns the same answer for a first shape, a segment, whose corner 1 is known as corner 2.
 pub spec fn Gap.with_corner_1_as_2(self) -> Gap {
-  feature: Feature = match @first.feature {
+  Gap { ..self, first: Spot { ..@first, feature: corner_1_as_2(@first.feature) } }
+}
+
+pub spec fn corner_1_as_2(feature: Feature) -> Feature {
+  match feature {
     :corner(1) => :corner(2)
     :edge(0, 1) => :edge(0, 2)
-    else => @first.feature
+    else => feature
   }
-
-  Gap { ..self, first: Spot { ..@first, feature } }
 }
 
 // Returns the largest gap that counts as touching. It's more than all the rounding in a query, so
