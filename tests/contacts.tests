@@ -51,6 +51,12 @@ test "one that meets a triangle only on an edge names that" {
   expect_contact(tile, rail, vec3(1, 1, 0), :edge(1, 2), :edge(0, 1))
 }
 
+test "one that meets a triangle only at a corner, nearly along an edge, names the corner" {
+  facet = Shape.triangle(vec3(0, 0, 0), vec3(-3, -2, 3), vec3(2, 3, -1))
+  rail = Shape.segment(vec3(-62, -42, 63), vec3(56, 38, -57))
+  expect_contact(facet, rail, vec3(-3, -2, 3), :corner(1), :edge(0, 1))
+}
+
 test "a box on a floor that's far too large to measure it against keeps the middle of its face" {
   floor = Shape.box(vec3(-1e15, -1e15, -100), vec3(1e15, 1e15, 0))
   expect between(unit_box(), floor).first == spot(0.5, 0.5, 0, :box_face(:low_z))

@@ -4,7 +4,7 @@ import random { Rng }
 import vectors { vec3 }
 import ./answers { corners_of, expect_exact_answer }
 import ./exact { hull_distance }
-import ./helpers { gap, is_near }
+import ./helpers { expect_gap, gap, is_near, spot }
 import ./scenes { Frame, Kind, Recipe, any_vector, box_corners, small }
 
 fn expect_meeting(a: Shape, b: Shape, point: Vector, on_a: Feature, on_b: Feature) {
@@ -47,6 +47,13 @@ test "parallel segments with an end in common report the middle of their span" {
   a = Shape.segment(vec3(0, 0, 0), vec3(8, 0, 0))
   b = Shape.segment(vec3(0, 0, 0), vec3(4, 0, 0))
   expect_meeting(a, b, vec3(2, 0, 0), :edge(0, 1), :edge(0, 1))
+}
+
+test "so do ones whose span is only 1e-12 long" {
+  a = Shape.segment(vec3(0, 0, 0), vec3(1, 0, 0))
+  b = Shape.segment(vec3(0, 0, 0), vec3(1e-12, 0, 0))
+  middle = spot(5e-13, 0, 0, :edge(0, 1))
+  expect_gap(a, b, gap(0, middle, middle), error: 5e-14)
 }
 
 test "boxes with a face in common report its middle" {

@@ -1,8 +1,8 @@
 // Separations whose answers are known.
-import closest { Separation, Shape, Spot, Vector, separation }
+import closest { Separation, Shape, Spot, Vector, between, separation }
 import random { Rng }
 import vectors { vec3 }
-import ./helpers { is_near, spot }
+import ./helpers { expect_near, gap, is_near, spot }
 import ./scenes { Frame, Kind, Recipe, any_vector, small }
 
 fn expect_separation(a: Shape, b: Shape, distance: F64, direction: Vector, spots: [Spot; 2]) {
@@ -47,6 +47,16 @@ test "a segment that's only a little way through goes back out" {
 test "a point in a box leaves by the nearest face" {
   spots = [spot(1, 2, 4, :box_face(:high_z)), spot(1, 2, 3.5, :corner(0))]
   expect_separation(cube(), Shape.point(vec3(1, 2, 3.5)), -0.5, vec3(0, 0, 1), spots)
+}
+
+test "so does a short segment far from the origin, and both queries report its middle" {
+  box = Shape.box(vec3(1000, 0, 0), vec3(1004, 4, 4))
+  pin = Shape.segment(vec3(1001, 2, 3.5), vec3(1001.125, 2, 3.5))
+  middle = spot(1001.0625, 2, 3.5, :edge(0, 1))
+  shared = gap(0, spot(1001.0625, 2, 3.5, :inside), middle)
+  for found in [between(box, pin), between(pin, box).swapped()] { expect_near(found, shared) }
+  spots = [spot(1001.0625, 2, 4, :box_face(:high_z)), middle]
+  expect_separation(box, pin, -0.5, vec3(0, 0, 1), spots)
 }
 
 test "boxes with the same axes report the middle of what they share after the slide" {

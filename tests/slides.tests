@@ -1,5 +1,5 @@
 // Slides whose answers are known.
-import closest { Shape, Spot, Vector, between, separation }
+import closest { Feature, Shape, Spot, Vector, between, separation }
 import vectors { vec3 }
 import ./helpers { expect_gap, gap, is_near, spot }
 
@@ -139,6 +139,13 @@ test "a small slide isn't lost after a large one" {
   expect between(slid, plate()).first.point == vec3(0.25, 0, 0)
 }
 
+test "nor is one that comes before a long way out and back" {
+  out = vec3(1e17, 0, 0)
+  slid = Shape.point(vec3(0, 0, 0)).slid_by(vec3(0.25, 0, 0)).slid_by(out).slid_by(-out)
+  expected = gap(0.75, spot(0.25, 0, 0, :corner(0)), spot(1, 0, 0, :corner(0)))
+  expect_gap(slid, Shape.point(vec3(1, 0, 0)), expected)
+}
+
 const home = vec3(-100.0, -100, 0)
 
 test "parallel segments that are slid toward the origin keep their middle" {
@@ -182,4 +189,30 @@ test "a gap that counts where the shapes were made still counts at the origin" {
   dot = Shape.point(vec3(100.25, 0.25, 1e-11))
   expected = gap(1e-11, spot(0.25, 0.25, 0, :face), spot(0.25, 0.25, 1e-11, :corner(0)))
   expect_gap(far_tile.slid_by(step), dot.slid_by(step), expected)
+}
+
+const from_afar = vec3(-1000.0, -1000, 0)
+
+test "a triangle that's typed in line keeps the rounding that it was made with, as a segment" {
+  flat = Shape.triangle(vec3(1000.1, 1000, 0), vec3(1000.3, 1000.2, 0), vec3(1000.5, 1000.4, 0))
+  expected = gap(0, spot(0.2, 0.1, 0, :edge(0, 2)), spot(0.2, 0.1, 0, :corner(0)))
+  expect_gap(flat.slid_by(from_afar), Shape.point(vec3(0.2, 0.1, 0)), expected)
+}
+
+test "so does a triangle that repeats a corner" {
+  (a, b) = (vec3(1000.1, 1000, 0), vec3(1000.3, 1000.2, 0))
+  (flat, edge) = each(
+    (Shape.triangle(a, a, b), Feature.edge(0, 2)),
+    (Shape.triangle(a, b, b), Feature.edge(0, 1)),
+  )
+
+  expected = gap(0, spot(0.2, 0.1, 0, edge), spot(0.2, 0.1, 0, :corner(0)))
+  expect_gap(flat.slid_by(from_afar), Shape.point(vec3(0.2, 0.1, 0)), expected)
+}
+
+test "a distant box that's slid by its gap touches, corner to corner" {
+  box = Shape.box(vec3(300, 400, 500), vec3(301, 401, 501))
+  found = separation(tile(), box)
+  expected = gap(0, spot(0, 1, 0, :corner(2)), spot(0, 1, 0, :corner(0)))
+  expect_gap(tile(), box.slid_by(found.direction * -found.distance), expected)
 }
