@@ -7,9 +7,9 @@ import ./search { Convex, Polyhedron }
 import ./segment { Segment }
 import ./slab { Fit, Outlined, Slab }
 import ./space {
-  Pair, Vector, are_within, compare, shifted, spacing_reach, tolerance_at, working_shift,
+  Pair, Vector, are_near, compare, scaled, spacing_reach, tolerance_at, working_power,
 }
-import ./span { are_mid_span, is_moderate, is_within, ordered, reach_of, runs_along }
+import ./span { are_mid_span, is_moderate, is_bounded_by, ordered, reach_of, runs_along }
 import ./triangle { Triangle, normal_of }
 
 part core_contact, core_separation, proofs/core, proofs/core_span
@@ -68,11 +68,11 @@ pub fn Core.triangle(corners: [Vector; 3], least_reach: F64 = 0.0) -> Core {
 
   furthest = corners[0].abs().max(corners[1].abs()).max(corners[2].abs())
   reach = max(furthest.max_abs_component(), least_reach)
-  shift = working_shift(reach)
+  power = working_power(reach)
   var working = corners, tolerance = tolerance_at(reach)
-  if shift != 0 {
-    for edit corner in working { corner = shifted(corner, shift) }
-    tolerance = tolerance_at(spacing_reach(reach).ldexp(shift))
+  if power != 0 {
+    for edit corner in working { corner = scaled(corner, power) }
+    tolerance = tolerance_at(spacing_reach(reach).ldexp(power))
   }
 
   [a, b, c] = base_first(working)
@@ -96,7 +96,7 @@ pub fn Core.triangle(corners: [Vector; 3], least_reach: F64 = 0.0) -> Core {
 fn is_middle(corner: Vector, a: Vector, b: Vector, tolerance: F64) -> Bool {
   (from_a, to_b) = (corner - a, b - corner)
   if from_a.cross(to_b) == Vector.zero() and from_a.dot(to_b) > 0.0 { return true }
-  not are_within(2.0 * tolerance, corner, a) and not are_within(2.0 * tolerance, corner, b)
+  not are_near(2.0 * tolerance, corner, a) and not are_near(2.0 * tolerance, corner, b)
 }
 
 // Returns the corners' numbers, starting with the ends of the longest edge. A tie goes to the lower
@@ -181,37 +181,37 @@ pub spec fn corner_1_as_2(feature: Feature) -> Feature {
 pub fn contact_bound(a: Core, b: Core) -> F64 { 8.0 * tolerance_at(max(a.reach, b.reach)) }
 
 pub fn gap_between(a: Core, b: Core) -> Gap {
-  shift = working_shift(max(a.reach, b.reach))
-  if shift == 0 { return ordinary_gap(a, b) }
+  power = working_power(max(a.reach, b.reach))
+  if power == 0 { return ordinary_gap(a, b) }
 
-  ordinary_gap(a.shifted(shift), b.shifted(shift)).shifted(-shift)
+  ordinary_gap(a.scaled(power), b.scaled(power)).scaled(-power)
 }
 
-fn Gap.shifted(self, shift: Int) -> Gap {
+fn Gap.scaled(self, power: Int) -> Gap {
   Gap {
-    distance: @distance.ldexp(shift),
-    first: Spot { ..@first, point: shifted(@first.point, shift) },
-    second: Spot { ..@second, point: shifted(@second.point, shift) },
+    distance: @distance.ldexp(power),
+    first: Spot { ..@first, point: scaled(@first.point, power) },
+    second: Spot { ..@second, point: scaled(@second.point, power) },
   }
 }
 
-fn Core.shifted(self, shift: Int) -> Core {
+fn Core.scaled(self, power: Int) -> Core {
   form: Form = match @form {
-    :point(point) => :point(shifted(point, shift))
-    :segment(segment) => :segment(segment.shifted(shift))
-    :triangle(triangle) => :triangle(triangle.shifted(shift))
-    :box(box) => :box(box.shifted(shift))
+    :point(point) => :point(scaled(point, power))
+    :segment(segment) => :segment(segment.scaled(power))
+    :triangle(triangle) => :triangle(triangle.scaled(power))
+    :box(box) => :box(box.scaled(power))
   }
 
-  Core { ..self, form, reach: spacing_reach(@reach).ldexp(shift) }
+  Core { ..self, form, reach: spacing_reach(@reach).ldexp(power) }
 }
 
 // Given a corner of both cores, returns true if an edge of this one meets the other somewhere else
 // too, or would by the bound for parallel.
 pub fn Core.runs_into(self, other: Core, corner: Vector) -> Bool {
-  shift = working_shift(max(@reach, other.reach))
-  if shift == 0 { return @ordinary_runs_into(other, corner) }
-  @shifted(shift).ordinary_runs_into(other.shifted(shift), shifted(corner, shift))
+  power = working_power(max(@reach, other.reach))
+  if power == 0 { return @ordinary_runs_into(other, corner) }
+  @scaled(power).ordinary_runs_into(other.scaled(power), scaled(corner, power))
 }
 
 fn Core.ordinary_runs_into(self, other: Core, corner: Vector) -> Bool {
@@ -235,7 +235,7 @@ fn Form.meets_beyond(self, corner: Vector, edge: Segment, tolerance: F64) -> Boo
   // The middle of a stretch that ends this near the corner would be named as on the corner anyway.
   near = 2.0 * tolerance
   pair = @nearest_to_segment(edge, tolerance)
-  if not are_within(near, corner, edge.nearest_to_point(corner)) {
+  if not are_near(near, corner, edge.nearest_to_point(corner)) {
     return pair.distance() <= tolerance
   }
 

@@ -49,9 +49,9 @@ fn Core.limited(self, tolerance: F64, point: Vector) -> F64 {
 pub fn Core.feature_at(self, point: Vector, other_reach: F64) -> Feature {
   claim @has(result)
 
-  shift = working_shift(@reach)
-  if shift == 0 { return @ordinary_feature_at(point, other_reach) }
-  @shifted(shift).ordinary_feature_at(shifted(point, shift), other_reach.ldexp(shift))
+  power = working_power(@reach)
+  if power == 0 { return @ordinary_feature_at(point, other_reach) }
+  @scaled(power).ordinary_feature_at(scaled(point, power), other_reach.ldexp(power))
 }
 
 fn Core.ordinary_feature_at(self, point: Vector, other_reach: F64) -> Feature {

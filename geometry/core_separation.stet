@@ -25,9 +25,9 @@ pub fn Core.compare(self, other: Core) -> Int { @form.compare(other.form) }
 
 // Returns the direction for cores that are apart, and that have to keep the points in `gap`.
 pub fn direction_across(a: Core, b: Core, gap: Gap) -> Vector {
-  shift = working_shift(max(a.reach, b.reach))
-  if shift == 0 { return ordinary_direction_across(a, b, gap.pair()) }
-  ordinary_direction_across(a.shifted(shift), b.shifted(shift), gap.shifted(shift).pair())
+  power = working_power(max(a.reach, b.reach))
+  if power == 0 { return ordinary_direction_across(a, b, gap.pair()) }
+  ordinary_direction_across(a.scaled(power), b.scaled(power), gap.scaled(power).pair())
 }
 
 // A slide that's this far off the best direction loses only 1.1e-14 of its length.
@@ -41,7 +41,7 @@ fn ordinary_direction_across(a: Core, b: Core, pair: Pair) -> Vector {
   // A pair that's closest only to within rounding can be askew. The direction follows it if it can,
   // but above all it has to be a real way out.
   joining = pair.direction()
-  if are_within(harmless_turn, joining, fit.direction) { joining } else { fit.direction }
+  if are_near(harmless_turn, joining, fit.direction) { joining } else { fit.direction }
 }
 
 // Returns the separation of the cores of solids that touch or overlap, given the gap between them.
@@ -49,11 +49,11 @@ fn ordinary_direction_across(a: Core, b: Core, pair: Pair) -> Vector {
 pub fn separation(a: Core, b: Core, gap: Gap) -> Separation {
   claim a.has(result.first.feature) and b.has(result.second.feature)
 
-  shift = working_shift(max(a.reach, b.reach))
-  if shift == 0 { return ordinary_separation(a, b, gap) }
+  power = working_power(max(a.reach, b.reach))
+  if power == 0 { return ordinary_separation(a, b, gap) }
 
-  found = ordinary_separation(a.shifted(shift), b.shifted(shift), gap.shifted(shift))
-  directed(found.undirected().shifted(-shift), found.direction)
+  found = ordinary_separation(a.scaled(power), b.scaled(power), gap.scaled(power))
+  directed(found.undirected().scaled(-power), found.direction)
 }
 
 fn ordinary_separation(a: Core, b: Core, gap: Gap) -> Separation {
@@ -130,7 +130,7 @@ fn Form.drawn_to_corner(self, pair: Pair, other: Form, tolerance: F64) -> Pair {
   var best = pair, limit = pair.distance() + tolerance
   @each_edge(
     edge => for corner in [edge.start, edge.end] {
-      if are_within(64.0 * tolerance, corner, pair.first) {
+      if are_near(64.0 * tolerance, corner, pair.first) {
         drawn = Pair { first: corner, second: other.nearest_to_point(corner) }
         if drawn.distance() < limit { (best, limit) = (drawn, drawn.distance()) }
       }

@@ -4,7 +4,7 @@ import vectors { vec3 }
 import ./feature { Corner, Spot }
 import ./search { Convex, Polyhedron }
 import ./segment { Segment }
-import ./space { Pair, Vector, precise_cross, shifted, tolerance_at, unit }
+import ./space { Pair, Vector, precise_cross, scaled, tolerance_at, unit }
 
 // The box holds the points from `low` to `high` in the frame that `origin` and the three unit
 // `axes` make. A box along the world's axes uses the world's frame, so that it's never rounded.
@@ -29,15 +29,15 @@ pub fn Cuboid.turned(center: Vector, half_size: Vector, x_axis: Vector, y_axis: 
 
 // Scales a direction by a power of two, which doesn't turn it as a division's rounding would.
 fn near_unit(direction: Vector) -> Vector {
-  shifted(direction, -direction.max_abs_component().frexp().1)
+  scaled(direction, -direction.max_abs_component().frexp().1)
 }
 
-pub fn Cuboid.shifted(self, shift: Int) -> Cuboid {
+pub fn Cuboid.scaled(self, power: Int) -> Cuboid {
   Cuboid {
     ..self,
-    origin: shifted(@origin, shift),
-    low: shifted(@low, shift),
-    high: shifted(@high, shift),
+    origin: scaled(@origin, power),
+    low: scaled(@low, power),
+    high: scaled(@high, power),
   }
 }
 
@@ -115,8 +115,8 @@ pub Cuboid is Convex {
     @origin.dot(direction) + (furthest.x + furthest.y + furthest.z)
   }
 
-  // The box is where three slabs meet, one for each axis. The squared distance from a point to the
-  // box is the sum of its squared distances to them.
+  // A *band* is the space between two opposite sides, and the box is where its three bands meet.
+  // The squared distance from a point to the box is the sum of its squared distances to them.
   fn nearest_to_segment(self, other: Segment, tolerance: F64) -> Pair {
     start = @to_local(other.start)
     step = @along_axes(other.direction())
@@ -181,16 +181,16 @@ fn Cuboid.nearest_to_parallel(self, other: Cuboid) -> Pair {
   }
 }
 
-// The fractions of a segment at which its line enters and leaves a slab. Outside them, its squared
-// distance from the slab is `weight` times the square of how far outside it is.
+// The fractions of a segment at which its line enters and leaves a band. Outside them, its squared
+// distance from the band is `weight` times the square of how far outside it is.
 type Crossing { enter: F64, leave: F64, weight: F64 }
 
 type Axis = Int where 0 <= it < 3
 
 // The box runs from `low` to `high`, and the segment from 0 to `step`.
 fn Crossing.new(axis: Axis, low: Vector, high: Vector, step: Vector, tolerance: F64) -> Crossing {
-  // A segment that's parallel to the slab is as near to it at one place as at any other.
-  if is_parallel_to_slab(axis, low, high, step, tolerance) {
+  // A segment that's parallel to the band is as near to it at one place as at any other.
+  if is_parallel_to_band(axis, low, high, step, tolerance) {
     return Crossing { enter: -F64.infinity(), leave: F64.infinity(), weight: 0.0 }
   }
 
@@ -205,7 +205,7 @@ fn Crossing.new(axis: Axis, low: Vector, high: Vector, step: Vector, tolerance: 
 
 // Returns true if moving the ends of the segment, or else the corners of the box, by the tolerance
 // could make the two parallel.
-fn is_parallel_to_slab(
+fn is_parallel_to_band(
   axis: Axis,
   low: Vector,
   high: Vector,
@@ -215,9 +215,9 @@ fn is_parallel_to_slab(
   rise = step.component(axis).abs()
   if rise <= 2.0 * tolerance { return true }
 
-  // Of a longer segment, only the rise while it crosses one of the other slabs counts, which is
+  // Of a longer segment, only the rise while it crosses one of the other bands counts, which is
   // `slope * width`. But a slope also brings it nearer by up to `height * slope * slope` outside
-  // that slab, which is what counts if the box is thin. Both are multiplied here by `run` squared.
+  // that band, which is what counts if the box is thin. Both are multiplied here by `run` squared.
   height = max(max(low.component(axis), -high.component(axis)), 0.0) + rise
   [(axis + 1) % 3, (axis + 2) % 3].any(other => {
     run = step.component(other).abs()
@@ -238,13 +238,13 @@ fn nearest_fractions(crossings: [Crossing; 3]) -> (F64, F64) {
     return (ahead.enter.clamp(0, 1), min(ahead.leave, behind.leave).clamp(0, 1))
   }
 
-  // The line leaves one slab before it enters another, so it passes the edge where they meet. A sum
+  // The line leaves one band before it enters another, so it passes the edge where they meet. A sum
   // of weighted squares is least at the weighted mean.
   moment = ahead.weight * ahead.enter + behind.weight * behind.leave
   weight = ahead.weight + behind.weight
   var fraction = moment / weight
 
-  // If it's outside the third slab there, it passes a corner instead.
+  // If it's outside the third band there, it passes a corner instead.
   within_third = fraction.clamp(third.enter, third.leave)
   if within_third != fraction {
     fraction = (moment + third.weight * within_third) / (weight + third.weight)

@@ -1,9 +1,9 @@
 // Closest points on a straight segment.
 import ./feature { Corner, Spot, edge_between }
 import ./search { Convex }
-import ./space { Pair, Vector, are_within, shifted, tolerance_at, unit }
+import ./space { Pair, Vector, are_near, scaled, tolerance_at, unit }
 import ./span {
-  are_mid_span, is_mid_span, is_moderate, is_within, reach_of, runs_along, share_a_span,
+  are_mid_span, is_mid_span, is_moderate, is_bounded_by, reach_of, runs_along, share_a_span,
   shared_span,
 }
 
@@ -12,8 +12,8 @@ part proofs/segment
 // The two ends may be the same point.
 pub data Segment { start: Vector, end: Vector }
 
-pub fn Segment.shifted(self, shift: Int) -> Segment {
-  Segment { start: shifted(@start, shift), end: shifted(@end, shift) }
+pub fn Segment.scaled(self, power: Int) -> Segment {
+  Segment { start: scaled(@start, power), end: scaled(@end, power) }
 }
 
 pub fn Segment.moved(self, step: Vector) -> Segment {
@@ -104,7 +104,7 @@ fn fraction_of(part: F64, whole: F64) -> F64 {
 
 // Names a point of the segment, given the numbers of its ends.
 pub fn Segment.spot(self, point: Vector, start: Corner, end: Corner, tolerance: F64) -> Spot {
-  if are_within(tolerance, point, @start) { return Spot { point: @start, feature: :corner(start) } }
-  if are_within(tolerance, point, @end) { return Spot { point: @end, feature: :corner(end) } }
+  if are_near(tolerance, point, @start) { return Spot { point: @start, feature: :corner(start) } }
+  if are_near(tolerance, point, @end) { return Spot { point: @end, feature: :corner(end) } }
   Spot { point, feature: edge_between(start, end) }
 }

@@ -6,7 +6,7 @@ import ./corners
 import ./feature { Feature, Spot, smaller_of }
 import ./segment { Segment }
 import ./space { Vector, compare_numbers, tolerance_at }
-import ./span { are_mid_span, is_within, runs_along }
+import ./span { are_mid_span, is_bounded_by, runs_along }
 
 part proofs/solid, proofs/solid_separation
 

@@ -13,14 +13,15 @@ pub fn spacing_reach(reach: F64) -> F64 { max(reach, F64.smallest_normal()) }
 
 // The formulas multiply up to four lengths, which could overflow or vanish for a very large or
 // small shape. This returns the power of two to scale such a shape by, and 0 for an ordinary one.
-pub fn working_shift(reach: F64) -> Int {
+pub fn working_power(reach: F64) -> Int {
   if 1e-50 <= reach <= 1e50 { 0 } else { -spacing_reach(reach).frexp().1 }
 }
 
-// Multiplies by 2^shift, which rounds nothing unless the result is subnormal.
-pub fn shifted(vector: Vector, shift: Int) -> Vector { vector.map(part => part.ldexp(shift)) }
+// Multiplies by 2^power, which rounds nothing unless the result is subnormal.
+pub fn scaled(vector: Vector, power: Int) -> Vector { vector.map(part => part.ldexp(power)) }
 
-pub fn are_within(tolerance: F64, a: Vector, b: Vector) -> Bool {
+// Returns true if the points are no further apart than the tolerance.
+pub fn are_near(tolerance: F64, a: Vector, b: Vector) -> Bool {
   (a - b).length_squared() <= tolerance * tolerance
 }
 

@@ -66,10 +66,11 @@ pub spec fn reach_of(segment: Segment) -> F64 {
 }
 
 pub spec fn is_moderate(segment: Segment) -> Bool {
-  is_within(segment.start, 1e3) and is_within(segment.end, 1e3)
+  is_bounded_by(segment.start, 1e3) and is_bounded_by(segment.end, 1e3)
 }
 
-pub spec fn is_within(v: Vector, most: F64) -> Bool {
+// Returns true if no coordinate is larger in size than `most`.
+pub spec fn is_bounded_by(v: Vector, most: F64) -> Bool {
   v.x.abs() <= most and v.y.abs() <= most and v.z.abs() <= most
 }
 

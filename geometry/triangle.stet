@@ -2,7 +2,7 @@
 import ./feature { Corner, Spot, edge_between }
 import ./search { Convex, Polyhedron, Search }
 import ./segment { Segment }
-import ./space { Pair, Vector, are_within, shifted }
+import ./space { Pair, Vector, are_near, scaled }
 
 // A triangle that hasn't collapsed. Its longest edge, the *base*, runs from `a` to `b`, so only
 // those two corners can be sharp. `normal` has a length of 1, and seen from its side the corners
@@ -19,8 +19,8 @@ pub fn normal_of(a: Vector, b: Vector, c: Vector, tolerance: F64) -> Vector? {
   normal / normal.length()
 }
 
-pub fn Triangle.shifted(self, shift: Int) -> Triangle {
-  Triangle { ..self, a: shifted(@a, shift), b: shifted(@b, shift), c: shifted(@c, shift) }
+pub fn Triangle.scaled(self, power: Int) -> Triangle {
+  Triangle { ..self, a: scaled(@a, power), b: scaled(@b, power), c: scaled(@c, power) }
 }
 
 pub fn Triangle.moved(self, step: Vector) -> Triangle {
@@ -162,7 +162,7 @@ fn Triangle.span_over_face(
   tolerance: F64,
 ) -> (F64, F64)? {
   // A face that's smaller than the tolerance is no nearer than its edges, and its walls may vanish.
-  if are_within(tolerance, @a, @b) { return none }
+  if are_near(tolerance, @a, @b) { return none }
 
   [base, b_slope, a_slope] = edge_walls
   [a_end, b_end] = @end_walls()
@@ -181,13 +181,13 @@ fn Triangle.span_over_face(
 // Names a point of the triangle, given the numbers of `a`, `b` and `c`.
 pub fn Triangle.spot(self, point: Vector, numbers: [Corner; 3], tolerance: F64) -> Spot {
   for i, corner in [@a, @b, @c] {
-    if are_within(tolerance, point, corner) {
+    if are_near(tolerance, point, corner) {
       return Spot { point: corner, feature: :corner(numbers[i]) }
     }
   }
 
   for i, edge in @edges() {
-    if are_within(tolerance, point, edge.nearest_to_point(point)) {
+    if are_near(tolerance, point, edge.nearest_to_point(point)) {
       return Spot { point, feature: edge_between(numbers[i], numbers[(i + 1) % 3]) }
     }
   }

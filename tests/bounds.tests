@@ -24,10 +24,10 @@ fn shape_at_axis(kind: Kind, depth: F64) -> Recipe {
 
 test "a gap under 1.4e-14 of the largest coordinate is touching, and one that's just over isn't" {
   (first, second) = (each(Kind.all), each(Kind.all))
-  for shift in [0, 20, -20, 900, -900] {
+  for power in [0, 20, -20, 900, -900] {
     for (a_depth, b_depth) in [(2.0, 2.0), (2.0, 100.0), (100.0, 2.0)] {
-      a = shape_at_axis(first, -a_depth).scaled(shift)
-      b = shape_at_axis(second, b_depth).scaled(shift)
+      a = shape_at_axis(first, -a_depth).scaled(power)
+      b = shape_at_axis(second, b_depth).scaled(power)
       reach = max(a.reach(), b.reach())
       expect closest.distance(a.shape(), b.moved(vec3(1.39e-14 * reach, 0, 0)).shape()) == 0
       expect closest.distance(a.shape(), b.moved(vec3(1.46e-14 * reach, 0, 0)).shape()) > 0
@@ -37,10 +37,10 @@ test "a gap under 1.4e-14 of the largest coordinate is touching, and one that's 
 
 test "so is a depth" {
   (first, second) = (each(Kind.box, :turned_box, :sphere, :capsule), each(Kind.all))
-  for shift in [0, 20, -20, 900, -900] {
+  for power in [0, 20, -20, 900, -900] {
     for (a_depth, b_depth) in [(2.0, 2.0), (2.0, 100.0), (100.0, 2.0)] {
-      a = shape_at_axis(first, -a_depth).scaled(shift)
-      b = shape_at_axis(second, b_depth).scaled(shift)
+      a = shape_at_axis(first, -a_depth).scaled(power)
+      b = shape_at_axis(second, b_depth).scaled(power)
       reach = max(a.reach(), b.reach())
       touch = separation(a.shape(), b.moved(vec3(-1.39e-14 * reach, 0, 0)).shape())
       expect touch.distance == 0 and touch.first.point == touch.second.point

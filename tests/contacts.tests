@@ -108,8 +108,8 @@ test "a shape that rests on a far larger one agrees with the exact model" (seed:
     for second in Kind.all {
       (a, b, inward) = resting_scene(edit rng, first, second)
       depth = 3e-14 * rng.normal() * F64(rng.below(2)) * max(a.reach(), b.reach())
-      shift = if rng.chance(0.7) { 0 } else { rng.between(-1074, 900) }
-      expect_exact_answer(a.scaled(shift), b.moved(inward * depth).scaled(shift))
+      power = if rng.chance(0.7) { 0 } else { rng.between(-1074, 900) }
+      expect_exact_answer(a.scaled(power), b.moved(inward * depth).scaled(power))
     }
   }
 }

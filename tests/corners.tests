@@ -115,7 +115,7 @@ fn sparse_vector(edit rng: Rng) -> Vector {
   any_vector(edit rng).map(part => if rng.chance(0.25) { 0.0 } else { part })
 }
 
-fn any_shift(edit rng: Rng) -> Int {
+fn any_power(edit rng: Rng) -> Int {
   if rng.chance(0.5) { 0 } else { rng.between(-1074, 960) }
 }
 
@@ -134,10 +134,10 @@ test "shapes that the model says meet only at a corner name it, however narrow t
         (axis + lean) * small(edit rng, 2)
       })
 
-      shift = any_shift(edit rng)
-      a = shape_from(edit rng, first, tip, edges[0], edges[1]).scaled(shift)
-      b = shape_from(edit rng, second, tip, edges[2], edges[3]).scaled(shift)
-      corner = tip.map(x => x.ldexp(shift))
+      power = any_power(edit rng)
+      a = shape_from(edit rng, first, tip, edges[0], edges[1]).scaled(power)
+      b = shape_from(edit rng, second, tip, edges[2], edges[3]).scaled(power)
+      corner = tip.map(x => x.ldexp(power))
 
       // They're parallel if moving two corners by about 2e-15 each would close the gap.
       parallel = 4.2e-15 * max(max(a.reach(), b.reach()), F64.smallest_normal())
@@ -162,7 +162,7 @@ test "so do shapes on opposite sides of a corner, however collapsed or unlike in
   for first in kinds {
     for second in kinds {
       for _ in 0..10 {
-        (a_unit, b_unit) = (F64(1).ldexp(any_shift(edit rng)), F64(1).ldexp(any_shift(edit rng)))
+        (a_unit, b_unit) = (F64(1).ldexp(any_power(edit rng)), F64(1).ldexp(any_power(edit rng)))
         tip = sparse_vector(edit rng) * min(a_unit, b_unit)
         way = any_vector(edit rng)
         steps = [a_unit, a_unit, -b_unit, -b_unit].map(unit => thin_step(edit rng) * way * unit)
@@ -195,9 +195,9 @@ test "a segment that runs from a corner along or through a shape reports the mid
 
       length = F64(rng.between(1, 8)) / 4.0
       rod = shape_from(edit rng, :segment, tip, across * length, Vector.zero())
-      shift = rng.between(-900, 900) * rng.below(2)
-      found = between(part.scaled(shift).shape(), rod.scaled(shift).shape())
-      miss = found.first.point.map(x => x.ldexp(-shift)) - (tip + across * min(length, 1.0) / 2.0)
+      power = rng.between(-900, 900) * rng.below(2)
+      found = between(part.scaled(power).shape(), rod.scaled(power).shape())
+      miss = found.first.point.map(x => x.ldexp(-power)) - (tip + across * min(length, 1.0) / 2.0)
       expect found.distance == 0 and miss.length() <= 1e-9 * (tip.length() + 1.0)
     }
   }

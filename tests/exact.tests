@@ -11,16 +11,16 @@ type Mix { numerator: Exact, denominator: Integer, corners: List<Exact> }
 // The points are read to this many bits of the largest coordinate, which is far more than it has.
 const bits = 80
 
-fn shift_for(points: [Vector]) -> Int {
+fn power_for(points: [Vector]) -> Int {
   largest = points.map(point => point.max_abs_component()).max() else panic("no points")
   bits - largest.frexp().1
 }
 
 pub fn hull_distance(first: [Vector], second: [Vector]) -> F64 {
-  shift = shift_for(first + second)
+  power = power_for(first + second)
 
   // The hulls are as far apart as the hull of their differences is from the origin.
-  differences = first.flat_map(a => second.map(b => Exact.of(a, shift).minus(Exact.of(b, shift))))
+  differences = first.flat_map(a => second.map(b => Exact.of(a, power).minus(Exact.of(b, power))))
   var nearest = nearest_mix(differences[..1])
   loop {
     // Take the corner that lies furthest back toward the origin, until none is any help.
@@ -35,7 +35,7 @@ pub fn hull_distance(first: [Vector], second: [Vector]) -> F64 {
   }
 
   squared = nearest.numerator.dot(nearest.numerator).divide_to_float(nearest.denominator.pow(2))
-  (squared else panic("a denominator is never 0")).sqrt().ldexp(-shift)
+  (squared else panic("a denominator is never 0")).sqrt().ldexp(-power)
 }
 
 // Returns the nearest point to the origin in the hull of up to four corners, given that it needs
@@ -100,17 +100,17 @@ pub fn signed_distance(first: [Vector], second: [Vector]) -> F64 {
 
   // The slide takes the origin to the nearest face of the hull of their differences, and each of
   // its faces runs along two of their edges. If it has no face, it has no depth.
-  shift = shift_for(first + second)
-  (a, b) = (Hull.of(first, shift), Hull.of(second, shift))
+  power = power_for(first + second)
+  (a, b) = (Hull.of(first, power), Hull.of(second, power))
   edges = a.edges + b.edges
   normals = edges.flat_map(one => edges.map(other => one.cross(other)))
-  -(normals.filter_map(normal => b.slide_past(a, normal)).min() else 0.0).ldexp(-shift)
+  -(normals.filter_map(normal => b.slide_past(a, normal)).min() else 0.0).ldexp(-power)
 }
 
 type Hull { corners: List<Exact>, edges: List<Exact> }
 
-fn Hull.of(points: [Vector], shift: Int) -> Hull {
-  given = points.map(point => Exact.of(point, shift))
+fn Hull.of(points: [Vector], power: Int) -> Hull {
+  given = points.map(point => Exact.of(point, power))
   if given.size <= 3 {
     sides = List.filled_by(given.size, i => given[i].minus(given[(i + 1) % given.size]))
     return Hull { corners: given, edges: sides }
@@ -158,12 +158,12 @@ fn Exact.share_of(self, part: Integer) -> F64 {
   F64(part.sign()) * squared.sqrt()
 }
 
-fn Exact.of(point: Vector, shift: Int) -> Exact {
-  Exact { x: whole(point.x, shift), y: whole(point.y, shift), z: whole(point.z, shift) }
+fn Exact.of(point: Vector, power: Int) -> Exact {
+  Exact { x: whole(point.x, power), y: whole(point.y, power), z: whole(point.z, power) }
 }
 
-fn whole(number: F64, shift: Int) -> Integer {
-  Integer.from_float(number.ldexp(shift)) else panic("a coordinate isn't finite")
+fn whole(number: F64, power: Int) -> Integer {
+  Integer.from_float(number.ldexp(power)) else panic("a coordinate isn't finite")
 }
 
 fn Exact.minus(self, b: Exact) -> Exact { Exact { x: @x.sub(b.x), y: @y.sub(b.y), z: @z.sub(b.z) } }

@@ -28,10 +28,10 @@ test "so does the answer for shapes of any size, or of very different sizes" (se
       (a, b) = scene(edit rng, first, second)
 
       // Besides the ends of the range, these are around where the package starts to rescale.
-      shifts = [rng.between(-1074, 960), rng.between(-1074, -1010), 960, 165, -165, 0]
-      a_shift = shifts[rng.below(6)]
-      b_shift = if rng.chance(0.6) { a_shift } else { shifts[rng.below(6)] }
-      expect_exact_answer(a.scaled(a_shift), b.scaled(b_shift))
+      powers = [rng.between(-1074, 960), rng.between(-1074, -1010), 960, 165, -165, 0]
+      a_power = powers[rng.below(6)]
+      b_power = if rng.chance(0.6) { a_power } else { powers[rng.below(6)] }
+      expect_exact_answer(a.scaled(a_power), b.scaled(b_power))
     }
   }
 }
@@ -112,11 +112,11 @@ test "a change of units changes no choice of point or feature" (seed: u64) {
     for second in Kind.all {
       (a, b) = scene(edit rng, first, second)
       expected = between(a.shape(), b.shape())
-      for shift in [-700, -30, 30, 700] {
-        found = between(a.scaled(shift).shape(), b.scaled(shift).shape())
-        expect found.distance == expected.distance.ldexp(shift)
+      for power in [-700, -30, 30, 700] {
+        found = between(a.scaled(power).shape(), b.scaled(power).shape())
+        expect found.distance == expected.distance.ldexp(power)
         for (spot, unscaled) in [(found.first, expected.first), (found.second, expected.second)] {
-          expect spot.point == unscaled.point.map(x => x.ldexp(shift))
+          expect spot.point == unscaled.point.map(x => x.ldexp(power))
           expect spot.feature == unscaled.feature
         }
       }

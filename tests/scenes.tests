@@ -43,14 +43,14 @@ pub fn Recipe.shape(self) -> Shape {
   }
 }
 
-// Returns the same shape, with every length multiplied by 2^shift.
-pub fn Recipe.scaled(self, shift: Int) -> Recipe {
+// Returns the same shape, with every length multiplied by 2^power.
+pub fn Recipe.scaled(self, power: Int) -> Recipe {
   Recipe {
     ..self,
-    corners: @corners.map(corner => corner.map(x => x.ldexp(shift))),
-    radius: @radius.ldexp(shift),
-    frame: Frame { ..@frame, origin: @frame.origin.map(x => x.ldexp(shift)) },
-    half_size: @half_size.map(x => x.ldexp(shift)),
+    corners: @corners.map(corner => corner.map(x => x.ldexp(power))),
+    radius: @radius.ldexp(power),
+    frame: Frame { ..@frame, origin: @frame.origin.map(x => x.ldexp(power)) },
+    half_size: @half_size.map(x => x.ldexp(power)),
   }
 }
 

@@ -26,7 +26,7 @@ fn any_step(edit rng: Rng, recipe: Recipe) -> Vector {
   }
 }
 
-fn any_shift(edit rng: Rng) -> Int {
+fn any_power(edit rng: Rng) -> Int {
   if rng.chance(0.7) { 0 } else { rng.between(-1074, 890) }
 }
 
@@ -45,9 +45,9 @@ test "a slid shape agrees with the exact model, and further out with one that's 
   for first in Kind.all {
     for second in Kind.all {
       var (a, b) = any_scene(edit rng, first, second)
-      shift = any_shift(edit rng)
-      step = any_step(edit rng, a).map(x => x.ldexp(shift))
-      (a, b) = (a.scaled(shift), b.scaled(shift))
+      power = any_power(edit rng)
+      step = any_step(edit rng, a).map(x => x.ldexp(power))
+      (a, b) = (a.scaled(power), b.scaled(power))
       if rng.chance(0.7) { b = b.moved(step) }
       expect_exact_answer(a.slid_by(step), b)
       expect_exact_answer(a.moved(step), b)
@@ -65,9 +65,9 @@ test "sliding both shapes by the same vector keeps their signed distance" (seed:
   for first in Kind.all {
     for second in Kind.all {
       var (a, b) = any_scene(edit rng, first, second)
-      shift = any_shift(edit rng)
-      step = any_step(edit rng, a).map(x => x.ldexp(shift))
-      (a, b) = (a.scaled(shift), b.scaled(shift))
+      power = any_power(edit rng)
+      step = any_step(edit rng, a).map(x => x.ldexp(power))
+      (a, b) = (a.scaled(power), b.scaled(power))
       before = separation(a.shape(), b.shape()).distance
       after = separation(a.shape().slid_by(step), b.shape().slid_by(step)).distance
       sizes = [a, b, a.moved(step), b.moved(step)].map(recipe => max(recipe.reach(), recipe.radius))

@@ -13,8 +13,8 @@ test "the way out of an overlap agrees with the exact model, at any size" (seed:
   for first in Kind.all {
     for second in Kind.all {
       (a, b) = overlapping_scene(edit rng, first, second)
-      shift = if rng.chance(0.7) { 0 } else { rng.between(-1074, 960) }
-      expect_exact_separation(a.scaled(shift), b.scaled(shift))
+      power = if rng.chance(0.7) { 0 } else { rng.between(-1074, 960) }
+      expect_exact_separation(a.scaled(power), b.scaled(power))
     }
   }
 }
@@ -154,12 +154,12 @@ test "a change of units changes no choice of direction, point or feature" (seed:
     for second in Kind.all {
       (a, b) = overlapping_scene(edit rng, first, second)
       expected = separation(a.shape(), b.shape())
-      for shift in [-700, -30, 30, 700] {
-        found = separation(a.scaled(shift).shape(), b.scaled(shift).shape())
-        expect found.distance == expected.distance.ldexp(shift)
+      for power in [-700, -30, 30, 700] {
+        found = separation(a.scaled(power).shape(), b.scaled(power).shape())
+        expect found.distance == expected.distance.ldexp(power)
         expect found.direction == expected.direction
         for (spot, unscaled) in [(found.first, expected.first), (found.second, expected.second)] {
-          expect spot.point == unscaled.point.map(x => x.ldexp(shift))
+          expect spot.point == unscaled.point.map(x => x.ldexp(power))
           expect spot.feature == unscaled.feature
         }
       }

@@ -7,9 +7,9 @@ pub proof fn gap_is_symmetric(a: Core, b: Core) {
   unfold gap_between
   ordinary_gap_is_symmetric(a, b)
 
-  // Cores that are rescaled get the same shift in either order.
-  shift = working_shift(max(a.reach, b.reach))
-  ordinary_gap_is_symmetric(a.shifted(shift), b.shifted(shift))
+  // Cores are rescaled by the same power in either order.
+  power = working_power(max(a.reach, b.reach))
+  ordinary_gap_is_symmetric(a.scaled(power), b.scaled(power))
 }
 
 proof fn ordinary_gap_is_symmetric(a: Core, b: Core) {
@@ -34,8 +34,8 @@ pub proof fn features_belong(a: Core, b: Core) {
   ordinary_features_belong(a, b)  // Most cores aren't rescaled.
 
   // Rescaling a core doesn't change its features.
-  shift = working_shift(max(a.reach, b.reach))
-  ordinary_features_belong(a.shifted(shift), b.shifted(shift))
+  power = working_power(max(a.reach, b.reach))
+  ordinary_features_belong(a.scaled(power), b.scaled(power))
 }
 
 proof fn ordinary_features_belong(a: Core, b: Core) {
@@ -65,8 +65,8 @@ pub proof fn numbers_only_name(a: Vector, b: Vector, other: Core) {
   spec one = Core.segment(a, b, 0, 1)
   spec two = Core.segment(a, b, 0, 2)
   ordinary_numbers_only_name(one, two, other)
-  shift = working_shift(max(one.reach, other.reach))
-  ordinary_numbers_only_name(one.shifted(shift), two.shifted(shift), other.shifted(shift))
+  power = working_power(max(one.reach, other.reach))
+  ordinary_numbers_only_name(one.scaled(power), two.scaled(power), other.scaled(power))
 }
 
 spec fn is_renumbered(one: Core, two: Core) -> Bool {
@@ -125,12 +125,12 @@ pub proof fn numbers_change_no_contact(a: Vector, b: Vector, other: Core, corner
 
   unfold Core.runs_into
   ordinary_numbers_change_no_contact(one, two, other, corner)  // Most cores aren't rescaled.
-  shift = working_shift(max(one.reach, other.reach))
+  power = working_power(max(one.reach, other.reach))
   ordinary_numbers_change_no_contact(
-    one.shifted(shift),
-    two.shifted(shift),
-    other.shifted(shift),
-    shifted(corner, shift),
+    one.scaled(power),
+    two.scaled(power),
+    other.scaled(power),
+    scaled(corner, power),
   )
 }
 

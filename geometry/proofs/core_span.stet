@@ -15,7 +15,7 @@ pub proof fn segment_stays_one(a: Vector, b: Vector, other: Segment) {
 
   claim Core.segment(a, b, 0, 1).is_segment(ordered(a, b))
 
-  segment.is_not_tiny(ordered(a, b), other)
+  segment.are_moderate_and_share_a_span(ordered(a, b), other)
   prove a != b
   prove identical(max(a.max_abs_component(), b.max_abs_component()), reach_of(ordered(a, b)))
   prove tolerance_at(reach_of(ordered(a, b))) <= 2e-12
@@ -32,10 +32,10 @@ pub spec fn has_mid_span_spots(gap: Gap, a: Segment, b: Segment, error: F64) -> 
 
 // Returns true if the points are in range, and are close together if the distance is tiny.
 pub spec fn is_consistent(gap: Gap) -> Bool {
-  is_within(gap.first.point, 1001.0)
-    and is_within(gap.second.point, 1001.0)
+  is_bounded_by(gap.first.point, 1001.0)
+    and is_bounded_by(gap.second.point, 1001.0)
     and 0.0 <= gap.distance <= 1e4
-    and (gap.distance > 2e-11 or is_within(gap.first.point - gap.second.point, 5e-11))
+    and (gap.distance > 2e-11 or is_bounded_by(gap.first.point - gap.second.point, 5e-11))
 }
 
 pub proof fn parallel_gap_is_mid_span(a: Core, b: Core, a_line: Segment, b_line: Segment) {
@@ -48,8 +48,8 @@ pub proof fn parallel_gap_is_mid_span(a: Core, b: Core, a_line: Segment, b_line:
     and is_consistent(gap_between(a, b))
 
   unfold gap_between
-  segment.is_not_tiny(a_line, b_line)
-  segment.is_not_tiny(b_line, a_line)
+  segment.are_moderate_and_share_a_span(a_line, b_line)
+  segment.are_moderate_and_share_a_span(b_line, a_line)
   ordinary_gap_is_mid_span(a, b, a_line, b_line)
 }
 
@@ -66,13 +66,13 @@ proof fn ordinary_gap_is_mid_span(a: Core, b: Core, a_line: Segment, b_line: Seg
   in_order_gap_is_mid_span(a, b, a_line, b_line)
   in_order_gap_is_mid_span(b, a, b_line, a_line)
   if a.form.compare(b.form) == 0 {
-    segment.is_not_tiny(a_line, b_line)
+    segment.are_moderate_and_share_a_span(a_line, b_line)
     prove a_line.start == b_line.start and a_line.end == b_line.end
     segment.half_way_is_mid_span(a_line, b_line)
     segment.mid_span_is_kept(a_line.at(0.5), a_line, b_line)
     segment.mid_span_is_kept(b_line.at(0.5), a_line, b_line)
-    prove is_within(a_line.at(0.5) - b_line.at(0.5), 5e-11)
-    segment.is_not_tiny(b_line, a_line)
+    prove is_bounded_by(a_line.at(0.5) - b_line.at(0.5), 5e-11)
+    segment.are_moderate_and_share_a_span(b_line, a_line)
     prove 0.0 <= max(a.reach, b.reach) <= 1e3
     prove 0.0 <= contact_bound(a, b) <= 2e-11
     segment.kept_point_is_on_edge(a_line, a_line.at(0.5), contact_bound(a, b))
@@ -105,8 +105,8 @@ proof fn in_order_gap_is_mid_span(a: Core, b: Core, a_line: Segment, b_line: Seg
   }
 
   short_pair_is_close(pair.swapped())
-  segment.is_not_tiny(a_line, b_line)
-  segment.is_not_tiny(b_line, a_line)
+  segment.are_moderate_and_share_a_span(a_line, b_line)
+  segment.are_moderate_and_share_a_span(b_line, a_line)
   unfold named_in_contact
   kept_spot_is_sure(a, a_line, pair.second, tolerance)
   kept_spot_is_sure(b, b_line, pair.first, tolerance)
@@ -118,7 +118,7 @@ proof fn in_order_gap_is_mid_span(a: Core, b: Core, a_line: Segment, b_line: Seg
 proof fn kept_spot_is_sure(core: Core, line: Segment, point: Vector, tolerance: F64) {
   spec on_edge = Spot { point, feature: :edge(0, 1) }
 
-  require core.is_segment(line), line.keeps(point), is_within(point, 1001.0), is_moderate(line)
+  require core.is_segment(line), line.keeps(point), is_bounded_by(point, 1001.0), is_moderate(line)
   require 0.0 <= core.reach <= 1e3, 0.0 <= tolerance <= 1.9e-12
 
   claim identical(core.spot(point), on_edge)
@@ -126,7 +126,7 @@ proof fn kept_spot_is_sure(core: Core, line: Segment, point: Vector, tolerance: 
 
   segment.kept_point_is_on_edge(line, point, tolerance_at(core.reach))
   prove 0.0 <= doubt * tolerance <= 8e-9
-  prove is_within(line.at(0.5), 1001.0)
+  prove is_bounded_by(line.at(0.5), 1001.0)
   prove identical(core.form.middle(), line.at(0.5))
   prove 0.0 <= (point - line.at(0.5)).max_abs_component() <= 2100.0
   limit_is_in_range(doubt * tolerance, (point - core.form.middle()).max_abs_component())
@@ -140,15 +140,16 @@ proof fn limit_is_in_range(margin: F64, offset: F64) {
 }
 
 proof fn short_pair_is_close(pair: Pair) {
-  require is_within(pair.first, 1001.0), is_within(pair.second, 1001.0)
+  require is_bounded_by(pair.first, 1001.0), is_bounded_by(pair.second, 1001.0)
 
   claim 0.0 <= pair.distance() <= 1e4
   claim if not (pair.distance() > 2e-11) {
-    is_within(pair.first - pair.second, 5e-11) and is_within(pair.second - pair.first, 5e-11)
+    is_bounded_by(pair.first - pair.second, 5e-11)
+      and is_bounded_by(pair.second - pair.first, 5e-11)
   }
 
   prove if pair.distance() <= 2e-11 { (pair.second - pair.first).length_squared() <= 5e-22 }
-  prove if pair.distance() <= 2e-11 { is_within(pair.second - pair.first, 3e-11) }
+  prove if pair.distance() <= 2e-11 { is_bounded_by(pair.second - pair.first, 3e-11) }
 }
 
 proof fn segments_go_to_their_routine(a: Form, b: Form, tolerance: F64) {
@@ -186,8 +187,8 @@ pub proof fn parallel_cores_run_on(
   unfold Core.ordinary_runs_into
   unfold Form.meets_beyond
   spec tolerance = tolerance_at(max(a.reach, b.reach))
-  segment.is_not_tiny(a_line, b_line)
-  segment.is_not_tiny(b_line, a_line)
+  segment.are_moderate_and_share_a_span(a_line, b_line)
+  segment.are_moderate_and_share_a_span(b_line, a_line)
   prove identical(max(a.reach, b.reach), max(reach_of(b_line), reach_of(a_line)))
   segment_goes_to_its_routine(b.form, a_line, tolerance)
   segment.ends_are_on_it(a_line, end, 2.0 * tolerance)

@@ -3,16 +3,16 @@
 part of segment
 
 proof fn at_is_linear(segment: Segment, fraction: F64, axis: Vector) {
-  require is_moderate(segment), is_within(axis, 2001.0), 0.0 <= fraction <= 1.0
+  require is_moderate(segment), is_bounded_by(axis, 2001.0), 0.0 <= fraction <= 1.0
 
   spec start = segment.start.dot(axis)
   spec end = segment.end.dot(axis)
   claim (segment.at(fraction).dot(axis) - (start + fraction * (end - start))).abs() <= 3e-8
-  claim is_within(segment.at(fraction), 1001.0)
+  claim is_bounded_by(segment.at(fraction), 1001.0)
 }
 
 proof fn dot_is_linear(a: Vector, b: Vector, axis: Vector) {
-  require is_within(a, 1001.0), is_within(b, 1001.0), is_within(axis, 2001.0)
+  require is_bounded_by(a, 1001.0), is_bounded_by(b, 1001.0), is_bounded_by(axis, 2001.0)
   claim ((a - b).dot(axis) - (a.dot(axis) - b.dot(axis))).abs() <= 2e-8
   claim a.dot(axis).abs() <= 1e7 and b.dot(axis).abs() <= 1e7
 }
@@ -40,10 +40,10 @@ proof fn fraction_lands(part: F64, whole: F64, start: F64, end: F64, goal: F64) 
 proof fn at_lands(segment: Segment, axis: Vector, part: F64, whole: F64, goal: F64) {
   spec point = segment.at(fraction_of(part, whole))
 
-  require is_moderate(segment), is_within(axis, 2001.0)
+  require is_moderate(segment), is_bounded_by(axis, 2001.0)
   require can_land(part, whole, segment.start.dot(axis), segment.end.dot(axis), goal)
 
-  claim (point.dot(axis) - goal).abs() <= 2.5e-7 and is_within(point, 1001.0)
+  claim (point.dot(axis) - goal).abs() <= 2.5e-7 and is_bounded_by(point, 1001.0)
 
   fraction_lands(part, whole, segment.start.dot(axis), segment.end.dot(axis), goal)
   at_is_linear(segment, fraction_of(part, whole), axis)
@@ -52,10 +52,10 @@ proof fn at_lands(segment: Segment, axis: Vector, part: F64, whole: F64, goal: F
 proof fn at_lands_backward(segment: Segment, axis: Vector, part: F64, whole: F64, goal: F64) {
   spec point = segment.at(fraction_of(part, whole))
 
-  require is_moderate(segment), is_within(axis, 2001.0)
+  require is_moderate(segment), is_bounded_by(axis, 2001.0)
   require can_land(part, whole, -segment.start.dot(axis), -segment.end.dot(axis), -goal)
 
-  claim (point.dot(axis) - goal).abs() <= 2.5e-7 and is_within(point, 1001.0)
+  claim (point.dot(axis) - goal).abs() <= 2.5e-7 and is_bounded_by(point, 1001.0)
 
   fraction_lands(part, whole, -segment.start.dot(axis), -segment.end.dot(axis), -goal)
   at_is_linear(segment, fraction_of(part, whole), axis)
@@ -66,13 +66,15 @@ proof fn nearest_is_level(segment: Segment, point: Vector, goal: F64) {
   spec start = segment.start.dot(axis)
   spec end = segment.end.dot(axis)
 
-  require is_moderate(segment), is_within(point, 1001.0), (point.dot(axis) - goal).abs() <= 2.5e-7
+  require is_moderate(segment),
+    is_bounded_by(point, 1001.0),
+    (point.dot(axis) - goal).abs() <= 2.5e-7
   require start + 2e-4 <= goal <= end - 2e-4
 
   claim (segment.nearest_to_point(point).dot(axis) - goal).abs() <= 6e-7
-  claim is_within(segment.nearest_to_point(point), 1001.0)
+  claim is_bounded_by(segment.nearest_to_point(point), 1001.0)
 
-  prove is_within(axis, 2001.0)
+  prove is_bounded_by(axis, 2001.0)
   dot_is_linear(point, segment.start, axis)
   dot_is_linear(segment.end, segment.start, axis)
   at_lands(segment, axis, (point - segment.start).dot(axis), axis.length_squared(), point.dot(axis))
@@ -143,7 +145,7 @@ proof fn parallel_pair_is_mid_span(longer: Segment, shorter: Segment, tolerance:
 
   claim is_mid_span(pair.second, longer, shorter, axis, 2.5e-7)
   claim is_mid_span(pair.first, longer, shorter, axis, 6e-7)
-  claim is_within(pair.first, 1001.0) and is_within(pair.second, 1001.0)
+  claim is_bounded_by(pair.first, 1001.0) and is_bounded_by(pair.second, 1001.0)
 
   dot_is_linear(shorter.start, longer.start, axis)
   dot_is_linear(shorter.end, longer.start, axis)
@@ -167,7 +169,8 @@ proof fn parallel_pair_is_mid_span(longer: Segment, shorter: Segment, tolerance:
   prove identical(pair.first, longer.nearest_to_point(pair.second))
 }
 
-pub proof fn is_not_tiny(a: Segment, b: Segment) {
+// Opens `runs_along`, and adds the ranges that it gives for the length and the reach of `a`.
+pub proof fn are_moderate_and_share_a_span(a: Segment, b: Segment) {
   require runs_along(a, b)
 
   claim is_moderate(a) and is_moderate(b) and share_a_span(a, b, a.direction(), 5e-4)
@@ -175,7 +178,7 @@ pub proof fn is_not_tiny(a: Segment, b: Segment) {
   claim a.direction().max_abs_component() >= 1e-3 and 1e-4 <= reach_of(a) <= 1e3
 
   unfold runs_along(a, b)
-  prove is_within(a.direction(), 2001.0)
+  prove is_bounded_by(a.direction(), 2001.0)
   dot_is_linear(a.end, a.start, a.direction())
   prove a.direction().length_squared() >= 0.0
   prove 1e-4 <= a.direction().length_squared() <= 2e7
@@ -189,8 +192,9 @@ proof fn reach_is_moderate(segment: Segment) {
   claim 0.0 <= reach_of(segment) <= 1e3
   claim if segment.direction().max_abs_component() >= 1e-3 { reach_of(segment) >= 1e-4 }
 
-  prove is_within(segment.start, reach_of(segment)) and is_within(segment.end, reach_of(segment))
-  prove if reach_of(segment) < 1e-4 { is_within(segment.direction(), 3e-4) }
+  prove is_bounded_by(segment.start, reach_of(segment))
+    and is_bounded_by(segment.end, reach_of(segment))
+  prove if reach_of(segment) < 1e-4 { is_bounded_by(segment.direction(), 3e-4) }
 }
 
 proof fn tolerance_is_enough(reach: F64, size: F64) {
@@ -205,11 +209,11 @@ pub proof fn nearest_is_mid_span(a: Segment, b: Segment) {
 
   claim are_mid_span(pair.first, pair.second, a, b, 6e-7)
     or are_mid_span(pair.first, pair.second, b, a, 6e-7)
-  claim is_within(pair.first, 1001.0) and is_within(pair.second, 1001.0)
+  claim is_bounded_by(pair.first, 1001.0) and is_bounded_by(pair.second, 1001.0)
 
   spec reach = max(reach_of(a), reach_of(b))
-  is_not_tiny(a, b)
-  is_not_tiny(b, a)
+  are_moderate_and_share_a_span(a, b)
+  are_moderate_and_share_a_span(b, a)
   tolerance_is_enough(reach, max(a.direction().length_squared(), b.direction().length_squared()))
   parallel_pair_is_mid_span(a, b, tolerance_at(reach))
   parallel_pair_is_mid_span(b, a, tolerance_at(reach))
@@ -223,8 +227,8 @@ pub proof fn nearest_has_a_span(a: Segment, b: Segment) {
 
   claim a.nearest_to_segment(b, tolerance_at(reach)).span > 2.0 * tolerance_at(reach)
 
-  is_not_tiny(a, b)
-  is_not_tiny(b, a)
+  are_moderate_and_share_a_span(a, b)
+  are_moderate_and_share_a_span(b, a)
   tolerance_is_enough(reach, max(a.direction().length_squared(), b.direction().length_squared()))
   prove 0.0 <= tolerance_at(reach) <= 2e-12
   parallel_pair_has_a_span(a, b, tolerance_at(reach))
@@ -239,7 +243,7 @@ proof fn parallel_pair_has_a_span(longer: Segment, shorter: Segment, tolerance: 
 
   claim nearest_when_parallel(longer, shorter, tolerance).span > 2.0 * tolerance
 
-  prove is_within(axis, 2001.0)
+  prove is_bounded_by(axis, 2001.0)
   dot_is_linear(shorter.start, longer.start, axis)
   dot_is_linear(shorter.end, longer.start, axis)
   dot_is_linear(longer.end, longer.start, axis)
@@ -288,7 +292,7 @@ pub proof fn ends_are_on_it(segment: Segment, end: Vector, tolerance: F64) {
   require is_moderate(segment), 1e-4 <= segment.direction().length_squared() <= 2e7
   require identical(end, segment.start) or identical(end, segment.end), 0.0 <= tolerance <= 1.0
 
-  claim are_within(tolerance, end, segment.nearest_to_point(end))
+  claim are_near(tolerance, end, segment.nearest_to_point(end))
 
   prove (segment.start - segment.start).dot(segment.direction()) == 0.0
   prove identical(segment.nearest_to_point(end), end)
@@ -300,13 +304,13 @@ pub proof fn half_way_is_mid_span(a: Segment, b: Segment) {
   require runs_along(a, b), a.start == b.start, a.end == b.end
 
   claim are_mid_span(a.at(0.5), b.at(0.5), a, b, 6e-7)
-  claim is_within(a.at(0.5), 1001.0) and is_within(b.at(0.5), 1001.0)
+  claim is_bounded_by(a.at(0.5), 1001.0) and is_bounded_by(b.at(0.5), 1001.0)
 
   spec axis = a.direction()
   spec (a_start, a_end) = (a.start.dot(axis), a.end.dot(axis))
   spec (b_start, b_end) = (b.start.dot(axis), b.end.dot(axis))
-  is_not_tiny(a, b)
-  prove is_within(axis, 2001.0)
+  are_moderate_and_share_a_span(a, b)
+  prove is_bounded_by(axis, 2001.0)
   dot_is_linear(a.start, b.start, axis)
   dot_is_linear(a.end, b.end, axis)
   prove (a_start - b_start).abs() <= 3e-8 and (a_end - b_end).abs() <= 3e-8
@@ -328,36 +332,38 @@ proof fn twins_share_a_middle(a: F64, b: F64, c: F64, d: F64, first: F64, second
 }
 
 proof fn near_points_are_level(p: Vector, q: Vector, axis: Vector) {
-  require is_within(p, 1001.0),
-    is_within(q, 1001.0),
-    is_within(axis, 2001.0),
-    is_within(p - q, 1e-10)
+  require is_bounded_by(p, 1001.0),
+    is_bounded_by(q, 1001.0),
+    is_bounded_by(axis, 2001.0),
+    is_bounded_by(p - q, 1e-10)
   claim (p.dot(axis) - q.dot(axis)).abs() <= 7e-7
 }
 
 // Returns true if the point is too far from both ends to be taken for one, or even to be in doubt.
 pub spec fn Segment.keeps(self, point: Vector) -> Bool {
-  not are_within(8e-9, point, @start) and not are_within(8e-9, point, @end)
+  not are_near(8e-9, point, @start) and not are_near(8e-9, point, @end)
 }
 
 // So it's named as on the edge by any tolerance up to that, and isn't moved.
 pub proof fn kept_point_is_on_edge(segment: Segment, point: Vector, tolerance: F64) {
   require segment.keeps(point), 0.0 <= tolerance <= 8e-9
 
-  claim not are_within(tolerance, point, segment.start)
-    and not are_within(tolerance, point, segment.end)
+  claim not are_near(tolerance, point, segment.start)
+    and not are_near(tolerance, point, segment.end)
 }
 
 // The middle of a span is too far from an end to be taken for it.
 pub proof fn mid_span_is_kept(point: Vector, a: Segment, b: Segment) {
-  require runs_along(a, b), is_within(point, 1001.0), is_mid_span(point, a, b, a.direction(), 6e-7)
+  require runs_along(a, b),
+    is_bounded_by(point, 1001.0),
+    is_mid_span(point, a, b, a.direction(), 6e-7)
 
   claim a.keeps(point) and b.keeps(point)
 
   spec axis = a.direction()
-  is_not_tiny(a, b)
+  are_moderate_and_share_a_span(a, b)
   reach_is_moderate(b)
-  prove is_within(axis, 2001.0)
+  prove is_bounded_by(axis, 2001.0)
   dot_is_linear(a.start, a.end, axis)
   dot_is_linear(b.start, b.end, axis)
   middle_is_clear(
@@ -387,10 +393,10 @@ proof fn middle_is_clear(place: F64, a: F64, b: F64, c: F64, d: F64) {
 }
 
 proof fn are_apart(p: Vector, q: Vector, axis: Vector) {
-  require is_within(p, 1001.0), is_within(q, 1001.0), is_within(axis, 2001.0)
+  require is_bounded_by(p, 1001.0), is_bounded_by(q, 1001.0), is_bounded_by(axis, 2001.0)
   require (p.dot(axis) - q.dot(axis)).abs() >= 1e-4
 
-  claim not are_within(8e-9, p, q)
+  claim not are_near(8e-9, p, q)
 
   dot_is_linear(p, q, axis)
 }
@@ -400,14 +406,14 @@ pub proof fn near_mid_span(point: Vector, near: Vector, a: Segment, b: Segment) 
   spec axis = a.direction()
 
   require runs_along(a, b),
-    is_within(point, 1001.0),
-    is_within(near, 1001.0),
-    is_within(near - point, 1e-10)
+    is_bounded_by(point, 1001.0),
+    is_bounded_by(near, 1001.0),
+    is_bounded_by(near - point, 1e-10)
 
   claim if is_mid_span(point, a, b, axis, 6e-7) { is_mid_span(near, a, b, axis, 1.5e-6) }
 
-  is_not_tiny(a, b)
-  prove is_within(axis, 2001.0)
+  are_moderate_and_share_a_span(a, b)
+  prove is_bounded_by(axis, 2001.0)
   near_points_are_level(near, point, axis)
   dot_is_linear(near, point, axis)
   dot_is_linear(a.start, a.end, axis)

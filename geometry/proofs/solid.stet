@@ -84,8 +84,8 @@ pub proof fn parallel_gap_is_mid_span(a: Solid, b: Solid, a_line: Segment, b_lin
   unfold gap_between
   spec cores = core.gap_between(a.core, b.core)
   core.parallel_gap_is_mid_span(a.core, b.core, a_line, b_line)
-  segment.is_not_tiny(a_line, b_line)
-  segment.is_not_tiny(b_line, a_line)
+  segment.are_moderate_and_share_a_span(a_line, b_line)
+  segment.are_moderate_and_share_a_span(b_line, a_line)
 
   parallel_solids_share_more_than_a_corner(a, b, a_line, b_line)
 
@@ -95,7 +95,7 @@ pub proof fn parallel_gap_is_mid_span(a: Solid, b: Solid, a_line: Segment, b_lin
   if not (cores.distance - (a.radius + b.radius) > contact) {
     spec point = shared_point(cores.first, cores.second)
     prove not (cores.distance > 2e-11)
-    prove is_within(cores.first.point - cores.second.point, 5e-11)
+    prove is_bounded_by(cores.first.point - cores.second.point, 5e-11)
     shared_point_is_near(cores.first, cores.second)
     segment.near_mid_span(cores.first.point, point, a_line, b_line)
     segment.near_mid_span(cores.first.point, point, b_line, a_line)
@@ -120,9 +120,10 @@ proof fn parallel_solids_share_more_than_a_corner(
 }
 
 proof fn shared_point_is_near(a: Spot, b: Spot) {
-  require is_within(a.point, 1001.0),
-    is_within(b.point, 1001.0),
-    is_within(a.point - b.point, 5e-11)
+  require is_bounded_by(a.point, 1001.0),
+    is_bounded_by(b.point, 1001.0),
+    is_bounded_by(a.point - b.point, 5e-11)
 
-  claim is_within(shared_point(a, b), 1001.0) and is_within(shared_point(a, b) - a.point, 1e-10)
+  claim is_bounded_by(shared_point(a, b), 1001.0)
+    and is_bounded_by(shared_point(a, b) - a.point, 1e-10)
 }
