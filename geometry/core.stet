@@ -3,7 +3,7 @@
 import ./corners { Corners }
 import ./cuboid { Cuboid }
 import ./feature { Corner, Feature, Spot, edge_between, is_of_box, is_smaller }
-import ./search { Convex, Polyhedron }
+import ./form { Form }
 import ./segment { Segment }
 import ./slab { Fit, Outlined, Slab }
 import ./space {
@@ -13,8 +13,6 @@ import ./span { are_mid_span, is_moderate, is_bounded_by, ordered, reach_of, run
 import ./triangle { Triangle, normal_of }
 
 part core_contact, core_separation, proofs/core, proofs/core_span
-
-type Form = point(Vector) | segment(Segment) | triangle(Triangle) | box(Cuboid)
 
 // Every bound for rounding goes by `reach`. A shape that has been slid keeps the rounding that it
 // was made with, so the functions that make a core take the `least_reach` that it may have.
@@ -196,14 +194,7 @@ fn Gap.scaled(self, power: Int) -> Gap {
 }
 
 fn Core.scaled(self, power: Int) -> Core {
-  form: Form = match @form {
-    :point(point) => :point(scaled(point, power))
-    :segment(segment) => :segment(segment.scaled(power))
-    :triangle(triangle) => :triangle(triangle.scaled(power))
-    :box(box) => :box(box.scaled(power))
-  }
-
-  Core { ..self, form, reach: spacing_reach(@reach).ldexp(power) }
+  Core { ..self, form: @form.scaled(power), reach: spacing_reach(@reach).ldexp(power) }
 }
 
 // Given a corner of both cores, returns true if an edge of this one meets the other somewhere else
@@ -217,31 +208,25 @@ pub fn Core.runs_into(self, other: Core, corner: Vector) -> Bool {
 fn Core.ordinary_runs_into(self, other: Core, corner: Vector) -> Bool {
   tolerance = tolerance_at(max(@reach, other.reach))
   var meets = false
-  @form.each_edge(edge => if not meets { meets = other.form.meets_beyond(corner, edge, tolerance) })
+  @form.each_edge(edge => if not meets {
+    meets = meets_beyond(other.form, corner, edge, tolerance)
+  })
+
   meets
 }
 
-fn Form.each_edge(self, visit: fn(Segment)) {
-  match self {
-    :point(_) => {}
-    :segment(segment) => visit(segment)
-    :triangle(triangle) => triangle.each_edge(visit)
-    :box(box) => box.each_edge(visit)
-  }
-}
-
-// Returns true if the edge meets this form anywhere but at that corner of it.
-fn Form.meets_beyond(self, corner: Vector, edge: Segment, tolerance: F64) -> Bool {
+// Returns true if the edge meets the form anywhere but at that corner of it.
+fn meets_beyond(form: Form, corner: Vector, edge: Segment, tolerance: F64) -> Bool {
   // The middle of a stretch that ends this near the corner would be named as on the corner anyway.
   near = 2.0 * tolerance
-  pair = @nearest_to_segment(edge, tolerance)
+  pair = form.nearest_to_segment(edge, tolerance)
   if not are_near(near, corner, edge.nearest_to_point(corner)) {
     return pair.distance() <= tolerance
   }
 
   // An edge from the corner always touches, and at a narrow angle rounding can put the pair far
   // along it. So only a span counts.
-  match self {
+  match form {
     :triangle(triangle) => [edge.start, edge.end].any(
       end => triangle.span_from_corner(Segment { start: corner, end }, tolerance) > near
     )
@@ -271,82 +256,6 @@ fn gap_in_order(a: Core, b: Core) -> Gap {
   pair = a.form.nearest_to(b.form, tolerance_at(max(a.reach, b.reach)))
   gap = Gap { distance: pair.distance(), first: a.spot(pair.first), second: b.spot(pair.second) }
   if gap.distance > contact_bound(a, b) { gap } else { named_in_contact(a, b, gap) }
-}
-
-// Orders forms by kind, and then by position. It returns 0 only for two in the same place.
-fn Form.compare(self, other: Form) -> Int {
-  match (self, other) {
-    (:point(a), :point(b)) => compare(a, b)
-    (:segment(a), :segment(b)) => compare_all([a.start, a.end], [b.start, b.end])
-    (:triangle(a), :triangle(b)) => compare_all([a.a, a.b, a.c], [b.a, b.b, b.c])
-    (:box(a), :box(b)) => compare_all(a.vectors(), b.vectors())
-    else => @rank() - other.rank()
-  }
-}
-
-fn compare_all<n>(a: [Vector; n], b: [Vector; n]) -> Int {
-  for i in 0..n {
-    if a[i] != b[i] { return compare(a[i], b[i]) }
-  }
-
-  0
-}
-
-fn Form.rank(self) -> Int {
-  match self {
-    :point(_) => 0
-    :segment(_) => 1
-    :triangle(_) => 2
-    :box(_) => 3
-  }
-}
-
-fn Form.middle(self) -> Vector {
-  match self {
-    :point(point) => point
-    :segment(segment) => segment.at(0.5)
-    :triangle(triangle) => triangle.center()
-    :box(box) => box.center()
-  }
-}
-
-// Returns the closest pair, whose first point is on this form.
-fn Form.nearest_to(self, other: Form, tolerance: F64) -> Pair {
-  match self {
-    :point(point) => Pair { first: point, second: other.nearest_to_point(point) }
-    :segment(segment) => other.nearest_to_segment(segment, tolerance).swapped()
-    :triangle(triangle) => other.nearest_to_polyhedron(triangle, tolerance).swapped()
-    :box(box) if other is :box(twin) and box.nearest_if_lined_up(twin, tolerance) is some(pair) =>
-      pair
-    :box(box) => other.nearest_to_polyhedron(box, tolerance).swapped()
-  }
-}
-
-fn Form.nearest_to_point(self, point: Vector) -> Vector {
-  match self {
-    :point(own) => own
-    :segment(segment) => segment.nearest_to_point(point)
-    :triangle(triangle) => triangle.nearest_to_point(point)
-    :box(box) => box.nearest_to_point(point)
-  }
-}
-
-fn Form.nearest_to_segment(self, other: Segment, tolerance: F64) -> Pair {
-  match self {
-    :point(point) => Pair { first: point, second: other.nearest_to_point(point) }
-    :segment(segment) => segment.nearest_to_segment(other, tolerance)
-    :triangle(triangle) => triangle.nearest_to_segment(other, tolerance)
-    :box(box) => box.nearest_to_segment(other, tolerance)
-  }
-}
-
-fn Form.nearest_to_polyhedron<P: Convex + Polyhedron>(self, other: P, tolerance: F64) -> Pair {
-  match self {
-    :point(point) => Pair { first: point, second: other.nearest_to_point(point) }
-    :segment(segment) => other.nearest_to_segment(segment, tolerance).swapped()
-    :triangle(triangle) => search.nearest_pair(triangle, other, tolerance)
-    :box(box) => search.nearest_pair(box, other, tolerance)
-  }
 }
 
 // Names a point of the core by where it lies, and not by the route that found it.

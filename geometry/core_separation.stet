@@ -119,16 +119,16 @@ fn parting(a: Form, b: Form, tolerance: F64) -> (Slab, Pair) {
   slide = widest.direction * (tolerance / 2.0 - widest.width)
   slid = b.moved(slide)
   var pair = a.nearest_to(slid, tolerance)
-  pair = a.drawn_to_corner(pair, slid, tolerance)
-  pair = slid.drawn_to_corner(pair.swapped(), a, tolerance).swapped()
+  pair = drawn_to_corner(pair, a, slid, tolerance)
+  pair = drawn_to_corner(pair.swapped(), slid, a, tolerance).swapped()
   (widest, Pair { ..pair, second: pair.second - slide })
 }
 
 // Across so small a gap, a short stretch beside a corner can pass for a parallel span. This moves a
-// pair, whose first point is on this form, to a corner that's right beside it and just as close.
-fn Form.drawn_to_corner(self, pair: Pair, other: Form, tolerance: F64) -> Pair {
+// pair, whose first point is on `form`, to a corner that's right beside it and just as close.
+fn drawn_to_corner(pair: Pair, form: Form, other: Form, tolerance: F64) -> Pair {
   var best = pair, limit = pair.distance() + tolerance
-  @each_edge(
+  form.each_edge(
     edge => for corner in [edge.start, edge.end] {
       if are_near(64.0 * tolerance, corner, pair.first) {
         drawn = Pair { first: corner, second: other.nearest_to_point(corner) }
@@ -138,44 +138,4 @@ fn Form.drawn_to_corner(self, pair: Pair, other: Form, tolerance: F64) -> Pair {
   )
 
   best
-}
-
-fn Form.moved(self, step: Vector) -> Form {
-  match self {
-    :point(point) => :point(point + step)
-    :segment(segment) => :segment(segment.moved(step))
-    :triangle(triangle) => :triangle(triangle.moved(step))
-    :box(box) => :box(Cuboid { ..box, origin: box.origin + step })
-  }
-}
-
-Form is Outlined {
-  fn extent(self, direction: Vector) -> F64 {
-    match self {
-      :point(point) => point.dot(direction)
-      :segment(segment) => segment.extent(direction)
-      :triangle(triangle) => triangle.extent(direction)
-      :box(box) => box.extent(direction)
-    }
-  }
-
-  fn each_normal(self, visit: fn(Vector)) {
-    match self {
-      :point(_) | :segment(_) => {}
-      :triangle(triangle) => visit(triangle.normal)
-      :box(box) => for axis in box.axes { visit(axis) }
-    }
-  }
-
-  fn segment_normal(self) -> Vector? {
-    :segment(segment) = self else return none
-    segment.any_normal()
-  }
-
-  fn each_edge_direction(self, visit: fn(Vector)) {
-    match self {
-      :box(box) => for axis in box.axes { visit(axis) }
-      else => @each_edge(edge => visit(edge.direction()))
-    }
-  }
 }

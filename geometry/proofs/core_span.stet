@@ -185,7 +185,7 @@ pub proof fn parallel_cores_run_on(
 
   unfold Core.runs_into
   unfold Core.ordinary_runs_into
-  unfold Form.meets_beyond
+  unfold meets_beyond
   spec tolerance = tolerance_at(max(a.reach, b.reach))
   segment.are_moderate_and_share_a_span(a_line, b_line)
   segment.are_moderate_and_share_a_span(b_line, a_line)
@@ -193,6 +193,6 @@ pub proof fn parallel_cores_run_on(
   segment_goes_to_its_routine(b.form, a_line, tolerance)
   segment.ends_are_on_it(a_line, end, 2.0 * tolerance)
   segment.nearest_has_a_span(b_line, a_line)
-  prove b.form.meets_beyond(end, a_line, tolerance)
+  prove meets_beyond(b.form, end, a_line, tolerance)
   prove a.ordinary_runs_into(b, end)
 }
