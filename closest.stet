@@ -5,6 +5,7 @@ pub module
 
 must not panic
 
+import ./geometry/answer
 import ./geometry/core { Core }
 import ./geometry/cuboid { Cuboid }
 import ./geometry/feature {
@@ -19,10 +20,10 @@ import ./geometry/travel { Travel, no_travel }
 pub type Vector = space.Vector
 
 // An answer: the `distance`, and a Spot on the `first` shape and on the `second`.
-pub type Gap = core.Gap
+pub type Gap = answer.Gap
 
 // What `separation` finds: a signed `distance`, a `direction`, and the `first` and `second` Spots.
-pub type Separation = core.Separation
+pub type Separation = answer.Separation
 
 // A `point`, and the smallest `feature` of its shape that holds it.
 pub type Spot = feature.Spot

@@ -1,5 +1,6 @@
 // A *core* is a shape without its radius, in its simplest form. This module finds that form, and
 // sends each pair of cores to the routine for their kinds.
+import ./answer { Gap, Separation, directed }
 import ./corners { Corners }
 import ./cuboid { Cuboid }
 import ./feature { Corner, Feature, Spot, edge_between, is_of_box, is_smaller }
@@ -155,25 +156,6 @@ pub fn Core.end_passed_by(self, point: Vector, tolerance: F64) -> Corner? {
   if from_start <= from_end { @numbers[0] } else { @numbers[1] }
 }
 
-// The closest spots of two shapes, and how far apart they are.
-pub data Gap { distance: F64, first: Spot, second: Spot }
-
-// Returns the answer for the same shapes in the other order.
-pub fn Gap.swapped(self) -> Gap { Gap { distance: @distance, first: @second, second: @first } }
-
-// Returns the same answer for a first shape, a segment, whose corner 1 is known as corner 2.
-pub spec fn Gap.with_corner_1_as_2(self) -> Gap {
-  Gap { ..self, first: Spot { ..@first, feature: corner_1_as_2(@first.feature) } }
-}
-
-pub spec fn corner_1_as_2(feature: Feature) -> Feature {
-  match feature {
-    :corner(1) => :corner(2)
-    :edge(0, 1) => :edge(0, 2)
-    else => feature
-  }
-}
-
 // Returns the largest gap that counts as touching. It's more than all the rounding in a query, so
 // shapes that touch are never called clear.
 pub fn contact_bound(a: Core, b: Core) -> F64 { 8.0 * tolerance_at(max(a.reach, b.reach)) }
@@ -183,14 +165,6 @@ pub fn gap_between(a: Core, b: Core) -> Gap {
   if power == 0 { return ordinary_gap(a, b) }
 
   ordinary_gap(a.scaled(power), b.scaled(power)).scaled(-power)
-}
-
-fn Gap.scaled(self, power: Int) -> Gap {
-  Gap {
-    distance: @distance.ldexp(power),
-    first: Spot { ..@first, point: scaled(@first.point, power) },
-    second: Spot { ..@second, point: scaled(@second.point, power) },
-  }
 }
 
 fn Core.scaled(self, power: Int) -> Core {

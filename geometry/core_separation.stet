@@ -1,25 +1,6 @@
 // How deep two cores overlap, and which way is out.
 part of core
 
-// The distance is negative for an overlap. The second point is the first plus the distance times
-// the direction, which has a length of 1.
-pub data Separation { distance: F64, direction: Vector, first: Spot, second: Spot }
-
-// Returns the answer for the same shapes in the other order.
-pub fn Separation.swapped(self) -> Separation {
-  Separation { distance: @distance, direction: -@direction, first: @second, second: @first }
-}
-
-pub fn directed(gap: Gap, direction: Vector) -> Separation {
-  Separation { distance: gap.distance, direction, first: gap.first, second: gap.second }
-}
-
-fn Separation.undirected(self) -> Gap {
-  Gap { distance: @distance, first: @first, second: @second }
-}
-
-fn Gap.pair(self) -> Pair { Pair { first: @first.point, second: @second.point } }
-
 // Orders cores by kind, and then by position. It returns 0 only for two in the same place.
 pub fn Core.compare(self, other: Core) -> Int { @form.compare(other.form) }
 

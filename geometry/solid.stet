@@ -1,7 +1,8 @@
 // A *solid* is every point within a radius of a core. That makes a sphere of a point and a capsule
 // of a segment, and the other shapes have a radius of 0. Two solids are nearest on the line between
 // their cores' closest points.
-import ./core { Core, Gap, Separation, directed }
+import ./answer { Gap, Separation, directed }
+import ./core { Core }
 import ./corners
 import ./feature { Feature, Spot, smaller_of }
 import ./segment { Segment }

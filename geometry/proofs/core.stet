@@ -98,8 +98,6 @@ proof fn in_order_numbers_only_name(one: Core, two: Core, other: Core) {
   way_out_numbers_only_name(one, two, other)
 }
 
-spec fn Gap.with_second_renumbered(self) -> Gap { @swapped().with_corner_1_as_2().swapped() }
-
 proof fn way_out_numbers_only_name(one: Core, two: Core, other: Core) {
   require is_renumbered(one, two)
 

@@ -43,7 +43,7 @@ pub proof fn numbers_only_name(a: Vector, b: Vector, other: Solid) {
   // If they touch, the segment's spot is named again at the point that they share.
   prove every point: Vector {
     Core.segment(a, b, 0, 2).feature_at(point, other.core.reach)
-      == core.corner_1_as_2(Core.segment(a, b, 0, 1).feature_at(point, other.core.reach))
+      == answer.corner_1_as_2(Core.segment(a, b, 0, 1).feature_at(point, other.core.reach))
   }
 }
 
