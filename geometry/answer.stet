@@ -36,3 +36,7 @@ pub fn directed(gap: Gap, direction: Vector) -> Separation {
 internal fn Separation.undirected(self) -> Gap {
   Gap { distance: @distance, first: @first, second: @second }
 }
+
+internal fn Separation.scaled(self, power: Int) -> Separation {
+  directed(@undirected().scaled(power), @direction)
+}

@@ -156,27 +156,45 @@ pub fn Core.end_passed_by(self, point: Vector, tolerance: F64) -> Corner? {
   if from_start <= from_end { @numbers[0] } else { @numbers[1] }
 }
 
-// Returns the largest gap that counts as touching. It's more than all the rounding in a query, so
-// shapes that touch are never called clear.
-pub fn contact_bound(a: Core, b: Core) -> F64 { 8.0 * tolerance_at(max(a.reach, b.reach)) }
-
-pub fn gap_between(a: Core, b: Core) -> Gap {
+// Calls `work` with the cores at a size where no formula overflows or vanishes, and with the power
+// of two that they were scaled by. `scale` takes the lengths in its result back. Ordinary cores get
+// a power of 0, and neither they nor the result are copied.
+pub fn measure_at_working_scale<R: Plain>(
+  a: Core,
+  b: Core,
+  scale: fn(R, Int) -> R,
+  work: fn(Core, Core, Int) -> R,
+) -> R {
   power = working_power(max(a.reach, b.reach))
-  if power == 0 { return ordinary_gap(a, b) }
+  if power == 0 { return work(a, b, 0) }
+  scale(work(a.scaled(power), b.scaled(power), power), -power)
+}
 
-  ordinary_gap(a.scaled(power), b.scaled(power)).scaled(-power)
+// Does the same for a result that has no lengths in it.
+pub fn at_working_scale<R: Plain>(a: Core, b: Core, work: fn(Core, Core, Int) -> R) -> R {
+  measure_at_working_scale(a, b, (found, _) => found, work)
 }
 
 fn Core.scaled(self, power: Int) -> Core {
   Core { ..self, form: @form.scaled(power), reach: spacing_reach(@reach).ldexp(power) }
 }
 
+// Returns the largest gap that counts as touching. It's more than all the rounding in a query, so
+// shapes that touch are never called clear.
+pub fn contact_bound(a: Core, b: Core) -> F64 { 8.0 * tolerance_at(max(a.reach, b.reach)) }
+
+pub fn gap_between(a: Core, b: Core) -> Gap {
+  measure_at_working_scale(a, b, Gap.scaled, (first, second, _) => ordinary_gap(first, second))
+}
+
 // Given a corner of both cores, returns true if an edge of this one meets the other somewhere else
 // too, or would by the bound for parallel.
 pub fn Core.runs_into(self, other: Core, corner: Vector) -> Bool {
-  power = working_power(max(@reach, other.reach))
-  if power == 0 { return @ordinary_runs_into(other, corner) }
-  @scaled(power).ordinary_runs_into(other.scaled(power), scaled(corner, power))
+  at_working_scale(
+    self,
+    other,
+    (own, theirs, power) => own.ordinary_runs_into(theirs, scaled(corner, power)),
+  )
 }
 
 fn Core.ordinary_runs_into(self, other: Core, corner: Vector) -> Bool {

@@ -45,18 +45,14 @@ fn Core.limited(self, tolerance: F64, point: Vector) -> F64 {
   min(tolerance, (point - @form.middle()).max_abs_component() / 8.0)
 }
 
-// Names a point that's shared with a shape of the given reach. The core needn't have been rescaled.
+// Names a point that's shared with a shape of the given reach.
 pub fn Core.feature_at(self, point: Vector, other_reach: F64) -> Feature {
   claim @has(result)
 
-  power = working_power(@reach)
-  if power == 0 { return @ordinary_feature_at(point, other_reach) }
-  @scaled(power).ordinary_feature_at(scaled(point, power), other_reach.ldexp(power))
-}
-
-fn Core.ordinary_feature_at(self, point: Vector, other_reach: F64) -> Feature {
-  claim @has(result)
-
-  tolerance = max(tolerance_at(@reach), @limited(tolerance_at(other_reach), point))
-  @spot_within(point, tolerance).feature
+  // It's scaled by its own size alone, since at a far larger shape's scale it could vanish.
+  at_working_scale(self, self, (own, _, power) => {
+    place = scaled(point, power)
+    wide = own.limited(tolerance_at(other_reach.ldexp(power)), place)
+    own.spot_within(place, max(tolerance_at(own.reach), wide)).feature
+  })
 }

@@ -4,25 +4,22 @@ part of core
 // Orders cores by kind, and then by position. It returns 0 only for two in the same place.
 pub fn Core.compare(self, other: Core) -> Int { @form.compare(other.form) }
 
-// Returns the direction for cores that are apart, and that have to keep the points in `gap`.
-pub fn direction_across(a: Core, b: Core, gap: Gap) -> Vector {
-  power = working_power(max(a.reach, b.reach))
-  if power == 0 { return ordinary_direction_across(a, b, gap.pair()) }
-  ordinary_direction_across(a.scaled(power), b.scaled(power), gap.scaled(power).pair())
-}
-
 // A slide that's this far off the best direction loses only 1.1e-14 of its length.
 const harmless_turn = 1.5e-7
 
-fn ordinary_direction_across(a: Core, b: Core, pair: Pair) -> Vector {
-  tolerance = tolerance_at(max(a.reach, b.reach))
-  fit = slab.best_fit(pair, a.form, b.form, tolerance)
-  if fit.is_good(tolerance) { return fit.direction }
+// Returns the direction for cores that are apart, and that have to keep the points in `gap`.
+pub fn direction_across(a: Core, b: Core, gap: Gap) -> Vector {
+  at_working_scale(a, b, (first, second, power) => {
+    pair = gap.pair().scaled(power)
+    tolerance = tolerance_at(max(first.reach, second.reach))
+    fit = slab.best_fit(pair, first.form, second.form, tolerance)
+    if fit.is_good(tolerance) { return fit.direction }
 
-  // A pair that's closest only to within rounding can be askew. The direction follows it if it can,
-  // but above all it has to be a real way out.
-  joining = pair.direction()
-  if are_near(harmless_turn, joining, fit.direction) { joining } else { fit.direction }
+    // A pair that's closest only to within rounding can be askew. The direction follows it if it
+    // can, but above all it has to be a real way out.
+    joining = pair.direction()
+    if are_near(harmless_turn, joining, fit.direction) { joining } else { fit.direction }
+  })
 }
 
 // Returns the separation of the cores of solids that touch or overlap, given the gap between them.
@@ -30,15 +27,14 @@ fn ordinary_direction_across(a: Core, b: Core, pair: Pair) -> Vector {
 pub fn separation(a: Core, b: Core, gap: Gap) -> Separation {
   claim a.has(result.first.feature) and b.has(result.second.feature)
 
-  power = working_power(max(a.reach, b.reach))
-  if power == 0 { return ordinary_separation(a, b, gap) }
-
-  found = ordinary_separation(a.scaled(power), b.scaled(power), gap.scaled(power))
-  directed(found.undirected().scaled(-power), found.direction)
-}
-
-fn ordinary_separation(a: Core, b: Core, gap: Gap) -> Separation {
-  if gap.distance > contact_bound(a, b) { way_across(a, b, gap.pair()) } else { way_out(a, b) }
+  measure_at_working_scale(a, b, Separation.scaled, (first, second, power) => {
+    are_apart = gap.distance.ldexp(power) > contact_bound(first, second)
+    if are_apart {
+      way_across(first, second, gap.pair().scaled(power))
+    } else {
+      way_out(first, second)
+    }
+  })
 }
 
 // Returns the separation of cores that only a radius joins, so `a` is a point or a segment.

@@ -63,6 +63,12 @@ pub data Pair { first: Vector, second: Vector, span: F64 = 0.0 }
 
 pub fn Pair.swapped(self) -> Pair { Pair { first: @second, second: @first, span: @span } }
 
+// It's inlined so that an ordinary query, whose power is 0, pays nothing for it.
+pub inline fn Pair.scaled(self, power: Int) -> Pair {
+  if power == 0 { return self }
+  Pair { first: scaled(@first, power), second: scaled(@second, power), span: @span.ldexp(power) }
+}
+
 // Records a span, unless it's so short that rounding could have made it.
 pub fn Pair.spanning(self, span: F64, tolerance: F64) -> Pair {
   Pair { ..self, span: if span > tolerance { span } else { 0.0 } }
