@@ -18,7 +18,7 @@ part core_contact, core_separation, proofs/core, proofs/core_span
 // Every bound for rounding goes by `reach`. A shape that has been slid keeps the rounding that it
 // was made with, so the functions that make a core take the `least_reach` that it may have.
 pub type Core {
-  form: Form,
+  pub readonly form: Form,
   numbers: [Corner; 3] = [0; 3],  // What the caller calls the form's corners. A box knows its own.
   pub readonly reach: F64,
   pub readonly corners: Corners,
@@ -175,7 +175,7 @@ pub fn at_working_scale<R: Plain>(a: Core, b: Core, work: fn(Core, Core, Int) ->
   measure_at_working_scale(a, b, (found, _) => found, work)
 }
 
-fn Core.scaled(self, power: Int) -> Core {
+pub fn Core.scaled(self, power: Int) -> Core {
   Core { ..self, form: @form.scaled(power), reach: spacing_reach(@reach).ldexp(power) }
 }
 
@@ -185,47 +185,6 @@ pub fn contact_bound(a: Core, b: Core) -> F64 { 8.0 * tolerance_at(max(a.reach, 
 
 pub fn gap_between(a: Core, b: Core) -> Gap {
   measure_at_working_scale(a, b, Gap.scaled, (first, second, _) => ordinary_gap(first, second))
-}
-
-// Given a corner of both cores, returns true if an edge of this one meets the other somewhere else
-// too, or would by the bound for parallel.
-pub fn Core.runs_into(self, other: Core, corner: Vector) -> Bool {
-  at_working_scale(
-    self,
-    other,
-    (own, theirs, power) => own.ordinary_runs_into(theirs, scaled(corner, power)),
-  )
-}
-
-fn Core.ordinary_runs_into(self, other: Core, corner: Vector) -> Bool {
-  tolerance = tolerance_at(max(@reach, other.reach))
-  var meets = false
-  @form.each_edge(edge => if not meets {
-    meets = meets_beyond(other.form, corner, edge, tolerance)
-  })
-
-  meets
-}
-
-// Returns true if the edge meets the form anywhere but at that corner of it.
-fn meets_beyond(form: Form, corner: Vector, edge: Segment, tolerance: F64) -> Bool {
-  // The middle of a stretch that ends this near the corner would be named as on the corner anyway.
-  near = 2.0 * tolerance
-  pair = form.nearest_to_segment(edge, tolerance)
-  if not are_near(near, corner, edge.nearest_to_point(corner)) {
-    return pair.distance() <= tolerance
-  }
-
-  // An edge from the corner always touches, and at a narrow angle rounding can put the pair far
-  // along it. So only a span counts.
-  match form {
-    :triangle(triangle) => [edge.start, edge.end].any(
-      end => triangle.span_from_corner(Segment { start: corner, end }, tolerance) > near
-    )
-    // An edge this short is parallel to every side, so it has a span even if it points away.
-    :box(_) if edge.direction().max_abs_component() <= near => false
-    else => pair.span > near
-  }
 }
 
 // Each pair of shapes is worked out in one order only, so that swapping them can't change how

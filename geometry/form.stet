@@ -7,6 +7,8 @@ import ./slab { Outlined }
 import ./space { Pair, Vector, compare, scaled }
 import ./triangle { Triangle }
 
+part proofs/form
+
 pub type Form = point(Vector) | segment(Segment) | triangle(Triangle) | box(Cuboid)
 
 pub fn Form.scaled(self, power: Int) -> Form {

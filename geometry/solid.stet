@@ -6,6 +6,7 @@ import ./core { Core }
 import ./corners
 import ./feature { Feature, Spot, smaller_of }
 import ./segment { Segment }
+import ./shared_corner { runs_into }
 import ./space { Vector, compare_numbers, tolerance_at }
 import ./span { are_mid_span, is_bounded_by, runs_along }
 
@@ -102,7 +103,9 @@ fn corner_meeting(a: Solid, b: Solid) -> Gap? {
   second = try b.core.corners.only_one_shared_with(a.core.corners)
 
   // If two convex shapes share any more, some of it is on an edge of one of them.
-  if a.core.runs_into(b.core, first.point) or b.core.runs_into(a.core, second.point) { return none }
+  if runs_into(a.core, b.core, first.point) or runs_into(b.core, a.core, second.point) {
+    return none
+  }
 
   point = shared_point(first, second)  // One may have a 0 where the other has -0.
   Gap { distance: 0.0, first: Spot { ..first, point }, second: Spot { ..second, point } }

@@ -16,15 +16,13 @@ proof fn ordinary_gap_is_symmetric(a: Core, b: Core) {
   claim identical(ordinary_gap(a, b), ordinary_gap(b, a).swapped())
 
   unfold ordinary_gap
-  order_is_antisymmetric(a.form, b.form)
+  form.order_is_antisymmetric(a.form, b.form)
 }
-
-proof fn order_is_antisymmetric(a: Form, b: Form) { claim a.compare(b) == -b.compare(a) }
 
 pub proof fn cores_have_one_order(a: Core, b: Core) {
   claim a.compare(b) == -b.compare(a)
 
-  order_is_antisymmetric(a.form, b.form)
+  form.order_is_antisymmetric(a.form, b.form)
 }
 
 pub proof fn features_belong(a: Core, b: Core) {
@@ -69,7 +67,7 @@ pub proof fn numbers_only_name(a: Vector, b: Vector, other: Core) {
   ordinary_numbers_only_name(one.scaled(power), two.scaled(power), other.scaled(power))
 }
 
-spec fn is_renumbered(one: Core, two: Core) -> Bool {
+pub spec fn is_renumbered(one: Core, two: Core) -> Bool {
   identical(one.reach, two.reach) and identical(one.form, two.form) and match one.form {
     :point(_) => (one.numbers[0], two.numbers[0]) is (0, 0) | (1, 2)
     :segment(_) => (one.numbers[0], one.numbers[1], two.numbers[0], two.numbers[1]) is (0, 1, 0, 2)
@@ -112,31 +110,4 @@ proof fn way_out_numbers_only_name(one: Core, two: Core, other: Core) {
   )
 
   unfold way_out
-}
-
-pub proof fn numbers_change_no_contact(a: Vector, b: Vector, other: Core, corner: Vector) {
-  spec one = Core.segment(a, b, 0, 1)
-  spec two = Core.segment(a, b, 0, 2)
-
-  claim one.runs_into(other, corner) == two.runs_into(other, corner)
-  claim other.runs_into(one, corner) == other.runs_into(two, corner)
-
-  unfold Core.runs_into
-  ordinary_numbers_change_no_contact(one, two, other, corner)  // Most cores aren't rescaled.
-  power = working_power(max(one.reach, other.reach))
-  ordinary_numbers_change_no_contact(
-    one.scaled(power),
-    two.scaled(power),
-    other.scaled(power),
-    scaled(corner, power),
-  )
-}
-
-proof fn ordinary_numbers_change_no_contact(one: Core, two: Core, other: Core, corner: Vector) {
-  require is_renumbered(one, two)
-
-  claim one.ordinary_runs_into(other, corner) == two.ordinary_runs_into(other, corner)
-  claim other.ordinary_runs_into(one, corner) == other.ordinary_runs_into(two, corner)
-
-  unfold Core.ordinary_runs_into
 }

@@ -93,7 +93,7 @@ proof fn in_order_gap_is_mid_span(a: Core, b: Core, a_line: Segment, b_line: Seg
   unfold gap_in_order
   spec tolerance = tolerance_at(max(a.reach, b.reach))
   spec pair = b_line.nearest_to_segment(a_line, tolerance)
-  segments_go_to_their_routine(a.form, b.form, tolerance)
+  form.segments_go_to_their_routine(a.form, b.form, tolerance)
   prove identical(max(a.reach, b.reach), max(reach_of(b_line), reach_of(a_line)))
   segment.nearest_is_mid_span(b_line, a_line)
   if are_mid_span(pair.first, pair.second, a_line, b_line, 6e-7) {
@@ -150,49 +150,4 @@ proof fn short_pair_is_close(pair: Pair) {
 
   prove if pair.distance() <= 2e-11 { (pair.second - pair.first).length_squared() <= 5e-22 }
   prove if pair.distance() <= 2e-11 { is_bounded_by(pair.second - pair.first, 3e-11) }
-}
-
-proof fn segments_go_to_their_routine(a: Form, b: Form, tolerance: F64) {
-  claim if a is :segment(a_line) and b is :segment(b_line) {
-    identical(a.nearest_to(b, tolerance), b_line.nearest_to_segment(a_line, tolerance).swapped())
-  }
-
-  unfold Form.nearest_to
-  if a is :segment(a_line) { segment_goes_to_its_routine(b, a_line, tolerance) }
-}
-
-proof fn segment_goes_to_its_routine(form: Form, other: Segment, tolerance: F64) {
-  claim if form is :segment(line) {
-    identical(form.nearest_to_segment(other, tolerance), line.nearest_to_segment(other, tolerance))
-  }
-
-  unfold Form.nearest_to_segment
-}
-
-// Segments that run alongside each other share more than an end.
-pub proof fn parallel_cores_run_on(
-  a: Core,
-  b: Core,
-  a_line: Segment,
-  b_line: Segment,
-  end: Vector,
-) {
-  require a.is_segment(a_line), b.is_segment(b_line)
-  require runs_along(a_line, b_line), runs_along(b_line, a_line)
-  require identical(end, a_line.start) or identical(end, a_line.end)
-
-  claim a.runs_into(b, end)
-
-  unfold Core.runs_into
-  unfold Core.ordinary_runs_into
-  unfold meets_beyond
-  spec tolerance = tolerance_at(max(a.reach, b.reach))
-  segment.are_moderate_and_share_a_span(a_line, b_line)
-  segment.are_moderate_and_share_a_span(b_line, a_line)
-  prove identical(max(a.reach, b.reach), max(reach_of(b_line), reach_of(a_line)))
-  segment_goes_to_its_routine(b.form, a_line, tolerance)
-  segment.ends_are_on_it(a_line, end, 2.0 * tolerance)
-  segment.nearest_has_a_span(b_line, a_line)
-  prove meets_beyond(b.form, end, a_line, tolerance)
-  prove a.ordinary_runs_into(b, end)
 }

@@ -64,11 +64,11 @@ proof fn numbers_only_name_a_meeting(a: Vector, b: Vector, other: Solid) {
     or identical(one.corners, corners.ends(a, b, 1))
       and identical(two.corners, corners.ends(a, b, 2))
   if one.corners.only_one_shared_with(theirs) is some(spot) {
-    core.numbers_change_no_contact(a, b, other.core, spot.point)
+    shared_corner.numbers_change_no_contact(a, b, other.core, spot.point)
   }
 
   if theirs.only_one_shared_with(one.corners) is some(spot) {
-    core.numbers_change_no_contact(a, b, other.core, spot.point)
+    shared_corner.numbers_change_no_contact(a, b, other.core, spot.point)
   }
 }
 
@@ -115,7 +115,7 @@ proof fn parallel_solids_share_more_than_a_corner(
 
   unfold corner_meeting
   if a.core.corners.only_one_shared_with(b.core.corners) is some(spot) {
-    core.parallel_cores_run_on(a.core, b.core, a_line, b_line, spot.point)
+    shared_corner.parallel_cores_run_on(a.core, b.core, a_line, b_line, spot.point)
   }
 }
 
