@@ -1,19 +1,15 @@
 // A *core* is a shape without its radius, in its simplest form. This module finds that form, and
-// sends each pair of cores to the routine for their kinds.
-import ./answer { Gap, Separation, directed }
+// names the points of it.
 import ./corners { Corners }
 import ./cuboid { Cuboid }
-import ./feature { Corner, Feature, Spot, edge_between, is_of_box, is_smaller }
+import ./feature { Corner, Feature, Spot, edge_between, is_of_box }
 import ./form { Form }
 import ./segment { Segment }
-import ./slab { Fit, Outlined, Slab }
-import ./space {
-  Pair, Vector, are_near, compare, scaled, spacing_reach, tolerance_at, working_power,
-}
-import ./span { are_mid_span, is_moderate, is_bounded_by, ordered, reach_of, runs_along }
+import ./space { Vector, are_near, compare, scaled, spacing_reach, tolerance_at, working_power }
+import ./span { ordered, reach_of, runs_along }
 import ./triangle { Triangle, normal_of }
 
-part core_contact, core_separation, proofs/core, proofs/core_span
+part proofs/core
 
 // Every bound for rounding goes by `reach`. A shape that has been slid keeps the rounding that it
 // was made with, so the functions that make a core take the `least_reach` that it may have.
@@ -128,6 +124,9 @@ pub fn Core.aligned_box(low: Vector, high: Vector, least_reach: F64 = 0.0) -> Co
   Core { ..Core.box(Cuboid.aligned(low, high), least_reach), corners: :aligned(low, high) }
 }
 
+// Orders cores by kind, and then by position. It returns 0 only for two in the same place.
+pub fn Core.compare(self, other: Core) -> Int { @form.compare(other.form) }
+
 pub fn Core.is_point(self) -> Bool { @form is :point(_) }
 
 // Returns true if the feature is one of the core's.
@@ -146,6 +145,24 @@ pub spec fn Core.has(self, feature: Feature) -> Bool {
 
 spec fn is_on_edge(feature: Feature, start: Corner, end: Corner) -> Bool {
   feature == :corner(start) or feature == :corner(end) or feature == edge_between(start, end)
+}
+
+// Names a point of the core by where it lies, and not by the route that found it.
+pub fn Core.spot(self, point: Vector) -> Spot {
+  claim @has(result.feature)
+
+  @spot_within(point, tolerance_at(@reach))
+}
+
+pub fn Core.spot_within(self, point: Vector, tolerance: F64) -> Spot {
+  claim @has(result.feature)
+
+  match @form {
+    :point(own) => Spot { point: own, feature: :corner(@numbers[0]) }
+    :segment(segment) => segment.spot(point, @numbers[0], @numbers[1], tolerance)
+    :triangle(triangle) => triangle.spot(point, @numbers, tolerance)
+    :box(box) => box.spot(point, tolerance)
+  }
 }
 
 // If the core is a segment, returns the number of the end that the point is level with or beyond.
@@ -177,52 +194,4 @@ pub fn at_working_scale<R: Plain>(a: Core, b: Core, work: fn(Core, Core, Int) ->
 
 pub fn Core.scaled(self, power: Int) -> Core {
   Core { ..self, form: @form.scaled(power), reach: spacing_reach(@reach).ldexp(power) }
-}
-
-// Returns the largest gap that counts as touching. It's more than all the rounding in a query, so
-// shapes that touch are never called clear.
-pub fn contact_bound(a: Core, b: Core) -> F64 { 8.0 * tolerance_at(max(a.reach, b.reach)) }
-
-pub fn gap_between(a: Core, b: Core) -> Gap {
-  measure_at_working_scale(a, b, Gap.scaled, (first, second, _) => ordinary_gap(first, second))
-}
-
-// Each pair of shapes is worked out in one order only, so that swapping them can't change how
-// anything is rounded or how a tie is broken.
-fn ordinary_gap(a: Core, b: Core) -> Gap {
-  order = a.form.compare(b.form)
-  if order < 0 { return gap_in_order(a, b) }
-  if order > 0 { return gap_in_order(b, a).swapped() }
-
-  // A box that's thinner than the bound only touches itself, so its middle isn't named as inside.
-  contact = contact_bound(a, b)
-  Gap {
-    distance: 0.0,
-    first: a.spot_within(a.form.middle(), contact),
-    second: b.spot_within(b.form.middle(), contact),
-  }
-}
-
-fn gap_in_order(a: Core, b: Core) -> Gap {
-  pair = a.form.nearest_to(b.form, tolerance_at(max(a.reach, b.reach)))
-  gap = Gap { distance: pair.distance(), first: a.spot(pair.first), second: b.spot(pair.second) }
-  if gap.distance > contact_bound(a, b) { gap } else { named_in_contact(a, b, gap) }
-}
-
-// Names a point of the core by where it lies, and not by the route that found it.
-fn Core.spot(self, point: Vector) -> Spot {
-  claim @has(result.feature)
-
-  @spot_within(point, tolerance_at(@reach))
-}
-
-fn Core.spot_within(self, point: Vector, tolerance: F64) -> Spot {
-  claim @has(result.feature)
-
-  match @form {
-    :point(own) => Spot { point: own, feature: :corner(@numbers[0]) }
-    :segment(segment) => segment.spot(point, @numbers[0], @numbers[1], tolerance)
-    :triangle(triangle) => triangle.spot(point, @numbers, tolerance)
-    :box(box) => box.spot(point, tolerance)
-  }
 }

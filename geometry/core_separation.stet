@@ -1,8 +1,10 @@
 // How deep two cores overlap, and which way is out.
-part of core
-
-// Orders cores by kind, and then by position. It returns 0 only for two in the same place.
-pub fn Core.compare(self, other: Core) -> Int { @form.compare(other.form) }
+import ./answer { Gap, Separation }
+import ./contact { contact_bound, way_out }
+import ./core { Core, at_working_scale, measure_at_working_scale }
+import ./form { Form }
+import ./slab { Fit }
+import ./space { Pair, Vector, are_near, tolerance_at }
 
 // A slide that's this far off the best direction loses only 1.1e-14 of its length.
 const harmless_turn = 1.5e-7
@@ -66,53 +68,4 @@ fn straightened(nearest: Pair, a: Form, b: Form, tolerance: F64) -> Fit {
   aim = fit.pair.first + fit.direction * fit.pair.distance()
   fit.try_pair(Pair { ..fit.pair, second: b.nearest_to_point(aim) }, a, b, tolerance)
   fit
-}
-
-// Returns the separation of cores that touch or overlap.
-fn way_out(a: Core, b: Core) -> Separation {
-  claim a.has(result.first.feature) and b.has(result.second.feature)
-
-  tolerance = tolerance_at(max(a.reach, b.reach))
-  (Slab { direction, width }, pair) = parting(a.form, b.form, tolerance)
-
-  // The slide brings the rounding of both cores to each point, so they're named by one tolerance.
-  Separation {
-    distance: width,
-    direction,
-    first: a.spot_within(pair.first, tolerance),
-    second: b.spot_within(pair.second, tolerance),
-  }
-}
-
-// Returns the widest slab, and the points that meet once `b` is slid out by it.
-fn parting(a: Form, b: Form, tolerance: F64) -> (Slab, Pair) {
-  // Having a claim keeps the prover out of this body, which is too large for its callers' proofs.
-  claim identical(result.0, slab.widest(a, b, tolerance))
-
-  widest = slab.widest(a, b, tolerance)
-
-  // The points that meet are the closest pair after the slide. It goes a little too far, since a
-  // corner that rounding left in a face would meet it along an edge, or inside a box.
-  slide = widest.direction * (tolerance / 2.0 - widest.width)
-  slid = b.moved(slide)
-  var pair = a.nearest_to(slid, tolerance)
-  pair = drawn_to_corner(pair, a, slid, tolerance)
-  pair = drawn_to_corner(pair.swapped(), slid, a, tolerance).swapped()
-  (widest, Pair { ..pair, second: pair.second - slide })
-}
-
-// Across so small a gap, a short stretch beside a corner can pass for a parallel span. This moves a
-// pair, whose first point is on `form`, to a corner that's right beside it and just as close.
-fn drawn_to_corner(pair: Pair, form: Form, other: Form, tolerance: F64) -> Pair {
-  var best = pair, limit = pair.distance() + tolerance
-  form.each_edge(
-    edge => for corner in [edge.start, edge.end] {
-      if are_near(64.0 * tolerance, corner, pair.first) {
-        drawn = Pair { first: corner, second: other.nearest_to_point(corner) }
-        if drawn.distance() < limit { (best, limit) = (drawn, drawn.distance()) }
-      }
-    }
-  )
-
-  best
 }

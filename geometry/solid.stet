@@ -2,7 +2,10 @@
 // of a segment, and the other shapes have a radius of 0. Two solids are nearest on the line between
 // their cores' closest points.
 import ./answer { Gap, Separation, directed }
+import ./contact { contact_bound, feature_at }
 import ./core { Core }
+import ./core_gap
+import ./core_separation
 import ./corners
 import ./feature { Feature, Spot, smaller_of }
 import ./segment { Segment }
@@ -27,11 +30,11 @@ pub spec fn Solid.has(self, feature: Feature) -> Bool {
 
 // It's inlined so that a caller who only wants the distance doesn't pay for naming the features.
 pub inline fn gap_between(a: Solid, b: Solid) -> Gap {
-  cores = core.gap_between(a.core, b.core)
+  cores = core_gap.gap_between(a.core, b.core)
   if clear_gap(a, b, cores) is some(gap) { return gap }
   if corner_meeting(a, b) is some(gap) { return gap }
 
-  contact = core.contact_bound(a.core, b.core)
+  contact = contact_bound(a.core, b.core)
   first = a.overlap_spot(cores, b.radius, contact)
   second = b.overlap_spot(cores.swapped(), a.radius, contact)
   meeting(a, first, b, second)
@@ -54,24 +57,24 @@ pub fn Solid.compare(self, other: Solid) -> Int {
 fn separation_in_order(a: Solid, b: Solid) -> Separation {
   claim if result.distance == 0.0 { identical(result.first.point, result.second.point) }
   claim a.has(result.first.feature) and b.has(result.second.feature)
-  claim match clear_gap(a, b, core.gap_between(a.core, b.core)) {
+  claim match clear_gap(a, b, core_gap.gap_between(a.core, b.core)) {
     some(gap) => identical(result, directed(gap, result.direction))
     none => result.distance <= 0.0
   }
 
-  nearest = core.gap_between(a.core, b.core)
-  proof core.features_belong(a.core, b.core)
+  nearest = core_gap.gap_between(a.core, b.core)
+  proof core_gap.features_belong(a.core, b.core)
   if clear_gap(a, b, nearest) is some(gap) {
-    return directed(gap, core.direction_across(a.core, b.core, nearest))
+    return directed(gap, core_separation.direction_across(a.core, b.core, nearest))
   }
 
   // A radius adds as much to the depth in every direction, so the cores' way out is the solids'.
-  cores = core.separation(a.core, b.core, nearest)
+  cores = core_separation.separation(a.core, b.core, nearest)
   direction = cores.direction
   distance = cores.distance - (a.radius + b.radius)
   first = a.spot_facing(direction, cores.first)
   second = b.spot_facing(-direction, cores.second)
-  if distance < -core.contact_bound(a.core, b.core) {
+  if distance < -contact_bound(a.core, b.core) {
     return Separation { distance, direction, first, second }
   }
 
@@ -81,7 +84,7 @@ fn separation_in_order(a: Solid, b: Solid) -> Separation {
 // Returns the answer for solids that are apart, or none if they touch or overlap.
 inline fn clear_gap(a: Solid, b: Solid, cores: Gap) -> Gap? {
   distance = cores.distance - (a.radius + b.radius)
-  if not (distance > core.contact_bound(a.core, b.core)) { return none }
+  if not (distance > contact_bound(a.core, b.core)) { return none }
   Gap { distance, first: a.surface_spot(cores), second: b.surface_spot(cores.swapped()) }
 }
 
@@ -146,7 +149,7 @@ fn Solid.spot_moved_to(self, spot: Spot, point: Vector, other: Solid) -> Spot {
   if @radius == 0.0 {
     return Spot {
       point,
-      feature: smaller_of(spot.feature, @core.feature_at(point, other.core.reach)),
+      feature: smaller_of(spot.feature, feature_at(@core, point, other.core.reach)),
     }
   }
 

@@ -1,25 +1,5 @@
 // Carries the middle of a parallel span from the routine for segments up to the gap between cores.
-part of core
-
-// Returns true if the core is this segment, with ends 0 and 1.
-pub spec fn Core.is_segment(self, line: Segment) -> Bool {
-  @form is :segment(own)
-    and identical(own, line)
-    and edge_between(@numbers[0], @numbers[1]) == :edge(0, 1)
-    and identical(@reach, reach_of(line))
-    and @corners.are_at(line.start, line.end)
-}
-
-pub proof fn segment_stays_one(a: Vector, b: Vector, other: Segment) {
-  require runs_along(ordered(a, b), other)
-
-  claim Core.segment(a, b, 0, 1).is_segment(ordered(a, b))
-
-  segment.are_moderate_and_share_a_span(ordered(a, b), other)
-  prove a != b
-  prove identical(max(a.max_abs_component(), b.max_abs_component()), reach_of(ordered(a, b)))
-  prove tolerance_at(reach_of(ordered(a, b))) <= 2e-12
-}
+part of core_gap
 
 // Returns true if both spots are on their edges, in the middle of the span as measured along
 // either.
@@ -108,35 +88,11 @@ proof fn in_order_gap_is_mid_span(a: Core, b: Core, a_line: Segment, b_line: Seg
   segment.are_moderate_and_share_a_span(a_line, b_line)
   segment.are_moderate_and_share_a_span(b_line, a_line)
   unfold named_in_contact
-  kept_spot_is_sure(a, a_line, pair.second, tolerance)
-  kept_spot_is_sure(b, b_line, pair.first, tolerance)
+  contact.kept_spot_is_sure(a, a_line, pair.second, tolerance)
+  contact.kept_spot_is_sure(b, b_line, pair.first, tolerance)
   prove identical(gap_in_order(a, b).first.point, pair.second)
   prove identical(gap_in_order(a, b).second.point, pair.first)
   prove identical(gap_in_order(a, b).distance, pair.swapped().distance())
-}
-
-proof fn kept_spot_is_sure(core: Core, line: Segment, point: Vector, tolerance: F64) {
-  spec on_edge = Spot { point, feature: :edge(0, 1) }
-
-  require core.is_segment(line), line.keeps(point), is_bounded_by(point, 1001.0), is_moderate(line)
-  require 0.0 <= core.reach <= 1e3, 0.0 <= tolerance <= 1.9e-12
-
-  claim identical(core.spot(point), on_edge)
-  claim identical(core.sure_spot(on_edge, tolerance), on_edge)
-
-  segment.kept_point_is_on_edge(line, point, tolerance_at(core.reach))
-  prove 0.0 <= doubt * tolerance <= 8e-9
-  prove is_bounded_by(line.at(0.5), 1001.0)
-  prove identical(core.form.middle(), line.at(0.5))
-  prove 0.0 <= (point - line.at(0.5)).max_abs_component() <= 2100.0
-  limit_is_in_range(doubt * tolerance, (point - core.form.middle()).max_abs_component())
-  segment.kept_point_is_on_edge(line, point, core.limited(doubt * tolerance, point))
-}
-
-proof fn limit_is_in_range(margin: F64, offset: F64) {
-  require 0.0 <= margin <= 8e-9, 0.0 <= offset <= 2100.0
-
-  claim 0.0 <= min(margin, offset / 8.0) <= 8e-9
 }
 
 proof fn short_pair_is_close(pair: Pair) {

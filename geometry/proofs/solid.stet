@@ -5,21 +5,21 @@ pub proof fn features_belong(a: Solid, b: Solid) {
   claim a.has(gap_between(a, b).first.feature) and b.has(gap_between(a, b).second.feature)
 
   unfold gap_between
-  core.features_belong(a.core, b.core)
+  core_gap.features_belong(a.core, b.core)
 }
 
 pub proof fn gap_is_symmetric(a: Solid, b: Solid) {
   claim identical(gap_between(a, b), gap_between(b, a).swapped())
 
   unfold gap_between
-  core.gap_is_symmetric(a.core, b.core)
+  core_gap.gap_is_symmetric(a.core, b.core)
 }
 
 // The gap that's worked out is reported as 0 up to README.md's bound, and as it is from just above.
 // The prover only follows rounding in floats of a moderate size.
 pub proof fn touching_is_bounded(a: Solid, b: Solid) {
   spec reach = max(a.core.reach, b.core.reach)
-  spec gap = core.gap_between(a.core, b.core).distance - (a.radius + b.radius)
+  spec gap = core_gap.gap_between(a.core, b.core).distance - (a.radius + b.radius)
 
   require 1e-50 <= reach <= 1e50
 
@@ -37,13 +37,13 @@ pub proof fn numbers_only_name(a: Vector, b: Vector, other: Solid) {
   )
 
   unfold gap_between
-  core.numbers_only_name(a, b, other.core)
+  core_gap.numbers_only_name(a, b, other.core)
   numbers_only_name_a_meeting(a, b, other)
 
   // If they touch, the segment's spot is named again at the point that they share.
   prove every point: Vector {
-    Core.segment(a, b, 0, 2).feature_at(point, other.core.reach)
-      == answer.corner_1_as_2(Core.segment(a, b, 0, 1).feature_at(point, other.core.reach))
+    feature_at(Core.segment(a, b, 0, 2), point, other.core.reach)
+      == answer.corner_1_as_2(feature_at(Core.segment(a, b, 0, 1), point, other.core.reach))
   }
 }
 
@@ -82,8 +82,8 @@ pub proof fn parallel_gap_is_mid_span(a: Solid, b: Solid, a_line: Segment, b_lin
     or are_mid_span(gap.first.point, gap.second.point, b_line, a_line, 1.5e-6)
 
   unfold gap_between
-  spec cores = core.gap_between(a.core, b.core)
-  core.parallel_gap_is_mid_span(a.core, b.core, a_line, b_line)
+  spec cores = core_gap.gap_between(a.core, b.core)
+  core_gap.parallel_gap_is_mid_span(a.core, b.core, a_line, b_line)
   segment.are_moderate_and_share_a_span(a_line, b_line)
   segment.are_moderate_and_share_a_span(b_line, a_line)
 
