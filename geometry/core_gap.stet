@@ -1,6 +1,6 @@
 // The gap between two cores.
 import ./answer { Gap }
-import ./contact { contact_bound, named_in_contact }
+import ./contact { coinciding_gap, contact_bound, touching_gap }
 import ./core { Core, is_renumbered, measure_at_working_scale }
 import ./form
 import ./segment { Segment }
@@ -19,18 +19,11 @@ fn ordinary_gap(a: Core, b: Core) -> Gap {
   order = a.form.compare(b.form)
   if order < 0 { return gap_in_order(a, b) }
   if order > 0 { return gap_in_order(b, a).swapped() }
-
-  // A box that's thinner than the bound only touches itself, so its middle isn't named as inside.
-  contact = contact_bound(a, b)
-  Gap {
-    distance: 0.0,
-    first: a.spot_within(a.form.middle(), contact),
-    second: b.spot_within(b.form.middle(), contact),
-  }
+  coinciding_gap(a, b)
 }
 
 fn gap_in_order(a: Core, b: Core) -> Gap {
   pair = a.form.nearest_to(b.form, tolerance_at(max(a.reach, b.reach)))
   gap = Gap { distance: pair.distance(), first: a.spot(pair.first), second: b.spot(pair.second) }
-  if gap.distance > contact_bound(a, b) { gap } else { named_in_contact(a, b, gap) }
+  if gap.distance > contact_bound(a, b) { gap } else { touching_gap(a, b, gap) }
 }

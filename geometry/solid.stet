@@ -2,14 +2,12 @@
 // of a segment, and the other shapes have a radius of 0. Two solids are nearest on the line between
 // their cores' closest points.
 import ./answer { Gap, Separation, directed }
-import ./contact { contact_bound, feature_at }
+import ./contact { contact_bound, meeting, overlap_spot }
 import ./core { Core }
 import ./core_gap
 import ./core_separation
-import ./corners
-import ./feature { Feature, Spot, smaller_of }
+import ./feature { Feature, Spot }
 import ./segment { Segment }
-import ./shared_corner { runs_into }
 import ./space { Vector, compare_numbers, tolerance_at }
 import ./span { are_mid_span, is_bounded_by, runs_along }
 
@@ -32,11 +30,10 @@ pub spec fn Solid.has(self, feature: Feature) -> Bool {
 pub inline fn gap_between(a: Solid, b: Solid) -> Gap {
   cores = core_gap.gap_between(a.core, b.core)
   if clear_gap(a, b, cores) is some(gap) { return gap }
-  if corner_meeting(a, b) is some(gap) { return gap }
 
-  contact = contact_bound(a.core, b.core)
-  first = a.overlap_spot(cores, b.radius, contact)
-  second = b.overlap_spot(cores.swapped(), a.radius, contact)
+  bound = contact_bound(a.core, b.core)
+  first = overlap_spot(a, cores, b.radius, bound)
+  second = overlap_spot(b, cores.swapped(), a.radius, bound)
   meeting(a, first, b, second)
 }
 
@@ -78,7 +75,7 @@ fn separation_in_order(a: Solid, b: Solid) -> Separation {
     return Separation { distance, direction, first, second }
   }
 
-  directed(corner_meeting(a, b) else meeting(a, first, b, second), direction)
+  directed(meeting(a, first, b, second), direction)
 }
 
 // Returns the answer for solids that are apart, or none if they touch or overlap.
@@ -86,32 +83,6 @@ inline fn clear_gap(a: Solid, b: Solid, cores: Gap) -> Gap? {
   distance = cores.distance - (a.radius + b.radius)
   if not (distance > contact_bound(a.core, b.core)) { return none }
   Gap { distance, first: a.surface_spot(cores), second: b.surface_spot(cores.swapped()) }
-}
-
-// Returns the answer for solids that touch, given a spot on each that only rounding keeps apart.
-inline fn meeting(a: Solid, first: Spot, b: Solid, second: Spot) -> Gap {
-  point = shared_point(first, second)
-  Gap {
-    distance: 0.0,
-    first: a.spot_moved_to(first, point, b),
-    second: b.spot_moved_to(second, point, a),
-  }
-}
-
-// If the solids meet only at a corner of both, returns it. The closest pair can't be relied on for
-// that, since edges at a narrow angle stay within rounding of each other well beyond the corner.
-fn corner_meeting(a: Solid, b: Solid) -> Gap? {
-  if a.radius != 0.0 or b.radius != 0.0 { return none }
-  first = try a.core.corners.only_one_shared_with(b.core.corners)
-  second = try b.core.corners.only_one_shared_with(a.core.corners)
-
-  // If two convex shapes share any more, some of it is on an edge of one of them.
-  if runs_into(a.core, b.core, first.point) or runs_into(b.core, a.core, second.point) {
-    return none
-  }
-
-  point = shared_point(first, second)  // One may have a 0 where the other has -0.
-  Gap { distance: 0.0, first: Spot { ..first, point }, second: Spot { ..second, point } }
 }
 
 // Returns the spot that faces the other solid. This solid's core is the first of `cores`.
@@ -128,64 +99,20 @@ fn Solid.spot_facing(self, direction: Vector, on_core: Spot) -> Spot {
   Spot { point, feature: @surface_around(point) }
 }
 
-// Returns the middle of the part of the line between the cores that's in both solids.
-fn Solid.overlap_spot(self, cores: Gap, other_radius: F64, contact: F64) -> Spot {
-  if @radius == 0.0 { return cores.first }
-  middle = (max(cores.distance - other_radius, 0.0) + min(@radius, cores.distance)) / 2.0
-  point = point_along(cores, middle)
-
-  // The separation measures the depth again, and may round it to under the bound for touching.
-  is_overlap = @radius + other_radius - cores.distance > 2.0 * contact
-  is_inside = is_overlap and middle < @radius - contact
-  Spot { point, feature: if is_inside { :inside } else { @surface_around(point) } }
-}
-
-// Moves a spot to the point that the solids share. That's only a rounding away, but it may be the
-// very corner or edge that the spot just missed, as when the solids have a corner in common.
-fn Solid.spot_moved_to(self, spot: Spot, point: Vector, other: Solid) -> Spot {
-  // Where only a radius joins the cores, the spot's name hasn't allowed for the other's rounding.
-  is_named = point == spot.point and (other.radius == 0.0 or spot.feature == :inside)
-  if is_named or spot.feature is :corner(_) { return Spot { ..spot, point } }
-  if @radius == 0.0 {
-    return Spot {
-      point,
-      feature: smaller_of(spot.feature, feature_at(@core, point, other.core.reach)),
-    }
-  }
-
-  Spot { point, feature: if spot.feature == :inside { :inside } else { @surface_around(point) } }
-}
-
 // Returns the point that's `length` along the way from the first core to the second.
-fn point_along(cores: Gap, length: F64) -> Vector {
+pub fn point_along(cores: Gap, length: F64) -> Vector {
   if cores.distance == 0.0 { return cores.first.point }
   cores.first.point + (cores.second.point - cores.first.point) / cores.distance * length
 }
 
 // Names a point of the surface by where it lies. The core's own point can't tell, since a tie may
 // leave that just short of an end while the surface's point is far out on the cap.
-fn Solid.surface_around(self, point: Vector) -> Feature {
+pub fn Solid.surface_around(self, point: Vector) -> Feature {
   if @core.is_point() {
     :sphere_surface
   } else if @core.end_passed_by(point, tolerance_at(max(@core.reach, @radius))) is some(end) {
     :cap(end)
   } else {
     :side
-  }
-}
-
-// Merges two points that differ only by rounding. A corner is best, since it's exact.
-fn shared_point(a: Spot, b: Spot) -> Vector {
-  a_is_corner = a.feature is :corner(_)
-  b_is_corner = b.feature is :corner(_)
-  if a_is_corner != b_is_corner {
-    return if a_is_corner { a.point } else { b.point }
-  }
-
-  // This is the same in either order, even for 0 and -0, which Vec3's own `min` doesn't tell apart.
-  Vector {
-    x: min(a.point.x, b.point.x),
-    y: min(a.point.y, b.point.y),
-    z: min(a.point.z, b.point.z),
   }
 }

@@ -77,6 +77,6 @@ proof fn in_order_numbers_only_name(one: Core, two: Core, other: Core) {
   claim identical(gap_in_order(other, two), gap_in_order(other, one).with_second_renumbered())
 
   unfold gap_in_order
-  unfold named_in_contact
+  unfold touching_gap
   contact.way_out_numbers_only_name(one, two, other)
 }

@@ -87,7 +87,7 @@ proof fn in_order_gap_is_mid_span(a: Core, b: Core, a_line: Segment, b_line: Seg
   short_pair_is_close(pair.swapped())
   segment.are_moderate_and_share_a_span(a_line, b_line)
   segment.are_moderate_and_share_a_span(b_line, a_line)
-  unfold named_in_contact
+  unfold touching_gap
   contact.kept_spot_is_sure(a, a_line, pair.second, tolerance)
   contact.kept_spot_is_sure(b, b_line, pair.first, tolerance)
   prove identical(gap_in_order(a, b).first.point, pair.second)

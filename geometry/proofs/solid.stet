@@ -38,38 +38,8 @@ pub proof fn numbers_only_name(a: Vector, b: Vector, other: Solid) {
 
   unfold gap_between
   core_gap.numbers_only_name(a, b, other.core)
-  numbers_only_name_a_meeting(a, b, other)
-
-  // If they touch, the segment's spot is named again at the point that they share.
-  prove every point: Vector {
-    feature_at(Core.segment(a, b, 0, 2), point, other.core.reach)
-      == answer.corner_1_as_2(feature_at(Core.segment(a, b, 0, 1), point, other.core.reach))
-  }
-}
-
-proof fn numbers_only_name_a_meeting(a: Vector, b: Vector, other: Solid) {
-  spec one = Core.segment(a, b, 0, 1)
-  spec two = Core.segment(a, b, 0, 2)
-
-  claim identical(
-    corner_meeting(Solid { core: two }, other),
-    corner_meeting(Solid { core: one }, other).map(gap => gap.with_corner_1_as_2()),
-  )
-
-  unfold corner_meeting
-  spec theirs = other.core.corners
-  corners.numbers_only_name(a, b, theirs)
-  corners.others_ignore_numbers(a, b, theirs)
-  prove identical(one, two)
-    or identical(one.corners, corners.ends(a, b, 1))
-      and identical(two.corners, corners.ends(a, b, 2))
-  if one.corners.only_one_shared_with(theirs) is some(spot) {
-    shared_corner.numbers_change_no_contact(a, b, other.core, spot.point)
-  }
-
-  if theirs.only_one_shared_with(one.corners) is some(spot) {
-    shared_corner.numbers_change_no_contact(a, b, other.core, spot.point)
-  }
+  contact.numbers_only_name_a_meeting(a, b, other)
+  contact.numbers_only_name_a_shared_point(a, b, other.core.reach)
 }
 
 pub proof fn parallel_gap_is_mid_span(a: Solid, b: Solid, a_line: Segment, b_line: Segment) {
@@ -87,43 +57,17 @@ pub proof fn parallel_gap_is_mid_span(a: Solid, b: Solid, a_line: Segment, b_lin
   segment.are_moderate_and_share_a_span(a_line, b_line)
   segment.are_moderate_and_share_a_span(b_line, a_line)
 
-  parallel_solids_share_more_than_a_corner(a, b, a_line, b_line)
+  contact.parallel_solids_share_more_than_a_corner(a, b, a_line, b_line)
 
   // If they touch, both points move to the one that they share.
-  spec contact = 8.0 * tolerance_at(max(a.core.reach, b.core.reach))
-  prove contact <= 1.9e-11
-  if not (cores.distance - (a.radius + b.radius) > contact) {
-    spec point = shared_point(cores.first, cores.second)
+  spec bound = 8.0 * tolerance_at(max(a.core.reach, b.core.reach))
+  prove bound <= 1.9e-11
+  if not (cores.distance - (a.radius + b.radius) > bound) {
+    spec point = contact.shared_point(cores.first, cores.second)
     prove not (cores.distance > 2e-11)
     prove is_bounded_by(cores.first.point - cores.second.point, 5e-11)
-    shared_point_is_near(cores.first, cores.second)
+    contact.shared_point_is_near(cores.first, cores.second)
     segment.near_mid_span(cores.first.point, point, a_line, b_line)
     segment.near_mid_span(cores.first.point, point, b_line, a_line)
   }
-}
-
-proof fn parallel_solids_share_more_than_a_corner(
-  a: Solid,
-  b: Solid,
-  a_line: Segment,
-  b_line: Segment,
-) {
-  require a.core.is_segment(a_line), b.core.is_segment(b_line)
-  require runs_along(a_line, b_line), runs_along(b_line, a_line)
-
-  claim corner_meeting(a, b) is none
-
-  unfold corner_meeting
-  if a.core.corners.only_one_shared_with(b.core.corners) is some(spot) {
-    shared_corner.parallel_cores_run_on(a.core, b.core, a_line, b_line, spot.point)
-  }
-}
-
-proof fn shared_point_is_near(a: Spot, b: Spot) {
-  require is_bounded_by(a.point, 1001.0),
-    is_bounded_by(b.point, 1001.0),
-    is_bounded_by(a.point - b.point, 5e-11)
-
-  claim is_bounded_by(shared_point(a, b), 1001.0)
-    and is_bounded_by(shared_point(a, b) - a.point, 1e-10)
 }
