@@ -11,7 +11,8 @@ import ./geometry/cuboid { Cuboid }
 import ./geometry/feature {
   is_of_box, is_of_capsule, is_of_point, is_of_segment, is_of_sphere, is_of_triangle,
 }
-import ./geometry/solid { Solid, gap_between }
+import ./geometry/queries { gap_between }
+import ./geometry/solid { Solid }
 import ./geometry/space { tolerance_at }
 import ./geometry/span { are_in_the_middle, ordered, run_alongside }
 import ./geometry/travel { Travel, no_travel }
@@ -290,7 +291,7 @@ pub fn between(first: Shape, second: Shape) -> Gap {
   claim result.distance >= 0.0
   claim if result.distance == 0.0 { identical(result.first.point, result.second.point) }
   claim first.has(result.first.feature) and second.has(result.second.feature) by {
-    solid.features_belong(first.solid, second.solid)
+    queries.features_belong(first.solid, second.solid)
   }
 
   gap_between(first.solid, second.solid)
@@ -306,11 +307,11 @@ pub fn distance(first: Shape, second: Shape) -> F64 { between(first, second).dis
 pub fn separation(first: Shape, second: Shape) -> Separation {
   claim terminates
   claim never allocates
-  claim identical(result, solid.separation(first.solid, second.solid))
+  claim identical(result, queries.separation(first.solid, second.solid))
   claim if result.distance == 0.0 { identical(result.first.point, result.second.point) }
   claim first.has(result.first.feature) and second.has(result.second.feature)
 
-  solid.separation(first.solid, second.solid)
+  queries.separation(first.solid, second.solid)
 }
 
 // The two queries agree on which shapes are apart, and on those shapes' distance and spots.
@@ -326,7 +327,7 @@ pub proof fn shapes_that_are_apart_keep_their_gap(a: Shape, b: Shape) {
     found.distance <= 0.0
   }
 
-  solid.separation_agrees(a.solid, b.solid)
+  queries.separation_agrees(a.solid, b.solid)
 }
 
 // Swapping the shapes also turns a separation's direction around, down to the last bit, unless they
@@ -341,7 +342,7 @@ pub proof fn swapping_shapes_reverses_the_way_out(a: Shape, b: Shape) {
     and identical(swapped.direction, -found.direction)
   claim identical(swapped.first, found.second) and identical(swapped.second, found.first)
 
-  solid.separation_is_symmetric(a.solid, b.solid)
+  queries.separation_is_symmetric(a.solid, b.solid)
 }
 
 // Returns true if the shapes collapse to the same kind, with the same coordinates and radius.
@@ -351,7 +352,7 @@ pub spec fn Shape.coincides_with(self, other: Shape) -> Bool { @solid.compare(ot
 pub proof fn swapping_shapes_swaps_the_answer(a: Shape, b: Shape) {
   claim identical(between(a, b), between(b, a).swapped())
 
-  solid.gap_is_symmetric(a.solid, b.solid)
+  queries.gap_is_symmetric(a.solid, b.solid)
 }
 
 // A triangle with two equal corners is answered exactly as the segment that's left. Its corners
@@ -366,7 +367,7 @@ pub proof fn a_doubled_corner_leaves_a_segment(a: Vector, b: Vector, other: Shap
   claim identical(between(Shape.triangle(a, a, b), other), expected.with_corner_1_as_2())
 
   prove identical(Shape.triangle(a, a, b).solid, Solid { core: Core.segment(a, b, 0, 2) })
-  solid.numbers_only_name(a, b, other.solid)
+  queries.numbers_only_name(a, b, other.solid)
 }
 
 // One with three is answered exactly as that point.
@@ -389,7 +390,7 @@ pub proof fn parallel_segments_report_the_middle(a: Vector, b: Vector, c: Vector
   // Neither segment is short enough to be made a point.
   core.segment_stays_one(a, b, ordered(c, d))
   core.segment_stays_one(c, d, ordered(a, b))
-  solid.parallel_gap_is_mid_span(
+  queries.parallel_gap_is_mid_span(
     Shape.segment(a, b).solid,
     Shape.segment(c, d).solid,
     ordered(a, b),

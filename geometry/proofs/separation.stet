@@ -1,5 +1,5 @@
 // Lemmas about the separation of two solids.
-part of solid
+part of queries
 
 pub proof fn separation_is_symmetric(a: Solid, b: Solid) {
   require a.compare(b) != 0

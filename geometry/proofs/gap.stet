@@ -1,5 +1,5 @@
 // Lemmas about the gap between two solids.
-part of solid
+part of queries
 
 pub proof fn features_belong(a: Solid, b: Solid) {
   claim a.has(gap_between(a, b).first.feature) and b.has(gap_between(a, b).second.feature)
