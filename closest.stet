@@ -6,8 +6,8 @@ pub module
 must not panic
 
 import ./geometry/answer
-import ./geometry/core { Core }
-import ./geometry/cuboid { Cuboid }
+import ./geometry/core { Maker, new_shape_maker }
+import ./geometry/cuboid { Axes, Cuboid }
 import ./geometry/feature {
   is_of_box, is_of_capsule, is_of_point, is_of_segment, is_of_sphere, is_of_triangle,
 }
@@ -57,21 +57,18 @@ Invalid is Shown {
 }
 
 // A shape whose numbers have been checked. Make it once, and use it in as many queries as you like.
-pub type Shape { solid: Solid, given: Given, given_reach: F64, travel: Travel = no_travel }
+pub type Shape { solid: Solid, given: Given, maker: Maker, travel: Travel = no_travel }
   claim every part: Feature {
     if @has(part) { @may_have(part) }
   }
 
   claim @solid.radius == @given.radius()
 
-// The shape keeps its first reach, since its numbers keep that rounding wherever it's slid.
-fn Shape.as_given(given: Given, solid: Solid) -> Shape {
-  proved require solid.radius == given.radius()
-  proved require every part: Feature {
-    if solid.has(part) { given.may_have(part) }
-  }
+inline fn Shape.made_from(given: Given) -> Shape {
+  proved require is_size(given.radius())
 
-  Shape { solid, given, given_reach: solid.core.reach }
+  solid = given.solid(new_shape_maker)
+  Shape { solid, given, maker: Maker.for_slides_of(solid.core) }
 }
 
 // The numbers that a shape was made from, before any travel. Every slide starts from these, since
@@ -81,9 +78,49 @@ type Given =
   | segment(Vector, Vector)
   | triangle(Vector, Vector, Vector)
   | box(Vector, Vector)
-  | turned_box(Vector, Vector, Vector, Vector)
+  | turned_box(Vector, Vector, Axes)
   | sphere(Vector, F64)
   | capsule(Vector, Vector, F64)
+
+// Builds the shape, whether it's new or has been slid. It's inlined so that a caller who knows the
+// kind doesn't pay for the match.
+inline fn Given.solid(self, maker: Maker) -> Solid {
+  claim identical(result.radius, @radius())
+  claim every part: Feature {
+    if result.has(part) { @may_have(part) }
+  }
+
+  match self {
+    :point(position) => Solid { core: maker.point(position, 0) }
+    :segment(a, b) => Solid { core: maker.segment(a, b, 0, 1) }
+    :triangle(a, b, c) => Solid { core: maker.triangle([a, b, c]) }
+    :box(low, high) => Solid { core: maker.aligned_box(low, high) }
+    :turned_box(center, half_size, axes) => Solid {
+      core: maker.box(Cuboid.turned(center, half_size, axes)),
+    }
+    :sphere(center, radius) => Solid { core: maker.point(center, 0), radius }
+    :capsule(a, b, radius) => Solid { core: maker.segment(a, b, 0, 1), radius }
+  }
+}
+
+// Returns the numbers that would make the shape where it has traveled to.
+fn Given.after(self, total: Travel) -> Given fails Invalid {
+  match self {
+    :point(position) => :point(carried(position, total))
+    :segment(a, b) => :segment(carried(a, total), carried(b, total))
+    :triangle(a, b, c) => :triangle(carried(a, total), carried(b, total), carried(c, total))
+    :box(low, high) => :box(carried(low, total), carried(high, total))
+    :turned_box(center, half_size, axes) => :turned_box(carried(center, total), half_size, axes)
+    :sphere(center, radius) => :sphere(carried(center, total), radius)
+    :capsule(a, b, radius) => :capsule(carried(a, total), carried(b, total), radius)
+  }
+}
+
+fn carried(point: Vector, total: Travel) -> Vector fails Invalid {
+  end = total.carry(point)
+  check_range(end)
+  end
+}
 
 spec fn Given.radius(self) -> F64 {
   match self {
@@ -104,7 +141,7 @@ spec fn Given.may_have(self, part: Feature) -> Bool {
     :point(_) => is_of_point(part)
     :segment(_, _) => is_of_segment(part)
     :triangle(_, _, _) => is_of_triangle(part)
-    :box(_, _) | :turned_box(_, _, _, _) => is_of_box(part)
+    :box(_, _) | :turned_box(_, _, _) => is_of_box(part)
     :sphere(_, radius) => is_of_sphere(part, radius)
     :capsule(_, _, radius) => is_of_capsule(part, radius)
   }
@@ -117,7 +154,7 @@ pub fn Shape.point(position: Vector) -> Shape fails Invalid {
   }
 
   check_range(position)
-  Shape.as_given(:point(position), Solid { core: Core.point(position, 0) })
+  Shape.made_from(:point(position))
 }
 
 // Makes the segment from corner 0 at `a` to corner 1 at `b`.
@@ -129,7 +166,7 @@ pub fn Shape.segment(a: Vector, b: Vector) -> Shape fails Invalid {
 
   check_range(a)
   check_range(b)
-  Shape.as_given(:segment(a, b), Solid { core: Core.segment(a, b, 0, 1) })
+  Shape.made_from(:segment(a, b))
 }
 
 // Makes the flat triangle with corners 0, 1 and 2 at `a`, `b` and `c`. If they're in line, it's
@@ -143,7 +180,7 @@ pub fn Shape.triangle(a: Vector, b: Vector, c: Vector) -> Shape fails Invalid {
   check_range(a)
   check_range(b)
   check_range(c)
-  Shape.as_given(:triangle(a, b, c), Solid { core: Core.triangle([a, b, c]) })
+  Shape.made_from(:triangle(a, b, c))
 }
 
 // Makes the solid box along the axes that runs from `low` to `high`. A corner's number adds 1 if
@@ -162,7 +199,7 @@ pub fn Shape.box(low: Vector, high: Vector) -> Shape fails Invalid {
   check_range(low)
   check_range(high)
   if low.x > high.x or low.y > high.y or low.z > high.z { fail :negative_size }
-  Shape.as_given(:box(low, high), Solid { core: Core.aligned_box(low, high) })
+  Shape.made_from(:box(low, high))
 }
 
 // Makes a solid box that's turned. `half_size` is how far it goes from its center along each of its
@@ -188,8 +225,8 @@ pub fn Shape.turned_box(center: Vector, half_size: Vector, x_axis: Vector, y_axi
   check_size(half_size.z)
   check_range(x_axis)
   check_range(y_axis)
-  box = Cuboid.turned(center, half_size, x_axis, y_axis) else fail :parallel_axes
-  Shape.as_given(:turned_box(center, half_size, x_axis, y_axis), Solid { core: Core.box(box) })
+  axes = Axes.toward(x_axis, y_axis) else fail :parallel_axes
+  Shape.made_from(:turned_box(center, half_size, axes))
 }
 
 // Makes a solid ball. With a radius of 0 it's a point.
@@ -201,7 +238,7 @@ pub fn Shape.sphere(center: Vector, radius: F64) -> Shape fails Invalid {
 
   check_range(center)
   check_size(radius)
-  Shape.as_given(:sphere(center, radius), Solid { core: Core.point(center, 0), radius })
+  Shape.made_from(:sphere(center, radius))
 }
 
 // Makes the solid of every point within `radius` of a segment, with cap 0 at `a` and cap 1 at `b`.
@@ -215,7 +252,7 @@ pub fn Shape.capsule(a: Vector, b: Vector, radius: F64) -> Shape fails Invalid {
   check_range(a)
   check_range(b)
   check_size(radius)
-  Shape.as_given(:capsule(a, b, radius), Solid { core: Core.segment(a, b, 0, 1), radius })
+  Shape.made_from(:capsule(a, b, radius))
 }
 
 // Returns the shape slid by `step`, without turning. Its features keep their numbers and names. It
@@ -235,29 +272,7 @@ pub fn Shape.slid_by(self, step: Vector) -> Shape fails Invalid {
   if step == Vector.zero() { return self }
 
   total = @travel.plus(step)
-  Shape { ..self, solid: Solid { ..@solid, core: @core_after(total) }, travel: total }
-}
-
-fn Shape.core_after(self, total: Travel) -> Core fails Invalid {
-  match @given {
-    :point(center) | :sphere(center, _) => Core.point(carried(center, total), 0, @given_reach)
-    :segment(a, b) | :capsule(a, b, _) =>
-      Core.segment(carried(a, total), carried(b, total), 0, 1, @given_reach)
-    :triangle(a, b, c) =>
-      Core.triangle([carried(a, total), carried(b, total), carried(c, total)], @given_reach)
-    :box(low, high) => Core.aligned_box(carried(low, total), carried(high, total), @given_reach)
-    :turned_box(center, half_size, x_axis, y_axis) => {
-      box = Cuboid.turned(carried(center, total), half_size, x_axis, y_axis)
-        else fail :parallel_axes
-      Core.box(box, @given_reach)
-    }
-  }
-}
-
-fn carried(point: Vector, total: Travel) -> Vector fails Invalid {
-  end = total.carry(point)
-  check_range(end)
-  end
+  Shape { ..self, solid: @given.after(total).solid(@maker), travel: total }
 }
 
 spec fn is_in_range(v: Vector) -> Bool {
@@ -366,7 +381,10 @@ pub proof fn a_doubled_corner_leaves_a_segment(a: Vector, b: Vector, other: Shap
   claim identical(between(Shape.triangle(a, b, b), other), expected)
   claim identical(between(Shape.triangle(a, a, b), other), expected.with_corner_1_as_2())
 
-  prove identical(Shape.triangle(a, a, b).solid, Solid { core: Core.segment(a, b, 0, 2) })
+  prove identical(Shape.triangle(a, a, b).solid, Solid {
+    core: new_shape_maker.segment(a, b, 0, 2),
+  })
+
   queries.numbers_only_name(a, b, other.solid)
 }
 

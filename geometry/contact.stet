@@ -11,7 +11,7 @@
 // 3. `meeting` makes one point of the two. It has the last word on every answer whose distance is
 //    0, in both queries. Only a separation with a depth stops at step 2, and keeps both points.
 import ./answer { Gap, Separation, corner_1_as_2 }
-import ./core { Core, at_working_scale, is_renumbered }
+import ./core { Core, at_working_scale, is_renumbered, new_shape_maker }
 import ./corners
 import ./feature { Feature, Spot, is_smaller, smaller_of }
 import ./form { Form }

@@ -11,39 +11,53 @@ import ./triangle { Triangle, normal_of }
 
 part proofs/core
 
-// Every bound for rounding goes by `reach`. A shape that has been slid keeps the rounding that it
-// was made with, so the functions that make a core take the `least_reach` that it may have.
+// A core knows its corners in three ways, each for one job.
 pub type Core {
+  // What's measured. It has only the corners that are left after collapsing, in the order that the
+  // routines need, and a query may rescale it.
   pub readonly form: Form,
-  numbers: [Corner; 3] = [0; 3],  // What the caller calls the form's corners. A box knows its own.
-  pub readonly reach: F64,
+
+  // What the caller calls the form's corners. They're kept out of the form so that no measurement
+  // can depend on them, which the proofs rely on. A box knows its own.
+  numbers: [Corner; 3] = [0; 3],
+
+  // What's compared to find a corner that two shapes share. That has to be exact, so these are as
+  // the caller gave them, and are never collapsed or rescaled.
   pub readonly corners: Corners,
+
+  // Every bound for rounding goes by this.
+  pub readonly reach: F64,
 }
 
-pub fn Core.point(point: Vector, number: Corner, least_reach: F64 = 0.0) -> Core {
+// Makes the cores of one shape. Its numbers keep the rounding that they were made with wherever
+// it's slid, so no core of it has less reach than `first_reach`, even if it collapses.
+pub type Maker { first_reach: F64 }
+
+pub const new_shape_maker = Maker { first_reach: 0.0 }
+
+// Returns the maker for the slides of a shape, given the core that it was made with.
+pub fn Maker.for_slides_of(core: Core) -> Maker { Maker { first_reach: core.reach } }
+
+fn Maker.reach_for(self, largest_coordinate: F64) -> F64 { max(largest_coordinate, @first_reach) }
+
+pub fn Maker.point(self, point: Vector, number: Corner) -> Core {
   corners = Corners.listed([point; 3], [number; 3])
-  reach = max(point.max_abs_component(), least_reach)
+  reach = @reach_for(point.max_abs_component())
   Core { form: :point(point), numbers: [number; 3], reach, corners }
 }
 
 // Makes a segment, or a point if it has no length.
-pub fn Core.segment(
-  a: Vector,
-  b: Vector,
-  a_number: Corner,
-  b_number: Corner,
-  least_reach: F64 = 0.0,
-) -> Core {
-  if a == b { return Core.point(a, a_number, least_reach) }
+pub fn Maker.segment(self, a: Vector, b: Vector, a_number: Corner, b_number: Corner) -> Core {
+  if a == b { return @point(a, a_number) }
 
   // With its ends in a fixed order, a segment rounds the same way whichever end was given first.
   is_in_order = compare(a, b) <= 0
   (start, start_number) = if is_in_order { (a, a_number) } else { (b, b_number) }
   (end, end_number) = if is_in_order { (b, b_number) } else { (a, a_number) }
-  reach = max(max(a.max_abs_component(), b.max_abs_component()), least_reach)
+  reach = @reach_for(max(a.max_abs_component(), b.max_abs_component()))
   corners = Corners.listed([a, b, b], [a_number, b_number, b_number])
   if (end - start).max_abs_component() <= tolerance_at(reach) {
-    return Core { ..Core.point(start, start_number, least_reach), corners }
+    return Core { ..@point(start, start_number), corners }
   }
 
   numbers = [start_number, end_number, end_number]
@@ -51,18 +65,16 @@ pub fn Core.segment(
 }
 
 // Makes a triangle, or if it has collapsed, the segment or point that's left.
-pub fn Core.triangle(corners: [Vector; 3], least_reach: F64 = 0.0) -> Core {
+pub fn Maker.triangle(self, corners: [Vector; 3]) -> Core {
   // Meshes often repeat a corner, and that takes no arithmetic to see.
   if corners[2] == corners[0] or corners[2] == corners[1] {
-    return Core.segment(corners[0], corners[1], 0, 1, least_reach)
+    return @segment(corners[0], corners[1], 0, 1)
   }
 
-  if corners[1] == corners[0] {
-    return Core.segment(corners[0], corners[2], 0, 2, least_reach)
-  }
+  if corners[1] == corners[0] { return @segment(corners[0], corners[2], 0, 2) }
 
   furthest = corners[0].abs().max(corners[1].abs()).max(corners[2].abs())
-  reach = max(furthest.max_abs_component(), least_reach)
+  reach = @reach_for(furthest.max_abs_component())
   power = working_power(reach)
   var working = corners, tolerance = tolerance_at(reach)
   if power != 0 {
@@ -73,7 +85,7 @@ pub fn Core.triangle(corners: [Vector; 3], least_reach: F64 = 0.0) -> Core {
   [a, b, c] = base_first(working)
   given = Corners.listed(corners, [0, 1, 2])
   normal = normal_of(working[a], working[b], working[c], tolerance) else {
-    base = Core.segment(corners[a], corners[b], a, b, least_reach)
+    base = @segment(corners[a], corners[b], a, b)
     if is_middle(working[c], working[a], working[b], tolerance) { return base }
     return Core { ..base, corners: given }
   }
@@ -103,25 +115,25 @@ fn base_first(corners: [Vector; 3]) -> [Corner; 3] {
 }
 
 // Makes a box, or if it's thin along more than one axis, the segment or point that's left.
-pub fn Core.box(box: Cuboid, least_reach: F64 = 0.0) -> Core {
+pub fn Maker.box(self, box: Cuboid) -> Core {
   claim every feature: Feature {
     if result.has(feature) { is_of_box(feature) }
   }
 
-  reach = max(box.reach(), least_reach)
+  reach = @reach_for(box.reach())
   size = box.high - box.low
   tolerance = tolerance_at(reach)
   far_corner = Int(size.x > tolerance) + 2 * Int(size.y > tolerance) + 4 * Int(size.z > tolerance)
-  if far_corner == 0 { return Core.point(box.corner(0), 0, least_reach) }
+  if far_corner == 0 { return @point(box.corner(0), 0) }
   if far_corner is 1 | 2 | 4 {
-    return Core.segment(box.corner(0), box.corner(far_corner), 0, far_corner, least_reach)
+    return @segment(box.corner(0), box.corner(far_corner), 0, far_corner)
   }
 
   Core { form: :box(box), reach, corners: :turned }
 }
 
-pub fn Core.aligned_box(low: Vector, high: Vector, least_reach: F64 = 0.0) -> Core {
-  Core { ..Core.box(Cuboid.aligned(low, high), least_reach), corners: :aligned(low, high) }
+pub fn Maker.aligned_box(self, low: Vector, high: Vector) -> Core {
+  Core { ..@box(Cuboid.aligned(low, high)), corners: :aligned(low, high) }
 }
 
 // Orders cores by kind, and then by position. It returns 0 only for two in the same place.
@@ -175,8 +187,9 @@ pub fn Core.end_passed_by(self, point: Vector, tolerance: F64) -> Corner? {
 
 // Calls `work` with the cores at a size where no formula overflows or vanishes, and with the power
 // of two that they were scaled by. `scale` takes the lengths in its result back. Ordinary cores get
-// a power of 0, and neither they nor the result are copied.
-pub fn measure_at_working_scale<R: Plain>(
+// a power of 0, and neither they nor the result are copied. It's inlined so that the proofs about
+// its callers can see through it.
+pub inline fn measure_at_working_scale<R: Plain>(
   a: Core,
   b: Core,
   scale: fn(R, Int) -> R,
@@ -188,7 +201,7 @@ pub fn measure_at_working_scale<R: Plain>(
 }
 
 // Does the same for a result that has no lengths in it.
-pub fn at_working_scale<R: Plain>(a: Core, b: Core, work: fn(Core, Core, Int) -> R) -> R {
+pub inline fn at_working_scale<R: Plain>(a: Core, b: Core, work: fn(Core, Core, Int) -> R) -> R {
   measure_at_working_scale(a, b, (found, _) => found, work)
 }
 

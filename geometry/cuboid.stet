@@ -16,15 +16,20 @@ pub fn Cuboid.aligned(low: Vector, high: Vector) -> Cuboid {
   Cuboid { origin: Vector.zero(), axes: world_axes, low, high }
 }
 
+pub fn Cuboid.turned(center: Vector, half_size: Vector, axes: Axes) -> Cuboid {
+  Axes { x, z } = axes
+  Cuboid { origin: center, axes: [x, z.cross(x), z], low: -half_size, high: half_size }
+}
+
+// Two of a turned box's unit axes, which settle the third.
+pub type Axes { x: Vector, z: Vector }
+
 // Returns none if the directions don't span a plane.
-pub fn Cuboid.turned(center: Vector, half_size: Vector, x_axis: Vector, y_axis: Vector) -> Cuboid? {
+pub fn Axes.toward(x_axis: Vector, y_axis: Vector) -> Axes? {
   (toward_x, toward_y) = (near_unit(x_axis), near_unit(y_axis))
   normal = precise_cross(toward_x, toward_y)
   if normal.length() <= tolerance_at(1.0) * toward_x.length() * toward_y.length() { return none }
-
-  x = try unit(x_axis)
-  z = try unit(normal)
-  Cuboid { origin: center, axes: [x, z.cross(x), z], low: -half_size, high: half_size }
+  Axes { x: try unit(x_axis), z: try unit(normal) }
 }
 
 // Scales a direction by a power of two, which doesn't turn it as a division's rounding would.

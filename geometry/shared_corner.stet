@@ -1,5 +1,5 @@
 // Decides whether two cores that have a corner in common run on together past it.
-import ./core { Core, at_working_scale, is_renumbered }
+import ./core { Core, at_working_scale, is_renumbered, new_shape_maker }
 import ./form { Form }
 import ./segment { Segment }
 import ./space { Vector, are_near, scaled, tolerance_at, working_power }

@@ -18,7 +18,9 @@ pub fn working_power(reach: F64) -> Int {
 }
 
 // Multiplies by 2^power, which rounds nothing unless the result is subnormal.
-pub fn scaled(vector: Vector, power: Int) -> Vector { vector.map(part => part.ldexp(power)) }
+pub fn scaled(vector: Vector, power: Int) -> Vector {
+  if power == 0 { vector } else { vector.map(part => part.ldexp(power)) }
+}
 
 // Returns true if the points are no further apart than the tolerance.
 pub fn are_near(tolerance: F64, a: Vector, b: Vector) -> Bool {

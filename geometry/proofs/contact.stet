@@ -42,8 +42,8 @@ proof fn limit_is_in_range(margin: F64, offset: F64) {
 }
 
 pub proof fn numbers_only_name_a_meeting(a: Vector, b: Vector, other: Solid) {
-  spec one = Core.segment(a, b, 0, 1)
-  spec two = Core.segment(a, b, 0, 2)
+  spec one = new_shape_maker.segment(a, b, 0, 1)
+  spec two = new_shape_maker.segment(a, b, 0, 2)
 
   claim identical(
     corner_meeting(Solid { core: two }, other),
@@ -69,8 +69,8 @@ pub proof fn numbers_only_name_a_meeting(a: Vector, b: Vector, other: Solid) {
 // A segment that touches another shape is named again at the point that they share.
 pub proof fn numbers_only_name_a_shared_point(a: Vector, b: Vector, other_reach: F64) {
   claim every point: Vector {
-    feature_at(point, Core.segment(a, b, 0, 2), other_reach)
-      == corner_1_as_2(feature_at(point, Core.segment(a, b, 0, 1), other_reach))
+    feature_at(point, new_shape_maker.segment(a, b, 0, 2), other_reach)
+      == corner_1_as_2(feature_at(point, new_shape_maker.segment(a, b, 0, 1), other_reach))
   }
 }
 

@@ -29,7 +29,7 @@ pub spec fn Core.is_segment(self, line: Segment) -> Bool {
 pub proof fn segment_stays_one(a: Vector, b: Vector, other: Segment) {
   require runs_along(ordered(a, b), other)
 
-  claim Core.segment(a, b, 0, 1).is_segment(ordered(a, b))
+  claim new_shape_maker.segment(a, b, 0, 1).is_segment(ordered(a, b))
 
   segment.are_moderate_and_share_a_span(ordered(a, b), other)
   prove a != b

@@ -49,13 +49,13 @@ proof fn in_order_features_belong(a: Core, b: Core) {
 // The number that a segment's end is given changes nothing but what's named.
 pub proof fn numbers_only_name(a: Vector, b: Vector, other: Core) {
   claim identical(
-    gap_between(Core.segment(a, b, 0, 2), other),
-    gap_between(Core.segment(a, b, 0, 1), other).with_corner_1_as_2(),
+    gap_between(new_shape_maker.segment(a, b, 0, 2), other),
+    gap_between(new_shape_maker.segment(a, b, 0, 1), other).with_corner_1_as_2(),
   )
 
   unfold gap_between
-  spec one = Core.segment(a, b, 0, 1)
-  spec two = Core.segment(a, b, 0, 2)
+  spec one = new_shape_maker.segment(a, b, 0, 1)
+  spec two = new_shape_maker.segment(a, b, 0, 2)
   ordinary_numbers_only_name(one, two, other)
   power = working_power(max(one.reach, other.reach))
   ordinary_numbers_only_name(one.scaled(power), two.scaled(power), other.scaled(power))

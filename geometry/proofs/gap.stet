@@ -32,8 +32,8 @@ pub proof fn touching_is_bounded(a: Solid, b: Solid) {
 
 pub proof fn numbers_only_name(a: Vector, b: Vector, other: Solid) {
   claim identical(
-    gap_between(Solid { core: Core.segment(a, b, 0, 2) }, other),
-    gap_between(Solid { core: Core.segment(a, b, 0, 1) }, other).with_corner_1_as_2(),
+    gap_between(Solid { core: new_shape_maker.segment(a, b, 0, 2) }, other),
+    gap_between(Solid { core: new_shape_maker.segment(a, b, 0, 1) }, other).with_corner_1_as_2(),
   )
 
   unfold gap_between

@@ -2,8 +2,8 @@
 part of shared_corner
 
 pub proof fn numbers_change_no_contact(a: Vector, b: Vector, other: Core, corner: Vector) {
-  spec one = Core.segment(a, b, 0, 1)
-  spec two = Core.segment(a, b, 0, 2)
+  spec one = new_shape_maker.segment(a, b, 0, 1)
+  spec two = new_shape_maker.segment(a, b, 0, 2)
 
   claim runs_into(one, other, corner) == runs_into(two, other, corner)
   claim runs_into(other, one, corner) == runs_into(other, two, corner)
