@@ -1,14 +1,12 @@
 // The names of features where a shape touches another that's far larger.
-import closest { Feature, Shape, Spot, Vector, between, separation }
+import closest { Feature, Shape, Vector, between, separation }
 import random { Rng }
 import vectors { vec3 }
 import ./answers { expect_exact_answer }
-import ./helpers { every_answer, expect_gap, expect_near, gap, spot }
-import ./scenes { Frame, Kind, Recipe, any_vector, grid_point, scene, small, whole_shape, world }
-
-fn expect_contact(a: Shape, b: Shape, point: Vector, on_a: Feature, on_b: Feature) {
-  expect_gap(a, b, gap(0, Spot { point, feature: on_a }, Spot { point, feature: on_b }))
+import ./helpers {
+  every_answer, expect_answer_near, expect_every_answer_near, gap, spot, touching_at,
 }
+import ./scenes { Frame, Kind, Recipe, any_vector, grid_point, scene, small, whole_shape, world }
 
 fn unit_box() -> Shape { Shape.box(vec3(0, 0, 0), vec3(1, 1, 1)) }
 
@@ -23,38 +21,38 @@ test "a box that's touched by a wall or a rail names its face" {
     (Shape.segment(vec3(11, -2, 0), vec3(-193, 151, 0)), Feature.edge(0, 1)),
   )
 
-  expect_contact(box, other, vec3(3, 4, 0), :box_face(:high_x), feature)
+  expect_every_answer_near(box, other, touching_at(vec3(3, 4, 0), :box_face(:high_x), feature))
 }
 
 test "one that's grazed by a rail names its edge" {
   box = Shape.box(vec3(-0.1, 0.4, -1), vec3(0.4, 1, 0.4))
   rail = Shape.segment(vec3(-130.9, 196.6, 65.3), vec3(101.9, -152.6, -51.1))
-  expect_contact(box, rail, vec3(-0.1, 0.4, -0.1), :edge(0, 4), :edge(0, 1))
+  expect_every_answer_near(box, rail, touching_at(vec3(-0.1, 0.4, -0.1), :edge(0, 4), :edge(0, 1)))
 }
 
 test "a rail that's only just under a face is inside" {
   depth = 0.999999999
   rail = Shape.segment(vec3(-100, 0.5, depth), vec3(100, 0.5, depth))
   expected = gap(0, spot(0.5, 0.5, depth, :inside), spot(0.5, 0.5, depth, :edge(0, 1)))
-  expect_near(between(unit_box(), rail), expected)
-  expect_near(between(rail, unit_box()), expected.swapped())
+  expect_answer_near(between(unit_box(), rail), expected)
+  expect_answer_near(between(rail, unit_box()), expected.swapped())
 }
 
 test "a long segment that touches a box only at a corner names it" {
   rail = Shape.segment(vec3(-25, -25, 14), vec3(21, 21, -9))
-  expect_contact(unit_box(), rail, vec3(1, 1, 1), :corner(7), :edge(0, 1))
+  expect_every_answer_near(unit_box(), rail, touching_at(vec3(1, 1, 1), :corner(7), :edge(0, 1)))
 }
 
 test "one that meets a triangle only on an edge names that" {
   tile = Shape.triangle(vec3(0, 0, 0), vec3(2, 0, 0), vec3(0, 2, 0))
   rail = Shape.segment(vec3(21, 21, -10), vec3(-25, -25, 13))
-  expect_contact(tile, rail, vec3(1, 1, 0), :edge(1, 2), :edge(0, 1))
+  expect_every_answer_near(tile, rail, touching_at(vec3(1, 1, 0), :edge(1, 2), :edge(0, 1)))
 }
 
 test "one that meets a triangle only at a corner, nearly along an edge, names the corner" {
   facet = Shape.triangle(vec3(0, 0, 0), vec3(-3, -2, 3), vec3(2, 3, -1))
   rail = Shape.segment(vec3(-62, -42, 63), vec3(56, 38, -57))
-  expect_contact(facet, rail, vec3(-3, -2, 3), :corner(1), :edge(0, 1))
+  expect_every_answer_near(facet, rail, touching_at(vec3(-3, -2, 3), :corner(1), :edge(0, 1)))
 }
 
 test "a box on a floor that's far too large to measure it against keeps the middle of its face" {

@@ -1,76 +1,65 @@
 // Shapes that have a corner in common, as neighbors in a mesh or a path do.
-import closest { BoxFace, Feature, Shape, Spot, Vector, between, separation }
+import closest { BoxFace, Feature, Shape, Vector, between }
 import random { Rng }
 import vectors { vec3 }
 import ./answers { corners_of, expect_exact_answer }
 import ./exact { hull_distance }
-import ./helpers { expect_gap, gap, is_near, spot }
+import ./helpers { expect_every_answer_equal, expect_every_answer_near, gap, spot, touching_at }
 import ./scenes { Frame, Kind, Recipe, any_vector, box_corners, small }
-
-fn expect_meeting(a: Shape, b: Shape, point: Vector, on_a: Feature, on_b: Feature) {
-  expected = gap(0, Spot { point, feature: on_a }, Spot { point, feature: on_b })
-  expect between(a, b) == expected
-  expect between(b, a) == expected.swapped()
-  for found in [separation(a, b), separation(b, a).swapped()] {
-    expect found.distance == 0 and (found.first.feature, found.second.feature) == (on_a, on_b)
-    expect found.first.point == found.second.point and is_near(found.first.point, point)
-    if on_a is :corner(_) { expect found.first.point == point }
-  }
-}
 
 fn facet() -> Shape { Shape.triangle(vec3(3, 3, 2), vec3(0, 0, 0), vec3(2, 3, 0)) }
 
 test "a triangle and a segment that meet only at a corner name it" {
   rod = Shape.segment(vec3(0, 0, 0), vec3(6, 2, 1))
-  expect_meeting(facet(), rod, vec3(0, 0, 0), :corner(1), :corner(0))
+  expect_every_answer_equal(facet(), rod, touching_at(vec3(0, 0, 0), :corner(1), :corner(0)))
 }
 
 test "so do two triangles" {
   tip = vec3(1.0, 1, 0)
   a = Shape.triangle(tip, vec3(3, 2, 8), vec3(3, 1, 5))
   b = Shape.triangle(tip, vec3(0, 2, 8), vec3(0, 4, 8))
-  expect_meeting(a, b, tip, :corner(0), :corner(0))
+  expect_every_answer_equal(a, b, touching_at(tip, :corner(0), :corner(0)))
 }
 
 test "so do two segments" {
   tip = vec3(2.8, 0.7, 0)
   (a, b) = (Shape.segment(vec3(2.7, 3.9, 0.4), tip), Shape.segment(vec3(2.7, 3.5, 0.4), tip))
-  expect_meeting(a, b, tip, :corner(1), :corner(1))
+  expect_every_answer_equal(a, b, touching_at(tip, :corner(1), :corner(1)))
 }
 
 test "so does a collapsed triangle, by its own number" {
   flat = Shape.triangle(vec3(6, 2, 1), vec3(3, 1, 0.5), vec3(0, 0, 0))
-  expect_meeting(facet(), flat, vec3(0, 0, 0), :corner(1), :corner(2))
+  expect_every_answer_equal(facet(), flat, touching_at(vec3(0, 0, 0), :corner(1), :corner(2)))
 }
 
 test "parallel segments with an end in common report the middle of their span" {
   a = Shape.segment(vec3(0, 0, 0), vec3(8, 0, 0))
   b = Shape.segment(vec3(0, 0, 0), vec3(4, 0, 0))
-  expect_meeting(a, b, vec3(2, 0, 0), :edge(0, 1), :edge(0, 1))
+  expect_every_answer_equal(a, b, touching_at(vec3(2, 0, 0), :edge(0, 1), :edge(0, 1)))
 }
 
 test "so do ones whose span is only 1e-12 long" {
   a = Shape.segment(vec3(0, 0, 0), vec3(1, 0, 0))
   b = Shape.segment(vec3(0, 0, 0), vec3(1e-12, 0, 0))
   middle = spot(5e-13, 0, 0, :edge(0, 1))
-  expect_gap(a, b, gap(0, middle, middle), error: 5e-14)
+  expect_every_answer_near(a, b, gap(0, middle, middle), error: 5e-14)
 }
 
 test "boxes with a face in common report its middle" {
   (a, b) = (Shape.box(vec3(0, 0, 0), vec3(2, 2, 2)), Shape.box(vec3(2, 0, 0), vec3(4, 2, 2)))
-  expect_meeting(a, b, vec3(2, 1, 1), :box_face(:high_x), :box_face(:low_x))
+  expect_every_answer_equal(a, b, touching_at(vec3(2, 1, 1), :box_face(:high_x), :box_face(:low_x)))
 }
 
 test "a segment that runs from a triangle's corner over its face reports the middle" {
   plate = Shape.triangle(vec3(0, 0, 0), vec3(8, 0, 0), vec3(0, 8, 0))
   rod = Shape.segment(vec3(0, 0, 0), vec3(2, 2, 0))
-  expect_meeting(plate, rod, vec3(1, 1, 0), :face, :edge(0, 1))
+  expect_every_answer_equal(plate, rod, touching_at(vec3(1, 1, 0), :face, :edge(0, 1)))
 }
 
 test "segments that cross just past their ends name their edges" {
   a = Shape.segment(vec3(0, 0, 0), vec3(8, 0, 0))
   b = Shape.segment(vec3(1e-12, -1e-12, 0), vec3(1e-12, 5, 0))
-  expect_meeting(a, b, vec3(1e-12, 0, 0), :edge(0, 1), :edge(0, 1))
+  expect_every_answer_equal(a, b, touching_at(vec3(1e-12, 0, 0), :edge(0, 1), :edge(0, 1)))
 }
 
 const kinds = [Kind.point, :segment, :triangle, :box]
@@ -90,7 +79,11 @@ fn shape_from(edit rng: Rng, kind: Kind, tip: Vector, one: Vector, other: Vector
 }
 
 fn expect_tip(a: Recipe, b: Recipe, tip: Vector) {
-  expect_meeting(a.shape(), b.shape(), tip, corner_at(a, tip), corner_at(b, tip))
+  expect_every_answer_equal(
+    a.shape(),
+    b.shape(),
+    touching_at(tip, corner_at(a, tip), corner_at(b, tip)),
+  )
 }
 
 fn corner_at(recipe: Recipe, tip: Vector) -> Feature {
@@ -220,17 +213,29 @@ test "a corner that's only a rounding from the others is named by its own number
   a = vec3(-1.1625263894828752, 0.7622139555410685, -1.4379020410773284)
   b = vec3(-1.162526389482875, 0.7622139555410692, -1.437902041077329)
   c = vec3(-1.1625263894828752, 0.7622139555410687, -1.4379020410773287)
-  expect_meeting(Shape.triangle(a, b, c), Shape.point(c), c, :corner(2), :corner(0))
+  expect_every_answer_equal(
+    Shape.triangle(a, b, c),
+    Shape.point(c),
+    touching_at(c, :corner(2), :corner(0)),
+  )
 }
 
 test "an edge that's a few roundings long, and points away from a box, meets it at the corner" {
   tip = vec3(1.0, 0, 0)
   sheet = Shape.box(vec3(0, -1, -1e-16), tip)
-  expect_meeting(sheet, Shape.segment(tip, vec3(1, 3e-15, 3e-15)), tip, :corner(7), :corner(0))
+  expect_every_answer_equal(
+    sheet,
+    Shape.segment(tip, vec3(1, 3e-15, 3e-15)),
+    touching_at(tip, :corner(7), :corner(0)),
+  )
 }
 
 test "a capsule has corners only if it has no radius" {
   (tip, end) = (vec3(0.0, 0, 0), vec3(6.0, 2, 1))
-  expect_meeting(facet(), Shape.capsule(tip, end, 0), tip, :corner(1), :corner(0))
+  expect_every_answer_equal(
+    facet(),
+    Shape.capsule(tip, end, 0),
+    touching_at(tip, :corner(1), :corner(0)),
+  )
   expect between(facet(), Shape.capsule(tip, end, 1)).second.feature == :inside
 }

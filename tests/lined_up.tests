@@ -3,16 +3,16 @@ import closest { Shape, Spot, Vector, between, separation }
 import random { Rng }
 import vectors { vec3 }
 import ./answers { accuracy, expect_exact_answer }
+import ./helpers { every_answer, expect_answer_near, expect_every_answer_near, gap, is_near, spot }
+import ./scenes { Frame, Recipe, any_vector, grid_point, small }
 import ./boxes { any_half_size, middle_facing }
-import ./helpers { every_answer, expect_gap, expect_near, gap, is_near, spot }
-import ./scenes { Frame, Recipe, any_vector, grid_point, small, world }
 
 fn table_top() -> Shape { Shape.box(vec3(-5, -5, -1), vec3(5, 5, 0)) }
 
 test "a box whose axes are turned by 90 degrees stands on the middle of its face" {
   part = Shape.turned_box(vec3(1, 1, 1), vec3(1, 2, 1), vec3(0, 1, 0), vec3(-1, 0, 0))
   expected = gap(0, spot(1, 1, 0, :box_face(:high_z)), spot(1, 1, 0, :box_face(:low_z)))
-  expect_gap(table_top(), part, expected)
+  expect_every_answer_near(table_top(), part, expected)
 }
 
 test "one that's sunk in reports the middle of the overlap, by its own axes" {
@@ -20,7 +20,7 @@ test "one that's sunk in reports the middle of the overlap, by its own axes" {
   shared = gap(0, spot(1, 1, -0.125, :inside), spot(1, 1, -0.125, :inside))
   meeting = gap(-0.25, spot(1, 1, 0, :box_face(:high_z)), spot(1, 1, -0.25, :box_face(:low_x)))
   for i, found in every_answer(table_top(), part) {
-    expect_near(found, if i < 2 { shared } else { meeting })
+    expect_answer_near(found, if i < 2 { shared } else { meeting })
   }
 
   expect is_near(separation(table_top(), part).direction, vec3(0, 0, 1))
@@ -31,7 +31,7 @@ test "so does one whose directions have another length" {
   slab = Shape.turned_box(vec3(0, 0, 0), vec3(5, 5, 1), vec3(3, 4, 0), vec3(-4, 3, 0))
   part = Shape.turned_box(vec3(1, 1, 3), vec3(1, 1, 1), vec3(0.6, 0.8, 0), vec3(-0.8, 0.6, 0))
   expected = gap(1, spot(1, 1, 1, :box_face(:high_z)), spot(1, 1, 2, :box_face(:low_z)))
-  expect_gap(slab, part, expected)
+  expect_every_answer_near(slab, part, expected)
 }
 
 // Makes a box that lies along a frame's axes, and gives them in any order, sign and length.
@@ -85,7 +85,7 @@ test "boxes that are lined up report the middle of what they share in both queri
 
       // Boxes that fill the same space needn't leave the same way when they're swapped.
       if i < 3 or (a_center, a_half) != (b_center, b_half) {
-        expect_near(found, gap(found.distance, first, second), error)
+        expect_answer_near(found, gap(found.distance, first, second), error)
       }
     }
   }

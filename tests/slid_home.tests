@@ -3,7 +3,7 @@
 import closest { Shape, Spot, Vector, between, separation }
 import random { Rng }
 import ./answers { accuracy }
-import ./helpers { every_answer, expect_gap, gap }
+import ./helpers { every_answer, expect_every_answer_near, gap }
 import ./scenes { Frame, Kind, Recipe, any_vector, grid_point, small, whole_shape }
 
 // A scene is typed around `place`, and then slid by each of the `steps`.
@@ -86,7 +86,7 @@ test "segments and collapsed triangles that are typed parallel keep their middle
     second = Spot { point: trip.end_of(aside + along * 3.0), feature: :edge(0, 1) }
     expected = gap(aside.length() / 10.0, first, second)
     for part in [rod, flat] {
-      expect_gap(trip.shape(part), trip.shape(rail), expected, trip.error())
+      expect_every_answer_near(trip.shape(part), trip.shape(rail), expected, trip.error())
     }
   }
 }

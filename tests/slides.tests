@@ -1,7 +1,7 @@
 // Slides whose answers are known.
 import closest { Feature, Shape, Spot, Vector, between, separation }
 import vectors { vec3 }
-import ./helpers { expect_gap, gap, is_near, spot }
+import ./helpers { expect_every_answer_near, gap, is_near, spot }
 
 fn plate() -> Shape { Shape.triangle(vec3(0, 0, 0), vec3(8, 0, 0), vec3(0, 8, 0)) }
 
@@ -9,7 +9,11 @@ test "a capsule slides out of a plate, and the one that was given stays in it" {
   arm = Shape.capsule(vec3(2, 2, 0.75), vec3(2, 2, 5), 1)
   (rise, distance) = each((0.25, 0.0), (2.25, 2.0))
   slid = arm.slid_by(vec3(0, 0, rise))
-  expect_gap(plate(), slid, gap(distance, spot(2, 2, 0, :face), spot(2, 2, distance, :cap(0))))
+  expect_every_answer_near(
+    plate(),
+    slid,
+    gap(distance, spot(2, 2, 0, :face), spot(2, 2, distance, :cap(0))),
+  )
   expect is_near(separation(plate(), slid).direction, vec3(0, 0, 1))
   expect is_near(separation(slid, plate()).direction, vec3(0, 0, -1))
   expect separation(plate(), arm).distance == -0.25
@@ -18,30 +22,34 @@ test "a capsule slides out of a plate, and the one that was given stays in it" {
 test "a slid box keeps its corners' numbers" {
   box = Shape.box(vec3(0, 0, 0), vec3(4, 4, 4)).slid_by(vec3(10, 0, 0))
   expected = gap(F64(3).sqrt(), spot(14, 4, 4, :corner(7)), spot(15, 5, 5, :corner(0)))
-  expect_gap(box, Shape.point(vec3(15, 5, 5)), expected)
+  expect_every_answer_near(box, Shape.point(vec3(15, 5, 5)), expected)
 }
 
 test "a slid triangle keeps its edges' numbers" {
   expected = gap(5, spot(5, 2, 3, :edge(0, 1)), spot(5, -1, 7, :corner(0)))
-  expect_gap(plate().slid_by(vec3(1, 2, 3)), Shape.point(vec3(5, -1, 7)), expected)
+  expect_every_answer_near(plate().slid_by(vec3(1, 2, 3)), Shape.point(vec3(5, -1, 7)), expected)
 }
 
 test "a turned box slides along the world's axes, and keeps its own" {
   box = Shape.turned_box(vec3(0, 0, 0), vec3(1, 2, 3), vec3(0, 1, 0), vec3(-1, 0, 0))
   expected = gap(3, spot(7, 0, 0, :box_face(:low_y)), spot(10, 0, 0, :corner(0)))
-  expect_gap(box.slid_by(vec3(5, 0, 0)), Shape.point(vec3(10, 0, 0)), expected)
+  expect_every_answer_near(box.slid_by(vec3(5, 0, 0)), Shape.point(vec3(10, 0, 0)), expected)
 }
 
 test "a segment that's slid twice reports the middle of its new span" {
   rod = Shape.segment(vec3(0, 1, 0), vec3(4, 1, 0)).slid_by(vec3(2, 0, 0)).slid_by(vec3(4, 1, 0))
   expected = gap(2, spot(7, 2, 0, :edge(0, 1)), spot(7, 0, 0, :edge(0, 1)))
-  expect_gap(rod, Shape.segment(vec3(0, 0, 0), vec3(8, 0, 0)), expected)
+  expect_every_answer_near(rod, Shape.segment(vec3(0, 0, 0), vec3(8, 0, 0)), expected)
 }
 
 test "both shapes may be slid" {
   ball = Shape.sphere(vec3(1, 1, 1), 2).slid_by(vec3(-1, -1, 4))
   dot = Shape.point(vec3(3, 3, 3)).slid_by(vec3(-3, -3, -3))
-  expect_gap(ball, dot, gap(3, spot(0, 0, 3, :sphere_surface), spot(0, 0, 0, :corner(0))))
+  expect_every_answer_near(
+    ball,
+    dot,
+    gap(3, spot(0, 0, 3, :sphere_surface), spot(0, 0, 0, :corner(0))),
+  )
 }
 
 // Returns a shape that's about 1 across at `place`, and its spot that's nearest to (2, 2, 2) from
@@ -123,7 +131,11 @@ fn stepped(shape: Shape) -> Shape {
 test "a segment that's stepped along a path stays parallel to another" {
   rod = stepped(Shape.segment(vec3(0, 0, 0), vec3(4, 4, 0)))
   rail = Shape.segment(vec3(2.1, 2.2, 1.3), vec3(8.1, 8.2, 1.3))
-  expect_gap(rod, rail, gap(1, spot(3.1, 3.2, 0.3, :edge(0, 1)), spot(3.1, 3.2, 1.3, :edge(0, 1))))
+  expect_every_answer_near(
+    rod,
+    rail,
+    gap(1, spot(3.1, 3.2, 0.3, :edge(0, 1)), spot(3.1, 3.2, 1.3, :edge(0, 1))),
+  )
 }
 
 test "a collapsed triangle that's stepped along a path stays collapsed" {
@@ -143,7 +155,7 @@ test "nor is one that comes before a long way out and back" {
   out = vec3(1e17, 0, 0)
   slid = Shape.point(vec3(0, 0, 0)).slid_by(vec3(0.25, 0, 0)).slid_by(out).slid_by(-out)
   expected = gap(0.75, spot(0.25, 0, 0, :corner(0)), spot(1, 0, 0, :corner(0)))
-  expect_gap(slid, Shape.point(vec3(1, 0, 0)), expected)
+  expect_every_answer_near(slid, Shape.point(vec3(1, 0, 0)), expected)
 }
 
 const home = vec3(-100.0, -100, 0)
@@ -152,20 +164,24 @@ test "parallel segments that are slid toward the origin keep their middle" {
   a = Shape.segment(vec3(100.1, 100.1, 0), vec3(100.5, 100.3, 0)).slid_by(home)
   b = Shape.segment(vec3(100.2, 100.2, 1), vec3(100.6, 100.4, 1)).slid_by(home)
   (first, second) = (spot(0.36, 0.23, 0, :edge(0, 1)), spot(0.34, 0.27, 1, :edge(0, 1)))
-  expect_gap(a, b, gap(F64(1.002).sqrt(), first, second))
+  expect_every_answer_near(a, b, gap(F64(1.002).sqrt(), first, second))
 }
 
 test "a collapsed triangle that's slid toward the origin stays collapsed" {
   flat = Shape.triangle(vec3(100.1, 100.1, 0), vec3(100.3, 100.2, 0), vec3(100.5, 100.3, 0))
   dot = Shape.point(vec3(100.2, 100.4, 0))
   expected = gap(F64(0.05).sqrt(), spot(0.3, 0.2, 0, :edge(0, 2)), spot(0.2, 0.4, 0, :corner(0)))
-  expect_gap(flat.slid_by(home), dot.slid_by(home), expected)
+  expect_every_answer_near(flat.slid_by(home), dot.slid_by(home), expected)
 }
 
 test "a point that's slid toward the origin with its segment stays on it" {
   rod = Shape.segment(vec3(100.1, 100, 0), vec3(100.3, 100.2, 0)).slid_by(home)
   dot = Shape.point(vec3(100.2, 100.1, 0)).slid_by(home)
-  expect_gap(rod, dot, gap(0, spot(0.2, 0.1, 0, :edge(0, 1)), spot(0.2, 0.1, 0, :corner(0))))
+  expect_every_answer_near(
+    rod,
+    dot,
+    gap(0, spot(0.2, 0.1, 0, :edge(0, 1)), spot(0.2, 0.1, 0, :corner(0))),
+  )
 }
 
 fn tile() -> Shape { Shape.triangle(vec3(0, 0, 0), vec3(1, 0, 0), vec3(0, 1, 0)) }
@@ -174,13 +190,13 @@ test "a distant sphere that's slid by its gap touches" {
   ball = Shape.sphere(vec3(300, 400, 500), 0.1)
   found = separation(tile(), ball)
   expected = gap(0, spot(0, 1, 0, :corner(2)), spot(0, 1, 0, :sphere_surface))
-  expect_gap(tile(), ball.slid_by(found.direction * -found.distance), expected)
+  expect_every_answer_near(tile(), ball.slid_by(found.direction * -found.distance), expected)
 }
 
 test "a place that a shape only passed through doesn't widen the bound for touching" {
   dot = Shape.point(vec3(0.25, 0.25, 1e-13)).slid_by(vec3(1000, 0, 0)).slid_by(vec3(-1000, 0, 0))
   expected = gap(1e-13, spot(0.25, 0.25, 0, :face), spot(0.25, 0.25, 1e-13, :corner(0)))
-  expect_gap(tile(), dot, expected)
+  expect_every_answer_near(tile(), dot, expected)
 }
 
 test "a gap that counts where the shapes were made still counts at the origin" {
@@ -188,7 +204,7 @@ test "a gap that counts where the shapes were made still counts at the origin" {
   far_tile = Shape.triangle(vec3(100, 0, 0), vec3(101, 0, 0), vec3(100, 1, 0))
   dot = Shape.point(vec3(100.25, 0.25, 1e-11))
   expected = gap(1e-11, spot(0.25, 0.25, 0, :face), spot(0.25, 0.25, 1e-11, :corner(0)))
-  expect_gap(far_tile.slid_by(step), dot.slid_by(step), expected)
+  expect_every_answer_near(far_tile.slid_by(step), dot.slid_by(step), expected)
 }
 
 const from_afar = vec3(-1000.0, -1000, 0)
@@ -196,7 +212,7 @@ const from_afar = vec3(-1000.0, -1000, 0)
 test "a triangle that's typed in line keeps the rounding that it was made with, as a segment" {
   flat = Shape.triangle(vec3(1000.1, 1000, 0), vec3(1000.3, 1000.2, 0), vec3(1000.5, 1000.4, 0))
   expected = gap(0, spot(0.2, 0.1, 0, :edge(0, 2)), spot(0.2, 0.1, 0, :corner(0)))
-  expect_gap(flat.slid_by(from_afar), Shape.point(vec3(0.2, 0.1, 0)), expected)
+  expect_every_answer_near(flat.slid_by(from_afar), Shape.point(vec3(0.2, 0.1, 0)), expected)
 }
 
 test "so does a triangle that repeats a corner" {
@@ -207,12 +223,12 @@ test "so does a triangle that repeats a corner" {
   )
 
   expected = gap(0, spot(0.2, 0.1, 0, edge), spot(0.2, 0.1, 0, :corner(0)))
-  expect_gap(flat.slid_by(from_afar), Shape.point(vec3(0.2, 0.1, 0)), expected)
+  expect_every_answer_near(flat.slid_by(from_afar), Shape.point(vec3(0.2, 0.1, 0)), expected)
 }
 
 test "a distant box that's slid by its gap touches, corner to corner" {
   box = Shape.box(vec3(300, 400, 500), vec3(301, 401, 501))
   found = separation(tile(), box)
   expected = gap(0, spot(0, 1, 0, :corner(2)), spot(0, 1, 0, :corner(0)))
-  expect_gap(tile(), box.slid_by(found.direction * -found.distance), expected)
+  expect_every_answer_near(tile(), box.slid_by(found.direction * -found.distance), expected)
 }
