@@ -4,6 +4,7 @@ import closest { Feature, Shape, Vector, between, separation }
 import random { Rng }
 import vectors { vec3 }
 import ./scenes { Frame, Kind, Recipe, box_corners, small, world }
+import ./shapes { tile }
 
 // Makes a shape that comes to the z axis at a height of 1, and lies from there to `depth` along x.
 fn shape_at_axis(kind: Kind, depth: F64) -> Recipe {
@@ -69,9 +70,8 @@ test "a slid shape's largest coordinate is where it was made or where it stands,
 }
 
 test "shapes that touch across a gap that's too small to count keep the features that face it" {
-  plate = Shape.triangle(vec3(0, 0, 0), vec3(1, 0, 0), vec3(0, 1, 0))
   height = each(1e-14, -1e-14)
-  found = between(plate, Shape.point(vec3(0.5, 0, height)))
+  found = between(tile(), Shape.point(vec3(0.5, 0, height)))
   expect found.distance == 0 and found.first.feature == :edge(0, 1)
 }
 

@@ -5,8 +5,7 @@ import ./answers { accuracy, expect_exact_answer }
 import ./exact { box_axes }
 import ./helpers { gap, is_near, spot }
 import ./scenes { Frame, Kind, Recipe, grid_point, scene, small }
-
-fn crate() -> Shape { Shape.box(vec3(0, 0, 0), vec3(8, 4, 2)) }
+import ./shapes { crate }
 
 fn feature_near(x: F64, y: F64, z: F64) -> Feature {
   between(crate(), Shape.point(vec3(x, y, z))).first.feature

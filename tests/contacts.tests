@@ -6,7 +6,9 @@ import ./answers { expect_exact_answer }
 import ./helpers {
   every_answer, expect_answer_near, expect_every_answer_near, gap, spot, touching_at,
 }
-import ./scenes { Frame, Kind, Recipe, any_vector, grid_point, scene, small, whole_shape, world }
+import ./scenes {
+  Frame, Kind, Recipe, any_power, any_vector, grid_point, scene, small, whole_shape, world,
+}
 
 fn unit_box() -> Shape { Shape.box(vec3(0, 0, 0), vec3(1, 1, 1)) }
 
@@ -44,9 +46,9 @@ test "a long segment that touches a box only at a corner names it" {
 }
 
 test "one that meets a triangle only on an edge names that" {
-  tile = Shape.triangle(vec3(0, 0, 0), vec3(2, 0, 0), vec3(0, 2, 0))
+  facet = Shape.triangle(vec3(0, 0, 0), vec3(2, 0, 0), vec3(0, 2, 0))
   rail = Shape.segment(vec3(21, 21, -10), vec3(-25, -25, 13))
-  expect_every_answer_near(tile, rail, touching_at(vec3(1, 1, 0), :edge(1, 2), :edge(0, 1)))
+  expect_every_answer_near(facet, rail, touching_at(vec3(1, 1, 0), :edge(1, 2), :edge(0, 1)))
 }
 
 test "one that meets a triangle only at a corner, nearly along an edge, names the corner" {
@@ -106,7 +108,7 @@ test "a shape that rests on a far larger one agrees with the exact model" (seed:
     for second in Kind.all {
       (a, b, inward) = resting_scene(edit rng, first, second)
       depth = 3e-14 * rng.normal() * F64(rng.below(2)) * max(a.reach(), b.reach())
-      power = if rng.chance(0.7) { 0 } else { rng.between(-1074, 900) }
+      power = any_power(edit rng, most: 900)  // This leaves room for the larger shape.
       expect_exact_answer(a.scaled(power), b.moved(inward * depth).scaled(power))
     }
   }

@@ -5,7 +5,8 @@ import vectors { vec3 }
 import ./answers { corners_of, expect_exact_answer }
 import ./exact { hull_distance }
 import ./helpers { expect_every_answer_equal, expect_every_answer_near, gap, spot, touching_at }
-import ./scenes { Frame, Kind, Recipe, any_vector, box_corners, small }
+import ./scenes { Frame, Kind, Recipe, any_power, any_vector, box_corners, small }
+import ./shapes { plate }
 
 fn facet() -> Shape { Shape.triangle(vec3(3, 3, 2), vec3(0, 0, 0), vec3(2, 3, 0)) }
 
@@ -51,9 +52,8 @@ test "boxes with a face in common report its middle" {
 }
 
 test "a segment that runs from a triangle's corner over its face reports the middle" {
-  plate = Shape.triangle(vec3(0, 0, 0), vec3(8, 0, 0), vec3(0, 8, 0))
   rod = Shape.segment(vec3(0, 0, 0), vec3(2, 2, 0))
-  expect_every_answer_equal(plate, rod, touching_at(vec3(1, 1, 0), :face, :edge(0, 1)))
+  expect_every_answer_equal(plate(), rod, touching_at(vec3(1, 1, 0), :face, :edge(0, 1)))
 }
 
 test "segments that cross just past their ends name their edges" {
@@ -108,10 +108,6 @@ fn sparse_vector(edit rng: Rng) -> Vector {
   any_vector(edit rng).map(part => if rng.chance(0.25) { 0.0 } else { part })
 }
 
-fn any_power(edit rng: Rng) -> Int {
-  if rng.chance(0.5) { 0 } else { rng.between(-1074, 960) }
-}
-
 test "shapes that the model says meet only at a corner name it, however narrow the angle" (
   seed: u64,
 ) {
@@ -127,7 +123,7 @@ test "shapes that the model says meet only at a corner name it, however narrow t
         (axis + lean) * small(edit rng, 2)
       })
 
-      power = any_power(edit rng)
+      power = any_power(edit rng, unscaled: 0.5)
       a = shape_from(edit rng, first, tip, edges[0], edges[1]).scaled(power)
       b = shape_from(edit rng, second, tip, edges[2], edges[3]).scaled(power)
       corner = tip.map(x => x.ldexp(power))
@@ -155,7 +151,8 @@ test "so do shapes on opposite sides of a corner, however collapsed or unlike in
   for first in kinds {
     for second in kinds {
       for _ in 0..10 {
-        (a_unit, b_unit) = (F64(1).ldexp(any_power(edit rng)), F64(1).ldexp(any_power(edit rng)))
+        a_unit = F64(1).ldexp(any_power(edit rng, unscaled: 0.5))
+        b_unit = F64(1).ldexp(any_power(edit rng, unscaled: 0.5))
         tip = sparse_vector(edit rng) * min(a_unit, b_unit)
         way = any_vector(edit rng)
         steps = [a_unit, a_unit, -b_unit, -b_unit].map(unit => thin_step(edit rng) * way * unit)
@@ -188,7 +185,7 @@ test "a segment that runs from a corner along or through a shape reports the mid
 
       length = F64(rng.between(1, 8)) / 4.0
       rod = shape_from(edit rng, :segment, tip, across * length, Vector.zero())
-      power = rng.between(-900, 900) * rng.below(2)
+      power = any_power(edit rng, unscaled: 0.5, least: -900, most: 900)
       found = between(part.scaled(power).shape(), rod.scaled(power).shape())
       miss = found.first.point.map(x => x.ldexp(-power)) - (tip + across * min(length, 1.0) / 2.0)
       expect found.distance == 0 and miss.length() <= 1e-9 * (tip.length() + 1.0)

@@ -4,10 +4,7 @@ import random { Rng }
 import vectors { vec3 }
 import ./helpers { expect_answer_near, expect_separation_near, gap, is_near, spot }
 import ./scenes { Frame, Kind, any_vector, small }
-
-fn plate() -> Shape { Shape.triangle(vec3(0, 0, 0), vec3(8, 0, 0), vec3(0, 8, 0)) }
-
-fn cube() -> Shape { Shape.box(vec3(0, 0, 0), vec3(4, 4, 4)) }
+import ./shapes { cube, plate }
 
 test "a capsule that's into a plate, or above it, leaves along its normal" {
   (start, distance) = each((0.75, -0.25), (3.0, 2.0))

@@ -4,7 +4,7 @@ import random { Rng }
 import vectors { vec3 }
 import ./answers { accuracy, expect_exact_answer }
 import ./scenes {
-  Kind, Recipe, any_vector, grid_point, needle_scene, overlapping_scene, scene, small,
+  Kind, Recipe, any_power, any_vector, grid_point, needle_scene, overlapping_scene, scene, small,
 }
 
 fn any_scene(edit rng: Rng, first: Kind, second: Kind) -> (Recipe, Recipe) {
@@ -26,10 +26,6 @@ fn any_step(edit rng: Rng, recipe: Recipe) -> Vector {
   }
 }
 
-fn any_power(edit rng: Rng) -> Int {
-  if rng.chance(0.7) { 0 } else { rng.between(-1074, 890) }
-}
-
 fn expect_same_answers(shape: Shape, expected: Shape, other: Shape) {
   expect between(shape, other) == between(expected, other)
   expect between(other, shape) == between(other, expected)
@@ -45,7 +41,7 @@ test "a slid shape agrees with the exact model, and further out with one that's 
   for first in Kind.all {
     for second in Kind.all {
       var (a, b) = any_scene(edit rng, first, second)
-      power = any_power(edit rng)
+      power = any_power(edit rng, most: 890)  // This leaves room for the step.
       step = any_step(edit rng, a).map(x => x.ldexp(power))
       (a, b) = (a.scaled(power), b.scaled(power))
       if rng.chance(0.7) { b = b.moved(step) }
@@ -65,7 +61,7 @@ test "sliding both shapes by the same vector keeps their signed distance" (seed:
   for first in Kind.all {
     for second in Kind.all {
       var (a, b) = any_scene(edit rng, first, second)
-      power = any_power(edit rng)
+      power = any_power(edit rng, most: 890)  // This leaves room for the step.
       step = any_step(edit rng, a).map(x => x.ldexp(power))
       (a, b) = (a.scaled(power), b.scaled(power))
       before = separation(a.shape(), b.shape()).distance

@@ -2,8 +2,7 @@
 import closest { Feature, Shape, Spot, Vector, between, separation }
 import vectors { vec3 }
 import ./helpers { expect_every_answer_near, gap, is_near, spot }
-
-fn plate() -> Shape { Shape.triangle(vec3(0, 0, 0), vec3(8, 0, 0), vec3(0, 8, 0)) }
+import ./shapes { plate, tile }
 
 test "a capsule slides out of a plate, and the one that was given stays in it" {
   arm = Shape.capsule(vec3(2, 2, 0.75), vec3(2, 2, 5), 1)
@@ -183,8 +182,6 @@ test "a point that's slid toward the origin with its segment stays on it" {
     gap(0, spot(0.2, 0.1, 0, :edge(0, 1)), spot(0.2, 0.1, 0, :corner(0))),
   )
 }
-
-fn tile() -> Shape { Shape.triangle(vec3(0, 0, 0), vec3(1, 0, 0), vec3(0, 1, 0)) }
 
 test "a distant sphere that's slid by its gap touches" {
   ball = Shape.sphere(vec3(300, 400, 500), 0.1)

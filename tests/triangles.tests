@@ -4,8 +4,7 @@ import vectors { vec3 }
 import ./answers { accuracy }
 import ./helpers { gap, is_near, spot }
 import ./scenes { Frame, Kind, scene, small }
-
-fn plate() -> Shape { Shape.triangle(vec3(0, 0, 0), vec3(8, 0, 0), vec3(0, 8, 0)) }
+import ./shapes { plate }
 
 fn feature_under(x: F64, y: F64) -> Feature {
   between(plate(), Shape.point(vec3(x, y, 3))).first.feature

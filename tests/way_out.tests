@@ -5,7 +5,9 @@ import random
 import vectors { vec3 }
 import ./answers { expect_exact_separation }
 import ./exact { hull_distance }
-import ./scenes { Kind, Recipe, box_corners, needle_scene, overlapping_scene, scene, small }
+import ./scenes {
+  Kind, Recipe, any_power, box_corners, needle_scene, overlapping_scene, scene, small,
+}
 
 test "the way out of an overlap agrees with the exact model, at any size" (seed: u64) {
   set_time_limit(300s)
@@ -13,7 +15,7 @@ test "the way out of an overlap agrees with the exact model, at any size" (seed:
   for first in Kind.all {
     for second in Kind.all {
       (a, b) = overlapping_scene(edit rng, first, second)
-      power = if rng.chance(0.7) { 0 } else { rng.between(-1074, 960) }
+      power = any_power(edit rng)
       expect_exact_separation(a.scaled(power), b.scaled(power))
     }
   }
