@@ -8,7 +8,7 @@ pub type Kind = point | segment | triangle | box | turned_box | sphere | capsule
 
 // A shape as plain numbers, which both the package and the model can read. Only a turned box has a
 // `frame`, a `half_size` and the `directions` that it's made from. One that was `slid` here has the
-// shape that arrived, and the largest coordinate where it was made.
+// shape that arrived, and the largest coordinate where it was made. Making it again drops both.
 pub data Recipe {
   kind: Kind,
   corners: List<Vector>,
@@ -43,7 +43,7 @@ pub fn Recipe.shape(self) -> Shape {
   }
 }
 
-// Returns the same shape, with every length multiplied by 2^power.
+// Makes the shape again, with every length multiplied by 2^power.
 pub fn Recipe.scaled(self, power: Int) -> Recipe {
   Recipe {
     ..self,
@@ -51,18 +51,20 @@ pub fn Recipe.scaled(self, power: Int) -> Recipe {
     radius: @radius.ldexp(power),
     frame: Frame { ..@frame, origin: @frame.origin.map(x => x.ldexp(power)) },
     half_size: @half_size.map(x => x.ldexp(power)),
+    slid: none,
   }
 }
 
+// Makes the shape again in a new place.
 pub fn Recipe.moved(self, offset: Vector) -> Recipe {
   if @kind == :turned_box {
     return Recipe.turned_box(Frame { ..@frame, origin: @frame.origin + offset }, @half_size)
   }
 
-  Recipe { ..self, corners: @corners.map(corner => corner + offset) }
+  Recipe { ..self, corners: @corners.map(corner => corner + offset), slid: none }
 }
 
-// `moved` makes the shape again in its new place, and this slides it there.
+// Slides the shape there instead, by the package.
 pub fn Recipe.slid_by(self, step: Vector) -> Recipe {
   Recipe { ..@moved(step), slid: (@shape().slid_by(step), @reach()) }
 }
@@ -237,4 +239,12 @@ pub fn small(edit rng: Rng, digits: F64) -> F64 { F64(10).pow(-digits * rng.floa
 // goes from the smallest float to as far as keeps a scene's coordinates below 1e300.
 pub fn any_power(edit rng: Rng, unscaled: F64 = 0.7, least: Int = -1074, most: Int = 960) -> Int {
   if rng.chance(unscaled) { 0 } else { rng.between(least, most) }
+}
+
+test "a recipe that's moved or scaled after a slide gives the shape at its new place" {
+  slid = Recipe { kind: :point, corners: [vec3(1, 0, 0)] }.slid_by(vec3(2, 0, 0))
+  origin = Shape.point(Vector.zero())
+  expect closest.distance(origin, slid.shape()) == 3
+  expect closest.distance(origin, slid.moved(vec3(4, 0, 0)).shape()) == 7
+  expect closest.distance(origin, slid.scaled(1).shape()) == 6
 }
