@@ -31,6 +31,14 @@ pub fn expect_every_answer_equal(a: Shape, b: Shape, expected: Gap) {
   for found in every_answer(a, b) { expect found == expected }
 }
 
+// Expects two shapes to get the same answers against another, directions included.
+pub fn expect_answers_equal(shape: Shape, expected: Shape, other: Shape) {
+  expect between(shape, other) == between(expected, other)
+  expect between(other, shape) == between(other, expected)
+  expect separation(shape, other) == separation(expected, other)
+  expect separation(other, shape) == separation(other, expected)
+}
+
 pub fn expect_every_answer_near(a: Shape, b: Shape, expected: Gap, error: F64 = 1e-12) {
   for found in every_answer(a, b) { expect_answer_near(found, expected, error) }
 }

@@ -161,6 +161,26 @@ pub fn thin_scene(edit rng: Rng, first: Kind, second: Kind) -> (Recipe, Recipe) 
   (thin, speck.moved(place - speck.corners[0]))
 }
 
+// Makes a scene on the grid, one that overlaps, or one of needles.
+pub fn any_scene(edit rng: Rng, first: Kind, second: Kind) -> (Recipe, Recipe) {
+  match rng.below(3) {
+    0 => scene(edit rng, first, second)
+    1 => overlapping_scene(edit rng, first, second)
+    else => needle_scene(edit rng, first, second)
+  }
+}
+
+// Returns a step that keeps a shape on its grid, takes it to the origin, or is anything from less
+// than its rounding to far more than its size.
+pub fn any_step(edit rng: Rng, recipe: Recipe) -> Vector {
+  match rng.below(4) {
+    0 => grid_point(edit rng, 3)
+    1 => -recipe.corners[0]
+    2 => any_vector(edit rng) * small(edit rng, 18)
+    else => any_vector(edit rng) / small(edit rng, 18)
+  }
+}
+
 // Makes a shape from small whole numbers, so that what isn't touching or parallel is far from it.
 pub fn whole_shape(edit rng: Rng, kind: Kind) -> Recipe {
   points = List.filled_by(3, _ => grid_point(edit rng, 3))

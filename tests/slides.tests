@@ -1,8 +1,11 @@
-// Slides whose answers are known.
-import closest { Feature, Shape, Spot, Vector, between, separation }
+// Where a slide puts a shape, what the shape keeps, and when a slide is refused.
+import closest { Shape, between, separation }
+import random
 import vectors { vec3 }
-import ./helpers { expect_every_answer_near, gap, is_near, spot }
-import ./shapes { plate, tile }
+import ./answers { accuracy, expect_exact_answer }
+import ./helpers { expect_answers_equal, expect_every_answer_near, gap, is_near, spot }
+import ./scenes { Kind, any_power, any_scene, any_step, overlapping_scene }
+import ./shapes { plate }
 
 test "a capsule slides out of a plate, and the one that was given stays in it" {
   arm = Shape.capsule(vec3(2, 2, 0.75), vec3(2, 2, 5), 1)
@@ -51,37 +54,6 @@ test "both shapes may be slid" {
   )
 }
 
-// Returns a shape that's about 1 across at `place`, and its spot that's nearest to (2, 2, 2) from
-// there.
-fn any_unit_shape_at(place: Vector) -> (Shape, Spot) {
-  each(
-    (Shape.box(place, place + vec3(1.0, 1, 1)), spot(1, 1, 1, :corner(7))),
-    (
-      Shape.turned_box(place, vec3(0.5, 0.5, 0.5), vec3(0, 1, 0), vec3(-1, 0, 0)),
-      spot(0.5, 0.5, 0.5, :corner(5)),
-    ),
-    (Shape.segment(place, place + vec3(1.0, 1, 1)), spot(1, 1, 1, :corner(1))),
-    (
-      Shape.triangle(place + vec3(0.0, -9, 9), place + vec3(0.0, 9, -9), place + vec3(1.0, 0, 0)),
-      spot(1, 0, 0, :corner(2)),
-    ),
-  )
-}
-
-const far = vec3(1e15, 0, 0)
-
-test "a shape that's collapsed where it's made stays so nearer the origin" {
-  (shape, nearest) = any_unit_shape_at(far)
-  found = between(shape.slid_by(-far), Shape.point(vec3(2, 2, 2))).first
-  expect found.feature != nearest.feature
-  expect found.feature == between(shape, Shape.point(far + vec3(2.0, 2, 2))).first.feature
-}
-
-test "one that's collapsed only where it passed through has all its features again" {
-  (shape, nearest) = any_unit_shape_at(vec3(0, 0, 0))
-  expect between(shape.slid_by(far).slid_by(-far), Shape.point(vec3(2, 2, 2))).first == nearest
-}
-
 // Returns a shape of each kind whose furthest corner or center is at x = `reach`.
 fn any_shape_reaching(reach: F64) -> Shape {
   (origin, tip, up) = (vec3(0.0, 0, 0), vec3(reach, 0, 0), vec3(0.0, 0, 1))
@@ -120,112 +92,69 @@ test "sliding by zero keeps even the sign of a zero" {
   expect between(dot.slid_by(vec3(0, 0, 0)), plate()).first.point.x.bits() == F64(-0.0).bits()
 }
 
-// Slides a shape by (0.1, 0.2, 0.3), in steps that each round its corners by different amounts.
-fn stepped(shape: Shape) -> Shape {
-  var slid = shape
-  for _ in 0..10_000 { slid = slid.slid_by(vec3(1e-5, 2e-5, 3e-5)) }
-  slid
+test "a slid shape agrees with the exact model, and further out with one that's made there" (
+  seed: u64,
+) {
+  set_time_limit(300s)
+  var rng = random.new(seed)
+  for first in Kind.all {
+    for second in Kind.all {
+      var (a, b) = any_scene(edit rng, first, second)
+      power = any_power(edit rng, most: 890)  // This leaves room for the step.
+      step = any_step(edit rng, a).map(x => x.ldexp(power))
+      (a, b) = (a.scaled(power), b.scaled(power))
+      if rng.chance(0.7) { b = b.moved(step) }
+      expect_exact_answer(a.slid_by(step), b)
+      expect_exact_answer(a.moved(step), b)
+
+      // The package and the recipe round a box's largest coordinate differently.
+      if a.moved(step).reach() >= a.reach() * (1.0 + 1e-14) {
+        expect_answers_equal(a.shape().slid_by(step), a.moved(step).shape(), b.shape())
+      }
+    }
+  }
 }
 
-test "a segment that's stepped along a path stays parallel to another" {
-  rod = stepped(Shape.segment(vec3(0, 0, 0), vec3(4, 4, 0)))
-  rail = Shape.segment(vec3(2.1, 2.2, 1.3), vec3(8.1, 8.2, 1.3))
-  expect_every_answer_near(
-    rod,
-    rail,
-    gap(1, spot(3.1, 3.2, 0.3, :edge(0, 1)), spot(3.1, 3.2, 1.3, :edge(0, 1))),
-  )
+test "sliding both shapes by the same vector keeps their signed distance" (seed: u64) {
+  var rng = random.new(seed)
+  for first in Kind.all {
+    for second in Kind.all {
+      var (a, b) = any_scene(edit rng, first, second)
+      power = any_power(edit rng, most: 890)  // This leaves room for the step.
+      step = any_step(edit rng, a).map(x => x.ldexp(power))
+      (a, b) = (a.scaled(power), b.scaled(power))
+      before = separation(a.shape(), b.shape()).distance
+      after = separation(a.shape().slid_by(step), b.shape().slid_by(step)).distance
+      sizes = [a, b, a.moved(step), b.moved(step)].map(recipe => max(recipe.reach(), recipe.radius))
+      largest = sizes.max() else panic("there are four")
+      expect (after - before).abs() <= accuracy * max(largest, F64.smallest_normal())
+    }
+  }
 }
 
-test "a collapsed triangle that's stepped along a path stays collapsed" {
-  flat = stepped(Shape.triangle(vec3(0, 0, 0), vec3(4, 4, 0), vec3(1, 1, 0)))
-  side = each(1.0, -1.0)
-  found = between(flat, Shape.point(vec3(1.1 + side, 1.2 - side, 0.3)))
-  expect found.first.feature == :edge(0, 1) and is_near(found.first.point, vec3(1.1, 1.2, 0.3))
+test "sliding by zero changes no answer" (seed: u64) {
+  var rng = random.new(seed)
+  for first in Kind.all {
+    for second in Kind.all {
+      (a, b) = any_scene(edit rng, first, second)
+      for shape in [a.shape(), a.shape().slid_by(any_step(edit rng, a))] {
+        expect_answers_equal(shape.slid_by(vec3(0, 0, 0)), shape, b.shape())
+      }
+    }
+  }
 }
 
-test "a small slide isn't lost after a large one" {
-  start = vec3(1e17, 0, 0)
-  slid = Shape.point(start).slid_by(-start).slid_by(vec3(0.25, 0, 0))
-  expect between(slid, plate()).first.point == vec3(0.25, 0, 0)
-}
-
-test "nor is one that comes before a long way out and back" {
-  out = vec3(1e17, 0, 0)
-  slid = Shape.point(vec3(0, 0, 0)).slid_by(vec3(0.25, 0, 0)).slid_by(out).slid_by(-out)
-  expected = gap(0.75, spot(0.25, 0, 0, :corner(0)), spot(1, 0, 0, :corner(0)))
-  expect_every_answer_near(slid, Shape.point(vec3(1, 0, 0)), expected)
-}
-
-const home = vec3(-100.0, -100, 0)
-
-test "parallel segments that are slid toward the origin keep their middle" {
-  a = Shape.segment(vec3(100.1, 100.1, 0), vec3(100.5, 100.3, 0)).slid_by(home)
-  b = Shape.segment(vec3(100.2, 100.2, 1), vec3(100.6, 100.4, 1)).slid_by(home)
-  (first, second) = (spot(0.36, 0.23, 0, :edge(0, 1)), spot(0.34, 0.27, 1, :edge(0, 1)))
-  expect_every_answer_near(a, b, gap(F64(1.002).sqrt(), first, second))
-}
-
-test "a collapsed triangle that's slid toward the origin stays collapsed" {
-  flat = Shape.triangle(vec3(100.1, 100.1, 0), vec3(100.3, 100.2, 0), vec3(100.5, 100.3, 0))
-  dot = Shape.point(vec3(100.2, 100.4, 0))
-  expected = gap(F64(0.05).sqrt(), spot(0.3, 0.2, 0, :edge(0, 2)), spot(0.2, 0.4, 0, :corner(0)))
-  expect_every_answer_near(flat.slid_by(home), dot.slid_by(home), expected)
-}
-
-test "a point that's slid toward the origin with its segment stays on it" {
-  rod = Shape.segment(vec3(100.1, 100, 0), vec3(100.3, 100.2, 0)).slid_by(home)
-  dot = Shape.point(vec3(100.2, 100.1, 0)).slid_by(home)
-  expect_every_answer_near(
-    rod,
-    dot,
-    gap(0, spot(0.2, 0.1, 0, :edge(0, 1)), spot(0.2, 0.1, 0, :corner(0))),
-  )
-}
-
-test "a distant sphere that's slid by its gap touches" {
-  ball = Shape.sphere(vec3(300, 400, 500), 0.1)
-  found = separation(tile(), ball)
-  expected = gap(0, spot(0, 1, 0, :corner(2)), spot(0, 1, 0, :sphere_surface))
-  expect_every_answer_near(tile(), ball.slid_by(found.direction * -found.distance), expected)
-}
-
-test "a place that a shape only passed through doesn't widen the bound for touching" {
-  dot = Shape.point(vec3(0.25, 0.25, 1e-13)).slid_by(vec3(1000, 0, 0)).slid_by(vec3(-1000, 0, 0))
-  expected = gap(1e-13, spot(0.25, 0.25, 0, :face), spot(0.25, 0.25, 1e-13, :corner(0)))
-  expect_every_answer_near(tile(), dot, expected)
-}
-
-test "a gap that counts where the shapes were made still counts at the origin" {
-  step = vec3(-100.0, 0, 0)
-  far_tile = Shape.triangle(vec3(100, 0, 0), vec3(101, 0, 0), vec3(100, 1, 0))
-  dot = Shape.point(vec3(100.25, 0.25, 1e-11))
-  expected = gap(1e-11, spot(0.25, 0.25, 0, :face), spot(0.25, 0.25, 1e-11, :corner(0)))
-  expect_every_answer_near(far_tile.slid_by(step), dot.slid_by(step), expected)
-}
-
-const from_afar = vec3(-1000.0, -1000, 0)
-
-test "a triangle that's typed in line keeps the rounding that it was made with, as a segment" {
-  flat = Shape.triangle(vec3(1000.1, 1000, 0), vec3(1000.3, 1000.2, 0), vec3(1000.5, 1000.4, 0))
-  expected = gap(0, spot(0.2, 0.1, 0, :edge(0, 2)), spot(0.2, 0.1, 0, :corner(0)))
-  expect_every_answer_near(flat.slid_by(from_afar), Shape.point(vec3(0.2, 0.1, 0)), expected)
-}
-
-test "so does a triangle that repeats a corner" {
-  (a, b) = (vec3(1000.1, 1000, 0), vec3(1000.3, 1000.2, 0))
-  (flat, edge) = each(
-    (Shape.triangle(a, a, b), Feature.edge(0, 2)),
-    (Shape.triangle(a, b, b), Feature.edge(0, 1)),
-  )
-
-  expected = gap(0, spot(0.2, 0.1, 0, edge), spot(0.2, 0.1, 0, :corner(0)))
-  expect_every_answer_near(flat.slid_by(from_afar), Shape.point(vec3(0.2, 0.1, 0)), expected)
-}
-
-test "a distant box that's slid by its gap touches, corner to corner" {
-  box = Shape.box(vec3(300, 400, 500), vec3(301, 401, 501))
-  found = separation(tile(), box)
-  expected = gap(0, spot(0, 1, 0, :corner(2)), spot(0, 1, 0, :corner(0)))
-  expect_every_answer_near(tile(), box.slid_by(found.direction * -found.distance), expected)
+test "sliding along a separation's direction by the depth leaves the shapes touching" (seed: u64) {
+  var rng = random.new(seed)
+  for first in Kind.all {
+    for second in Kind.all {
+      (a, b) = overlapping_scene(edit rng, first, second)
+      found = separation(a.shape(), b.shape())
+      error = 2.0 * accuracy * (max(a.reach(), b.reach()) + a.radius + b.radius + 1.0)
+      for room in [0.0, 1.0] {
+        slid = b.shape().slid_by(found.direction * (room - found.distance))
+        expect separation(a.shape(), slid).distance.is_near(room, error)
+      }
+    }
+  }
 }
