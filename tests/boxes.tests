@@ -1,10 +1,10 @@
-import closest { Feature, Shape, Vector, between }
+import closest { Feature, Shape, between }
 import random { Rng }
 import vectors { vec3 }
-import ./answers { accuracy, expect_exact_answer }
+import ./answers { expect_exact_answer }
 import ./exact { box_axes }
 import ./helpers { gap, is_near, spot }
-import ./scenes { Frame, Kind, Recipe, grid_point, scene, small }
+import ./scenes { Frame, Kind, Recipe, scene, small }
 import ./shapes { crate }
 
 fn feature_near(x: F64, y: F64, z: F64) -> Feature {
@@ -77,59 +77,6 @@ test "a shape that's buried in a box touches it" {
 test "a triangle that cuts a box in two touches it" {
   blade = Shape.triangle(vec3(1, -50, -50), vec3(1, 50, -50), vec3(1, 0, 50))
   expect closest.distance(crate(), blade) == 0
-}
-
-test "boxes with the same axes report the middle of the edge, face or space that they share" {
-  expect between(crate(), Shape.box(vec3(2, 4, 5), vec3(20, 9, 9)))
-    == gap(3, spot(5, 4, 2, :edge(6, 7)), spot(5, 4, 5, :edge(0, 1)))
-  expect between(crate(), Shape.box(vec3(2, 2, 5), vec3(20, 9, 9)))
-    == gap(3, spot(5, 3, 2, :box_face(:high_z)), spot(5, 3, 5, :box_face(:low_z)))
-  expect between(crate(), Shape.box(vec3(2, 2, 1), vec3(20, 9, 9)))
-    == gap(0, spot(5, 3, 1.5, :inside), spot(5, 3, 1.5, :inside))
-}
-
-test "so do turned boxes with the same axes, wherever their centers are" (seed: u64) {
-  var rng = random.new(seed)
-  for _ in 0..50 {
-    frame = Frame.random(edit rng)
-    (a_center, b_center) = (grid_point(edit rng, 3), grid_point(edit rng, 3))
-    (a_half, b_half) = (any_half_size(edit rng), any_half_size(edit rng))
-    found = between(
-      Shape.turned_box(frame.place(a_center), a_half, frame.axes[0], frame.axes[1]),
-      Shape.turned_box(frame.place(b_center), b_half, frame.axes[0], frame.axes[1]),
-    )
-
-    a = (a_center - a_half, a_center + a_half)
-    b = (b_center - b_half, b_center + b_half)
-    error = accuracy * (frame.origin.length() + 9.0)
-    expect (found.first.point - frame.place(middle_facing(a, b))).length() <= error
-    expect (found.second.point - frame.place(middle_facing(b, a))).length() <= error
-  }
-}
-
-// A quarter of the sides have no length, so there are sheets, rods and points among the boxes.
-pub fn any_half_size(edit rng: Rng) -> Vector {
-  vec3(F64(rng.below(4)), F64(rng.below(4)), F64(rng.below(4))) * 0.75
-}
-
-// Given the low and high corners of two boxes, returns the middle of the part of the first that's
-// nearest to the second. That part runs between its nearest points to the second's two corners.
-pub fn middle_facing(own: (Vector, Vector), other: (Vector, Vector)) -> Vector {
-  (other.0.max(own.0).min(own.1) + other.1.max(own.0).min(own.1)) / 2.0
-}
-
-test "a turned box that lies along the axes has the same axes as a plain one" {
-  turned = Shape.turned_box(vec3(11, 5.5, 7), vec3(9, 3.5, 2), vec3(3, 0, 0), vec3(1, 7, 0))
-  expect between(crate(), turned)
-    == gap(3, spot(5, 3, 2, :box_face(:high_z)), spot(5, 3, 5, :box_face(:low_z)))
-}
-
-test "a box shares its whole space with itself" {
-  expect between(crate(), crate()) == gap(0, spot(4, 2, 1, :inside), spot(4, 2, 1, :inside))
-  turned = Shape.turned_box(vec3(1, 2, 3), vec3(5, 1, 2), vec3(3, 4, 0), vec3(0, 1, 1))
-  expect between(turned, turned) == gap(0, spot(1, 2, 3, :inside), spot(1, 2, 3, :inside))
-  sheet = Shape.box(vec3(0, 0, 1), vec3(8, 4, 1))
-  expect between(sheet, sheet).first == spot(4, 2, 1, :box_face(:low_z))
 }
 
 test "other faces that are parallel report the middle of the longest edge of their overlap" {

@@ -1,11 +1,88 @@
-// Boxes whose axes are parallel, but were written in another order, sign or length.
+// Boxes whose axes are parallel report the middle of what they share, whether those axes are the
+// same or were written in another order, sign or length.
 import closest { Shape, Spot, Vector, between, separation }
 import random { Rng }
 import vectors { vec3 }
 import ./answers { accuracy, expect_exact_answer }
-import ./helpers { every_answer, expect_answer_near, expect_every_answer_near, gap, is_near, spot }
-import ./scenes { Frame, Recipe, any_vector, grid_point, small }
-import ./boxes { any_half_size, middle_facing }
+import ./helpers {
+  every_answer, expect_answer_near, expect_every_answer_near, expect_separation_near, gap, is_near,
+  spot,
+}
+import ./scenes { Frame, Recipe, any_height, any_vector, grid_point, small, tilted }
+import ./shapes { box_in, crate, cube, floor_in }
+
+test "boxes with the same axes report the middle of the edge, face or space that they share" {
+  expect between(crate(), Shape.box(vec3(2, 4, 5), vec3(20, 9, 9)))
+    == gap(3, spot(5, 4, 2, :edge(6, 7)), spot(5, 4, 5, :edge(0, 1)))
+  expect between(crate(), Shape.box(vec3(2, 2, 5), vec3(20, 9, 9)))
+    == gap(3, spot(5, 3, 2, :box_face(:high_z)), spot(5, 3, 5, :box_face(:low_z)))
+  expect between(crate(), Shape.box(vec3(2, 2, 1), vec3(20, 9, 9)))
+    == gap(0, spot(5, 3, 1.5, :inside), spot(5, 3, 1.5, :inside))
+}
+
+test "so do turned boxes with the same axes, wherever their centers are" (seed: u64) {
+  var rng = random.new(seed)
+  for _ in 0..50 {
+    frame = Frame.random(edit rng)
+    (a_center, b_center) = (grid_point(edit rng, 3), grid_point(edit rng, 3))
+    (a_half, b_half) = (any_half_size(edit rng), any_half_size(edit rng))
+    found = between(
+      Shape.turned_box(frame.place(a_center), a_half, frame.axes[0], frame.axes[1]),
+      Shape.turned_box(frame.place(b_center), b_half, frame.axes[0], frame.axes[1]),
+    )
+
+    a = (a_center - a_half, a_center + a_half)
+    b = (b_center - b_half, b_center + b_half)
+    error = accuracy * (frame.origin.length() + 9.0)
+    expect (found.first.point - frame.place(middle_facing(a, b))).length() <= error
+    expect (found.second.point - frame.place(middle_facing(b, a))).length() <= error
+  }
+}
+
+// A quarter of the sides have no length, so there are sheets, rods and points among the boxes.
+fn any_half_size(edit rng: Rng) -> Vector {
+  vec3(F64(rng.below(4)), F64(rng.below(4)), F64(rng.below(4))) * 0.75
+}
+
+// Given the low and high corners of two boxes, returns the middle of the part of the first that's
+// nearest to the second. That part runs between its nearest points to the second's two corners.
+fn middle_facing(own: (Vector, Vector), other: (Vector, Vector)) -> Vector {
+  (other.0.max(own.0).min(own.1) + other.1.max(own.0).min(own.1)) / 2.0
+}
+
+test "a turned box that lies along the axes has the same axes as a plain one" {
+  turned = Shape.turned_box(vec3(11, 5.5, 7), vec3(9, 3.5, 2), vec3(3, 0, 0), vec3(1, 7, 0))
+  expect between(crate(), turned)
+    == gap(3, spot(5, 3, 2, :box_face(:high_z)), spot(5, 3, 5, :box_face(:low_z)))
+}
+
+test "a box shares its whole space with itself" {
+  expect between(crate(), crate()) == gap(0, spot(4, 2, 1, :inside), spot(4, 2, 1, :inside))
+  turned = Shape.turned_box(vec3(1, 2, 3), vec3(5, 1, 2), vec3(3, 4, 0), vec3(0, 1, 1))
+  expect between(turned, turned) == gap(0, spot(1, 2, 3, :inside), spot(1, 2, 3, :inside))
+  sheet = Shape.box(vec3(0, 0, 1), vec3(8, 4, 1))
+  expect between(sheet, sheet).first == spot(4, 2, 1, :box_face(:low_z))
+}
+
+test "boxes with the same axes report the middle of what they share after the slide" {
+  other = Shape.box(vec3(3, 1, 2), vec3(7, 3, 9))
+  spots = [spot(4, 2, 3, :box_face(:high_x)), spot(3, 2, 3, :box_face(:low_x))]
+  expect_separation_near(cube(), other, -1, vec3(1, 0, 0), spots)
+}
+
+test "so do turned boxes with the same axes" (seed: u64) {
+  var rng = random.new(seed)
+  for _ in 0..30 {
+    (frame, height) = (tilted(edit rng), any_height(edit rng))
+    first = Spot { point: frame.place(vec3(6.5, 2, 0)), feature: :box_face(:high_z) }
+    second = Spot { point: frame.place(vec3(6.5, 2, height)), feature: :box_face(:low_z) }
+    crate = box_in(frame, vec3(8, 2, height + 1.0), vec3(3, 1, 1))
+    expect_separation_near(floor_in(frame, :turned_box), crate, height, frame.axes[2], [
+      first,
+      second,
+    ])
+  }
+}
 
 fn table_top() -> Shape { Shape.box(vec3(-5, -5, -1), vec3(5, 5, 0)) }
 

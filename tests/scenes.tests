@@ -255,6 +255,13 @@ pub fn any_vector(edit rng: Rng) -> Vector { vec3(rng.normal(), rng.normal(), rn
 // Returns a number between 1 and 10^-digits, with each order of magnitude as likely as the next.
 pub fn small(edit rng: Rng, digits: F64) -> F64 { F64(10).pow(-digits * rng.float()) }
 
+// Returns a gap or a depth of up to a quarter, which is often 0 or only a hair.
+pub fn any_height(edit rng: Rng) -> F64 { F64(rng.between(-1, 1)) * small(edit rng, 17) / 4.0 }
+
+pub fn tilted(edit rng: Rng) -> Frame {
+  Frame { ..Frame.random(edit rng), origin: any_vector(edit rng) }
+}
+
 // Returns a power of two to scale a scene by, or with the chance of `unscaled`, 0. The whole range
 // goes from the smallest float to as far as keeps a scene's coordinates below 1e300.
 pub fn any_power(edit rng: Rng, unscaled: F64 = 0.7, least: Int = -1074, most: Int = 960) -> Int {

@@ -1,10 +1,10 @@
 // Separations whose answers are known.
-import closest { Shape, Spot, Vector, between, separation }
-import random { Rng }
+import closest { Shape, Spot, between, separation }
+import random
 import vectors { vec3 }
 import ./helpers { expect_answer_near, expect_separation_near, gap, is_near, spot }
-import ./scenes { Frame, Kind, any_vector, small }
-import ./shapes { cube, plate }
+import ./scenes { Kind, any_height, small, tilted }
+import ./shapes { box_in, cube, floor_in, plate }
 
 test "a capsule that's into a plate, or above it, leaves along its normal" {
   (start, distance) = each((0.75, -0.25), (3.0, 2.0))
@@ -41,12 +41,6 @@ test "so does a short segment far from the origin, and both queries report its m
 
   spots = [spot(1001.0625, 2, 4, :box_face(:high_z)), middle]
   expect_separation_near(box, pin, -0.5, vec3(0, 0, 1), spots)
-}
-
-test "boxes with the same axes report the middle of what they share after the slide" {
-  other = Shape.box(vec3(3, 1, 2), vec3(7, 3, 9))
-  spots = [spot(4, 2, 3, :box_face(:high_x)), spot(3, 2, 3, :box_face(:low_x))]
-  expect_separation_near(cube(), other, -1, vec3(1, 0, 0), spots)
 }
 
 test "a box inside another comes all the way out" {
@@ -89,27 +83,6 @@ test "spheres with one center part in some direction, and in its opposite when t
   first = Spot { point: center + direction, feature: :sphere_surface }
   second = Spot { point: center - direction * 2.0, feature: :sphere_surface }
   expect_separation_near(a, b, -3, direction, [first, second])
-}
-
-// Returns a gap or a depth of up to a quarter, which is often 0 or only a hair.
-fn any_height(edit rng: Rng) -> F64 { F64(rng.between(-1, 1)) * small(edit rng, 17) / 4.0 }
-
-fn tilted(edit rng: Rng) -> Frame {
-  Frame { ..Frame.random(edit rng), origin: any_vector(edit rng) }
-}
-
-// Makes a shape whose top is level at z = 0, with an edge from (0, 0) to (8, 0).
-fn floor_in(frame: Frame, kind: Kind) -> Shape {
-  (start, end) = (frame.place(vec3(0, 0, 0)), frame.place(vec3(8, 0, 0)))
-  match kind {
-    :segment => Shape.segment(start, end)
-    :triangle => Shape.triangle(start, end, frame.place(vec3(0, 8, 0)))
-    else => box_in(frame, vec3(4, 4, -4), vec3(4, 4, 4))
-  }
-}
-
-fn box_in(frame: Frame, center: Vector, half_size: Vector) -> Shape {
-  Shape.turned_box(frame.place(center), half_size, frame.axes[0], frame.axes[1])
 }
 
 test "a box on a tilted plate, or a hair above or into it, gets the plate's normal" (seed: u64) {
@@ -169,20 +142,6 @@ test "so does one that's along an edge, even right on it" (seed: u64) {
         expect (point - frame.origin).dot(frame.axes[0]).is_near(5, 1e-12)
       }
     }
-  }
-}
-
-test "so do turned boxes with the same axes" (seed: u64) {
-  var rng = random.new(seed)
-  for _ in 0..30 {
-    (frame, height) = (tilted(edit rng), any_height(edit rng))
-    first = Spot { point: frame.place(vec3(6.5, 2, 0)), feature: :box_face(:high_z) }
-    second = Spot { point: frame.place(vec3(6.5, 2, height)), feature: :box_face(:low_z) }
-    crate = box_in(frame, vec3(8, 2, height + 1.0), vec3(3, 1, 1))
-    expect_separation_near(floor_in(frame, :turned_box), crate, height, frame.axes[2], [
-      first,
-      second,
-    ])
   }
 }
 
