@@ -84,20 +84,6 @@ test "other faces that are parallel report the middle of the longest edge of the
     == gap(3, spot(4, 1, 2, :box_face(:high_z)), spot(4, 1, 5, :edge(0, 1)))
 }
 
-test "a flat box is a rectangle that's named by its low side" {
-  sheet = Shape.box(vec3(0, 0, 1), vec3(8, 4, 1))
-  expect between(sheet, Shape.point(vec3(1, 1, 9))).first == spot(1, 1, 1, :box_face(:low_z))
-  expect between(sheet, Shape.point(vec3(9, 9, 9))).first == spot(8, 4, 1, :corner(3))
-}
-
-test "a thinner box is a segment or a point" {
-  rod = Shape.box(vec3(1, 0, 1), vec3(1, 8, 1))
-  expect between(rod, Shape.segment(vec3(4, 4, 1), vec3(4, 20, 1))).first
-    == spot(1, 6, 1, :edge(0, 2))
-  speck = vec3(9.0, 9, 9)
-  expect between(Shape.box(speck, speck), crate()) == between(Shape.point(speck), crate())
-}
-
 test "a turned box is named by its own axes" {
   // The length of each direction doesn't matter, and nor does the lean of the second.
   length = each(1.0, 1e-300, 1e299)

@@ -1,8 +1,9 @@
-// The names of features where a shape touches another that's far larger.
+// The names of features where shapes touch or overlap, above all where one is far larger. Shapes
+// that have a corner in common are in corners.tests.
 import closest { Feature, Shape, Vector, between, separation }
 import random { Rng }
 import vectors { vec3 }
-import ./answers { expect_exact_answer }
+import ./answers { accuracy, expect_exact_answer, expect_exact_separation, is_smallest_feature }
 import ./helpers {
   every_answer, expect_answer_near, expect_every_answer_near, gap, spot, touching_at,
 }
@@ -199,4 +200,28 @@ test "a long shape that meets a small one only at a corner or on an edge names i
       }
     }
   }
+}
+
+// In whole numbers, most overlaps have a tie of some kind, but what isn't on a corner or an edge is
+// well clear of it, so names aren't in doubt.
+test "an overlap names the smallest feature, and not one that's only a rounding away" (seed: u64) {
+  set_time_limit(300s)
+  var rng = random.new(seed)
+  for first in Kind.all {
+    for second in Kind.all[Int(first)..] {
+      (a, b) = (whole_shape(edit rng, first), whole_shape(edit rng, second))
+      expect_exact_separation(a, b)
+      found = separation(a.shape(), b.shape())
+      if found.distance <= 0 {
+        expect is_smallest_feature(a, found.first, accuracy, margin: 1e-7)
+        expect is_smallest_feature(b, found.second, accuracy, margin: 1e-7)
+      }
+    }
+  }
+}
+
+test "a corner that rests on a segment is named, though the segment passes low over the face" {
+  rod = Shape.segment(vec3(2, 0, 0), vec3(5, 0, 0))
+  found = separation(rod, Shape.triangle(vec3(-5, 0, 1), vec3(-1, -5, -3), vec3(3, 0, 0)))
+  expect found.distance == 0 and found.second == spot(3, 0, 0, :corner(2))
 }

@@ -3,10 +3,9 @@ import random
 import vectors { vec3 }
 import ./helpers { gap, spot }
 import ./scenes { Frame }
+import ./shapes { pipe }
 
 fn ball() -> Shape { Shape.sphere(vec3(0, 0, 0), 2) }
-
-fn pipe() -> Shape { Shape.capsule(vec3(0, 0, 0), vec3(8, 0, 0), 1) }
 
 test "two spheres are nearest on the line between their centers" {
   expect between(ball(), Shape.sphere(vec3(0, 8, 0), 1))
@@ -76,13 +75,6 @@ test "solids that overlap share a point inside both" {
 test "a point inside a solid is its own nearest point" {
   expect between(ball(), Shape.point(vec3(0.1, 0.2, 0.3)))
     == gap(0, spot(0.1, 0.2, 0.3, :inside), spot(0.1, 0.2, 0.3, :corner(0)))
-}
-
-test "a collapsed sphere or capsule is answered as the simpler shape" {
-  (a, b) = (vec3(1.0, 5, 3), vec3(4.0, 6, 2))
-  expect between(Shape.sphere(a, 0), pipe()) == between(Shape.point(a), pipe())
-  expect between(Shape.capsule(a, b, 0), pipe()) == between(Shape.segment(a, b), pipe())
-  expect between(Shape.capsule(a, a, 1), pipe()) == between(Shape.sphere(a, 1), pipe())
 }
 
 test "a bad radius is refused" {

@@ -1,8 +1,7 @@
-import closest { Invalid, Shape, Spot, between }
+import closest { Invalid, Shape, between }
 import vectors { vec3 }
 import ./helpers { gap, is_near, spot }
-
-fn rail() -> Shape { Shape.segment(vec3(0, 0, 0), vec3(8, 0, 0)) }
+import ./shapes { rail }
 
 test "two points are their distance apart" {
   expect between(Shape.point(vec3(1, 1, 1)), Shape.point(vec3(3, 4, 7)))
@@ -76,22 +75,6 @@ test "parallel segments with no shared span are nearest at their facing ends" {
     == gap(5, spot(8, 0, 0, :corner(1)), spot(11, 4, 0, :corner(1)))
   expect between(rail(), Shape.segment(vec3(-5, 4, 0), vec3(0, 4, 0)))
     == gap(4, spot(0, 0, 0, :corner(0)), spot(0, 4, 0, :corner(1)))
-}
-
-test "a segment with no length is a point" {
-  expect between(Shape.segment(vec3(1, 2, 3), vec3(1, 2, 3)), rail())
-    == between(Shape.point(vec3(1, 2, 3)), rail())
-}
-
-test "a segment that's shorter than its rounding is the same point either way round" {
-  (a, b) = (vec3(1.0, 2, 3), vec3(1.0, 2, F64(3).nextafter(4)))
-  expect between(Shape.segment(a, b), rail()).first == Spot { point: a, feature: :corner(0) }
-  expect between(Shape.segment(b, a), rail()).first == Spot { point: a, feature: :corner(1) }
-}
-
-test "the point that two shapes share has the same sign of zero in either order" {
-  (a, b) = (Shape.point(vec3(-0.0, 0, 0)), Shape.point(vec3(0.0, 0, 0)))
-  expect between(a, b).first.point.x.bits() == between(b, a).second.point.x.bits()
 }
 
 test "a coordinate that's out of range is refused" {

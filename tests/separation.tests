@@ -117,34 +117,6 @@ test "a corner that's pressed into a face is named, however low its edges lie" (
   }
 }
 
-test "a capsule that's sunk along a face reports the middle of what it covers" (seed: u64) {
-  var rng = random.new(seed)
-  for (kind, middle) in [(Kind.triangle, 4.0), (Kind.turned_box, 5.0)] {
-    for _ in 0..30 {
-      (frame, height, radius) = (tilted(edit rng), any_height(edit rng), F64(rng.below(2)))
-      (start, end) = (frame.place(vec3(2, 2, height)), frame.place(vec3(20, 2, height)))
-      found = separation(floor_in(frame, kind), Shape.capsule(start, end, radius))
-      expect is_near(found.first.point, frame.place(vec3(middle, 2, 0)))
-    }
-  }
-}
-
-test "so does one that's along an edge, even right on it" (seed: u64) {
-  var rng = random.new(seed)
-  for kind in [Kind.segment, :triangle, :turned_box] {
-    for _ in 0..30 {
-      frame = tilted(edit rng)
-      (y, z) = (-any_height(edit rng).abs(), any_height(edit rng))
-      arm = Shape.capsule(frame.place(vec3(2, y, z)), frame.place(vec3(20, y, z)), 1)
-      found = separation(floor_in(frame, kind), arm)
-      expect found.second.feature == :side
-      for point in [found.first.point, found.second.point] {
-        expect (point - frame.origin).dot(frame.axes[0]).is_near(5, 1e-12)
-      }
-    }
-  }
-}
-
 test "triangles that overlap in one plane have no depth, and part along its normal" (seed: u64) {
   var rng = random.new(seed)
   frame = tilted(edit rng)

@@ -3,6 +3,10 @@ import closest { Shape, Vector }
 import vectors { vec3 }
 import ./scenes { Frame, Kind }
 
+pub fn rail() -> Shape { Shape.segment(vec3(0, 0, 0), vec3(8, 0, 0)) }
+
+pub fn pipe() -> Shape { Shape.capsule(vec3(0, 0, 0), vec3(8, 0, 0), 1) }
+
 pub fn plate() -> Shape { Shape.triangle(vec3(0, 0, 0), vec3(8, 0, 0), vec3(0, 8, 0)) }
 
 pub fn tile() -> Shape { Shape.triangle(vec3(0, 0, 0), vec3(1, 0, 0), vec3(0, 1, 0)) }

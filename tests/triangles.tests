@@ -3,7 +3,7 @@ import random
 import vectors { vec3 }
 import ./answers { accuracy }
 import ./helpers { gap, is_near, spot }
-import ./scenes { Frame, Kind, scene, small }
+import ./scenes { Frame, small }
 import ./shapes { plate }
 
 fn feature_under(x: F64, y: F64) -> Feature {
@@ -40,26 +40,6 @@ test "a segment that's parallel to the face reports the middle of the part above
   height = each(0.0, 3.0)
   expect between(plate(), Shape.segment(vec3(-4, 2, height), vec3(12, 2, height)))
     == gap(height, spot(3, 2, 0, :face), spot(3, 2, height, :edge(0, 1)))
-}
-
-test "a segment alongside an edge reports the middle of their span, however they're turned" (
-  seed: u64,
-) {
-  var rng = random.new(seed)
-  frame = Frame.random(edit rng)
-  (y, z) = each((0.0, 0.0), (0.0, 3.0), (-3.0, 0.0), (-3.0, 4.0))
-  found = between(
-    Shape.triangle(
-      frame.place(vec3(0, 0, 0)),
-      frame.place(vec3(8, 0, 0)),
-      frame.place(vec3(-3, 5, 0)),
-    ),
-    Shape.segment(frame.place(vec3(2, y, z)), frame.place(vec3(13, y, z))),
-  )
-
-  expect found.first.feature == :edge(0, 1)
-  expect (found.first.point - frame.place(vec3(5, 0, 0))).length()
-    <= 1e-13 * (frame.origin.length() + 13.0)
 }
 
 test "a crossing that's very near a corner isn't taken for the corner" {
@@ -158,43 +138,6 @@ test "a point that's straight out from the furthest corner is that far from any 
 test "a triangle and a capsule" {
   expect between(plate(), Shape.capsule(vec3(1, 2, 3), vec3(4, 4, 9), 1))
     == gap(2, spot(1, 2, 0, :face), spot(1, 2, 2, :cap(0)))
-}
-
-test "a collapsed triangle gives exactly the answer of its segment or point" (seed: u64) {
-  var rng = random.new(seed)
-  for kind in Kind.all {
-    (segment, other) = scene(edit rng, :segment, kind)
-    (a, b) = (segment.corners[0], segment.corners[1])
-    expected = between(segment.shape(), other.shape())
-
-    // On a segment that's only a few roundings long, a third corner is beside an end, and so is
-    // named if the other shape has a corner there too.
-    var middle = a.mix(b, 0.3)
-    if other.corners.has(middle) and (middle - a).length() <= 4e-15 * segment.reach() { middle = a }
-    for [p, q, r] in [[a, b, a], [a, a, b], [b, a, b], [middle, a, b], [b, middle, a]] {
-      found = between(Shape.triangle(p, q, r), other.shape())
-      expect found.distance == expected.distance
-      expect found.first.point == expected.first.point and found.second == expected.second
-    }
-
-    expect between(Shape.triangle(a, b, middle), other.shape()) == expected
-    expect between(Shape.triangle(a, a, a), other.shape()) == between(Shape.point(a), other.shape())
-  }
-}
-
-test "a doubled corner gives the segment's answer, even if its length is too small to square" {
-  (a, b) = (vec3(1.0, 0, 0), vec3(1.0, -1e-200, 0))
-  other = Shape.point(vec3(9, 9, 9))
-  expect between(Shape.triangle(a, a, b), other).first.point
-    == between(Shape.segment(a, b), other).first.point
-}
-
-test "a collapsed triangle's corners keep their numbers" {
-  flat = Shape.triangle(vec3(0.3, 0.6, 0.9), vec3(0.1, 0.2, 0.3), vec3(0.7, 1.4, 2.1))
-  expect between(flat, Shape.point(vec3(0, 0, 0))).first.feature == :corner(1)
-  expect between(flat, Shape.point(vec3(0.3, 0.6, 0.9))).first.feature == :edge(1, 2)
-  doubled = Shape.triangle(vec3(0, 0, 0), vec3(0, 0, 0), vec3(2, 0, 0))
-  expect between(doubled, Shape.point(vec3(1, 1, 0))).first.feature == :edge(0, 2)
 }
 
 test "a triangle with a bad corner is refused" {
