@@ -21,12 +21,12 @@ pub type Core {
   // can depend on them, which the proofs rely on. A box knows its own.
   numbers: [Corner; 3] = [0; 3],
 
+  // Every bound for rounding goes by this.
+  pub readonly reach: F64,
+
   // What's compared to find a corner that two shapes share. That has to be exact, so these are as
   // the caller gave them, and are never collapsed or rescaled.
   pub readonly corners: Corners,
-
-  // Every bound for rounding goes by this.
-  pub readonly reach: F64,
 }
 
 // Makes the cores of one shape. Its numbers keep the rounding that they were made with wherever
@@ -41,7 +41,8 @@ pub fn Maker.for_slides_of(core: Core) -> Maker { Maker { first_reach: core.reac
 fn Maker.reach_for(self, largest_coordinate: F64) -> F64 { max(largest_coordinate, @first_reach) }
 
 pub fn Maker.point(self, point: Vector, number: Corner) -> Core {
-  corners = Corners.listed([point; 3], [number; 3])
+  // `[point; 3]` is copied through memory, which takes a tenth of the time to make a sphere.
+  corners = Corners.listed([point, point, point], [number; 3])
   reach = @reach_for(point.max_abs_component())
   Core { form: :point(point), numbers: [number; 3], reach, corners }
 }
