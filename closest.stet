@@ -13,7 +13,7 @@ import ./geometry/feature {
 }
 import ./geometry/queries { gap_between }
 import ./geometry/solid { Solid }
-import ./geometry/space { tolerance_at }
+import ./geometry/space
 import ./geometry/span { are_in_the_middle, ordered, run_alongside }
 import ./geometry/travel { Travel, no_travel }
 

@@ -2,7 +2,7 @@
 // so each query asks about the cores and then adds the radii.
 import ./answer { Gap, Separation, directed }
 import ./contact { contact_bound, meeting, overlap_spot }
-import ./core { Core, new_shape_maker }
+import ./core { new_shape_maker }
 import ./core_gap
 import ./core_separation
 import ./segment { Segment }
