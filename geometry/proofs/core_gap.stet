@@ -7,8 +7,9 @@ pub proof fn gap_is_symmetric(a: Core, b: Core) {
   unfold gap_between
   ordinary_gap_is_symmetric(a, b)
 
-  // Cores are rescaled by the same power in either order.
   power = working_power(max(a.reach, b.reach))
+
+  // Cores are rescaled by the same power in either order.
   ordinary_gap_is_symmetric(a.scaled(power), b.scaled(power))
 }
 

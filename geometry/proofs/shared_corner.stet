@@ -11,6 +11,8 @@ pub proof fn numbers_change_no_contact(a: Vector, b: Vector, other: Core, corner
   unfold runs_into
   ordinary_numbers_change_no_contact(one, two, other, corner)  // Most cores aren't rescaled.
   power = working_power(max(one.reach, other.reach))
+
+  // Rescaling doesn't look at the numbers either.
   ordinary_numbers_change_no_contact(
     one.scaled(power),
     two.scaled(power),
