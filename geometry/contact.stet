@@ -59,8 +59,9 @@ fn fitted_to(core: Core, tolerance: F64, point: Vector) -> F64 {
 // Step 1, for cores at a working scale.
 
 // Returns the middle of cores that fill the same space. A box that's thinner than the bound only
-// touches itself, so its middle isn't named as inside.
-pub fn coinciding_gap(a: Core, b: Core) -> Gap {
+// touches itself, so its middle isn't named as inside. Without `inline` here, the compiler inlines
+// the callers differently, and two spheres take 3% more instructions.
+pub inline fn coinciding_gap(a: Core, b: Core) -> Gap {
   bound = contact_bound(a, b)
   Gap {
     distance: 0.0,

@@ -1,5 +1,4 @@
 // The gap between two cores.
-import hint
 import ./answer { Gap }
 import ./contact { coinciding_gap, contact_bound, touching_gap }
 import ./core { Core, is_renumbered, measure_at_working_scale, new_shape_maker }
@@ -17,8 +16,6 @@ pub fn gap_between(a: Core, b: Core) -> Gap {
 // Each pair of shapes is worked out in one order only, so that swapping them can't change how
 // anything is rounded or how a tie is broken.
 fn ordinary_gap(a: Core, b: Core) -> Gap {
-  hint.no_inline()  // This keeps `gap_between` small enough to be inlined in the queries.
-
   order = a.form.compare(b.form)
   if order < 0 { return gap_in_order(a, b) }
   if order > 0 { return gap_in_order(b, a).swapped() }
